@@ -1,0 +1,26 @@
+// These tests break each rule in `State.rules` on purpose, since the routes never do.
+
+const visitor_role = 0
+const age = Question { text: "How old?", about: :person, kind: :whole_number }
+
+// Returns whether the rules let this user make this edit to an empty State.
+fn is_allowed(user_id: Str, role: Int, make_edit: fn(edit State)) -> Bool {
+  var after = State {}, tx = saved_state.fake_tx(user_id, Moment.epoch(), role)
+  make_edit(edit after)
+  saved_state.run_rules(State {}, after, edit tx)
+  tx.broken_rule is none
+}
+
+fn add_questions(edit state: State, count: Int) {
+  for i in 0..count { state.questions.put("q{i}", age) }
+}
+
+test "only advisers change the catalog" {
+  expect is_allowed("ada", adviser_role, state => add_questions(edit state, 1))
+  expect not is_allowed("ann", visitor_role, state => add_questions(edit state, 1))
+}
+
+test "the center has at most 500 questions" {
+  expect is_allowed("ada", adviser_role, state => add_questions(edit state, 500))
+  expect not is_allowed("ada", adviser_role, state => add_questions(edit state, 501))
+}
