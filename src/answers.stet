@@ -1,0 +1,40 @@
+// What a visitor has said so far, and which values that leaves possible.
+import json { Json }
+import ./questions { Options }
+
+pub type Hundredths = Decimal(2)
+pub type Number = Hundredths where 0 <= it <= 1_000_000_000
+
+// Both ends are included, so `Range {}` is every number.
+pub data Range { min: Number = 0, max: Number = 1_000_000_000 }
+  where min <= max, "min can't be more than max"
+
+pub Range is Json
+
+// An exact answer is a range of one number, or a list of one option.
+pub type Value = unknown | number(Range) | one_of(Options)
+
+// `is_final` means that the visitor can say no more than this.
+pub data Answer { value: Value, is_final: Bool = false }
+
+// People are numbered from 1, and the first is the one who is applying.
+pub const applicant = 1
+
+// A question as it's asked about one person, or with no person, about the whole household.
+pub data Topic { question: Text, person: Int? = none }
+
+pub data Answers {
+  personal: Set<Text> = Set(),  // the questions that are asked about each person
+  given: Map<Topic, Answer> = Map(),
+}
+
+pub fn Answers.topic(self, question: Str, person: Int) -> Topic {
+  Topic { question, person: if @personal.has(question) { person } else { none } }
+}
+
+pub fn Answers.value(self, topic: Topic) -> Value { @given.get(topic)?.value else :unknown }
+
+// The numbers that are still possible. Without an answer, they all are.
+pub fn Answers.range(self, topic: Topic) -> Range {
+  if @value(topic) is :number(range) { range } else { Range {} }
+}

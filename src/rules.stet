@@ -1,0 +1,55 @@
+// Statements about one person, such as "is a child under 22, or shares meals with the applicant".
+import json { Json }
+import ./answers { Answers, Number }
+import ./questions { Id, Options }
+import ./truth { Truth }
+import ./verdicts { Verdict }
+
+pub type Rule =
+  | number(NumberCheck)
+  | choice(ChoiceCheck)
+  | all_of(List<Rule>)
+  | any_of(List<Rule>)
+  | none_of(List<Rule>)
+
+pub Rule is Json
+
+pub data NumberCheck { question: Id, min: Number = 0, max: Number = 1_000_000_000 }
+  where min <= max, "min can't be more than max"
+
+pub data ChoiceCheck { question: Id, one_of: Options }
+
+// What a rule means, when everything is known.
+pub spec fn Rule.holds(self, truth: Truth, person: Int) -> Bool {
+  match self {
+    :number(check) => check.min <= truth.number(truth.topic(check.question, person)) <= check.max
+    :choice(check) => check.one_of.has(truth.option(truth.topic(check.question, person)))
+    :all_of(parts) => every part in parts { part.holds(truth, person) }
+    :any_of(parts) => any part in parts { part.holds(truth, person) }
+    :none_of(parts) => every part in parts { not part.holds(truth, person) }
+  }
+}
+
+pub fn Rule.verdict(self, answers: Answers, person: Int) -> Verdict {
+  claim every truth: Truth {
+    if truth.fits(answers) { result.allows(@holds(truth, person)) }
+  }
+
+  match self {
+    :number(check) => check.verdict(answers, person)
+    :choice(check) => check.verdict(answers, person)
+    :all_of(parts) => verdicts.all_of(parts.map(part => part.verdict(answers, person)))
+    :any_of(parts) => verdicts.any_of(parts.map(part => part.verdict(answers, person)))
+    :none_of(parts) => verdicts.any_of(parts.map(part => part.verdict(answers, person))).opposite()
+  }
+}
+
+fn NumberCheck.verdict(self, answers: Answers, person: Int) -> Verdict {
+  range = answers.range(answers.topic(@question, person))
+  Verdict.of(@min <= range.min and range.max <= @max, @min <= range.max and range.min <= @max)
+}
+
+fn ChoiceCheck.verdict(self, answers: Answers, person: Int) -> Verdict {
+  :one_of(options) = answers.value(answers.topic(@question, person)) else return :open
+  Verdict.of(options.all(option => @one_of.has(option)), options.any(option => @one_of.has(option)))
+}
