@@ -14,6 +14,9 @@ pub type Rule =
 
 pub Rule is Json
 
+// The rule that everyone meets.
+pub const everyone = Rule.all_of([])
+
 pub data NumberCheck { question: Id, min: Number = 0, max: Number = 1_000_000_000 }
   where min <= max, "min can't be more than max"
 
