@@ -1,0 +1,200 @@
+// Means tests, which compare what a household's members have with a limit for its size.
+import json { Json }
+import ./answers { Answers, Number }
+import ./households { Household, is_member, max_people }
+import ./questions { Id }
+import ./rules { Rule }
+import ./truth { Truth }
+import ./verdicts { Verdict }
+
+pub type Percent = Int where 1 <= it <= 100
+pub type Multiple = Int where 1 <= it <= 366
+
+// One kind of income or savings. For each member who meets `who`, the answer is multiplied by
+// `times`, as from a month to a year. `disregard` is taken off, and `percent` of the rest counts.
+pub data Source {
+  question: Id,
+  who: Rule = rules.everyone,
+  times: Multiple = 1,
+  disregard: Number = 0,
+  percent: Percent = 100,
+}
+
+pub type Sources = List<Source> where 1 <= it.size <= 50, "must list 1 to 50 sources"
+pub type Limits = List<Number> where 1 <= it.size <= max_people, "must list 1 to 30 limits"
+
+// `at_most` has the limits for one member, two and so on. Each further member adds `each_extra`.
+pub data Total { of: Sources, at_most: Limits, each_extra: Number = 0 }
+pub Total is Json
+
+// Amounts here are in hundredths of a cent, so that a percentage is never rounded.
+pub data Span { low: Int = 0, high: Int = 0 }
+
+spec fn Source.amount(self, truth: Truth, person: Int) -> Int {
+  if not @who.holds(truth, person) { return 0 }
+  cents = truth.number(truth.topic(@question, person)).units * @times
+  if cents > @disregard.units { (cents - @disregard.units) * @percent } else { 0 }
+}
+
+// What one person has from the first `count` sources.
+spec fn Total.amount_of(self, count: Int, truth: Truth, person: Int) -> Int {
+  if not 1 <= count <= @of.size { return 0 }
+  @amount_of(count - 1, truth, person) + @of[count - 1].amount(truth, person)
+}
+
+spec fn Total.among_first(self, people: Int, household: Rule, truth: Truth) -> Int {
+  if people <= 0 { return 0 }
+  added = if is_member(household, truth, people) { @amount_of(@of.size, truth, people) } else { 0 }
+  @among_first(people - 1, household, truth) + added
+}
+
+spec fn size_among_first(people: Int, household: Rule, truth: Truth) -> Int {
+  claim if people <= 0 { result == 0 } else { 1 <= result <= people }
+
+  if people <= 0 { return 0 }
+  size_among_first(people - 1, household, truth)
+    + if is_member(household, truth, people) { 1 } else { 0 }
+}
+
+// What a means test means, when everything is known.
+pub spec fn Total.holds(self, household: Rule, truth: Truth) -> Bool {
+  (size, listed) = (size_among_first(max_people, household, truth), @at_most.size)
+  cents = if size <= listed {
+    @at_most[size - 1].units
+  } else {
+    @at_most[listed - 1].units + (size - listed) * @each_extra.units
+  }
+
+  @among_first(max_people, household, truth) <= cents * 100
+}
+
+pub fn Total.verdict(self, household: Household, answers: Answers) -> Verdict {
+  claim every truth: Truth {
+    if truth.fits(answers) and household.allows(truth) {
+      result.allows(@holds(household.rule, truth))
+    }
+  }
+
+  by_size = @by_size(household, answers)
+  var may_pass = false, may_fail = false
+  for size in 1..by_size.size {
+    invariant every done in 1..size {
+      if by_size[done] is some(span) {
+        (may_pass or span.low > @limit(done)) and (may_fail or span.high <= @limit(done))
+      }
+    }
+
+    span = by_size[size] else continue
+    if span.low <= @limit(size) { may_pass = true }
+    if span.high > @limit(size) { may_fail = true }
+  }
+
+  Verdict.of(not may_fail, may_pass)
+}
+
+pub fn Total.limit(self, size: Int) -> Int {
+  require 1 <= size <= max_people
+
+  listed = min(size, @at_most.size)
+  (@at_most[listed - 1].units + (size - listed) * @each_extra.units) * 100
+}
+
+// The total for each size that the household may have, or none for a size that it can't have. They
+// are kept apart because someone who may belong brings both their income and a higher limit.
+pub fn Total.by_size(self, household: Household, answers: Answers) -> List<Span?> {
+  claim result.size == max_people + 1
+  claim every truth: Truth {
+    if truth.fits(answers) and household.allows(truth) {
+      @covers(result, max_people, household.rule, truth)
+    }
+  }
+
+  var by_size: List<Span?> = [Span {}]
+  for done in 0..max_people {
+    invariant by_size.size == done + 1
+    invariant every truth: Truth {
+      if truth.fits(answers) and household.allows(truth) {
+        @covers(by_size, done, household.rule, truth)
+      }
+    }
+
+    belongs = household.has(done + 1)
+    if belongs is :no {
+      by_size.push(none)
+    } else {
+      by_size = with_person(by_size, @share(answers, done + 1), may_stay_out: belongs is :open)
+    }
+  }
+
+  by_size
+}
+
+spec fn Total.covers(self, by_size: [Span?], people: Int, household: Rule, truth: Truth) -> Bool {
+  has_total(
+    by_size,
+    size_among_first(people, household, truth),
+    @among_first(people, household, truth),
+  )
+}
+
+spec fn has_total(by_size: [Span?], size: Int, total: Int) -> Bool {
+  0 <= size < by_size.size and by_size[size] is some(span) and span.low <= total <= span.high
+}
+
+fn with_person(by_size: [Span?], share: Span, may_stay_out: Bool) -> List<Span?> {
+  List.filled_by(by_size.size + 1, size => {
+    joined = if size > 0 and by_size[size - 1] is some(span) {
+      some(span.plus(share))
+    } else {
+      none
+    }
+
+    if may_stay_out and size < by_size.size { either(joined, by_size[size]) } else { joined }
+  })
+}
+
+// What this person adds to the total, if they're a member.
+fn Total.share(self, answers: Answers, person: Int) -> Span {
+  claim every truth: Truth {
+    if truth.fits(answers) {
+      result.low <= @amount_of(@of.size, truth, person) <= result.high
+    }
+  }
+
+  var share = Span {}
+  for done, source in @of {
+    invariant every truth: Truth {
+      if truth.fits(answers) { share.low <= @amount_of(done, truth, person) <= share.high }
+    }
+
+    share = share.plus(source.span(answers, person))
+  }
+
+  share
+}
+
+fn Source.span(self, answers: Answers, person: Int) -> Span {
+  claim every truth: Truth {
+    if truth.fits(answers) { result.low <= @amount(truth, person) <= result.high }
+  }
+
+  counts = @who.verdict(answers, person)
+  range = answers.range(answers.topic(@question, person))
+  Span {
+    low: if counts is :yes { @counted(range.min) } else { 0 },
+    high: if counts is :no { 0 } else { @counted(range.max) },
+  }
+}
+
+fn Source.counted(self, amount: Number) -> Int {
+  max(amount.units * @times - @disregard.units, 0) * @percent
+}
+
+fn Span.plus(self, other: Span) -> Span { Span { low: @low + other.low, high: @high + other.high } }
+
+// The smallest span that has both in it.
+fn either(first: Span?, second: Span?) -> Span? {
+  a = first else return second
+  b = second else return first
+  Span { low: min(a.low, b.low), high: max(a.high, b.high) }
+}
