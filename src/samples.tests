@@ -1,7 +1,10 @@
 // Short ways to write rules and answers in tests.
 import ./answers { Answer, Answers, Number, Range, Topic, Value }
+import ./households { MemberCount }
+import ./programs { Condition, Program, Test }
 import ./questions { Id, Options }
 import ./rules { ChoiceCheck, NumberCheck, Rule }
+import ./totals { Source, Total }
 
 pub fn at_least(question: Id, min: Number) -> Rule { :number(NumberCheck { question, min }) }
 
@@ -24,4 +27,28 @@ pub fn said(entries: [(Str, Int, Value)]) -> Answers {
   }
 
   answers
+}
+
+// A program with one condition for each test.
+pub fn needing(tests: [Test]) -> Program {
+  Program { name: "Aid", conditions: tests.map(way => Condition { text: "Needed", any_of: [way] }) }
+}
+
+// For residents. Those who share meals must have a low income, unless one of them is 60 or over.
+pub fn food_aid() -> Program {
+  low_income = Total {
+    of: [Source { question: "wages" }, Source { question: "pension" }],
+    at_most: [1000, 1500],
+    each_extra: 400,
+  }
+
+  has_senior = MemberCount { who: at_least("age", 60), min: 1 }
+  Program {
+    name: "Food aid",
+    household: is_among("shares_meals", ["yes"]),
+    conditions: [
+      Condition { text: "Resident", any_of: [:applicant(is_among("resident", ["yes"]))] },
+      Condition { text: "In need", any_of: [:total(low_income), :members(has_senior)] },
+    ],
+  }
 }

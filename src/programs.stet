@@ -1,0 +1,85 @@
+// An aid program, and whether a visitor's answers meet its conditions.
+import json { Json }
+import ./answers { Answers, applicant }
+import ./households { Household, MemberCount }
+import ./questions { Wording }
+import ./rules { Rule }
+import ./totals { Total }
+import ./truth { Truth }
+import ./verdicts { Verdict }
+
+pub type Test = applicant(Rule) | members(MemberCount) | total(Total)
+
+// A condition is met if any one of its tests is.
+pub data Condition { text: Wording, any_of: List<Test> }
+
+pub data Program {
+  name: Wording,
+  household: Rule = rules.everyone,  // who belongs, apart from the applicant
+  conditions: List<Condition>,
+}
+
+pub Program is Json
+
+// A match is only likely, since nobody has checked the answers.
+pub type Status = likely | undecided | ruled_out
+pub Status is Json
+
+pub spec fn Test.holds(self, household: Rule, truth: Truth) -> Bool {
+  match self {
+    :applicant(rule) => rule.holds(truth, applicant)
+    :members(count) => count.holds(household, truth)
+    :total(total) => total.holds(household, truth)
+  }
+}
+
+pub spec fn Condition.holds(self, household: Rule, truth: Truth) -> Bool {
+  any way in @any_of { way.holds(household, truth) }
+}
+
+pub spec fn Program.admits(self, truth: Truth) -> Bool {
+  every condition in @conditions { condition.holds(@household, truth) }
+}
+
+pub fn Program.status(self, answers: Answers) -> Status {
+  // Nobody who really qualifies is turned away, whatever they left out or didn't know.
+  claim every truth: Truth {
+    if truth.fits(answers) and @admits(truth) { result is not :ruled_out }
+  }
+
+  // Nor does a gap in the answers make a match of someone who doesn't qualify.
+  claim every truth: Truth {
+    if truth.fits(answers) and result is :likely { @admits(truth) }
+  }
+
+  household = Household.of(@household, answers)
+  match verdicts.all_of(@conditions.map(condition => condition.verdict(household, answers))) {
+    :yes => :likely
+    :open => :undecided
+    :no => :ruled_out
+  }
+}
+
+pub fn Condition.verdict(self, household: Household, answers: Answers) -> Verdict {
+  claim every truth: Truth {
+    if truth.fits(answers) and household.allows(truth) {
+      result.allows(@holds(household.rule, truth))
+    }
+  }
+
+  verdicts.any_of(@any_of.map(way => way.verdict(household, answers)))
+}
+
+pub fn Test.verdict(self, household: Household, answers: Answers) -> Verdict {
+  claim every truth: Truth {
+    if truth.fits(answers) and household.allows(truth) {
+      result.allows(@holds(household.rule, truth))
+    }
+  }
+
+  match self {
+    :applicant(rule) => rule.verdict(answers, applicant)
+    :members(count) => count.verdict(household, answers)
+    :total(total) => total.verdict(household, answers)
+  }
+}
