@@ -11,6 +11,8 @@ pub data Range { min: Number = 0, max: Number = 1_000_000_000 }
 
 pub Range is Json
 
+pub fn Range.is_whole(self) -> Bool { @min.units % 100 == 0 and @max.units % 100 == 0 }
+
 // An exact answer is a range of one number, or a list of one option.
 pub type Value = unknown | number(Range) | one_of(Options)
 

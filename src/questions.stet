@@ -21,3 +21,17 @@ pub type Kind = yes_no | choice(Options) | whole_number | money
 
 pub data Question { text: Wording, about: Subject, kind: Kind, unit: Wording? = none }
 pub Question is Json
+
+// Returns none if the answer is a number.
+pub fn Kind.options(self) -> Options? {
+  match self {
+    :yes_no => ["yes", "no"]
+    :choice(options) => options
+    :whole_number | :money => none
+  }
+}
+
+// Whether an answer to one is an answer to the other, because only their wording differs.
+pub fn Question.means_same_as(self, other: Question) -> Bool {
+  Question { ..self, text: other.text } == other
+}

@@ -2,7 +2,7 @@
 import ./answers { Answer, Answers, Number, Range, Topic, Value }
 import ./households { MemberCount }
 import ./programs { Condition, Program, Test }
-import ./questions { Id, Options }
+import ./questions { Id, Options, Question }
 import ./rules { ChoiceCheck, NumberCheck, Rule }
 import ./totals { Source, Total }
 
@@ -51,4 +51,14 @@ pub fn food_aid() -> Program {
       Condition { text: "In need", any_of: [:total(low_income), :members(has_senior)] },
     ],
   }
+}
+
+pub fn sample_questions() -> Map<Text, Question> {
+  Map.of_pairs([
+    ("resident", Question { text: "Resident?", about: :household, kind: :yes_no }),
+    ("age", Question { text: "How old?", about: :person, kind: :whole_number }),
+    ("shares_meals", Question { text: "Shares meals?", about: :person, kind: :yes_no }),
+    ("wages", Question { text: "Wages?", about: :person, kind: :money, unit: "a month" }),
+    ("pension", Question { text: "Pension?", about: :person, kind: :money, unit: "a month" }),
+  ])
 }
