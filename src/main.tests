@@ -1,5 +1,8 @@
 // These tests run the real server on a simulated network, disk and clock.
+import json
 import server/scenarios { TestClient, anonymous, as_user, kill, start }
+import ./programs { Program }
+import ./samples { food_aid, sample_questions }
 
 with scenarios
 
@@ -35,5 +38,51 @@ test "a malformed question is refused" {
     ] {
       expect adviser().put("/questions/home", body).status() == 400
     }
+  })
+}
+
+fn enter_catalog() {
+  for id, question in sample_questions() {
+    expect adviser().put("/questions/{id}", json.encode(question)).status() == 201
+  }
+
+  expect adviser().put("/programs/food", json.encode_deep(food_aid())).status() == 201
+}
+
+test "a program reads back as it was entered, until it's deleted" {
+  with_server(() => {
+    enter_catalog()
+    kill()
+    start([])
+    expect json.decode<Program>(adviser().get("/programs/food").body) == food_aid()
+    expect adviser().get("/programs").text_at("food.name") == "Food aid"
+
+    expect adviser().delete("/programs/food").status() == 204
+    expect adviser().get("/programs/food").status() == 404
+    expect adviser().delete("/questions/age").status() == 204
+  })
+}
+
+test "a program can't use a question that the center doesn't have" {
+  with_server(() => {
+    reply = adviser().put("/programs/food", json.encode_deep(food_aid()))
+    expect reply.status() == 400 and reply.text_at("message") == "there is no question shares_meals"
+  })
+}
+
+test "a question can be reworded, but not changed under a program that relies on it" {
+  with_server(() => {
+    enter_catalog()
+    expect adviser().put("/questions/age", age).status() == 200
+    for id in ["resident", "people"] {
+      expect adviser().put("/questions/{id}", age).status() == 409
+      expect adviser().delete("/questions/{id}").status() == 409
+    }
+
+    people = `{"text":"How many?","about":"household","kind":"whole_number"}`
+    expect adviser().put("/questions/people", people).status() == 200
+    listed = adviser().get("/questions")
+    expect listed.text_at("people.text") == "How many?"
+      and listed.text_at("resident.kind") == "yes_no"
   })
 }

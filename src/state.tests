@@ -1,4 +1,5 @@
 // These tests break each rule in `State.rules` on purpose, since the routes never do.
+import ./samples { food_aid }
 
 const visitor_role = 0
 const age = Question { text: "How old?", about: :person, kind: :whole_number }
@@ -15,9 +16,19 @@ fn add_questions(edit state: State, count: Int) {
   for i in 0..count { state.questions.put("q{i}", age) }
 }
 
+fn add_programs(edit state: State, count: Int) {
+  for i in 0..count { state.programs.put("p{i}", food_aid()) }
+}
+
 test "only advisers change the catalog" {
   expect is_allowed("ada", adviser_role, state => add_questions(edit state, 1))
   expect not is_allowed("ann", visitor_role, state => add_questions(edit state, 1))
+  expect not is_allowed("ann", visitor_role, state => add_programs(edit state, 1))
+}
+
+test "the center has at most 200 programs" {
+  expect is_allowed("ada", adviser_role, state => add_programs(edit state, 200))
+  expect not is_allowed("ada", adviser_role, state => add_programs(edit state, 201))
 }
 
 test "the center has at most 500 questions" {
