@@ -9,10 +9,12 @@ import server/http
 import server/saved_state
 import ./access
 import ./catalog
-import ./state { database }
+import ./interviews
+import ./state { adviser_role, database }
 
 fn add_routes(edit router: http.Router<Text>) {
   catalog.add_routes(edit router)
+  interviews.add_routes(edit router)
   router.health("/healthz", () => true)
 }
 
@@ -23,7 +25,7 @@ fn main() {
   advisers = config.tokens_from_env("ADVISER_TOKENS")
   http_config = http.Config {
     max_body: 65_536,
-    staff_role: access.adviser_role,
+    staff_role: adviser_role,
     logged_params: ["id"],  // The log shows each write's :id, so it mustn't be a secret.
   }
 

@@ -1,6 +1,6 @@
 // These tests run the real server on a simulated network, disk and clock.
 import json
-import server/scenarios { TestClient, anonymous, as_user, kill, start }
+import server/scenarios { TestClient, anonymous, as_user, kill, start, wait }
 import ./programs { Program }
 import ./samples { food_aid, sample_questions }
 
@@ -84,5 +84,36 @@ test "a question can be reworded, but not changed under a program that relies on
     listed = adviser().get("/questions")
     expect listed.text_at("people.text") == "How many?"
       and listed.text_at("resident.kind") == "yes_no"
+  })
+}
+
+data Visitor { client: TestClient, path: Text }
+
+fn arrive(name: Str) -> Visitor {
+  reply = anonymous().post("/interviews", "")
+  expect reply.status() == 201
+  Visitor { client: as_user(name).with_login(reply), path: "/interviews/{reply.text_at("id")}" }
+}
+
+test "advisers list interviews, newest first" {
+  with_server(() => {
+    ann = arrive("ann")
+    wait(1m)
+    bo = arrive("bo")
+    first = adviser().get("/interviews?limit=1")
+    second = adviser().get("/interviews?from={first.text_at("next")}")
+    expect bo.path.ends_with(first.text_at("interviews.0.id"))
+    expect ann.path.ends_with(second.text_at("interviews.0.id"))
+    expect ann.client.get("/interviews").status() == 403
+  })
+}
+
+test "a visitor deletes only their own interview, which ends their token" {
+  with_server(() => {
+    (ann, bo) = (arrive("ann"), arrive("bo"))
+    expect ann.client.delete(bo.path).status() == 404
+    expect ann.client.delete(ann.path).status() == 204
+    expect ann.client.delete(ann.path).status() == 401
+    expect adviser().delete(bo.path).status() == 204
   })
 }

@@ -1,14 +1,15 @@
 // These tests break each rule in `State.rules` on purpose, since the routes never do.
 import ./samples { food_aid }
 
-const visitor_role = 0
 const age = Question { text: "How old?", about: :person, kind: :whole_number }
 
-// Returns whether the rules let this user make this edit to an empty State.
+// Returns whether the rules let this user make this edit to a State that has Ann's interview.
 fn is_allowed(user_id: Str, role: Int, make_edit: fn(edit State)) -> Bool {
-  var after = State {}, tx = saved_state.fake_tx(user_id, Moment.epoch(), role)
+  var before = State {}
+  before.interviews.insert("ann", Interview { started: Moment.epoch(), token_hash: "hash" })
+  var after = copy before, tx = saved_state.fake_tx(user_id, Moment.epoch(), role)
   make_edit(edit after)
-  saved_state.run_rules(State {}, after, edit tx)
+  saved_state.run_rules(before, after, edit tx)
   tx.broken_rule is none
 }
 
@@ -34,4 +35,14 @@ test "the center has at most 200 programs" {
 test "the center has at most 500 questions" {
   expect is_allowed("ada", adviser_role, state => add_questions(edit state, 500))
   expect not is_allowed("ada", adviser_role, state => add_questions(edit state, 501))
+}
+
+test "only its visitor or an adviser deletes an interview" {
+  expect is_allowed(visitor_id("ann"), visitor_role, state => state.interviews.remove("ann"))
+  expect is_allowed("ada", adviser_role, state => state.interviews.remove("ann"))
+  expect not is_allowed(
+    each(visitor_id("bo"), ""),
+    visitor_role,
+    state => state.interviews.remove("ann"),
+  )
 }

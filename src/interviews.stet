@@ -1,0 +1,56 @@
+// The routes of an interview.
+import codec
+import json { Json }
+import server/auth
+import server/http { Anyone, Request, Response, SignedIn, Staff }
+import server/rate
+import server/rules
+import server/verbs { Verbs }
+import ./access
+import ./state { Interview, database }
+
+pub fn add_routes(edit router: http.Router<Text>) {
+  router.write("POST /interviews", begin)
+  router.read("GET /interviews", list)
+  router.write("DELETE /interviews/:id", delete)
+}
+
+// This is for each address, and a whole waiting room may share one.
+type NewInterviews {}
+NewInterviews is http.Limit { rate = rate.Rate { name: "new_interviews", n: 600, per: 1h } }
+
+data Summary is Json { id: Text, started: Moment }
+
+fn begin(_: Anyone<NewInterviews>, request: Request) -> Response {
+  database.write(request, rules.no_caller(), (state, tx) => {
+    (id, token) = (tx.new_id(), auth.new_token())
+    state.interviews.insert(id, Interview { started: tx.now, token_hash: codec.hex(token.hash) })
+    http.json_of(201, Summary { id, started: tx.now }).with_token("token", token)
+  })
+}
+
+type PageSize = Int where 1 <= it <= 200
+data Wanted is http.Query { from: Text = "", limit: PageSize = 50 }
+
+data Listing { interviews: List<Summary>, next: Text? }
+Listing is Json { writes_null = true }
+
+fn list(_: Staff<Text>, request: Request, wanted: Wanted) -> Listing {
+  database.read(request, state => {
+    newest_first = state.interviews.all().reversed()
+    page = newest_first.page(wanted.from, wanted.limit, (id, row) => Summary {
+      id,
+      started: row.started,
+    })
+
+    Listing { interviews: page.items, next: page.next }
+  })
+}
+
+fn delete(caller: SignedIn<Text>, request: Request, id: Str) -> Response {
+  database.write(request, caller, (state, tx) => {
+    interview = access.to_change(state, tx, id)
+    state.interviews.remove(interview.owner)
+    http.empty(204)
+  })
+}
