@@ -16,6 +16,11 @@ pub fn Range.is_whole(self) -> Bool { @min.units % 100 == 0 and @max.units % 100
 // An exact answer is a range of one number, or a list of one option.
 pub type Value = unknown | number(Range) | one_of(Options)
 
+pub Value is Json {
+  unknown as "dont_know"
+  number as "range"
+}
+
 // `is_final` means that the visitor can say no more than this.
 pub data Answer { value: Value, is_final: Bool = false }
 

@@ -34,6 +34,7 @@ fn put_question(adviser: Staff<Text>, request: Request, id: Id, question: Questi
     state.questions.put(id, question)
     if earlier is some(replaced) and not replaced.means_same_as(question) {
       check_dependents(state, id)
+      state.void_answers_to(id)
     }
 
     http.json_of(if earlier is none { 201 } else { 200 }, question)
@@ -45,6 +46,7 @@ fn delete_question(adviser: Staff<Text>, request: Request, id: Id) -> Response {
     _ = error.found(state.question(id))
     state.questions.remove(id)
     check_dependents(state, id)
+    state.void_answers_to(id)
     http.empty(204)
   })
 }

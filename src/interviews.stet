@@ -7,12 +7,21 @@ import server/rate
 import server/rules
 import server/verbs { Verbs }
 import ./access
+import ./answer_sheets
+import ./answers { Answer, Topic, Value }
+import ./households { max_people }
+import ./questions { Id }
+import ./replies { Reply }
 import ./state { Interview, database }
 
 pub fn add_routes(edit router: http.Router<Text>) {
   router.write("POST /interviews", begin)
   router.read("GET /interviews", list)
   router.write("DELETE /interviews/:id", delete)
+
+  router.read("GET /interviews/:id/answers", list_answers)
+  router.write("POST /interviews/:id/answers", give_answer)
+  router.write("DELETE /interviews/:id/answers/:question", withdraw_answer)
 }
 
 // This is for each address, and a whole waiting room may share one.
@@ -51,6 +60,49 @@ fn delete(caller: SignedIn<Text>, request: Request, id: Str) -> Response {
   database.write(request, caller, (state, tx) => {
     interview = access.to_change(state, tx, id)
     state.interviews.remove(interview.owner)
+    _ = state.answers.remove_range(:under(interview.owner))
+    http.empty(204)
+  })
+}
+
+data GivenAnswer { question: Text, person: Int?, answer: Value, is_final: Bool }
+data GivenAnswers is Json { answers: List<GivenAnswer> }
+
+fn list_answers(caller: SignedIn<Text>, request: Request, id: Str) -> GivenAnswers {
+  database.read(request, state => {
+    given = answer_sheets.load(state, access.to_read(state, caller, id)).given
+    GivenAnswers {
+      answers: given.map((Topic { question, person }, Answer { value, is_final }) => {
+        GivenAnswer { question, person, answer: value, is_final }
+      }),
+    }
+  })
+}
+
+type Person = Int where 1 <= it <= max_people
+data NewAnswer is Json { question: Id, person: Person?, answer: Reply }
+
+fn give_answer(caller: SignedIn<Text>, request: Request, id: Str, new: NewAnswer) -> Response {
+  database.write(request, caller, (state, tx) => {
+    interview = access.to_change(state, tx, id)
+    topic = Topic { question: new.question, person: new.person }
+    answer_sheets.record(edit state, interview, topic, new.answer)
+    http.empty(204)
+  })
+}
+
+data About is http.Query { person: Person? }
+
+fn withdraw_answer(
+  caller: SignedIn<Text>,
+  request: Request,
+  id: Str,
+  question: Id,
+  about: About,
+) -> Response {
+  database.write(request, caller, (state, tx) => {
+    interview = access.to_change(state, tx, id)
+    answer_sheets.withdraw(edit state, interview, Topic { question, person: about.person })
     http.empty(204)
   })
 }

@@ -1,6 +1,6 @@
 // These tests run the real server on a simulated network, disk and clock.
 import json
-import server/scenarios { TestClient, anonymous, as_user, kill, start, wait }
+import server/scenarios { Reply, TestClient, anonymous, as_user, kill, start, wait }
 import ./programs { Program }
 import ./samples { food_aid, sample_questions }
 
@@ -115,5 +115,77 @@ test "a visitor deletes only their own interview, which ends their token" {
     expect ann.client.delete(ann.path).status() == 204
     expect ann.client.delete(ann.path).status() == 401
     expect adviser().delete(bo.path).status() == 204
+  })
+}
+
+// Returns the status. `reply` is JSON.
+fn Visitor.say(self, question: Str, reply: Str, person: Int? = none) -> Int {
+  about = if person is some(number) { `"person":` + "{number}," } else { "" }
+  body = "\{{about}\"question\":\"{question}\",\"answer\":{reply}}"
+  @client.post("{@path}/answers", body).status()
+}
+
+fn Visitor.answers(self) -> Reply { @client.get("{@path}/answers") }
+
+test "an answer is saved, corrected and withdrawn" {
+  with_server(() => {
+    enter_catalog()
+    ann = arrive("ann")
+    expect ann.say("age", `{"exactly":40}`, 1) == 204
+    expect ann.say("age", `"dont_know"`, 1) == 204
+
+    kill()
+    start([])
+    expect ann.answers().json_at("answers")
+      == `[{"question":"age","person":1,"answer":"dont_know","is_final":true}]`
+    expect ann.client.delete("{ann.path}/answers/age?person=1").status() == 204
+    expect ann.answers().int_at("answers.size") == 0
+  })
+}
+
+test "an answer that doesn't fit is refused" {
+  with_server(() => {
+    enter_catalog()
+    ann = arrive("ann")
+    expect ann.say("height", `"dont_know"`) == 400
+    expect ann.say("age", `{"exactly":40}`) == 400
+    expect ann.say("resident", `"yes"`, 1) == 400
+    expect ann.say("people", `{"exactly":0}`) == 400
+    expect ann.say("people", `{"exactly":31}`) == 400
+    for reply in [
+      `"no"`,
+      "null",
+      `{"exactly":-1}`,
+      `{"exactly":0.001}`,
+      `{"range":{"min":2,"max":1}}`,
+    ] {
+      expect ann.say("wages", reply, 1) == 400
+    }
+
+    expect ann.answers().int_at("answers.size") == 0
+  })
+}
+
+test "a person who is taken out of the home takes their answers along" {
+  with_server(() => {
+    enter_catalog()
+    ann = arrive("ann")
+    for person in 1..=3 { expect ann.say("age", `{"exactly":40}`, person) == 204 }
+    expect ann.say("people", `{"range":{"max":2}}`) == 204
+    expect ann.say("age", `{"exactly":40}`, 3) == 400
+    expect ann.answers().int_at("answers.size") == 3 and not ann.answers().contains(`"person":3`)
+  })
+}
+
+test "an answer outlasts a new wording of its question, but not a new unit" {
+  with_server(() => {
+    enter_catalog()
+    ann = arrive("ann")
+    expect ann.say("wages", `{"exactly":900}`, 1) == 204
+    monthly = `{"text":"Pay?","about":"person","kind":"money","unit":"a month"}`
+    expect adviser().put("/questions/wages", monthly).status() == 200
+    expect ann.answers().int_at("answers.size") == 1
+    expect adviser().put("/questions/wages", monthly.replace("month", "week")).status() == 200
+    expect ann.answers().int_at("answers.size") == 0
   })
 }

@@ -1,7 +1,9 @@
 // The stored data, and the rules that every change to it has to pass.
 import error
+import server/private_rows { Private }
 import server/saved_state { Tx }
 import server/store
+import ./answers { Answer }
 import ./households { people_question }
 import ./programs { Program }
 import ./questions { Question }
@@ -21,10 +23,21 @@ pub InterviewIndexes is store.Indexes<Text, Interview> {
   }
 }
 
+// An interview, a person and a question.
+pub type AnswerKey = (Text, Int, Text)
+
+// `revision` is the one that its question had when it was given.
+pub data SavedAnswer { answer: Answer, revision: Int }
+
 pub type State {
   pub questions: store.Table<Text, Question> = store.Table(),
   pub programs: store.Table<Text, Program> = store.Table(),
   pub interviews: store.Table<Text, Interview, store.InMemory, InterviewIndexes> = store.Table(),
+  pub answers: store.Table<AnswerKey, Private<SavedAnswer>> = store.Table(),
+
+  // How often each question has changed its meaning. This outlasts the question, since its id may
+  // be used again for something else.
+  revisions: store.Table<Text, Int> = store.Table(),
 }
 
 pub State is store.Tables
@@ -47,6 +60,12 @@ pub fn State.all_questions(self) -> Map<Text, Question> {
   all
 }
 
+pub fn State.revision(self, question: Str) -> Int { @revisions.get(question) else 0 }
+
+pub fn State.void_answers_to(edit self, question: Str) {
+  @revisions.put(question, @revision(question) + 1)
+}
+
 pub fn State.all_programs(self) -> Map<Text, Program> { Map.of_pairs(@programs.all().to_list()) }
 
 pub State is saved_state.Stored {
@@ -57,10 +76,11 @@ pub State is saved_state.Stored {
 
   fn rules(before: State, after: State, edit tx: Tx) {
     // A new table won't compile until it's listed here.
-    State { questions, programs, interviews } = after
+    State { questions, programs, interviews, answers, revisions } = after
     is_adviser = tx.role >= adviser_role
 
     by_advisers = questions.all_changes(before.questions, (_, _, _) => is_adviser)
+      and revisions.all_changes(before.revisions, (_, _, _) => is_adviser)
       and programs.all_changes(before.programs, (_, _, _) => is_adviser)
     tx.guard_rule("only advisers change the catalog", by_advisers)
 
@@ -69,6 +89,18 @@ pub State is saved_state.Stored {
     })
 
     tx.guard_rule("only its visitor or an adviser changes an interview", by_owner)
+
+    own_answers = answers.all_changes(before.answers, ((id, _, _), _, row) => {
+      (is_adviser or tx.user_id == visitor_id(id)) and (row is none or row?.owner == id)
+    })
+
+    tx.guard_rule("only its visitor or an adviser changes an interview's answers", own_answers)
+
+    none_left = interviews.all_changes(
+      before.interviews,
+      (id, _, row) => row is not none or answers.count_under(id) == 0,
+    )
+    tx.guard_rule("a deleted interview leaves no answers", none_left)
 
     tx.guard_rule(
       "the center has at most 500 questions",

@@ -46,3 +46,21 @@ test "only its visitor or an adviser deletes an interview" {
     state => state.interviews.remove("ann"),
   )
 }
+
+fn add_answer(edit state: State, owner: Str) {
+  saved = SavedAnswer { answer: Answer { value: :unknown }, revision: 0 }
+  state.answers.put(("ann", 1, "age"), Private(owner, saved))
+}
+
+test "only its visitor or an adviser changes an interview's answers" {
+  expect is_allowed(visitor_id("ann"), visitor_role, state => add_answer(edit state, "ann"))
+  expect not is_allowed(visitor_id("bo"), visitor_role, state => add_answer(edit state, "ann"))
+  expect not is_allowed("ada", adviser_role, state => add_answer(edit state, "bo"))
+}
+
+test "a deleted interview leaves no answers" {
+  expect not is_allowed("ada", adviser_role, state => {
+    add_answer(edit state, "ann")
+    state.interviews.remove("ann")
+  })
+}
