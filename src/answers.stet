@@ -45,3 +45,7 @@ pub fn Answers.value(self, topic: Topic) -> Value { @given.get(topic)?.value els
 pub fn Answers.range(self, topic: Topic) -> Range {
   if @value(topic) is :number(range) { range } else { Range {} }
 }
+
+pub fn Answers.is_final(self, topic: Topic) -> Bool {
+  @given.get(topic) is some(answer) and answer.is_final
+}

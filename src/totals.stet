@@ -75,7 +75,10 @@ pub fn Total.verdict(self, household: Household, answers: Answers) -> Verdict {
     }
   }
 
-  by_size = @by_size(household, answers)
+  @compare(@by_size(household, @shares(household, answers)))
+}
+
+pub fn Total.compare(self, by_size: [Span?]) -> Verdict {
   var may_pass = false, may_fail = false
   for size in 1..by_size.size {
     invariant every done in 1..size {
@@ -101,10 +104,10 @@ pub fn Total.limit(self, size: Int) -> Int {
 
 // The total for each size that the household may have, or none for a size that it can't have. They
 // are kept apart because someone who may belong brings both their income and a higher limit.
-pub fn Total.by_size(self, household: Household, answers: Answers) -> List<Span?> {
+pub fn Total.by_size(self, household: Household, shares: [Span]) -> List<Span?> {
   claim result.size == max_people + 1
   claim every truth: Truth {
-    if truth.fits(answers) and household.allows(truth) {
+    if household.allows(truth) and @are_shares(shares, household, truth) {
       @covers(result, max_people, household.rule, truth)
     }
   }
@@ -113,7 +116,7 @@ pub fn Total.by_size(self, household: Household, answers: Answers) -> List<Span?
   for done in 0..max_people {
     invariant by_size.size == done + 1
     invariant every truth: Truth {
-      if truth.fits(answers) and household.allows(truth) {
+      if household.allows(truth) and @are_shares(shares, household, truth) {
         @covers(by_size, done, household.rule, truth)
       }
     }
@@ -122,7 +125,7 @@ pub fn Total.by_size(self, household: Household, answers: Answers) -> List<Span?
     if belongs is :no {
       by_size.push(none)
     } else {
-      by_size = with_person(by_size, @share(answers, done + 1), may_stay_out: belongs is :open)
+      by_size = with_person(by_size, shares[done], may_stay_out: belongs is :open)
     }
   }
 
@@ -153,7 +156,26 @@ fn with_person(by_size: [Span?], share: Span, may_stay_out: Bool) -> List<Span?>
   })
 }
 
-// What this person adds to the total, if they're a member.
+// What each person adds to the total, if they're a member.
+pub fn Total.shares(self, household: Household, answers: Answers) -> List<Span> {
+  claim every truth: Truth {
+    if truth.fits(answers) { @are_shares(result, household, truth) }
+  }
+
+  List.filled_by(max_people, at => if household.has(at + 1) is :no {
+    Span {}
+  } else {
+    @share(answers, at + 1)
+  })
+}
+
+spec fn Total.are_shares(self, shares: [Span], household: Household, truth: Truth) -> Bool {
+  shares.size == max_people and every at in 0..max_people {
+    household.members[at] is :no
+      or shares[at].low <= @amount_of(@of.size, truth, at + 1) <= shares[at].high
+  }
+}
+
 fn Total.share(self, answers: Answers, person: Int) -> Span {
   claim every truth: Truth {
     if truth.fits(answers) {
@@ -186,7 +208,7 @@ fn Source.span(self, answers: Answers, person: Int) -> Span {
   }
 }
 
-fn Source.counted(self, amount: Number) -> Int {
+pub fn Source.counted(self, amount: Number) -> Int {
   max(amount.units * @times - @disregard.units, 0) * @percent
 }
 

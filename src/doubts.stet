@@ -1,0 +1,139 @@
+// Finds the topics that keep a program undecided. These are the ones that bear on it. A part that
+// is already decided has no doubts, however little is known about the questions inside it.
+import ./answers { Answers, Topic, applicant }
+import ./households { Household, MemberCount, max_people, people_question, presence }
+import ./programs { Program, Test }
+import ./rules { Rule }
+import ./totals { Span, Total }
+
+// These come in the order of the conditions. Nobody is named who isn't known to live in the home.
+pub fn of_program(program: Program, answers: Answers) -> List<Topic> {
+  claim result.is_empty() or program.status(answers) is :undecided
+
+  if program.status(answers) is not :undecided { return [] }
+
+  household = Household.of(program.household, answers)
+  var topics = Set<Topic>()
+  for condition in program.conditions {
+    if condition.verdict(household, answers) is not :open { continue }
+    for way in condition.any_of { topics.extend(of_test(way, household, answers)) }
+  }
+
+  topics.keys().filter(topic => presence(answers, topic.person else applicant) is :yes)
+}
+
+fn of_test(way: Test, household: Household, answers: Answers) -> List<Topic> {
+  if way.verdict(household, answers) is not :open { return [] }
+  match way {
+    :applicant(rule) => of_rule(rule, answers, applicant)
+    :members(count) => of_count(count, household, answers)
+    :total(total) => of_total(total, household, answers)
+  }
+}
+
+// Whether the rule checks this topic, and the answer has values on both sides of that check.
+spec fn straddles(rule: Rule, answers: Answers, person: Int, topic: Topic) -> Bool {
+  match rule {
+    :number(check) => {
+      range = answers.range(topic)
+      topic == answers.topic(check.question, person)
+        and (range.min < check.min <= range.max or range.min <= check.max < range.max)
+    }
+    :choice(check) => {
+      if topic != answers.topic(check.question, person) { return false }
+      :one_of(options) = answers.value(topic) else return true
+      options.any(option => check.one_of.has(option))
+        and not options.all(option => check.one_of.has(option))
+    }
+    :all_of(parts) | :any_of(parts) | :none_of(parts) => any part in parts {
+      straddles(part, answers, person, topic)
+    }
+  }
+}
+
+fn of_rule(rule: Rule, answers: Answers, person: Int) -> List<Topic> {
+  claim every topic in result { straddles(rule, answers, person, topic) }
+
+  if rule.verdict(answers, person) is not :open { return [] }
+  match rule {
+    :number(check) => [answers.topic(check.question, person)]
+    :choice(check) => [answers.topic(check.question, person)]
+    :all_of(parts) | :any_of(parts) | :none_of(parts) =>
+      parts.flat_map(part => of_rule(part, answers, person))
+  }
+}
+
+fn of_membership(household: Household, answers: Answers, person: Int) -> List<Topic> {
+  if household.has(person) is not :open { return [] }
+
+  var topics = of_rule(household.rule, answers, person)
+  if presence(answers, person) is :open {
+    topics.insert(0, answers.topic(people_question, applicant))
+  }
+
+  topics
+}
+
+fn of_count(count: MemberCount, household: Household, answers: Answers) -> List<Topic> {
+  var topics = List<Topic>()
+  for person in 1..=max_people {
+    if household.has_matching(count.who, answers, person) is :open {
+      topics += of_membership(household, answers, person) + of_rule(count.who, answers, person)
+    }
+  }
+
+  topics
+}
+
+// An amount that was given as a range, and could be narrowed. `width` is how much it may move the
+// total, if it counts.
+data RoughAmount { topic: Topic, person: Int, width: Int, surely_counts: Bool }
+
+fn of_total(total: Total, household: Household, answers: Answers) -> List<Topic> {
+  shares = total.shares(household, answers)
+  size_matters = total.each_extra > 0 or total.at_most.any(limit => limit != total.at_most[0])
+
+  var topics = List<Topic>(), rough = List<RoughAmount>()
+  for person in 1..=max_people {
+    if household.has(person) is :no { continue }
+    if size_matters or shares[person - 1].high > 0 {
+      topics += of_membership(household, answers, person)
+    }
+
+    for source in total.of {
+      (topic, counts) =
+        (answers.topic(source.question, person), source.who.verdict(answers, person))
+      range = answers.range(topic)
+      if counts is :no or source.counted(range.max) == 0 { continue }
+      topics += of_rule(source.who, answers, person)
+
+      width = source.counted(range.max) - source.counted(range.min)
+      if width == 0 { continue }
+      if answers.given.has(topic)
+          and not answers.is_final(topic)
+          and presence(answers, person) is :yes {
+        rough.push(RoughAmount { topic, person, width, surely_counts: counts is :yes })
+      } else {
+        topics.push(topic)
+      }
+    }
+  }
+
+  if not could_settle(rough, total, household, shares) { return topics }
+  topics + rough.sorted_by(amount => -amount.width).map(amount => amount.topic)
+}
+
+// Whether exact figures for the rough amounts could decide the total. If not, it's open for some
+// other reason, such as an income that nobody knows, and precision would be wasted.
+fn could_settle(rough: [RoughAmount], total: Total, household: Household, shares: [Span]) -> Bool {
+  if rough.is_empty() { return false }
+
+  var lowest = copy shares, highest = copy shares
+  for amount in rough {
+    lowest[amount.person - 1].high -= amount.width
+    if amount.surely_counts { highest[amount.person - 1].low += amount.width }
+  }
+
+  total.compare(total.by_size(household, lowest)) is :yes
+    or total.compare(total.by_size(household, highest)) is :no
+}

@@ -1,0 +1,72 @@
+import ./answers { Number, Value }
+import ./samples { at_least, between, exactly, food_aid, is_among, needing, option, said }
+import ./totals { Source }
+
+// Each topic is written as "age 2", or as "people" for the household's.
+fn doubts(program: Program, entries: [(Str, Int, Value)]) -> Text {
+  of_program(program, said(entries))
+    .map(topic => if topic.person is some(person) {
+      "{topic.question} {person}"
+    } else {
+      topic.question
+    })
+    .join(", ")
+}
+
+const flat_limit = Total {
+  of: [Source { question: "wages" }, Source { question: "pension", disregard: 50 }],
+  at_most: [1000],
+}
+
+fn income_doubts(wages: Value, pension: Value) -> Text {
+  doubts(needing([:total(flat_limit)]), [
+    ("people", 1, exactly(1)),
+    ("wages", 1, wages),
+    ("pension", 1, pension),
+  ])
+}
+
+test "at first, only the applicant is known to be there to ask about" {
+  expect doubts(food_aid(), []) == "resident, wages 1, pension 1, people, age 1"
+}
+
+test "a program that's ruled out has no doubts, and nor has a condition that's met" {
+  expect doubts(food_aid(), [("resident", 1, option("no"))]) == ""
+  expect doubts(food_aid(), [("age", 1, between(60, 90))]) == "resident"
+}
+
+test "a range is in doubt only if it straddles a limit" {
+  program = needing([:applicant(:all_of([at_least("age", 60), is_among("resident", ["yes"])]))])
+  expect doubts(program, [("age", 1, between(59, 70))]) == "age 1, resident"
+  expect doubts(program, [("age", 1, between(60, 70))]) == "resident"
+}
+
+test "ranges whose sum straddles the limit are in doubt, the widest first" {
+  expect income_doubts(between(500, 600), between(100, 700)) == "pension 1, wages 1"
+  expect income_doubts(between(500, 600), between(100, 450)) == ""
+}
+
+test "beside an unknown income, a range is in doubt only if it may be too much by itself" {
+  expect income_doubts(between(500, 1000), :unknown) == "pension 1"
+  expect income_doubts(between(500, 1001), :unknown) == "pension 1, wages 1"
+}
+
+test "a range that is wholly disregarded isn't in doubt" {
+  expect income_doubts(between(900, 1100), between(0, 50)) == "wages 1"
+}
+
+test "someone with no income matters only to a limit that depends on the household's size" {
+  (each_extra, expected): (Number, Str) = each((0, "wages 1"), (100, "shares_meals 2, wages 1"))
+  program = Program {
+    ..needing([:total(Total { ..flat_limit, each_extra })]),
+    household: is_among("shares_meals", ["yes"]),
+  }
+
+  expect expected == doubts(program, [
+    ("people", 1, exactly(2)),
+    ("wages", 1, between(900, 1200)),
+    ("pension", 1, exactly(0)),
+    ("wages", 2, exactly(0)),
+    ("pension", 2, exactly(0)),
+  ])
+}
