@@ -8,17 +8,19 @@ import server/rules
 import server/verbs { Verbs }
 import ./access
 import ./answer_sheets
-import ./answers { Answer, Topic, Value }
+import ./answers { Answer, Answers, Topic, Value }
 import ./households { max_people }
-import ./questions { Id }
+import ./interviewer { Choice }
+import ./questions { Id, Kind }
 import ./replies { Reply }
-import ./state { Interview, database }
+import ./state { Interview, State, database }
 
 pub fn add_routes(edit router: http.Router<Text>) {
   router.write("POST /interviews", begin)
   router.read("GET /interviews", list)
   router.write("DELETE /interviews/:id", delete)
 
+  router.read("GET /interviews/:id/next", show_next)
   router.read("GET /interviews/:id/answers", list_answers)
   router.write("POST /interviews/:id/answers", give_answer)
   router.write("DELETE /interviews/:id/answers/:question", withdraw_answer)
@@ -63,6 +65,40 @@ fn delete(caller: SignedIn<Text>, request: Request, id: Str) -> Response {
     _ = state.answers.remove_range(:under(interview.owner))
     http.empty(204)
   })
+}
+
+data Prompt {
+  question: Text,
+  person: Int?,
+  text: Text,
+  kind: Kind,
+  unit: Text?,
+  narrow: Value?,  // the earlier answer, if the visitor is asked to be more precise
+  bears_on: List<Text>,
+}
+
+data Next is Json { done: Bool, ask: Prompt? }
+
+fn show_next(caller: SignedIn<Text>, request: Request, id: Str) -> Next {
+  database.read(request, state => {
+    ask = next_prompt(state, answer_sheets.load(state, access.to_read(state, caller, id)))
+    Next { done: ask is none, ask }
+  })
+}
+
+fn next_prompt(state: State, answers: Answers) -> Prompt? {
+  ids = state.programs.all().keys()
+  Choice { topic, programs } = try interviewer.choose(state.programs.all().values(), answers)
+  question = state.question(topic.question) else panic("a program's questions can't be deleted")
+  Prompt {
+    question: topic.question,
+    person: topic.person,
+    text: question.text,
+    kind: question.kind,
+    unit: question.unit,
+    narrow: answers.given.get(topic)?.value,
+    bears_on: programs.map(at => ids[at]),
+  }
 }
 
 data GivenAnswer { question: Text, person: Int?, answer: Value, is_final: Bool }

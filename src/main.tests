@@ -189,3 +189,29 @@ test "an answer outlasts a new wording of its question, but not a new unit" {
     expect ann.answers().int_at("answers.size") == 0
   })
 }
+
+// Expects to be asked this next, replies, and returns the prompt.
+fn Visitor.is_asked(self, question: Str, reply: Str, person: Int? = none) -> Reply {
+  prompt = @client.get("{@path}/next")
+  expect prompt.text_at("ask.question") == question
+  if person is some(number) { expect prompt.int_at("ask.person") == number }
+  expect @say(question, reply, person) == 204
+  prompt
+}
+
+test "an interview asks only what it needs, and for precision only at a limit" {
+  with_server(() => {
+    enter_catalog()
+    ann = arrive("ann")
+    expect ann.is_asked("resident", `"yes"`).json_at("ask.bears_on") == `["food"]`
+    _ = ann.is_asked("wages", `{"range":{"min":700,"max":950}}`, 1)
+    _ = ann.is_asked("pension", `{"exactly":100}`, 1)
+    _ = ann.is_asked("people", `{"exactly":2}`)
+    _ = ann.is_asked("shares_meals", `"no"`, 2)
+    _ = ann.is_asked("age", `{"range":{"min":30,"max":49}}`, 1)
+
+    again = ann.is_asked("wages", `{"range":{"min":700,"max":900}}`, 1)
+    expect again.json_at("ask.narrow") == `{"range":{"min":700.00,"max":950.00}}`
+    expect ann.client.get("{ann.path}/next").body == `{"done":true}`
+  })
+}

@@ -1,0 +1,75 @@
+// Chooses what to ask next.
+import ./answers { Answers, Topic }
+import ./doubts
+import ./programs { Program }
+
+// `programs` has the positions of those that the topic bears on.
+pub data Choice { topic: Topic, programs: List<Int> }
+
+// Returns none when there's nothing left that the visitor could usefully say.
+pub fn choose(programs: [Program], answers: Answers) -> Choice? {
+  // Nobody is asked something for nothing, or again after saying that they don't know.
+  claim if result is some(choice) {
+    not answers.is_final(choice.topic) and any program in programs {
+      program.status(answers) is :undecided and bears_on(choice.topic, program, answers)
+    }
+  }
+
+  // No other question bears on more programs, and the interview goes on while any bears on one.
+  claim every other: Topic {
+    most = if result is some(choice) { reach(choice.topic, programs, answers) } else { 0 }
+    answers.is_final(other) or reach(other, programs, answers) <= most
+  }
+
+  open = programs.map(program => Set.of(doubts.of_program(program, answers)))
+  prove every topic: Topic {
+    every at in 0..open.size {
+      open[at].has(topic) == bears_on(topic, programs[at], answers)
+    }
+  }
+
+  prove every topic: Topic { tally(topic, open) == reach(topic, programs, answers) }
+  best = try most_common(open, answers)
+
+  var positions = List<Int>()
+  for at, topics in open {
+    if topics.has(best) { positions.push(at) }
+  }
+
+  Choice { topic: best, programs: positions }
+}
+
+fn most_common(open: [Set<Topic>], answers: Answers) -> Topic? {
+  claim if result is some(best) {
+    not answers.is_final(best) and any topics in open { topics.has(best) }
+  }
+
+  claim every other: Topic {
+    answers.is_final(other)
+      or tally(other, open) <= if result is some(best) { tally(best, open) } else { 0 }
+  }
+
+  var candidates = Set<Topic>()
+  for done, topics in open {
+    invariant every topic: Topic {
+      candidates.has(topic) == any at in 0..done { open[at].has(topic) }
+    }
+
+    candidates.add_all(topics)
+  }
+
+  // In a tie, a new question goes first, since its answer may make precision unnecessary.
+  candidates.keys()
+    .filter(topic => not answers.is_final(topic))
+    .min_by(topic => (-tally(topic, open), answers.given.has(topic)))
+}
+
+fn tally(topic: Topic, open: [Set<Topic>]) -> Int { open.count(topics => topics.has(topic)) }
+
+spec fn bears_on(topic: Topic, program: Program, answers: Answers) -> Bool {
+  doubts.of_program(program, answers).has(topic)
+}
+
+spec fn reach(topic: Topic, programs: [Program], answers: Answers) -> Int {
+  programs.count(program => bears_on(topic, program, answers))
+}

@@ -1,0 +1,36 @@
+import ./answers { Value }
+import ./samples { at_least, between, exactly, is_among, needing, option, said }
+
+fn next(entries: [(Str, Int, Value)]) -> Text {
+  programs = [
+    needing([:applicant(at_least("age", 18))]),
+    needing([:applicant(is_among("resident", ["yes"])), :applicant(at_least("age", 60))]),
+    needing([:applicant(at_least("age", 65))]),
+  ]
+  choice = choose(programs, said(entries)) else return "done"
+  "{choice.topic.question} {choice.programs}"
+}
+
+test "the question that bears on the most undecided programs is asked" {
+  expect next([]) == "age [0, 1, 2]"
+  expect next([("age", 1, between(50, 70))]) == "age [1, 2]"
+  expect next([("resident", 1, option("no"))]) == "age [0, 2]"
+}
+
+test "in a tie, a new question comes before narrowing" {
+  expect next([("age", 1, between(60, 70))]) == "resident [1]"
+  rough_first =
+    needing([:applicant(at_least("age", 65)), :applicant(is_among("resident", ["yes"]))])
+  expect choose([rough_first], said([("age", 1, between(60, 70))]))?.topic
+    == Topic { question: "resident" }
+}
+
+test "what the visitor doesn't know isn't asked again" {
+  expect next([("age", 1, :unknown)]) == "resident [1]"
+  expect next([("age", 1, :unknown), ("resident", 1, option("yes"))]) == "done"
+}
+
+test "nothing is asked once every program is decided" {
+  expect next([("age", 1, between(30, 50))]) == "done"
+  expect choose([], said([])) is none
+}
