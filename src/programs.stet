@@ -13,10 +13,15 @@ pub type Test = applicant(Rule) | members(MemberCount) | total(Total)
 // A condition is met if any one of its tests is.
 pub data Condition { text: Wording, any_of: List<Test> }
 
+// It's needed if the applicant meets `when`. With `for_each`, it's needed for each member who meets
+// that rule, and not at all if none does.
+pub data Document { name: Wording, when: Rule = rules.everyone, for_each: Rule? = none }
+
 pub data Program {
   name: Wording,
   household: Rule = rules.everyone,  // who belongs, apart from the applicant
   conditions: List<Condition>,
+  documents: List<Document> = [],
 }
 
 pub Program is Json

@@ -38,6 +38,11 @@ pub fn check_program(program: Program, questions: Map<Text, Question>) {
     for way in condition.any_of { checker.check_test(way) }
   }
 
+  for document in program.documents {
+    checker.check_rule(document.when)
+    if document.for_each is some(who) { checker.check_rule(who) }
+  }
+
   // Only answers may rule a program out.
   if program.status(Answers {}) is :ruled_out { fail Flaw.never_met }
 }

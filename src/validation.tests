@@ -1,3 +1,4 @@
+import ./programs { Document }
 import ./samples { at_least, food_aid, is_among, needing, sample_questions }
 import ./totals { Source, Total }
 
@@ -38,4 +39,11 @@ test "a program's size and depth are limited" {
   for _ in 1..8 { rule = :all_of([rule]) }
   check_rule(rule)
   expect check_rule(:all_of([rule])) fails Flaw.too_large
+}
+
+test "a document's rules are checked too" {
+  rule = at_least("height", 1)
+  document = each(Document { name: "ID", when: rule }, Document { name: "ID", for_each: rule })
+  program = Program { ..food_aid(), documents: [document] }
+  expect check_program(program, sample_questions()) fails Flaw.no_such_question("height")
 }
