@@ -1,0 +1,111 @@
+// Says, for an adviser, why a test is met, unmet or still open.
+import ./answers { Answers, Number, Range, applicant }
+import ./households { Household, MemberCount, max_people }
+import ./programs { Test }
+import ./rules { Rule }
+import ./totals { Total }
+
+pub fn explain(way: Test, household: Household, answers: Answers) -> Text {
+  match way {
+    :applicant(rule) => explain_rule(rule, answers)
+    :members(count) => explain_count(count, household, answers)
+    :total(total) => explain_total(total, household, answers)
+  }
+}
+
+fn explain_rule(rule: Rule, answers: Answers) -> Text {
+  var text = "Needs {describe(rule)}."
+  for question in Set.of(deciding_questions(rule, answers)) {
+    said = match answers.given.get(answers.topic(question, applicant))?.value {
+      none => "not given yet"
+      some(:unknown) => "not known"
+      some(:number(range)) => describe_range(range)
+      some(:one_of(options)) => options.join(" or ")
+    }
+
+    text += " The answer to {question} is {said}."
+  }
+
+  text
+}
+
+// The questions whose answers led to the rule's verdict, or keep it open.
+fn deciding_questions(rule: Rule, answers: Answers) -> List<Text> {
+  match rule {
+    :number(check) => [check.question]
+    :choice(check) => [check.question]
+    :all_of(parts) | :any_of(parts) | :none_of(parts) => {
+      verdict = rule.verdict(answers, applicant)
+      deciding = if rule is :none_of(_) { verdict.opposite() } else { verdict }
+      parts
+        .filter(part => part.verdict(answers, applicant) == deciding)
+        .flat_map(part => deciding_questions(part, answers))
+    }
+  }
+}
+
+fn explain_count(count: MemberCount, household: Household, answers: Answers) -> Text {
+  wanted = if count.max == max_people {
+    "at least {count.min}"
+  } else {
+    from_to("{count.min}", "{count.max}")
+  }
+
+  who = if count.who == rules.everyone { "" } else { " with {describe(count.who)}" }
+  (fewest, most) = count.bounds(household, answers)
+  "Needs {wanted} in the household{who}. The count is {from_to("{fewest}", "{most}")}."
+}
+
+// If the household's size is open, this shows the smallest and the largest that it may be.
+fn explain_total(total: Total, household: Household, answers: Answers) -> Text {
+  var cases = List<Text>()
+  for size, possible in total.by_size(household, total.shares(household, answers)) {
+    span = possible else continue
+    is_unbounded = span.high >= smallest_unbounded(total)
+    counted = if is_unbounded {
+      "at least {money(span.low)}"
+    } else {
+      from_to(money(span.low), money(span.high))
+    }
+
+    cases.push(
+      "For a household of {size}, the total is {counted} and the limit is {money(total.limit(size))}."
+    )
+  }
+
+  if cases.size > 2 { cases.remove_range(1, cases.size - 1) }
+  sources = Set.of(total.of.map(source => source.question)).keys()
+  "Counts {sources.join(", ")}. {cases.join(" ")}"
+}
+
+// An amount with no upper end goes up to the largest Number, which would look like a real figure.
+fn smallest_unbounded(total: Total) -> Int {
+  total.of.map(source => source.counted(Range {}.max)).min() else panic("a total has a source")
+}
+
+fn describe(rule: Rule) -> Text {
+  match rule {
+    :number(check) => "{check.question} {describe_range(Range { min: check.min, max: check.max })}"
+    :choice(check) => "{check.question} {check.one_of.join(" or ")}"
+    :all_of(parts) => "all of ({parts.map(describe).join("; ")})"
+    :any_of(parts) => "any of ({parts.map(describe).join("; ")})"
+    :none_of(parts) => "none of ({parts.map(describe).join("; ")})"
+  }
+}
+
+fn describe_range(range: Range) -> Text {
+  if range.max == (Range {}).max { return "at least {plain(range.min)}" }
+  from_to(plain(range.min), plain(range.max))
+}
+
+fn from_to(low: Str, high: Str) -> Text {
+  if low == high { low } else { "{low} to {high}" }
+}
+
+fn plain(number: Number) -> Text { number.text().without_trailing_zeros() }
+
+type ExactMoney = Decimal(4)
+
+fn money(hundredths_of_cents: Int) -> Text {
+  ExactMoney.units(hundredths_of_cents).text().without_trailing_zeros()
+}
