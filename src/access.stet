@@ -25,6 +25,10 @@ pub fn to_read(state: State, caller: http.SignedIn<Text>, interview: Str) -> Rea
   admit(state, caller.id, caller.role, interview)
 }
 
+pub fn to_advise(state: State, adviser: http.Staff<Text>, interview: Str) -> Reader {
+  admit(state, adviser.id, adviser.role, interview)
+}
+
 pub fn to_change(state: State, tx: Tx, interview: Str) -> Reader {
   admit(state, tx.user_id, tx.role, interview)
 }

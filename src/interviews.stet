@@ -13,11 +13,13 @@ import ./households { max_people }
 import ./interviewer { Choice }
 import ./questions { Id, Kind }
 import ./replies { Reply }
+import ./reports { Report }
 import ./state { Interview, State, database }
 
 pub fn add_routes(edit router: http.Router<Text>) {
   router.write("POST /interviews", begin)
   router.read("GET /interviews", list)
+  router.read("GET /interviews/:id/report", show_report)
   router.write("DELETE /interviews/:id", delete)
 
   router.read("GET /interviews/:id/next", show_next)
@@ -55,6 +57,12 @@ fn list(_: Staff<Text>, request: Request, wanted: Wanted) -> Listing {
     })
 
     Listing { interviews: page.items, next: page.next }
+  })
+}
+
+fn show_report(adviser: Staff<Text>, request: Request, id: Str) -> Report {
+  database.read(request, state => {
+    Report.of(state.all_programs(), answer_sheets.load(state, access.to_advise(state, adviser, id)))
   })
 }
 

@@ -14,7 +14,7 @@ import ./interviews
 import ./state { adviser_role, database }
 
 // Saved answers can only be read by someone whom `access.admit` has let in.
-claim never uses private_rows.read_as except [access.to_read, access.to_change]
+claim never uses private_rows.read_as except [access.to_read, access.to_advise, access.to_change]
 
 fn add_routes(edit router: http.Router<Text>) {
   catalog.add_routes(edit router)

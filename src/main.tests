@@ -1,8 +1,8 @@
 // These tests run the real server on a simulated network, disk and clock.
 import json
 import server/scenarios { Reply, TestClient, anonymous, as_user, kill, start, wait }
-import ./programs { Program }
-import ./samples { food_aid, sample_questions }
+import ./programs { Document, Program }
+import ./samples { at_least, food_aid, needing, sample_questions }
 
 with scenarios
 
@@ -213,5 +213,46 @@ test "an interview asks only what it needs, and for precision only at a limit" {
     again = ann.is_asked("wages", `{"range":{"min":700,"max":900}}`, 1)
     expect again.json_at("ask.narrow") == `{"range":{"min":700.00,"max":950.00}}`
     expect ann.client.get("{ann.path}/next").body == `{"done":true}`
+  })
+}
+
+test "the report follows the answers, and any change to a program" {
+  with_server(() => {
+    enter_catalog()
+    ann = arrive("ann")
+    expect ann.say("resident", `"yes"`) == 204 and ann.say("people", `{"exactly":1}`) == 204
+    expect ann.say("age", `{"exactly":40}`, 1) == 204
+      and ann.say("wages", `{"exactly":900}`, 1) == 204
+    expect ann.say("pension", `"dont_know"`, 1) == 204
+    expect ann.client.get("{ann.path}/next").body == `{"done":true}`
+
+    path = "{ann.path}/report"
+    expect ann.client.get(path).status() == 403
+    expect adviser().get(path).json_at("undecided.0.to_find_out")
+      == `[{"question":"pension","person":1}]`
+
+    expect ann.say("pension", `{"range":{"max":100}}`, 1) == 204
+    with_id = Program { ..food_aid(), documents: [Document { name: "Photo ID" }] }
+    expect adviser().put("/programs/food", json.encode_deep(with_id)).status() == 200
+    matched = adviser().get(path)
+    expect matched.text_at("likely.0.id") == "food" and matched.json_at("likely.0.members") == "[1]"
+    expect matched.text_at("documents.0.name") == "Photo ID"
+
+    expect ann.say("pension", `{"exactly":100.01}`, 1) == 204
+    refused = adviser().get(path)
+    expect refused.text_at("ruled_out.0.conditions.1.met") == "no"
+    expect refused.contains("the total is 1000.01 and the limit is 1000.")
+    expect refused.int_at("likely.size") == 0 and refused.int_at("documents.size") == 0
+  })
+}
+
+test "undecided programs come with the nearest first" {
+  with_server(() => {
+    enter_catalog()
+    transit = needing([:applicant(at_least("age", 65))])
+    expect adviser().put("/programs/transit", json.encode_deep(transit)).status() == 201
+    report = adviser().get("{arrive("ann").path}/report")
+    expect report.text_at("undecided.0.id") == "transit"
+      and report.text_at("undecided.1.id") == "food"
   })
 }

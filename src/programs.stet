@@ -28,7 +28,6 @@ pub Program is Json
 
 // A match is only likely, since nobody has checked the answers.
 pub type Status = likely | undecided | ruled_out
-pub Status is Json
 
 pub spec fn Test.holds(self, household: Rule, truth: Truth) -> Bool {
   match self {
