@@ -1,5 +1,8 @@
 // These tests run the real server on a simulated network, disk and clock.
 import json
+import tasks
+import server/access_test { Customer }
+import server/request_search
 import server/scenarios { Reply, TestClient, anonymous, as_user, kill, start, wait }
 import ./programs { Document, Program }
 import ./samples { at_least, food_aid, needing, sample_questions }
@@ -255,4 +258,94 @@ test "undecided programs come with the nearest first" {
     expect report.text_at("undecided.0.id") == "transit"
       and report.text_at("undecided.1.id") == "food"
   })
+}
+
+test "an answer about someone can't slip past their removal" {
+  with_server(() => {
+    enter_catalog()
+    ann = arrive("ann")
+    statuses = simulate(only: [], () => tasks.map_index(2, i => {
+      if i == 0 { ann.say("people", `{"exactly":1}`) } else { ann.say("age", `{"exactly":9}`, 2) }
+    }))
+
+    expect statuses[0] == 204 and ann.answers().int_at("answers.size") == 1
+  })
+}
+
+test "when one adviser deletes a question as another uses it, only one succeeds" {
+  with_server(() => {
+    expect adviser().put("/questions/age", age).status() == 201
+    transit = json.encode_deep(needing([:applicant(at_least("age", 65))]))
+    statuses = simulate(only: [], () => tasks.map_index(2, i => {
+      reply = if i == 0 {
+        adviser().delete("/questions/age")
+      } else {
+        adviser().put("/programs/transit", transit)
+      }
+
+      reply.status()
+    }))
+
+    expect statuses == [204, 400] or statuses == [409, 201]
+  })
+}
+
+test "whatever fails, an acknowledged answer is kept and a retry doesn't save it twice" {
+  with_server(() => {
+    enter_catalog()
+    ann = arrive("ann")
+    bodies = [
+      `{"question":"resident","answer":"yes"}`,
+      `{"question":"people","answer":"dont_know"}`,
+    ]
+    replies =
+      simulate(() => tasks.map_index(2, i => ann.client.post("{ann.path}/answers", bodies[i])))
+
+    saved = ann.answers()
+    for i, question in ["resident", "people"] {
+      if replies[i].end is :status(204) { expect saved.contains(question) }
+      expect ann.client.post("{ann.path}/answers", bodies[i]).status() == 204
+    }
+
+    expect ann.answers().int_at("answers.size") == 2
+  })
+}
+
+fn with_catalog(scenario: fn()) {
+  with_server(() => {
+    enter_catalog()
+    scenario()
+  })
+}
+
+fn set_up_visitor(name: Str) -> Customer {
+  visitor = arrive(name)
+  expect visitor.say("age", `{"exactly":40}`, 1) == 204
+  expect visitor.client.delete("{visitor.path}/answers/age?person=1").status() == 204
+  for reply in [
+    `"dont_know"`,
+    `{"one_of":["yes","no"]}`,
+    `"cant_narrow"`,
+    `{"option":"no"}`,
+    `"no"`,
+    `"yes"`,
+  ] {
+    expect visitor.say("resident", reply) == 204
+  }
+
+  expect visitor.say("wages", `{"range":{"min":800,"max":1200}}`, 1) == 204
+  Customer {
+    people: [visitor.client],
+    staff: [adviser()],
+    staff_only: ["/questions/*", "/programs/*", "GET /interviews", "GET /interviews/:id/report"],
+  }
+}
+
+test "each route keeps visitors apart, and out of what's for advisers" {
+  set_time_limit(5m)
+  access_test.run(with_catalog, set_up_visitor)
+}
+
+test "no sequence of requests breaks a rule" (seed: request_search.Seed) {
+  request_search.run(with_catalog, seed, set_up_visitor)
 }
