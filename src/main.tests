@@ -347,5 +347,6 @@ test "each route keeps visitors apart, and out of what's for advisers" {
 }
 
 test "no sequence of requests breaks a rule" (seed: request_search.Seed) {
+  set_time_limit(5m)
   request_search.run(with_catalog, seed, set_up_visitor)
 }

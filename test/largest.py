@@ -1,0 +1,96 @@
+#!/usr/bin/env python3
+"""Runs the built server with the largest catalog and the largest home, and through a kill."""
+import http.client
+import json
+import os
+import subprocess
+import time
+from concurrent.futures import ThreadPoolExecutor
+
+ADVISER = "a-token-for-this-script"
+QUESTIONS, PROGRAMS, PEOPLE = 500, 200, 30
+
+
+def start():
+    settings = {**os.environ, "ADVISER_TOKENS": f"ada:{ADVISER}"}
+    with open("server.log", "a") as log:
+        server = subprocess.Popen(
+            [os.environ["PROGRAM"]], env=settings, stdout=subprocess.PIPE, stderr=log
+        )
+    assert server.stdout.readline(), "the server didn't start"
+    return server
+
+
+def call(method, path, body=None, token=ADVISER):
+    connection = http.client.HTTPConnection("127.0.0.1", int(os.environ["PORT"]), timeout=60)
+    headers = {"authorization": f"Bearer {token}", "content-type": "application/json"}
+    connection.request(method, path, body and json.dumps(body), headers)
+    reply = connection.getresponse()
+    text = reply.read()
+    connection.close()
+    assert reply.status < 300, (method, path, reply.status, text)
+    return json.loads(text) if text else None
+
+
+def timed(method, path, *rest):
+    began = time.monotonic()
+    result = call(method, path, *rest)
+    print(f"{time.monotonic() - began:.2f} s  {method} {path}")
+    return result
+
+
+def income(unit):
+    return {"text": "How much?", "about": "person", "kind": "money", "unit": unit}
+
+
+def program(number):
+    """Means tests cost the most, and 99 of them is as many as fit."""
+    def condition(at):
+        source = {"question": f"q{(number * 99 + at) % QUESTIONS}"}
+        total = {"of": [source], "at_most": [100], "each_extra": 100}
+        return {"text": "Low income", "any_of": [{"total": total}]}
+
+    return {
+        "name": f"Program {number}",
+        "household": {"number": {"question": "q0", "max": 100}},
+        "conditions": [condition(at) for at in range(99)],
+        "documents": [{"name": "Photo ID"}],
+    }
+
+
+def answer_everything(path, token, person):
+    for at in range(QUESTIONS):
+        rough = {"question": f"q{at}", "person": person, "answer": {"range": {"max": 200}}}
+        call("POST", f"{path}/answers", rough, token)
+
+
+server = start()
+try:
+    for at in range(QUESTIONS):
+        call("PUT", f"/questions/q{at}", income("a month"))
+    for at in range(PROGRAMS):
+        call("PUT", f"/programs/p{at}", program(at))
+
+    interview = call("POST", "/interviews")
+    path, token = f"/interviews/{interview['id']}", interview["token"]
+    call("POST", f"{path}/answers", {"question": "people", "answer": {"exactly": PEOPLE}}, token)
+    with ThreadPoolExecutor(10) as pool:
+        list(pool.map(lambda person: answer_everything(path, token, person), range(1, PEOPLE + 1)))
+
+    server.kill()
+    server.wait()
+    server = start()
+
+    assert len(timed("GET", "/programs")) == PROGRAMS
+    assert len(timed("GET", f"{path}/answers", None, token)["answers"]) == QUESTIONS * PEOPLE + 1
+    ask = timed("GET", f"{path}/next", None, token)["ask"]
+    assert ask["question"] == "q0" and "narrow" in ask and len(ask["bears_on"]) == PROGRAMS
+    report = timed("GET", f"{path}/report")
+    assert len(report["undecided"]) == PROGRAMS and len(report["documents"]) == 1
+    timed("PUT", "/questions/q0", income("a week"))
+    timed("DELETE", path, None, token)
+
+    server.terminate()
+    assert server.wait(30) == 0, "the server didn't stop cleanly"
+finally:
+    server.kill()
