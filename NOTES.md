@@ -16,3 +16,30 @@
 4. I'm asked to narrow a range only when it straddles a limit.
 5. My list has every document that a program still open to me may need, and has it once.
 6. Only I and the advisers can see or change my answers, and only advisers can change the programs.
+
+## Other rules that a user would notice
+- A question bears on a program if a check that's still open reads it, inside a test and a condition
+  that are still open. That doesn't promise that its answer will tip the result.
+- Checks are judged one by one. So "under 18, or 18 and over" stays open until the age is on one side.
+- In a tie, a new question goes before narrowing, and then they go by program id and by condition.
+  Within a total, the range that moves it most is narrowed first.
+- The ranges in a total are narrowed only if exact figures for them could decide it. So they wait
+  while another income is unknown, unless they may be too much by themselves.
+- A question isn't asked again after "dont_know" or "cant_narrow", so an interview can end with
+  programs undecided. Any question can still be answered later, whether or not it was asked.
+- "dont_know" replaces an earlier answer, even a range.
+- Nobody is asked about, or named in a report, until they're known to live in the home. With "2 to 4
+  people", the third and the fourth still count as possible members, about whom nothing is assumed.
+- Lowering the number of people deletes the answers about those beyond it.
+- A change to a program applies at once to every interview.
+- Deleting a question, or changing anything but its text, voids the answers to it. That's refused
+  with 409 if a program would no longer fit its questions. Only the text of `people` can change.
+- A program is refused if it would be ruled out with no answers, or if one of its checks accepts
+  every answer.
+- Documents are the same if their names differ only in case or in the spaces around them.
+- Limits include their ends. Numbers go from 0 to 1,000,000,000, with at most two decimal places, so
+  a loss is entered as 0. Nothing is rounded.
+- A home has at most 30 people. The center has at most 500 questions and 200 programs, and a program
+  at most 200 tests and rules, nested 8 deep. A choice has at most 50 options, and a total 50 sources.
+- An id is 1 to 64 of a-z, 0-9, _ and -. A text is at most 500 bytes, and a request's body 64 KiB.
+- One address may start 600 interviews an hour.
