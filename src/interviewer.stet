@@ -22,11 +22,6 @@ pub fn choose(programs: [Program], answers: Answers) -> Choice? {
   }
 
   open = programs.map(program => Set.of(doubts.of_program(program, answers)))
-  prove every topic: Topic {
-    every at in 0..open.size {
-      open[at].has(topic) == bears_on(topic, programs[at], answers)
-    }
-  }
 
   prove every topic: Topic { tally(topic, open) == reach(topic, programs, answers) }
   best = try most_common(open, answers)

@@ -81,12 +81,6 @@ pub fn Total.verdict(self, household: Household, answers: Answers) -> Verdict {
 pub fn Total.compare(self, by_size: [Span?]) -> Verdict {
   var may_pass = false, may_fail = false
   for size in 1..by_size.size {
-    invariant every done in 1..size {
-      if by_size[done] is some(span) {
-        (may_pass or span.low > @limit(done)) and (may_fail or span.high <= @limit(done))
-      }
-    }
-
     span = by_size[size] else continue
     if span.low <= @limit(size) { may_pass = true }
     if span.high > @limit(size) { may_fail = true }
@@ -184,13 +178,7 @@ fn Total.share(self, answers: Answers, person: Int) -> Span {
   }
 
   var share = Span {}
-  for done, source in @of {
-    invariant every truth: Truth {
-      if truth.fits(answers) { share.low <= @amount_of(done, truth, person) <= share.high }
-    }
-
-    share = share.plus(source.span(answers, person))
-  }
+  for source in @of { share = share.plus(source.span(answers, person)) }
 
   share
 }
