@@ -37,9 +37,14 @@ fn deciding_questions(rule: Rule, answers: Answers) -> List<Text> {
     :all_of(parts) | :any_of(parts) | :none_of(parts) => {
       verdict = rule.verdict(answers, applicant)
       deciding = if rule is :none_of(_) { verdict.opposite() } else { verdict }
-      parts
-        .filter(part => part.verdict(answers, applicant) == deciding)
-        .flat_map(part => deciding_questions(part, answers))
+      var found = List<Text>()
+      for part in parts {
+        if part.verdict(answers, applicant) == deciding {
+          found += deciding_questions(part, answers)
+        }
+      }
+
+      found
     }
   }
 }
