@@ -20,23 +20,33 @@ pub fn sign_in(advisers: config.Tokens, request: http.SignInRequest) -> auth.Sig
   })
 }
 
+pub spec fn may_open(user_id: Str, role: Int, interview: Str) -> Bool {
+  role >= adviser_role or user_id == visitor_id(interview)
+}
+
 // Each of these returns the right to an interview, whose id is the Reader's owner.
 pub fn to_read(state: State, caller: http.SignedIn<Text>, interview: Str) -> Reader {
+  claim if succeeds { may_open(caller.id, caller.role, result.owner) }
+
   admit(state, caller.id, caller.role, interview)
 }
 
 pub fn to_advise(state: State, adviser: http.Staff<Text>, interview: Str) -> Reader {
+  claim if succeeds { may_open(adviser.id, adviser.role, result.owner) }
+
   admit(state, adviser.id, adviser.role, interview)
 }
 
 pub fn to_change(state: State, tx: Tx, interview: Str) -> Reader {
+  claim if succeeds { may_open(tx.user_id, tx.role, result.owner) }
+
   admit(state, tx.user_id, tx.role, interview)
 }
 
 // Someone else's interview gets 404, as if it didn't exist.
 fn admit(state: State, user_id: Str, role: Int, interview: Str) -> Reader {
   claim if succeeds {
-    result.owner == interview and (role >= adviser_role or user_id == visitor_id(interview))
+    result.owner == interview and may_open(user_id, role, interview)
   }
 
   is_allowed = role >= adviser_role or user_id == visitor_id(interview)
