@@ -24,12 +24,16 @@
 - In a tie, a new question goes before narrowing, and then they go by program id and by condition.
   Within a total, the range that moves it most is narrowed first.
 - The ranges in a total are narrowed only if exact figures for them could decide it. So they wait
-  while another income is unknown, unless they may be too much by themselves.
+  while another income is unknown, unless they may be too much by themselves. An amount that may not
+  count is narrowed only if the total would still be open if it did.
+- The number of people bears on a total only if one more person could take it across its limit. For
+  that, a total is taken to be any amount from its least to its most for the household's size.
 - A question isn't asked again after "dont_know" or "cant_narrow", so an interview can end with
   programs undecided. Any question can still be answered later, whether or not it was asked.
 - "dont_know" replaces an earlier answer, even a range.
 - Nobody is asked about, or named in a report, until they're known to live in the home. With "2 to 4
-  people", the third and the fourth still count as possible members, about whom nothing is assumed.
+  people", the third and the fourth still count as possible members, about whom nothing is assumed
+  but that there's no fourth without a third.
 - Lowering the number of people deletes the answers about those beyond it.
 - A change to a program applies at once to every interview.
 - Deleting a question, or changing anything but its text, voids the answers to it. That's refused

@@ -2,6 +2,7 @@
 // is already decided has no doubts, however little is known about the questions inside it.
 import ./answers { Answers, Topic, applicant }
 import ./households { Household, MemberCount, max_people, people_question, presence }
+import ./narrowing { RoughAmount }
 import ./programs { Program, Test }
 import ./rules { Rule }
 import ./totals { Span, Total }
@@ -64,20 +65,14 @@ fn of_rule(rule: Rule, answers: Answers, person: Int) -> List<Topic> {
 }
 
 fn of_membership(household: Household, answers: Answers, person: Int) -> List<Topic> {
-  if household.has(person) is not :open { return [] }
-
-  var topics = of_rule(household.rule, answers, person)
-  if presence(answers, person) is :open {
-    topics.insert(0, answers.topic(people_question, applicant))
-  }
-
-  topics
+  if household.has(person) is :open { of_rule(household.rule, answers, person) } else { [] }
 }
 
 fn of_count(count: MemberCount, household: Household, answers: Answers) -> List<Topic> {
   var topics = List<Topic>()
   for person in 1..=max_people {
     if household.has_matching(count.who, answers, person) is :open {
+      if person > household.known { topics.push(answers.topic(people_question, applicant)) }
       topics += of_membership(household, answers, person) + of_rule(count.who, answers, person)
     }
   }
@@ -85,55 +80,37 @@ fn of_count(count: MemberCount, household: Household, answers: Answers) -> List<
   topics
 }
 
-// An amount that was given as a range, and could be narrowed. `width` is how much it may move the
-// total, if it counts.
-data RoughAmount { topic: Topic, person: Int, width: Int, surely_counts: Bool }
-
 fn of_total(total: Total, household: Household, answers: Answers) -> List<Topic> {
   shares = total.shares(household, answers)
+  homes = total.by_home(household, shares)
   size_matters = total.each_extra > 0 or total.at_most.any(limit => limit != total.at_most[0])
 
   var topics = List<Topic>(), rough = List<RoughAmount>()
-  for person in 1..=max_people {
-    if household.has(person) is :no { continue }
-    if size_matters or shares[person - 1].high > 0 {
-      topics += of_membership(household, answers, person)
+  for at, share in shares {
+    if at == household.known and narrowing.people_can_tip(total, household, shares, homes) {
+      topics.push(answers.topic(people_question, applicant))
     }
+
+    person = at + 1
+    if household.has(person) is :no { continue }
+    if size_matters or share.high > 0 { topics += of_membership(household, answers, person) }
 
     for source in total.of {
       (topic, counts) =
         (answers.topic(source.question, person), source.who.verdict(answers, person))
       range = answers.range(topic)
-      if counts is :no or source.counted(range.max) == 0 { continue }
+      span = Span { low: source.counted(range.min), high: source.counted(range.max) }
+      if counts is :no or span.high == 0 { continue }
       topics += of_rule(source.who, answers, person)
 
-      width = source.counted(range.max) - source.counted(range.min)
-      if width == 0 { continue }
-      if answers.given.has(topic)
-          and not answers.is_final(topic)
-          and presence(answers, person) is :yes {
-        rough.push(RoughAmount { topic, person, width, surely_counts: counts is :yes })
+      if span.low == span.high { continue }
+      if answers.given.has(topic) and not answers.is_final(topic) and person <= household.known {
+        rough.push(RoughAmount { topic, person, span, surely_counts: counts is :yes })
       } else {
         topics.push(topic)
       }
     }
   }
 
-  if not could_settle(rough, total, household, shares) { return topics }
-  topics + rough.sorted_by(amount => -amount.width).map(amount => amount.topic)
-}
-
-// Whether exact figures for the rough amounts could decide the total. If not, it's open for some
-// other reason, such as an income that nobody knows, and precision would be wasted.
-fn could_settle(rough: [RoughAmount], total: Total, household: Household, shares: [Span]) -> Bool {
-  if rough.is_empty() { return false }
-
-  var lowest = copy shares, highest = copy shares
-  for amount in rough {
-    lowest[amount.person - 1].high -= amount.width
-    if amount.surely_counts { highest[amount.person - 1].low += amount.width }
-  }
-
-  total.compare(total.by_size(household, lowest)) is :yes
-    or total.compare(total.by_size(household, highest)) is :no
+  topics + narrowing.worth_narrowing(rough, total, household, shares, homes)
 }

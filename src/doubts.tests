@@ -70,3 +70,32 @@ test "someone with no income matters only to a limit that depends on the househo
     ("pension", 2, exactly(0)),
   ])
 }
+
+const at_table = Program {
+  ..needing([:total(Total { of: [Source { question: "wages" }], at_most: [1000, 1200, 1400] })]),
+  household: is_among("shares_meals", ["yes"]),
+}
+
+test "a lodger's range is in doubt only if it straddles the limit when they belong" {
+  (lodger, expected): (Value, Str) = each(
+    (between(700, 6000), "shares_meals 2, wages 2, wages 1"),
+    (between(700.01, 6000), "shares_meals 2, wages 1"),
+  )
+  expect expected == doubts(at_table, [
+    ("people", 1, exactly(2)),
+    ("wages", 1, between(500, 1500)),
+    ("shares_meals", 2, :unknown),
+    ("wages", 2, lodger),
+  ])
+}
+
+test "the number of people isn't in doubt if it moves neither the total nor its limit" {
+  (fourth, expected): (Number, Str) = each((0, "wages 1"), (0.01, "people, wages 1"))
+  expect expected == doubts(Program { ..at_table, household: rules.everyone }, [
+    ("people", 1, between(3, 4)),
+    ("wages", 1, between(500, 1500)),
+    ("wages", 2, exactly(0)),
+    ("wages", 3, exactly(0)),
+    ("wages", 4, exactly(fourth)),
+  ])
+}

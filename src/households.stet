@@ -1,7 +1,7 @@
 // Who belongs to a household, by one program's rule. The number of people in the home is an answer
 // like any other, so even whether there is a third person may be open.
 import json { Json }
-import ./answers { Answers, Hundredths, applicant }
+import ./answers { Answers, Hundredths, Number, applicant }
 import ./rules { Rule }
 import ./truth { Truth }
 import ./verdicts { Verdict }
@@ -19,6 +19,10 @@ pub spec fn is_member(rule: Rule, truth: Truth, person: Int) -> Bool {
   person == applicant or (100 * person <= people.units and rule.holds(truth, person))
 }
 
+pub spec fn home_size(truth: Truth) -> Int {
+  min(max(truth.number(truth.topic(people_question, applicant)).units / 100, 1), max_people)
+}
+
 // Whether the home has at least this many people.
 pub fn presence(answers: Answers, person: Int) -> Verdict {
   if person == applicant { return :yes }
@@ -27,11 +31,15 @@ pub fn presence(answers: Answers, person: Int) -> Verdict {
   Verdict.of(number <= people.min, number <= people.max)
 }
 
-// `members` has a verdict for each person that a home could have, starting with the applicant.
-pub data Household { rule: Rule, members: List<Verdict> } where members.size == max_people
+// `belongs` says, for each person who may live in the home, whether they belong if they do. It
+// starts with the applicant, and the first `known` of them surely live there.
+pub data Household { rule: Rule, known: Int, belongs: List<Verdict> }
+  where 1 <= known <= belongs.size <= max_people
 
 pub spec fn Household.allows(self, truth: Truth) -> Bool {
-  every at in 0..max_people { @members[at].allows(is_member(@rule, truth, at + 1)) }
+  @known <= home_size(truth) <= @belongs.size and every at, belongs in @belongs {
+    belongs.allows(at + 1 == applicant or @rule.holds(truth, at + 1))
+  }
 }
 
 pub fn Household.of(rule: Rule, answers: Answers) -> Household {
@@ -40,20 +48,25 @@ pub fn Household.of(rule: Rule, answers: Answers) -> Household {
     if truth.fits(answers) { result.allows(truth) }
   }
 
-  Household { rule, members: List.filled_by(max_people, at => membership(rule, answers, at + 1)) }
+  people = answers.range(answers.topic(people_question, applicant))
+  belongs = List.filled_by(headcount(people.max), at => {
+    if at + 1 == applicant { Verdict.yes } else { rule.verdict(answers, at + 1) }
+  })
+
+  Household { rule, known: headcount(people.min), belongs }
 }
 
-fn membership(rule: Rule, answers: Answers, person: Int) -> Verdict {
+fn headcount(people: Number) -> Int { (people.units / 100).clamp(1, max_people) }
+
+pub fn Household.has(self, person: Int) -> Verdict {
+  require 1 <= person <= max_people
   claim every truth: Truth {
-    if truth.fits(answers) { result.allows(is_member(rule, truth, person)) }
+    if @allows(truth) { result.allows(is_member(@rule, truth, person)) }
   }
 
-  if person == applicant { return :yes }
-  is_there = presence(answers, person)
-  if is_there is :no { :no } else { verdicts.both(is_there, rule.verdict(answers, person)) }
+  belongs = @belongs.get(person - 1) else return :no
+  if person <= @known { belongs } else { verdicts.both(:open, belongs) }
 }
-
-pub fn Household.has(self, person: Int) -> Verdict { @members[person - 1] }
 
 // Whether this person is a member who meets `who`.
 pub fn Household.has_matching(self, who: Rule, answers: Answers, person: Int) -> Verdict {

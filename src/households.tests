@@ -7,8 +7,9 @@ test "each program has its own idea of who belongs" {
     ("shares_meals", 3, option("no")),
   ])
   at_table = Household.of(is_among("shares_meals", ["yes"]), answers)
-  expect at_table.members[..5] == [:yes, :yes, :no, :open, :no]
-  expect Household.of(rules.everyone, answers).members[..5] == [:yes, :yes, :yes, :yes, :no]
+  at_home = Household.of(rules.everyone, answers)
+  expect [1, 2, 3, 4, 5].map(person => at_table.has(person)) == [:yes, :yes, :no, :open, :no]
+  expect [1, 2, 3, 4, 5].map(person => at_home.has(person)) == [:yes, :yes, :yes, :yes, :no]
 }
 
 test "an unknown number of people doesn't mean that the applicant lives alone" {

@@ -63,9 +63,10 @@ fn explain_count(count: MemberCount, household: Household, answers: Answers) -> 
 
 // If the household's size is open, this shows the smallest and the largest that it may be.
 fn explain_total(total: Total, household: Household, answers: Answers) -> Text {
+  homes = total.by_home(household, total.shares(household, answers))
   var cases = List<Text>()
-  for size, possible in total.by_size(household, total.shares(household, answers)) {
-    span = possible else continue
+  for size in 1..=household.belongs.size {
+    span = totals.at_size(homes, size) else continue
     is_unbounded = span.high >= smallest_unbounded(total)
     counted = if is_unbounded {
       "at least {money(span.low)}"

@@ -1,7 +1,7 @@
 // Means tests, which compare what a household's members have with a limit for its size.
 import json { Json }
 import ./answers { Answers, Number }
-import ./households { Household, is_member, max_people }
+import ./households { Household, home_size, is_member, max_people }
 import ./questions { Id }
 import ./rules { Rule }
 import ./truth { Truth }
@@ -56,6 +56,18 @@ spec fn size_among_first(people: Int, household: Rule, truth: Truth) -> Int {
     + if is_member(household, truth, people) { 1 } else { 0 }
 }
 
+spec fn Total.ends_with_home(self, household: Rule, truth: Truth, people: Int) -> Bool {
+  size_among_first(people, household, truth) == size_among_first(home_size(truth), household, truth)
+    and @among_first(people, household, truth) == @among_first(home_size(truth), household, truth)
+}
+
+proof fn nobody_else_counts(total: Total, people: Int, household: Rule, truth: Truth) {
+  require home_size(truth) <= people <= max_people
+  claim total.ends_with_home(household, truth, people)
+
+  if people > home_size(truth) { nobody_else_counts(total, people - 1, household, truth) }
+}
+
 // What a means test means, when everything is known.
 pub spec fn Total.holds(self, household: Rule, truth: Truth) -> Bool {
   (size, listed) = (size_among_first(max_people, household, truth), @at_most.size)
@@ -75,16 +87,30 @@ pub fn Total.verdict(self, household: Household, answers: Answers) -> Verdict {
     }
   }
 
-  @compare(@by_size(household, @shares(household, answers)))
+  prove every truth: Truth { @ends_with_home(household.rule, truth, max_people) } by {
+    nobody_else_counts(self, max_people, household.rule, truth)
+  }
+
+  @compare(@by_home(household, @shares(household, answers)))
 }
 
-pub fn Total.compare(self, by_size: [Span?]) -> Verdict {
-  var may_pass = false, may_fail = false
-  for size in 1..by_size.size {
-    span = by_size[size] else continue
-    if span.low <= @limit(size) { may_pass = true }
-    if span.high > @limit(size) { may_fail = true }
+pub fn Total.compare(self, homes: [BySize]) -> Verdict {
+  claim every by_size in homes {
+    every size in 1..min(by_size.size, max_people + 1) {
+      if by_size[size] is some(span) {
+        (result is not :yes or span.high <= @limit(size))
+          and (result is not :no or span.low > @limit(size))
+      }
+    }
   }
+
+  may_pass = homes.any(by_size => any size in 1..by_size.size {
+    by_size[size] is some(span) and span.low <= @limit(size)
+  })
+
+  may_fail = homes.any(by_size => any size in 1..by_size.size {
+    by_size[size] is some(span) and span.high > @limit(size)
+  })
 
   Verdict.of(not may_fail, may_pass)
 }
@@ -98,32 +124,59 @@ pub fn Total.limit(self, size: Int) -> Int {
 
 // The total for each size that the household may have, or none for a size that it can't have. They
 // are kept apart because someone who may belong brings both their income and a higher limit.
-pub fn Total.by_size(self, household: Household, shares: [Span]) -> List<Span?> {
-  claim result.size == max_people + 1
+pub type BySize = List<Span?>
+
+// The totals for each number of people that the home may have, from the fewest. These are kept
+// apart too, since there's no fourth person without a third.
+pub fn Total.by_home(self, household: Household, shares: [Span]) -> List<BySize> {
+  claim result.size == household.belongs.size - household.known + 1
+  claim every at, by_size in result { by_size.size == household.known + at + 1 }
   claim every truth: Truth {
     if household.allows(truth) and @are_shares(shares, household, truth) {
-      @covers(result, max_people, household.rule, truth)
+      @covers(result[home_size(truth) - household.known], home_size(truth), household.rule, truth)
     }
   }
 
-  var by_size: List<Span?> = [Span {}]
-  for done in 0..max_people {
-    invariant by_size.size == done + 1
+  var homes = List<BySize>(), by_size: BySize = [Span {}]
+  for done, belongs in household.belongs {
+    invariant by_size.size == done + 1 and homes.size == max(done - household.known + 1, 0)
+    invariant every at, home in homes { home.size == household.known + at + 1 }
     invariant every truth: Truth {
       if household.allows(truth) and @are_shares(shares, household, truth) {
-        @covers(by_size, done, household.rule, truth)
+        people = home_size(truth)
+        if done <= people { @covers(by_size, done, household.rule, truth) }
       }
     }
 
-    belongs = household.has(done + 1)
+    invariant every truth: Truth {
+      if household.allows(truth) and @are_shares(shares, household, truth) {
+        people = home_size(truth)
+        if people <= done {
+          @covers(homes[people - household.known], people, household.rule, truth)
+        }
+      }
+    }
+
     if belongs is :no {
       by_size.push(none)
     } else {
       by_size = with_person(by_size, shares[done], may_stay_out: belongs is :open)
     }
+
+    if done + 1 >= household.known { homes.push(by_size) }
   }
 
-  by_size
+  homes
+}
+
+// The total if the household has this size, however many people the home has.
+pub fn at_size(homes: [BySize], size: Int) -> Span? {
+  var found: Span? = none
+  for by_size in homes {
+    if size < by_size.size { found = either(found, by_size[size]) }
+  }
+
+  found
 }
 
 spec fn Total.covers(self, by_size: [Span?], people: Int, household: Rule, truth: Truth) -> Bool {
@@ -156,7 +209,7 @@ pub fn Total.shares(self, household: Household, answers: Answers) -> List<Span> 
     if truth.fits(answers) { @are_shares(result, household, truth) }
   }
 
-  List.filled_by(max_people, at => if household.has(at + 1) is :no {
+  List.filled_by(household.belongs.size, at => if household.belongs[at] is :no {
     Span {}
   } else {
     @share(answers, at + 1)
@@ -164,9 +217,8 @@ pub fn Total.shares(self, household: Household, answers: Answers) -> List<Span> 
 }
 
 spec fn Total.are_shares(self, shares: [Span], household: Household, truth: Truth) -> Bool {
-  shares.size == max_people and every at in 0..max_people {
-    household.members[at] is :no
-      or shares[at].low <= @amount_of(@of.size, truth, at + 1) <= shares[at].high
+  shares.size == household.belongs.size and every at, share in shares {
+    household.belongs[at] is :no or share.low <= @amount_of(@of.size, truth, at + 1) <= share.high
   }
 }
 

@@ -58,6 +58,17 @@ test "it needn't be known whether someone belongs, if the result is the same eit
   ])
 }
 
+test "a fourth person can't raise the limit without the third one's income" {
+  answers = said([
+    ("people", 1, between(2, 4)),
+    ("wages", 1, exactly(1600)),
+    ("wages", 2, exactly(0)),
+    ("wages", 3, exactly(5000)),
+    ("wages", 4, exactly(0)),
+  ])
+  expect low_wages.verdict(Household.of(rules.everyone, answers), answers) == :no
+}
+
 test "the largest total doesn't overflow" {
   total = Total {
     of: List.filled(50, Source { ..wages, times: 366 }),

@@ -1,0 +1,85 @@
+// Which ranges straddle the limit of a total that's open. A range does if, for some household that
+// the other answers allow, the total is within the limit at one of its values and over at another.
+import ./answers { Topic }
+import ./households { Household }
+import ./totals { BySize, Span, Total }
+
+// An amount that was given as a range, and could be narrowed. `span` is what it adds, if it counts.
+pub data RoughAmount { topic: Topic, person: Int, span: Span, surely_counts: Bool }
+
+fn RoughAmount.width(self) -> Int { @span.high - @span.low }
+
+// The one that moves the total most comes first.
+pub fn worth_narrowing(
+  rough: [RoughAmount],
+  total: Total,
+  household: Household,
+  shares: [Span],
+  homes: [BySize],
+) -> List<Topic> {
+  if not could_settle(rough, total, household, shares) { return [] }
+  rough
+    .filter(amount => homes.any(by_size => amount.can_tip(total, household, shares, by_size)))
+    .sorted_by(amount => -amount.width())
+    .map(amount => amount.topic)
+}
+
+// Whether exact figures for the rough amounts could decide the total. If not, it's open for some
+// other reason, such as an income that nobody knows, and precision would be wasted.
+fn could_settle(rough: [RoughAmount], total: Total, household: Household, shares: [Span]) -> Bool {
+  if rough.is_empty() { return false }
+
+  var lowest = copy shares, highest = copy shares
+  for amount in rough {
+    lowest[amount.person - 1].high -= amount.width()
+    if amount.surely_counts { highest[amount.person - 1].low += amount.width() }
+  }
+
+  total.compare(total.by_home(household, lowest)) is :yes
+    or total.compare(total.by_home(household, highest)) is :no
+}
+
+// Whether the total would still be open if this amount were known to count. A lodger's wages that
+// are too much at either end of their range can't tip it.
+fn RoughAmount.can_tip(
+  self,
+  total: Total,
+  household: Household,
+  shares: [Span],
+  by_size: BySize,
+) -> Bool {
+  (belongs, share) = (household.belongs[@person - 1], shares[@person - 1])
+  left_out = if @surely_counts { 0 } else { @span.low }
+  any size in 1..by_size.size {
+    possible = if belongs is :yes { by_size[size] } else { with_member(by_size, size, share) }
+    possible is some(span) and span.low + left_out <= total.limit(size) < span.high
+  }
+}
+
+// The total at this size, if someone who may belong does. The least total has the members with the
+// least shares. Either this person is among them, or they join the least of one size smaller. The
+// same goes for the most.
+fn with_member(by_size: BySize, size: Int, share: Span) -> Span? {
+  (span, smaller) = (try by_size[size], try by_size[size - 1])
+  Span {
+    low: max(span.low, smaller.low + share.low),
+    high: min(span.high, smaller.high + share.high),
+  }
+}
+
+// Whether one more person in the home could take the total from one side of its limit to the other.
+pub fn people_can_tip(total: Total, household: Household, shares: [Span], homes: [BySize]) -> Bool {
+  any at in household.known..shares.size {
+    by_size = homes[at - household.known]
+    household.belongs[at] is not :no and any size in 1..by_size.size {
+      by_size[size] is some(span)
+        and joining_can_tip(span, shares[at], total.limit(size), total.limit(size + 1))
+    }
+  }
+}
+
+fn joining_can_tip(span: Span, share: Span, limit: Int, next_limit: Int) -> Bool {
+  may_go_over = span.low <= limit and min(span.high, limit) + share.high > next_limit
+  may_come_within = span.high > limit and max(span.low, limit + 1) + share.low <= next_limit
+  may_go_over or may_come_within
+}
