@@ -1,8 +1,8 @@
 // Random families, programs and replies. The numbers are small, so that they often land on a limit
 // or miss it by a cent.
 import random
-import ./answers { Number, Range, Topic }
-import ./families { Family, family_questions, number, options_of }
+import ./answers { Answers, Number, Range, Topic }
+import ./families { Family, family_questions, nothing_said, number, options_of }
 import ./households { MemberCount, max_people }
 import ./programs { Condition, Program, Test }
 import ./questions { Id, Options }
@@ -118,6 +118,23 @@ pub fn exact_reply(family: Family, topic: Topic) -> Reply {
     "no" => :no
     else => :option(options[fact])
   }
+}
+
+// Takes down a first reply, which has to fit its question.
+pub fn hear(edit answers: Answers, topic: Topic, reply: Reply) {
+  answers.given[topic] = reply.to_answer(family_questions[topic.question].kind, none)
+}
+
+pub fn exact_answers(family: Family) -> Answers {
+  var answers = nothing_said()
+  for at, facts in family.people {
+    for question, _ in facts {
+      topic = answers.topic(question, at + 1)
+      hear(edit answers, topic, exact_reply(family, topic))
+    }
+  }
+
+  answers
 }
 
 // A true reply that may name several options, or a range, which may have an open end.

@@ -2,9 +2,9 @@
 // answers matter. Each program has one test that reads no answer twice, so judging its checks one
 // by one loses nothing.
 import ./answers { Answer, Answers, Range, Topic, Value }
-import ./dice { Dice, exact_reply }
+import ./dice { Dice, exact_answers }
 import ./doubts
-import ./families { Family, family_questions, limit_for, nothing_said, number, options_of }
+import ./families { Family, limit_for, number, options_of }
 import ./households { MemberCount, people_question }
 import ./programs { Program, Status, Test }
 import ./rules { NumberCheck, Rule }
@@ -99,16 +99,7 @@ fn Dice.world(edit self) -> World {
   household = if @one_in(3) { rules.everyone } else { is_among("shares_meals", ["yes"]) }
   program = Program { ..needing([way]), household }
 
-  var answers = nothing_said()
-  for at, facts in family.people {
-    for question, _ in facts {
-      topic = answers.topic(question, at + 1)
-      answers.given[topic] =
-        exact_reply(family, topic).to_answer(family_questions[question].kind, none)
-    }
-  }
-
-  var gaps = List<Gap>(), families = 1
+  var answers = exact_answers(family), gaps = List<Gap>(), families = 1
   for _ in 0..@roll(1, 7) {
     question = @pick(questions + [people_question, "shares_meals"])
     topic = answers.topic(question, @roll(1, min(family.size() + 1, most_people)))
