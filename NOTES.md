@@ -34,6 +34,7 @@
 - Nobody is asked about, or named in a report, until they're known to live in the home. With "2 to 4
   people", the third and the fourth still count as possible members, about whom nothing is assumed
   but that there's no fourth without a third.
+- A home has at least its applicant, so "at most 2 people" is saved as "1 to 2".
 - Lowering the number of people deletes the answers about those beyond it.
 - A change to a program applies at once to every interview.
 - Deleting a question, or changing anything but its text, voids the answers to it. That's refused

@@ -1,7 +1,7 @@
 // Reading and writing one interview's saved answers.
 import error
 import server/private_rows { Private, Reader }
-import ./answers { Answer, Answers, Topic }
+import ./answers { Answer, Answers, Range, Topic }
 import ./households { max_people, people_question }
 import ./replies { BadReply, Reply }
 import ./state { AnswerKey, SavedAnswer, State }
@@ -44,13 +44,16 @@ pub fn record(edit state: State, interview: Reader, topic: Topic, reply: Reply) 
       error.check(1 <= person <= most_people(state, interview), "the home has no such person")
   }
 
-  answer = reply.to_answer(question.kind, find(state, interview, topic)) catch bad {
+  var answer = reply.to_answer(question.kind, find(state, interview, topic)) catch bad {
     fail error.bad_request(explain(bad))
   }
 
   if topic.question == people_question and answer.value is :number(range) {
     is_possible = range.max >= 1 and range.min <= max_people
     error.check(is_possible, "a home has 1 to {max_people} people")
+
+    // Otherwise "at most 2" would straddle a check for 1 or 2.
+    answer.value = :number(Range { min: max(range.min, 1), max: range.max })
   }
 
   saved = SavedAnswer { answer, revision: state.revision(topic.question) }

@@ -5,6 +5,7 @@ import server/access_test { Customer }
 import server/request_search
 import server/scenarios { Reply, TestClient, anonymous, as_user, kill, start, wait }
 import ./programs { Document, Program }
+import ./rules { NumberCheck }
 import ./samples { at_least, food_aid, needing, sample_questions }
 
 with scenarios
@@ -216,6 +217,17 @@ test "an interview asks only what it needs, and for precision only at a limit" {
     again = ann.is_asked("wages", `{"range":{"min":700,"max":900}}`, 1)
     expect again.json_at("ask.narrow") == `{"range":{"min":700.00,"max":950.00}}`
     expect ann.client.get("{ann.path}/next").body == `{"done":true}`
+  })
+}
+
+test "a home of at most two isn't taken for one that may be empty" {
+  with_server(() => {
+    small_home = needing([:applicant(:number(NumberCheck { question: "people", min: 1, max: 2 }))])
+    expect adviser().put("/programs/flat", json.encode_deep(small_home)).status() == 201
+    ann = arrive("ann")
+    _ = ann.is_asked("people", `{"range":{"max":2}}`)
+    expect ann.client.get("{ann.path}/next").body == `{"done":true}`
+    expect adviser().get("{ann.path}/report").text_at("likely.0.id") == "flat"
   })
 }
 

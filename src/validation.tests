@@ -1,5 +1,5 @@
 import ./programs { Document }
-import ./samples { at_least, food_aid, is_among, needing, sample_questions }
+import ./samples { at_least, at_most, food_aid, is_among, needing, sample_questions }
 import ./totals { Source, Total }
 
 fn check_rule(rule: Rule) {
@@ -20,6 +20,18 @@ test "a rule that no answer could change is refused" {
   expect check_rule(at_least("age", 0)) fails Flaw.always_met("age")
   expect check_rule(is_among("resident", ["no", "yes"])) fails Flaw.always_met("resident")
   expect check_rule(:any_of([])) fails Flaw.never_met
+}
+
+test "a check on the number of people has to leave out some home" {
+  var questions = sample_questions()
+  questions["people"] = Question { text: "How many?", about: :household, kind: :whole_number }
+  check_program(
+    needing([:applicant(each(at_least("people", 2), at_most("people", 29)))]),
+    questions,
+  )
+
+  any_home = needing([:applicant(each(at_least("people", 1), at_most("people", 30)))])
+  expect check_program(any_home, questions) fails Flaw.always_met("people")
 }
 
 test "a total adds up only people's money" {
