@@ -2,20 +2,13 @@
 // more asked. These tests widen a family's exact answers for as long as that's so.
 import ./answers { Answers, Range, Topic }
 import ./dice { Dice, exact_answers, hear }
-import ./families { Family, limit_for, meets }
+import ./families { Family, checks_in, limit_for, meets }
 import ./households { people_question }
 import ./interviewer
 import ./programs { Program }
 import ./replies { Reply }
 import ./rules { Rule }
 import ./totals { Total }
-
-fn checks_in(rule: Rule) -> List<Rule> {
-  match rule {
-    :number(_) | :choice(_) => [rule]
-    :all_of(parts) | :any_of(parts) | :none_of(parts) => parts.flat_map(checks_in)
-  }
-}
 
 // The checks and the totals that a program has.
 data Limits { checks: List<Rule>, totals: List<Total> = [] }

@@ -4,8 +4,8 @@ import random
 import ./answers { Answers, Number, Range, Topic }
 import ./families { Family, family_questions, nothing_said, number, options_of }
 import ./households { MemberCount, max_people }
-import ./programs { Condition, Program, Test }
-import ./questions { Id, Options }
+import ./programs { Condition, Document, Program, Test }
+import ./questions { Id, Wording }
 import ./replies { Reply }
 import ./rules { NumberCheck, Rule }
 import ./samples { at_least, at_most, is_among }
@@ -103,11 +103,20 @@ fn Dice.way(edit self) -> Test {
 }
 
 pub fn Dice.program(edit self) -> Program {
-  conditions = List.filled_by(@roll(1, 2), _ => {
-    Condition { text: "Needed", any_of: List.filled_by(@roll(1, 2), _ => @way()) }
+  conditions = List.filled_by(@roll(1, 2), at => {
+    Condition { text: "Needed {at}", any_of: List.filled_by(@roll(1, 2), _ => @way()) }
   })
 
-  Program { name: "Aid", household: @who(), conditions }
+  documents = List.filled_by(@roll(0, 3), _ => @document())
+  Program { name: "Aid", household: @who(), conditions, documents }
+}
+
+fn Dice.document(edit self) -> Document {
+  Document {
+    name: @pick<Wording>(["Lease", " lease", "Pay slips", "PAY SLIPS ", "Photo ID"]),
+    when: @who(),
+    for_each: if @one_in(2) { none } else { @who() },
+  }
 }
 
 pub fn exact_reply(family: Family, topic: Topic) -> Reply {
@@ -155,4 +164,20 @@ pub fn Dice.rough_reply(edit self, family: Family, topic: Topic) -> Reply {
     min: if @one_in(6) { 0 } else { number(max(fact - below, 0)) },
     max: if @one_in(6) { Range {}.max } else { number(fact + above) },
   })
+}
+
+// True answers, of which some are rough, unknown or missing.
+pub fn Dice.patchy_answers(edit self, family: Family) -> Answers {
+  var answers = exact_answers(family)
+  chances = @pick([5, 10, 30])
+  for topic in answers.given.keys() {
+    match @roll(1, chances) {
+      1 => _ = answers.given.swap_remove(topic)
+      2 => hear(edit answers, topic, :dont_know)
+      3 | 4 => hear(edit answers, topic, @rough_reply(family, topic))
+      else => {}
+    }
+  }
+
+  answers
 }

@@ -40,6 +40,13 @@ pub fn Family.fact(self, topic: Topic) -> Int { @people[(topic.person else 1) - 
 
 pub fn Family.size(self) -> Int { @people[0]["people"] / 100 }
 
+pub fn checks_in(rule: Rule) -> List<Rule> {
+  match rule {
+    :number(_) | :choice(_) => [rule]
+    :all_of(parts) | :any_of(parts) | :none_of(parts) => parts.flat_map(checks_in)
+  }
+}
+
 pub fn meets(rule: Rule, person: Facts) -> Bool {
   match rule {
     :number(check) => check.min.units <= person[check.question] <= check.max.units
