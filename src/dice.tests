@@ -29,18 +29,22 @@ fn Dice.cents(edit self, most_dollars: Int) -> Int {
 
 pub fn Dice.family(edit self) -> Family {
   size = if @one_in(8) { @pick([5, 7, 12, max_people - 1, max_people]) } else { @roll(1, 4) }
-  (resident, home) = (@roll(0, 1), @roll(0, 3))
+  (resident, home) = (@fact("resident"), @fact("home"))
   Family {
-    people: List.filled_by(size, _ => Map.of_pairs([
-      ("people", 100 * size),
-      ("resident", resident),
-      ("home", home),
-      ("shares_meals", @roll(0, 1)),
-      ("relation", @roll(0, 2)),
-      ("age", 100 * @roll(0, 6)),
-      ("wages", @cents(6)),
-      ("pension", @cents(3)),
-    ])),
+    people: List.filled_by(size, _ => {
+      var facts = Map.of(family_questions.keys(), question => (question, @fact(question)))
+      (facts["people"], facts["resident"], facts["home"]) = (100 * size, resident, home)
+      facts
+    }),
+  }
+}
+
+pub fn Dice.fact(edit self, question: Str) -> Int {
+  if options_of(question) is some(options) { return @roll(0, options.size - 1) }
+  match question {
+    "wages" => @cents(6)
+    "pension" => @cents(3)
+    else => 100 * @roll(0, 6)
   }
 }
 

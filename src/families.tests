@@ -38,6 +38,12 @@ pub fn number(hundredths: Int) -> Number { Hundredths.units(hundredths) }
 
 pub fn Family.fact(self, topic: Topic) -> Int { @people[(topic.person else 1) - 1][topic.question] }
 
+pub fn Family.set(edit self, topic: Topic, fact: Int) {
+  for at in 0..@people.size {
+    if topic.person is none or topic.person == at + 1 { @people[at][topic.question] = fact }
+  }
+}
+
 pub fn Family.size(self) -> Int { @people[0]["people"] / 100 }
 
 pub fn checks_in(rule: Rule) -> List<Rule> {

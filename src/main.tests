@@ -7,6 +7,7 @@ import server/scenarios { Reply, TestClient, anonymous, as_user, kill, start, wa
 import ./programs { Document, Program }
 import ./rules { NumberCheck }
 import ./samples { at_least, food_aid, needing, sample_questions }
+import ./visits { Visitor, arrive }
 
 with scenarios
 
@@ -89,14 +90,6 @@ test "a question can be reworded, but not changed under a program that relies on
     expect listed.text_at("people.text") == "How many?"
       and listed.text_at("resident.kind") == "yes_no"
   })
-}
-
-data Visitor { client: TestClient, path: Text }
-
-fn arrive(name: Str) -> Visitor {
-  reply = anonymous().post("/interviews", "")
-  expect reply.status() == 201
-  Visitor { client: as_user(name).with_login(reply), path: "/interviews/{reply.text_at("id")}" }
 }
 
 test "advisers list interviews, newest first" {
@@ -321,6 +314,11 @@ test "whatever fails, an acknowledged answer is kept and a retry doesn't save it
 
     expect ann.answers().int_at("answers.size") == 2
   })
+}
+
+test "a random visit leaves just the answers that stand, and the verdicts that follow" (seed: u64) {
+  set_time_limit(2m)
+  with_server(() => visits.play(seed, adviser()))
 }
 
 fn with_catalog(scenario: fn()) {

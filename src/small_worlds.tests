@@ -132,10 +132,7 @@ fn stride(gaps: [Gap], at: Int) -> Int {
 fn digit(gaps: [Gap], at: Int, index: Int) -> Int { index / stride(gaps, at) % gaps[at].facts.size }
 
 fn filled(take family: Family, gaps: [Gap], index: Int) -> Family {
-  for at, Gap { topic, facts } in gaps {
-    family.people[(topic.person else 1) - 1][topic.question] = facts[digit(gaps, at, index)]
-  }
-
+  for at, Gap { topic, facts } in gaps { family.set(topic, facts[digit(gaps, at, index)]) }
   family
 }
 

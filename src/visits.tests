@@ -1,0 +1,227 @@
+// Random visits to the running server. The visitors answer, correct and withdraw, their homes grow
+// and shrink, and an adviser changes the catalog. After each step, what the server says is compared
+// with a plain sheet of the answers that should stand, and with the truth.
+import json { Json }
+import server/scenarios { TestClient, anonymous, as_user, kill, start }
+import ./answers { Answer, Answers, Range, Topic, Value }
+import ./dice { Dice, exact_reply }
+import ./families { Family, family_questions, nothing_said, number }
+import ./interviewer
+import ./programs { Program }
+import ./questions { Question }
+import ./replies { Reply }
+import ./reports { Report }
+
+const most_people = 6
+
+pub data Visitor { client: TestClient, path: Text }
+
+pub fn arrive(name: Str) -> Visitor {
+  reply = anonymous().post("/interviews", "")
+  expect reply.status() == 201
+  Visitor { client: as_user(name).with_login(reply), path: "/interviews/{reply.text_at("id")}" }
+}
+
+// All that's on the sheet is true of the family.
+type Visit { visitor: Visitor, family: Family, sheet: Answers }
+
+type Center {
+  adviser: TestClient,
+  questions: Map<Text, Question>,
+  programs: Map<Text, Program> = Map(),
+  visits: List<Visit> = [],
+}
+
+pub fn play(seed: u64, adviser: TestClient) {
+  var dice = Dice(seed), center = Center { adviser, questions: family_questions }
+  for id, question in family_questions { expect center.put_question(id, question) is 200 | 201 }
+  for id in ["p0", "p1"] { center.put_program(id, dice.program()) }
+  for name in ["ann", "bo"] { center.visits.push(Visit.begin(name, edit dice)) }
+
+  for _ in 0..40 {
+    at = if dice.one_in(5) { 1 } else { 0 }
+    match dice.roll(0, 19) {
+      0..=15 => center.visits[at].take_step(center.programs, edit dice)
+      16 | 17 => center.change_question(edit dice)
+      18 => center.put_program(dice.pick(["p0", "p1"]), dice.program())
+      else => {
+        kill()
+        start([])
+      }
+    }
+
+    center.compare(center.visits[at])
+  }
+
+  for visit in center.visits { center.compare(visit) }
+}
+
+fn Visit.begin(name: Str, edit dice: Dice) -> Visit {
+  var family = dice.family()
+  family.people = List.filled(most_people, family.people[0])
+  var visit = Visit { visitor: arrive(name), family, sheet: nothing_said() }
+  visit.family.set(Topic { question: "people" }, 100 * dice.roll(1, most_people))
+  visit.forget(topic => topic.question != "people", edit dice)
+  visit
+}
+
+// Drops some answers, and changes the truth behind them, so that a stale one would mislead.
+fn Visit.forget(edit self, is_dropped: fn(Topic) -> Bool, edit dice: Dice) {
+  for question, _ in family_questions {
+    for person in 1..=most_people {
+      topic = @sheet.topic(question, person)
+      if not is_dropped(topic) { continue }
+      _ = @sheet.given.swap_remove(topic)
+      @family.set(topic, dice.fact(question))
+    }
+  }
+}
+
+fn Visit.take_step(edit self, programs: Map<Text, Program>, edit dice: Dice) {
+  topic = match dice.roll(0, 5) {
+    0 => Topic { question: "people" }
+    1 if not @sheet.given.is_empty() => dice.pick(@sheet.given.keys())
+    2 | 3 if interviewer.choose(programs.values(), @sheet) is some(choice) => choice.topic
+    else => @sheet.topic(dice.pick(family_questions.keys()), dice.roll(1, most_people))
+  }
+
+  match dice.roll(0, 8) {
+    0 => @withdraw(topic)
+    1 => @say(topic, :dont_know, edit dice)
+    2 => @say(topic, :cant_narrow, edit dice)
+    else => {
+      is_people = topic.question == "people"
+      fact = if is_people { 100 * dice.roll(1, most_people) } else { dice.fact(topic.question) }
+      if dice.one_in(2) { @family.set(topic, fact) }
+      reply = if dice.one_in(2) {
+        exact_reply(@family, topic)
+      } else {
+        dice.rough_reply(@family, topic)
+      }
+
+      @say(topic, reply, edit dice)
+    }
+  }
+}
+
+fn Visit.withdraw(edit self, topic: Topic) {
+  about = if topic.person is some(person) { "?person={person}" } else { "" }
+  status = @visitor.client.delete("{@visitor.path}/answers/{topic.question}{about}").status()
+  expect status == if @sheet.given.swap_remove(topic) is none { 404 } else { 204 }
+}
+
+data Sent is Json { question: Text, person: Int?, answer: Reply }
+
+fn Visit.say(edit self, topic: Topic, reply: Reply, edit dice: Dice) {
+  sent = json.encode(Sent { question: topic.question, person: topic.person, answer: reply })
+  status = @visitor.client.post("{@visitor.path}/answers", sent).status()
+  if @is_beyond_home(topic) or (reply is :cant_narrow and not @sheet.given.has(topic)) {
+    expect status == 400
+    return
+  }
+
+  expect status == 204
+  least = number(if topic.question == "people" { 100 } else { 0 })
+  value: Value = match reply {
+    :yes => :one_of(["yes"])
+    :no => :one_of(["no"])
+    :option(option) => :one_of([option])
+    :one_of(options) => :one_of(options)
+    :exactly(figure) => :number(Range { min: figure, max: figure })
+    :range(range) => :number(Range { min: max(range.min, least), max: range.max })
+    :dont_know => :unknown
+    :cant_narrow => @sheet.given[topic].value
+  }
+
+  @sheet.given[topic] = Answer { value, is_final: reply is :dont_know | :cant_narrow }
+  most = @most_people()
+  @forget(other => (other.person else 1) > most, edit dice)
+}
+
+fn Visit.most_people(self) -> Int { @sheet.range(Topic { question: "people" }).max.units / 100 }
+
+fn Visit.is_beyond_home(self, topic: Topic) -> Bool { (topic.person else 1) > @most_people() }
+
+fn Center.put_question(self, id: Str, question: Question) -> Int {
+  @adviser.put("/questions/{id}", json.encode(question)).status()
+}
+
+fn Center.put_program(edit self, id: Str, program: Program) {
+  status = @adviser.put("/programs/{id}", json.encode_deep(program)).status()
+  expect status == if @programs.has(id) { 200 } else { 201 }
+  @programs[id] = program
+}
+
+// Only a new wording keeps the answers. They don't come back if a change is undone.
+fn Center.change_question(edit self, edit dice: Dice) {
+  id = dice.pick(family_questions.keys())
+  earlier = copy @questions[id]
+  is_built_in = id == "people"
+  is_used = is_built_in or json.encode_deep(@programs).contains("\"question\":\"{id}\"")
+
+  var is_voided = false
+  match dice.roll(0, 3) {
+    0 => {
+      @questions[id].text = "Wording {dice.roll(0, 99)}"
+      expect @put_question(id, @questions[id]) == 200
+    }
+    1 => {
+      changed = Question { ..earlier, unit: if earlier.unit is none { "a month" } else { none } }
+      expect @put_question(id, changed) == if is_built_in { 409 } else { 200 }
+      is_voided = not is_built_in
+      if is_voided { @questions[id] = changed }
+    }
+    2 => {
+      changed = Question { ..earlier, kind: :choice(["something", "else"]) }
+      expect @put_question(id, changed) == if is_used { 409 } else { 200 }
+      expect @put_question(id, earlier) == 200
+      is_voided = not is_used
+    }
+    else => {
+      expect @adviser.delete("/questions/{id}").status() == if is_used { 409 } else { 204 }
+      expect @put_question(id, earlier) == if is_used { 200 } else { 201 }
+      is_voided = not is_used
+    }
+  }
+
+  if is_voided {
+    for edit visit in @visits { visit.forget(topic => topic.question == id, edit dice) }
+  }
+}
+
+data Listed is Json { question: Text, person: Int?, answer: Value, is_final: Bool }
+
+data Asked is Json {
+  question: Text,
+  person: Int?,
+  text: Text,
+  narrow: Value?,
+  bears_on: List<Text>,
+}
+
+fn Center.compare(self, visit: Visit) {
+  Visitor { client, path } = visit.visitor
+  listed = json.decode<List<Listed>>(client.get("{path}/answers").json_at("answers"))
+  expect listed.size == visit.sheet.given.size
+  for Listed { question, person, answer, is_final } in listed {
+    expect visit.sheet.given.get(Topic { question, person }) == Answer { value: answer, is_final }
+  }
+
+  next = client.get("{path}/next")
+  if interviewer.choose(@programs.values(), visit.sheet) is some(choice) {
+    expect json.decode<Asked>(next.json_at("ask")) == Asked {
+      question: choice.topic.question,
+      person: choice.topic.person,
+      text: @questions[choice.topic.question].text,
+      narrow: visit.sheet.given.get(choice.topic)?.value,
+      bears_on: choice.programs.map(at => "p{at}"),
+    }
+  } else {
+    expect next.body == `{"done":true}`
+  }
+
+  report = json.decode<Report>(@adviser.get("{path}/report").body)
+  expect report == Report.of(@programs, visit.sheet)
+  expect report.likely.all(found => visit.family.status(@programs[found.id]) == :likely)
+  expect report.ruled_out.all(found => visit.family.status(@programs[found.id]) == :ruled_out)
+}
