@@ -35,17 +35,10 @@ fn of_test(way: Test, household: Household, answers: Answers) -> List<Topic> {
 // Whether the rule checks this topic, and the answer has values on both sides of that check.
 spec fn straddles(rule: Rule, answers: Answers, person: Int, topic: Topic) -> Bool {
   match rule {
-    :number(check) => {
-      range = answers.range(topic)
-      topic == answers.topic(check.question, person)
-        and (range.min < check.min <= range.max or range.min <= check.max < range.max)
-    }
-    :choice(check) => {
-      if topic != answers.topic(check.question, person) { return false }
-      :one_of(options) = answers.value(topic) else return true
-      options.any(option => check.one_of.has(option))
-        and not options.all(option => check.one_of.has(option))
-    }
+    :number(check) =>
+      topic == answers.topic(check.question, person) and check.is_straddled_by(answers.range(topic))
+    :choice(check) =>
+      topic == answers.topic(check.question, person) and check.is_straddled_by(answers.value(topic))
     :all_of(parts) | :any_of(parts) | :none_of(parts) => any part in parts {
       straddles(part, answers, person, topic)
     }

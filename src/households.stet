@@ -42,11 +42,32 @@ pub spec fn Household.allows(self, truth: Truth) -> Bool {
   }
 }
 
-pub fn Household.of(rule: Rule, answers: Answers) -> Household {
-  claim result.rule == rule
-  claim every truth: Truth {
-    if truth.fits(answers) { result.allows(truth) }
+// Whether the number of people is exact, and the answers about each of them are clear for a rule.
+pub spec fn is_clear_for_all(rule: Rule, answers: Answers) -> Bool {
+  people = answers.range(answers.topic(people_question, applicant))
+  people.min == people.max and every person in 1..=max_people {
+    if person == applicant or 100 * person <= people.max.units { rule.is_clear(answers, person) }
   }
+}
+
+pub spec fn Household.is_settled(self) -> Bool {
+  @known == @belongs.size and every belongs in @belongs { belongs is not :open }
+}
+
+// Whether this is right for every truth that fits the answers, and is settled if they're clear.
+pub spec fn Household.is_for(self, answers: Answers) -> Bool {
+  people = answers.range(answers.topic(people_question, applicant))
+  @known == headcount(people.min)
+    and @belongs.size == headcount(people.max)
+    and @belongs[0] is :yes
+    and (@is_settled() or not is_clear_for_all(@rule, answers))
+    and every truth: Truth {
+      if truth.fits(answers) { @allows(truth) }
+    }
+}
+
+pub fn Household.of(rule: Rule, answers: Answers) -> Household {
+  claim result.rule == rule and result.is_for(answers)
 
   people = answers.range(answers.topic(people_question, applicant))
   belongs = List.filled_by(headcount(people.max), at => {
@@ -95,8 +116,13 @@ pub spec fn MemberCount.among_first(self, people: Int, household: Rule, truth: T
   @among_first(people - 1, household, truth) + if counts { 1 } else { 0 }
 }
 
+pub spec fn MemberCount.is_clear(self, household: Rule, answers: Answers) -> Bool {
+  is_clear_for_all(household, answers) and is_clear_for_all(@who, answers)
+}
+
 // The fewest and the most members who may meet the rule.
 pub fn MemberCount.bounds(self, household: Household, answers: Answers) -> (Int, Int) {
+  claim if household.is_for(answers) and @is_clear(household.rule, answers) { result.0 == result.1 }
   claim every truth: Truth {
     if truth.fits(answers) and household.allows(truth) {
       result.0 <= @among_first(max_people, household.rule, truth) <= result.1
@@ -105,6 +131,7 @@ pub fn MemberCount.bounds(self, household: Household, answers: Answers) -> (Int,
 
   var fewest = 0, most = 0
   for done in 0..max_people {
+    invariant if household.is_for(answers) and @is_clear(household.rule, answers) { fewest == most }
     invariant every truth: Truth {
       if truth.fits(answers) and household.allows(truth) {
         fewest <= @among_first(done, household.rule, truth) <= most
@@ -125,6 +152,8 @@ pub fn MemberCount.verdict(self, household: Household, answers: Answers) -> Verd
       result.allows(@holds(household.rule, truth))
     }
   }
+
+  claim if household.is_for(answers) and @is_clear(household.rule, answers) { result is not :open }
 
   (fewest, most) = @bounds(household, answers)
   Verdict.of(@min <= fewest and most <= @max, @min <= most and fewest <= @max)

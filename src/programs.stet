@@ -45,6 +45,27 @@ pub spec fn Program.admits(self, truth: Truth) -> Bool {
   every condition in @conditions { condition.holds(@household, truth) }
 }
 
+// Whether the answers that a test reads lie wholly on one side of each of its limits.
+pub spec fn Test.is_clear(self, household: Rule, answers: Answers) -> Bool {
+  match self {
+    :applicant(rule) => rule.is_clear(answers, applicant)
+    :members(count) => count.is_clear(household, answers)
+    :total(total) => total.is_clear(household, answers)
+  }
+}
+
+spec fn Condition.is_clearly_met(self, household: Rule, answers: Answers, truth: Truth) -> Bool {
+  any way in @any_of {
+    way.is_clear(household, answers) and way.holds(household, truth)
+  }
+}
+
+spec fn Condition.is_clearly_unmet(self, household: Rule, answers: Answers, truth: Truth) -> Bool {
+  every way in @any_of {
+    way.is_clear(household, answers) and not way.holds(household, truth)
+  }
+}
+
 pub fn Program.status(self, answers: Answers) -> Status {
   // Nobody who really qualifies is turned away, whatever they left out or didn't know.
   claim every truth: Truth {
@@ -54,6 +75,24 @@ pub fn Program.status(self, answers: Answers) -> Status {
   // Nor does a gap in the answers make a match of someone who doesn't qualify.
   claim every truth: Truth {
     if truth.fits(answers) and result is :likely { @admits(truth) }
+  }
+
+  // Rough answers are enough for a match, if each condition is met with no limit straddled.
+  claim every truth: Truth {
+    is_clear = every condition in @conditions {
+      condition.is_clearly_met(@household, answers, truth)
+    }
+
+    if truth.fits(answers) and is_clear { result is :likely }
+  }
+
+  // One condition that's clearly unmet rules a program out, however little else is known.
+  claim every truth: Truth {
+    is_clear = any condition in @conditions {
+      condition.is_clearly_unmet(@household, answers, truth)
+    }
+
+    if truth.fits(answers) and is_clear { result is :ruled_out }
   }
 
   household = Household.of(@household, answers)
@@ -71,6 +110,13 @@ pub fn Condition.verdict(self, household: Household, answers: Answers) -> Verdic
     }
   }
 
+  claim every truth: Truth {
+    if truth.fits(answers) and household.is_for(answers) {
+      (result is :yes or not @is_clearly_met(household.rule, answers, truth))
+        and (result is :no or not @is_clearly_unmet(household.rule, answers, truth))
+    }
+  }
+
   verdicts.any_of(@any_of.map(way => way.verdict(household, answers)))
 }
 
@@ -80,6 +126,8 @@ pub fn Test.verdict(self, household: Household, answers: Answers) -> Verdict {
       result.allows(@holds(household.rule, truth))
     }
   }
+
+  claim if household.is_for(answers) and @is_clear(household.rule, answers) { result is not :open }
 
   match self {
     :applicant(rule) => rule.verdict(answers, applicant)

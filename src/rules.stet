@@ -1,6 +1,6 @@
 // Statements about one person, such as "is a child under 22, or shares meals with the applicant".
 import json { Json }
-import ./answers { Answers, Number }
+import ./answers { Answers, Number, Range, Value }
 import ./questions { Id, Options }
 import ./truth { Truth }
 import ./verdicts { Verdict }
@@ -33,10 +33,34 @@ pub spec fn Rule.holds(self, truth: Truth, person: Int) -> Bool {
   }
 }
 
+// Whether each answer that the rule reads lies wholly on one side of each of its checks.
+pub spec fn Rule.is_clear(self, answers: Answers, person: Int) -> Bool {
+  match self {
+    :number(check) =>
+      not check.is_straddled_by(answers.range(answers.topic(check.question, person)))
+    :choice(check) =>
+      not check.is_straddled_by(answers.value(answers.topic(check.question, person)))
+    :all_of(parts) | :any_of(parts) | :none_of(parts) => every part in parts {
+      part.is_clear(answers, person)
+    }
+  }
+}
+
+pub spec fn NumberCheck.is_straddled_by(self, range: Range) -> Bool {
+  range.min < @min <= range.max or range.min <= @max < range.max
+}
+
+pub spec fn ChoiceCheck.is_straddled_by(self, value: Value) -> Bool {
+  :one_of(options) = value else return true
+  options.any(option => @one_of.has(option)) and not options.all(option => @one_of.has(option))
+}
+
 pub fn Rule.verdict(self, answers: Answers, person: Int) -> Verdict {
   claim every truth: Truth {
     if truth.fits(answers) { result.allows(@holds(truth, person)) }
   }
+
+  claim if @is_clear(answers, person) { result is not :open }
 
   match self {
     :number(check) => check.verdict(answers, person)

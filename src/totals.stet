@@ -1,7 +1,9 @@
 // Means tests, which compare what a household's members have with a limit for its size.
+part totals_proof
+
 import json { Json }
 import ./answers { Answers, Number }
-import ./households { Household, home_size, is_member, max_people }
+import ./households { Household, home_size, is_clear_for_all, is_member, max_people }
 import ./questions { Id }
 import ./rules { Rule }
 import ./truth { Truth }
@@ -56,18 +58,6 @@ spec fn size_among_first(people: Int, household: Rule, truth: Truth) -> Int {
     + if is_member(household, truth, people) { 1 } else { 0 }
 }
 
-spec fn Total.ends_with_home(self, household: Rule, truth: Truth, people: Int) -> Bool {
-  size_among_first(people, household, truth) == size_among_first(home_size(truth), household, truth)
-    and @among_first(people, household, truth) == @among_first(home_size(truth), household, truth)
-}
-
-proof fn nobody_else_counts(total: Total, people: Int, household: Rule, truth: Truth) {
-  require home_size(truth) <= people <= max_people
-  claim total.ends_with_home(household, truth, people)
-
-  if people > home_size(truth) { nobody_else_counts(total, people - 1, household, truth) }
-}
-
 // What a means test means, when everything is known.
 pub spec fn Total.holds(self, household: Rule, truth: Truth) -> Bool {
   (size, listed) = (size_among_first(max_people, household, truth), @at_most.size)
@@ -80,6 +70,33 @@ pub spec fn Total.holds(self, household: Rule, truth: Truth) -> Bool {
   @among_first(max_people, household, truth) <= cents * 100
 }
 
+pub type End = bottom | top
+
+spec fn Source.is_at(self, end: End, truth: Truth, answers: Answers, person: Int) -> Bool {
+  range = answers.range(answers.topic(@question, person))
+  truth.number(truth.topic(@question, person)) == if end is :bottom { range.min } else { range.max }
+}
+
+// Whether this truth has every amount in the total at one end of its range.
+spec fn Total.is_at(self, end: End, truth: Truth, answers: Answers) -> Bool {
+  truth.fits(answers) and every source in @of {
+    every person in 1..=home_size(truth) { source.is_at(end, truth, answers, person) }
+  }
+}
+
+spec fn Total.knows_what_counts(self, household: Rule, answers: Answers) -> Bool {
+  is_clear_for_all(household, answers)
+    and every source in @of { is_clear_for_all(source.who, answers) }
+}
+
+// Whether it's clear whose money counts, and the total is within its limit at the top of every
+// range, or over it at the bottom.
+pub spec fn Total.is_clear(self, household: Rule, answers: Answers) -> Bool {
+  @knows_what_counts(household, answers) and any truth: Truth {
+    @is_at(if @holds(household, truth) { :top } else { :bottom }, truth, answers)
+  }
+}
+
 pub fn Total.verdict(self, household: Household, answers: Answers) -> Verdict {
   claim every truth: Truth {
     if truth.fits(answers) and household.allows(truth) {
@@ -87,32 +104,53 @@ pub fn Total.verdict(self, household: Household, answers: Answers) -> Verdict {
     }
   }
 
+  claim if household.is_for(answers) and @is_clear(household.rule, answers) { result is not :open }
+
   prove every truth: Truth { @ends_with_home(household.rule, truth, max_people) } by {
     nobody_else_counts(self, max_people, household.rule, truth)
   }
 
-  @compare(@by_home(household, @shares(household, answers)))
+  shares = @shares(household, answers)
+  homes = @by_home(household, shares)
+  verdict = @compare(homes)
+  prove every truth: Truth {
+    every end: End {
+      if household.is_for(answers)
+          and @knows_what_counts(household.rule, answers)
+          and @is_at(end, truth, answers) {
+        if (end is :top) == @holds(household.rule, truth) { verdict is not :open }
+      }
+    }
+  } by {
+    prove household.allows(truth) and household.is_settled()
+    prove homes.size == 1 and household.known == home_size(truth)
+    prove @is_only(homes[0], end, household.known, household.rule, truth)
+    nobody_else_counts(self, max_people, household.rule, truth)
+    spec size = size_among_first(max_people, household.rule, truth)
+    spec sum = @among_first(max_people, household.rule, truth)
+    prove @holds(household.rule, truth) == (sum <= @limit(size))
+    prove every at, possible in homes[0] {
+      if possible is some(span) { at == size and span.at(end) == sum }
+    }
+
+    prove if end is :top { not @may_fail(homes[0]) }
+    prove if end is :bottom { not @may_pass(homes[0]) }
+  }
+
+  verdict
 }
 
 pub fn Total.compare(self, homes: [BySize]) -> Verdict {
-  claim every by_size in homes {
-    every size in 1..min(by_size.size, max_people + 1) {
-      if by_size[size] is some(span) {
-        (result is not :yes or span.high <= @limit(size))
-          and (result is not :no or span.low > @limit(size))
-      }
-    }
-  }
+  may_fail = homes.any(by_size => @may_fail(by_size))
+  Verdict.of(not may_fail, homes.any(by_size => @may_pass(by_size)))
+}
 
-  may_pass = homes.any(by_size => any size in 1..by_size.size {
-    by_size[size] is some(span) and span.low <= @limit(size)
-  })
+fn Total.may_pass(self, by_size: BySize) -> Bool {
+  any size in 1..by_size.size { by_size[size] is some(span) and span.low <= @limit(size) }
+}
 
-  may_fail = homes.any(by_size => any size in 1..by_size.size {
-    by_size[size] is some(span) and span.high > @limit(size)
-  })
-
-  Verdict.of(not may_fail, may_pass)
+fn Total.may_fail(self, by_size: BySize) -> Bool {
+  any size in 1..by_size.size { by_size[size] is some(span) and span.high > @limit(size) }
 }
 
 pub fn Total.limit(self, size: Int) -> Int {
@@ -137,6 +175,16 @@ pub fn Total.by_home(self, household: Household, shares: [Span]) -> List<BySize>
     }
   }
 
+  claim every truth: Truth {
+    every end: End {
+      if household.allows(truth)
+          and household.is_settled()
+          and @are_ends(shares, end, household, truth) {
+        @is_only(result[0], end, household.known, household.rule, truth)
+      }
+    }
+  }
+
   var homes = List<BySize>(), by_size: BySize = [Span {}]
   for done, belongs in household.belongs {
     invariant by_size.size == done + 1 and homes.size == max(done - household.known + 1, 0)
@@ -153,6 +201,17 @@ pub fn Total.by_home(self, household: Household, shares: [Span]) -> List<BySize>
         people = home_size(truth)
         if people <= done {
           @covers(homes[people - household.known], people, household.rule, truth)
+        }
+      }
+    }
+
+    invariant if done >= household.known { homes[homes.size - 1] == by_size }
+    invariant every truth: Truth {
+      every end: End {
+        if household.allows(truth)
+            and household.is_settled()
+            and @are_ends(shares, end, household, truth) {
+          @is_only(by_size, end, done, household.rule, truth)
         }
       }
     }
@@ -179,18 +238,6 @@ pub fn at_size(homes: [BySize], size: Int) -> Span? {
   found
 }
 
-spec fn Total.covers(self, by_size: [Span?], people: Int, household: Rule, truth: Truth) -> Bool {
-  has_total(
-    by_size,
-    size_among_first(people, household, truth),
-    @among_first(people, household, truth),
-  )
-}
-
-spec fn has_total(by_size: [Span?], size: Int, total: Int) -> Bool {
-  0 <= size < by_size.size and by_size[size] is some(span) and span.low <= total <= span.high
-}
-
 fn with_person(by_size: [Span?], share: Span, may_stay_out: Bool) -> List<Span?> {
   List.filled_by(by_size.size + 1, size => {
     joined = if size > 0 and by_size[size - 1] is some(span) {
@@ -209,6 +256,16 @@ pub fn Total.shares(self, household: Household, answers: Answers) -> List<Span> 
     if truth.fits(answers) { @are_shares(result, household, truth) }
   }
 
+  claim every truth: Truth {
+    every end: End {
+      if household.is_for(answers)
+          and @knows_what_counts(household.rule, answers)
+          and @is_at(end, truth, answers) {
+        @are_ends(result, end, household, truth)
+      }
+    }
+  }
+
   List.filled_by(household.belongs.size, at => if household.belongs[at] is :no {
     Span {}
   } else {
@@ -216,16 +273,20 @@ pub fn Total.shares(self, household: Household, answers: Answers) -> List<Span> 
   })
 }
 
-spec fn Total.are_shares(self, shares: [Span], household: Household, truth: Truth) -> Bool {
-  shares.size == household.belongs.size and every at, share in shares {
-    household.belongs[at] is :no or share.low <= @amount_of(@of.size, truth, at + 1) <= share.high
-  }
-}
-
 fn Total.share(self, answers: Answers, person: Int) -> Span {
   claim every truth: Truth {
     if truth.fits(answers) {
       result.low <= @amount_of(@of.size, truth, person) <= result.high
+    }
+  }
+
+  claim every truth: Truth {
+    every end: End {
+      if truth.fits(answers) and every source in @of {
+        source.who.is_clear(answers, person) and source.is_at(end, truth, answers, person)
+      } {
+        result.at(end) == @amount_of(@of.size, truth, person)
+      }
     }
   }
 
@@ -238,6 +299,16 @@ fn Total.share(self, answers: Answers, person: Int) -> Span {
 fn Source.span(self, answers: Answers, person: Int) -> Span {
   claim every truth: Truth {
     if truth.fits(answers) { result.low <= @amount(truth, person) <= result.high }
+  }
+
+  claim every truth: Truth {
+    every end: End {
+      if truth.fits(answers)
+          and @who.is_clear(answers, person)
+          and @is_at(end, truth, answers, person) {
+        result.at(end) == @amount(truth, person)
+      }
+    }
   }
 
   counts = @who.verdict(answers, person)
