@@ -3,7 +3,8 @@
 import ./answers { Answers, Topic, applicant }
 import ./households { Household, MemberCount, max_people, people_question, presence }
 import ./narrowing { RoughAmount }
-import ./programs { Program, Test }
+import ./programs { Condition, Program, Test }
+import ./relevance { Twins, can_be_asked, may_wait, moves, moves_source, straddles }
 import ./rules { Rule }
 import ./totals { Span, Total }
 
@@ -11,19 +12,91 @@ import ./totals { Span, Total }
 pub fn of_program(program: Program, answers: Answers) -> List<Topic> {
   claim result.is_empty() or program.status(answers) is :undecided
 
+  // Each is read by an open test of an open condition, and isn't yet known well enough for it.
+  claim every topic in result {
+    household = Household.of(program.household, answers)
+    can_be_asked(answers, topic) and any condition in program.conditions {
+      condition.verdict(household, answers) is :open and any way in condition.any_of {
+        way.verdict(household, answers) is :open and moves(way, program.household, answers, topic)
+      }
+    }
+  }
+
+  // Nothing is left out whose answer could change the result, apart from a range that may wait.
+  claim every twins: Twins {
+    if twins.fit(answers)
+        and program.admits(twins.one) != program.admits(twins.other)
+        and can_be_asked(answers, twins.topic) {
+      result.has(twins.topic) or any condition in program.conditions {
+        any way in condition.any_of { may_wait(way, answers, twins.topic) }
+      }
+    }
+  }
+
   if program.status(answers) is not :undecided { return [] }
 
   household = Household.of(program.household, answers)
   var topics = Set<Topic>()
-  for condition in program.conditions {
-    if condition.verdict(household, answers) is not :open { continue }
-    for way in condition.any_of { topics.extend(of_test(way, household, answers)) }
+  for done, condition in program.conditions {
+    invariant every topic in topics {
+      any earlier in program.conditions {
+        earlier.verdict(household, answers) is :open and any way in earlier.any_of {
+          way.verdict(household, answers) is :open and moves(way, program.household, answers, topic)
+        }
+      }
+    }
+
+    invariant every twins: Twins {
+      if twins.fit(answers) and not topics.has(twins.topic) {
+        every at in 0..done {
+          is_unmoved(program.conditions[at], program.household, answers, twins)
+        }
+      }
+    }
+
+    topics.extend(of_condition(condition, household, answers))
   }
 
   topics.keys().filter(topic => presence(answers, topic.person else applicant) is :yes)
 }
 
+spec fn is_unmoved(condition: Condition, household: Rule, answers: Answers, twins: Twins) -> Bool {
+  condition.holds(household, twins.one) == condition.holds(household, twins.other)
+    or any way in condition.any_of { may_wait(way, answers, twins.topic) }
+}
+
+fn of_condition(condition: Condition, household: Household, answers: Answers) -> List<Topic> {
+  proved require household.is_for(answers)
+  claim every topic in result {
+    condition.verdict(household, answers) is :open and any way in condition.any_of {
+      way.verdict(household, answers) is :open and moves(way, household.rule, answers, topic)
+    }
+  }
+
+  claim every twins: Twins {
+    if twins.fit(answers) and not result.has(twins.topic) {
+      is_unmoved(condition, household.rule, answers, twins)
+    }
+  }
+
+  if condition.verdict(household, answers) is not :open { return [] }
+  condition.any_of.flat_map(way => of_test(way, household, answers))
+}
+
 fn of_test(way: Test, household: Household, answers: Answers) -> List<Topic> {
+  proved require household.is_for(answers)
+  claim every topic in result {
+    way.verdict(household, answers) is :open and moves(way, household.rule, answers, topic)
+  }
+
+  claim every twins: Twins {
+    if twins.fit(answers)
+        and not result.has(twins.topic)
+        and not may_wait(way, answers, twins.topic) {
+      way.holds(household.rule, twins.one) == way.holds(household.rule, twins.other)
+    }
+  }
+
   if way.verdict(household, answers) is not :open { return [] }
   match way {
     :applicant(rule) => of_rule(rule, answers, applicant)
@@ -32,38 +105,62 @@ fn of_test(way: Test, household: Household, answers: Answers) -> List<Topic> {
   }
 }
 
-// Whether the rule checks this topic, and the answer has values on both sides of that check.
-spec fn straddles(rule: Rule, answers: Answers, person: Int, topic: Topic) -> Bool {
-  match rule {
-    :number(check) =>
-      topic == answers.topic(check.question, person) and check.is_straddled_by(answers.range(topic))
-    :choice(check) =>
-      topic == answers.topic(check.question, person) and check.is_straddled_by(answers.value(topic))
-    :all_of(parts) | :any_of(parts) | :none_of(parts) => any part in parts {
-      straddles(part, answers, person, topic)
-    }
-  }
-}
-
 fn of_rule(rule: Rule, answers: Answers, person: Int) -> List<Topic> {
   claim every topic in result { straddles(rule, answers, person, topic) }
+  claim every twins: Twins {
+    if twins.fit(answers) and not result.has(twins.topic) {
+      rule.holds(twins.one, person) == rule.holds(twins.other, person)
+    }
+  }
 
   if rule.verdict(answers, person) is not :open { return [] }
   match rule {
     :number(check) => [answers.topic(check.question, person)]
     :choice(check) => [answers.topic(check.question, person)]
-    :all_of(parts) | :any_of(parts) | :none_of(parts) =>
-      parts.flat_map(part => of_rule(part, answers, person))
+    :all_of(parts) | :any_of(parts) | :none_of(parts) => {
+      var topics = List<Topic>()
+      for done, part in parts {
+        invariant every topic in topics { straddles(rule, answers, person, topic) }
+        invariant every twins: Twins {
+          if twins.fit(answers) and not topics.has(twins.topic) {
+            every at in 0..done {
+              parts[at].holds(twins.one, person) == parts[at].holds(twins.other, person)
+            }
+          }
+        }
+
+        topics += of_rule(part, answers, person)
+      }
+
+      topics
+    }
   }
 }
 
 fn of_membership(household: Household, answers: Answers, person: Int) -> List<Topic> {
-  if household.has(person) is :open { of_rule(household.rule, answers, person) } else { [] }
+  if household.belongs[person - 1] is :open { of_rule(household.rule, answers, person) } else { [] }
 }
 
 fn of_count(count: MemberCount, household: Household, answers: Answers) -> List<Topic> {
+  proved require household.is_for(answers)
+  claim every topic in result { moves(:members(count), household.rule, answers, topic) }
+  claim every twins: Twins {
+    if twins.fit(answers) and not result.has(twins.topic) {
+      count.holds(household.rule, twins.one) == count.holds(household.rule, twins.other)
+    }
+  }
+
   var topics = List<Topic>()
-  for person in 1..=max_people {
+  for done in 0..max_people {
+    invariant every topic in topics { moves(:members(count), household.rule, answers, topic) }
+    invariant every twins: Twins {
+      if twins.fit(answers) and not topics.has(twins.topic) {
+        count.among_first(done, household.rule, twins.one)
+          == count.among_first(done, household.rule, twins.other)
+      }
+    }
+
+    person = done + 1
     if household.has_matching(count.who, answers, person) is :open {
       if person > household.known { topics.push(answers.topic(people_question, applicant)) }
       topics += of_membership(household, answers, person) + of_rule(count.who, answers, person)
@@ -74,36 +171,111 @@ fn of_count(count: MemberCount, household: Household, answers: Answers) -> List<
 }
 
 fn of_total(total: Total, household: Household, answers: Answers) -> List<Topic> {
-  shares = total.shares(household, answers)
-  homes = total.by_home(household, shares)
-  size_matters = total.each_extra > 0 or total.at_most.any(limit => limit != total.at_most[0])
-
-  var topics = List<Topic>(), rough = List<RoughAmount>()
-  for at, share in shares {
-    if at == household.known and narrowing.people_can_tip(total, household, shares, homes) {
-      topics.push(answers.topic(people_question, applicant))
-    }
-
-    person = at + 1
-    if household.has(person) is :no { continue }
-    if size_matters or share.high > 0 { topics += of_membership(household, answers, person) }
-
-    for source in total.of {
-      (topic, counts) =
-        (answers.topic(source.question, person), source.who.verdict(answers, person))
-      range = answers.range(topic)
-      span = Span { low: source.counted(range.min), high: source.counted(range.max) }
-      if counts is :no or span.high == 0 { continue }
-      topics += of_rule(source.who, answers, person)
-
-      if span.low == span.high { continue }
-      if answers.given.has(topic) and not answers.is_final(topic) and person <= household.known {
-        rough.push(RoughAmount { topic, person, span, surely_counts: counts is :yes })
-      } else {
-        topics.push(topic)
-      }
+  proved require household.is_for(answers)
+  claim every topic in result { moves(:total(total), household.rule, answers, topic) }
+  claim every twins: Twins {
+    if twins.fit(answers)
+        and not result.has(twins.topic)
+        and not may_wait(:total(total), answers, twins.topic) {
+      total.holds(household.rule, twins.one) == total.holds(household.rule, twins.other)
     }
   }
 
+  shares = total.shares(household, answers)
+  homes = total.by_home(household, shares)
+  people_can_tip = narrowing.people_can_tip(total, household, shares, homes)
+  size_matters = total.depends_on_size()
+
+  var topics = List<Topic>(), rough = List<RoughAmount>()
+  for at, share in shares {
+    invariant every topic in topics { moves(:total(total), household.rule, answers, topic) }
+    invariant every amount in rough { moves(:total(total), household.rule, answers, amount.topic) }
+    invariant every twins: Twins {
+      if twins.fit(answers)
+          and not topics.has(twins.topic)
+          and not may_wait(:total(total), answers, twins.topic) {
+        every person in 1..=at {
+          total.counts_alike(household, twins.one, twins.other, person)
+        }
+      }
+    }
+
+    invariant if at > household.known and people_can_tip {
+      topics.has(answers.topic(people_question, applicant))
+    }
+
+    if at == household.known and people_can_tip {
+      topics.push(answers.topic(people_question, applicant))
+    }
+
+    if household.belongs[at] is :no { continue }
+    if size_matters or share.high > 0 { topics += of_membership(household, answers, at + 1) }
+    topics += of_share(total, answers, at + 1, at < household.known, edit rough)
+  }
+
+  prove every twins: Twins {
+    if twins.fit(answers)
+        and not topics.has(twins.topic)
+        and not may_wait(:total(total), answers, twins.topic) {
+      total.holds(household.rule, twins.one) == total.holds(household.rule, twins.other)
+    }
+  } by {
+    totals.holds_alike(total, household, twins.one, twins.other)
+  }
+
   topics + narrowing.worth_narrowing(rough, total, household, shares, homes)
+}
+
+// The doubts about what one person adds to a total. Amounts that they could be asked to narrow go
+// in `rough` instead.
+fn of_share(
+  total: Total,
+  answers: Answers,
+  person: Int,
+  is_known: Bool,
+  edit rough: List<RoughAmount>,
+) -> List<Topic> {
+  claim every topic in result {
+    any source in total.of { moves_source(source, answers, person, topic) }
+  }
+
+  claim every amount in rough {
+    (old rough).has(amount)
+      or any source in total.of { moves_source(source, answers, person, amount.topic) }
+  }
+
+  claim every twins: Twins {
+    if twins.fit(answers)
+        and not result.has(twins.topic)
+        and not may_wait(:total(total), answers, twins.topic) {
+      total.amount_of(total.of.size, twins.one, person)
+        == total.amount_of(total.of.size, twins.other, person)
+    }
+  }
+
+  var topics = List<Topic>()
+  for done, source in total.of {
+    invariant every twins: Twins {
+      if twins.fit(answers)
+          and not topics.has(twins.topic)
+          and not may_wait(:total(total), answers, twins.topic) {
+        total.amount_of(done, twins.one, person) == total.amount_of(done, twins.other, person)
+      }
+    }
+
+    (topic, counts) = (answers.topic(source.question, person), source.who.verdict(answers, person))
+    range = answers.range(topic)
+    span = Span { low: source.counted(range.min), high: source.counted(range.max) }
+    if counts is :no or span.high == 0 { continue }
+    topics += of_rule(source.who, answers, person)
+
+    if span.low == span.high { continue }
+    if is_known and answers.given.has(topic) and not answers.is_final(topic) {
+      rough.push(RoughAmount { topic, person, span, surely_counts: counts is :yes })
+    } else {
+      topics.push(topic)
+    }
+  }
+
+  topics
 }

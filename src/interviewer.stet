@@ -2,6 +2,7 @@
 import ./answers { Answers, Topic }
 import ./doubts
 import ./programs { Program }
+import ./relevance { Twins, can_be_asked, moves }
 
 // `programs` has the positions of those that the topic bears on.
 pub data Choice { topic: Topic, programs: List<Int> }
@@ -21,6 +22,32 @@ pub fn choose(programs: [Program], answers: Answers) -> Choice? {
     answers.is_final(other) or reach(other, programs, answers) <= most
   }
 
+  // The programs that are named with the question are just those that it bears on.
+  claim if result is some(choice) {
+    every at: Int {
+      choice.programs.has(at)
+        == (0 <= at < programs.size and bears_on(choice.topic, programs[at], answers))
+    }
+  }
+
+  // These two don't rely on what `doubts` finds. What's asked is something that an undecided
+  // program reads, and needs to know better.
+  claim if result is some(choice) {
+    any program in programs {
+      program.status(answers) is :undecided and any condition in program.conditions {
+        any way in condition.any_of { moves(way, program.household, answers, choice.topic) }
+      }
+    }
+  }
+
+  // And the interview isn't over while a new question could change a result.
+  claim every twins: Twins {
+    is_new = not answers.given.has(twins.topic) and can_be_asked(answers, twins.topic)
+    if result is none and is_new and twins.fit(answers) {
+      every program in programs { program.admits(twins.one) == program.admits(twins.other) }
+    }
+  }
+
   open = programs.map(program => Set.of(doubts.of_program(program, answers)))
 
   prove every topic: Topic { tally(topic, open) == reach(topic, programs, answers) }
@@ -28,6 +55,10 @@ pub fn choose(programs: [Program], answers: Answers) -> Choice? {
 
   var positions = List<Int>()
   for at, topics in open {
+    invariant every earlier: Int {
+      positions.has(earlier) == (0 <= earlier < at and open[earlier].has(best))
+    }
+
     if topics.has(best) { positions.push(at) }
   }
 

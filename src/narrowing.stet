@@ -1,8 +1,10 @@
 // Which ranges straddle the limit of a total that's open. A range does if, for some household that
 // the other answers allow, the total is within the limit at one of its values and over at another.
 import ./answers { Topic }
-import ./households { Household }
+import ./households { Household, home_size, max_people }
+import ./rules { Rule }
 import ./totals { BySize, Span, Total }
+import ./truth { Truth }
 
 // An amount that was given as a range, and could be narrowed. `span` is what it adds, if it counts.
 pub data RoughAmount { topic: Topic, person: Int, span: Span, surely_counts: Bool }
@@ -17,6 +19,10 @@ pub fn worth_narrowing(
   shares: [Span],
   homes: [BySize],
 ) -> List<Topic> {
+  claim every topic in result {
+    any amount in rough { amount.topic == topic }
+  }
+
   if not could_settle(rough, total, household, shares) { return [] }
   rough
     .filter(amount => homes.any(by_size => amount.can_tip(total, household, shares, by_size)))
@@ -69,12 +75,50 @@ fn with_member(by_size: BySize, size: Int, share: Span) -> Span? {
 
 // Whether one more person in the home could take the total from one side of its limit to the other.
 pub fn people_can_tip(total: Total, household: Household, shares: [Span], homes: [BySize]) -> Bool {
-  any at in household.known..shares.size {
-    by_size = homes[at - household.known]
-    household.belongs[at] is not :no and any size in 1..by_size.size {
-      by_size[size] is some(span)
-        and joining_can_tip(span, shares[at], total.limit(size), total.limit(size + 1))
+  claim every truth: Truth {
+    if not result
+        and household.allows(truth)
+        and total.are_shares(shares, household, truth)
+        and total.are_homes(homes, home_size(truth), household, truth) {
+      total.ignores_extra_people(household, truth)
     }
+  }
+
+  for people in household.known..shares.size {
+    invariant every truth: Truth {
+      if household.allows(truth)
+          and total.are_shares(shares, household, truth)
+          and total.are_homes(homes, home_size(truth), household, truth) {
+        every fewer in household.known..min(people, home_size(truth)) {
+          total.is_within(fewer, household.rule, truth)
+            == total.is_within(fewer + 1, household.rule, truth)
+        }
+      }
+    }
+
+    if household.belongs[people] is :no { continue }
+    if next_can_tip(total, homes[people - household.known], shares[people]) { return true }
+  }
+
+  false
+}
+
+fn next_can_tip(total: Total, by_size: BySize, share: Span) -> Bool {
+  claim every truth: Truth {
+    every people in 1..max_people {
+      every household: Rule {
+        if not result
+            and total.covers(by_size, people, household, truth)
+            and share.low <= total.amount_of(total.of.size, truth, people + 1) <= share.high {
+          total.is_within(people, household, truth) == total.is_within(people + 1, household, truth)
+        }
+      }
+    }
+  }
+
+  any size in 1..by_size.size {
+    by_size[size] is some(span)
+      and joining_can_tip(span, share, total.limit(size), total.limit(size + 1))
   }
 }
 

@@ -39,7 +39,9 @@ spec fn Source.amount(self, truth: Truth, person: Int) -> Int {
 }
 
 // What one person has from the first `count` sources.
-spec fn Total.amount_of(self, count: Int, truth: Truth, person: Int) -> Int {
+pub spec fn Total.amount_of(self, count: Int, truth: Truth, person: Int) -> Int {
+  claim result >= 0
+
   if not 1 <= count <= @of.size { return 0 }
   @amount_of(count - 1, truth, person) + @of[count - 1].amount(truth, person)
 }
@@ -58,16 +60,22 @@ spec fn size_among_first(people: Int, household: Rule, truth: Truth) -> Int {
     + if is_member(household, truth, people) { 1 } else { 0 }
 }
 
-// What a means test means, when everything is known.
-pub spec fn Total.holds(self, household: Rule, truth: Truth) -> Bool {
-  (size, listed) = (size_among_first(max_people, household, truth), @at_most.size)
+// Whether the members among the first people are within the limit for their number.
+pub spec fn Total.is_within(self, people: Int, household: Rule, truth: Truth) -> Bool {
+  if people <= 0 { return true }
+  (size, listed) = (size_among_first(people, household, truth), @at_most.size)
   cents = if size <= listed {
     @at_most[size - 1].units
   } else {
     @at_most[listed - 1].units + (size - listed) * @each_extra.units
   }
 
-  @among_first(max_people, household, truth) <= cents * 100
+  @among_first(people, household, truth) <= cents * 100
+}
+
+// What a means test means, when everything is known.
+pub spec fn Total.holds(self, household: Rule, truth: Truth) -> Bool {
+  @is_within(max_people, household, truth)
 }
 
 pub type End = bottom | top
@@ -160,6 +168,10 @@ pub fn Total.limit(self, size: Int) -> Int {
   (@at_most[listed - 1].units + (size - listed) * @each_extra.units) * 100
 }
 
+pub fn Total.depends_on_size(self) -> Bool {
+  @each_extra > 0 or @at_most.any(limit => limit != @at_most[0])
+}
+
 // The total for each size that the household may have, or none for a size that it can't have. They
 // are kept apart because someone who may belong brings both their income and a higher limit.
 pub type BySize = List<Span?>
@@ -171,7 +183,7 @@ pub fn Total.by_home(self, household: Household, shares: [Span]) -> List<BySize>
   claim every at, by_size in result { by_size.size == household.known + at + 1 }
   claim every truth: Truth {
     if household.allows(truth) and @are_shares(shares, household, truth) {
-      @covers(result[home_size(truth) - household.known], home_size(truth), household.rule, truth)
+      @are_homes(result, home_size(truth), household, truth)
     }
   }
 
@@ -198,10 +210,7 @@ pub fn Total.by_home(self, household: Household, shares: [Span]) -> List<BySize>
 
     invariant every truth: Truth {
       if household.allows(truth) and @are_shares(shares, household, truth) {
-        people = home_size(truth)
-        if people <= done {
-          @covers(homes[people - household.known], people, household.rule, truth)
-        }
+        @are_homes(homes, min(done, home_size(truth)), household, truth)
       }
     }
 

@@ -1,13 +1,33 @@
-// Terms and lemmas that only the proofs in totals.stet use.
+// Terms and lemmas that only the proofs about totals use.
 part of totals
 
-spec fn Total.are_shares(self, shares: [Span], household: Household, truth: Truth) -> Bool {
+pub spec fn Total.are_shares(self, shares: [Span], household: Household, truth: Truth) -> Bool {
   shares.size == household.belongs.size and every at, share in shares {
     household.belongs[at] is :no or share.low <= @amount_of(@of.size, truth, at + 1) <= share.high
   }
 }
 
-spec fn Total.covers(self, by_size: [Span?], people: Int, household: Rule, truth: Truth) -> Bool {
+// Whether the true total of the first `people` is in its place, as is that of each smaller home.
+pub spec fn Total.are_homes(
+  self,
+  homes: [BySize],
+  people: Int,
+  household: Household,
+  truth: Truth,
+) -> Bool {
+  every count in household.known..=people {
+    homes.get(count - household.known) is some(by_size)
+      and @covers(by_size, count, household.rule, truth)
+  }
+}
+
+pub spec fn Total.covers(
+  self,
+  by_size: [Span?],
+  people: Int,
+  household: Rule,
+  truth: Truth,
+) -> Bool {
   has_total(
     by_size,
     size_among_first(people, household, truth),
@@ -56,4 +76,72 @@ proof fn nobody_else_counts(total: Total, people: Int, household: Rule, truth: T
   claim total.ends_with_home(household, truth, people)
 
   if people > home_size(truth) { nobody_else_counts(total, people - 1, household, truth) }
+}
+
+// Whether someone adds the same in two families, and gives them the same limit.
+pub spec fn Total.counts_alike(
+  self,
+  household: Household,
+  one: Truth,
+  other: Truth,
+  person: Int,
+) -> Bool {
+  amount = @amount_of(@of.size, one, person)
+  belongs_alike =
+    person == 1 or household.rule.holds(one, person) == household.rule.holds(other, person)
+  household.belongs.get(person - 1) == :no
+    or (amount == @amount_of(@of.size, other, person)
+      and (belongs_alike or (amount == 0 and not @depends_on_size())))
+}
+
+// Whether none of those who may not live in the home changes the result by joining it.
+pub spec fn Total.ignores_extra_people(self, household: Household, truth: Truth) -> Bool {
+  every people in household.known..home_size(truth) {
+    @is_within(people, household.rule, truth) == @is_within(people + 1, household.rule, truth)
+  }
+}
+
+pub proof fn holds_alike(total: Total, household: Household, one: Truth, other: Truth) {
+  require household.allows(one) and household.allows(other)
+  require every person in 1..=household.belongs.size {
+    total.counts_alike(household, one, other, person)
+  }
+
+  require home_size(one) == home_size(other)
+    or (total.ignores_extra_people(household, one) and total.ignores_extra_people(household, other))
+  claim total.holds(household.rule, one) == total.holds(household.rule, other)
+
+  people = min(home_size(one), home_size(other))
+  sums_alike(total, household, one, other, people)
+  prove total.is_within(people, household.rule, one)
+    == total.is_within(people, household.rule, other)
+  nobody_else_counts(total, max_people, household.rule, one)
+  nobody_else_counts(total, max_people, household.rule, other)
+  if home_size(one) != home_size(other) {
+    stays_within(total, household, one, people)
+    stays_within(total, household, other, people)
+  }
+}
+
+proof fn sums_alike(total: Total, household: Household, one: Truth, other: Truth, people: Int) {
+  require household.allows(one) and household.allows(other)
+  require 0 <= people <= min(home_size(one), home_size(other))
+  require every person in 1..=people { total.counts_alike(household, one, other, person) }
+  claim total.among_first(people, household.rule, one)
+    == total.among_first(people, household.rule, other)
+  claim if total.depends_on_size() {
+    size_among_first(people, household.rule, one) == size_among_first(people, household.rule, other)
+  }
+
+  if people > 0 { sums_alike(total, household, one, other, people - 1) }
+}
+
+proof fn stays_within(total: Total, household: Household, truth: Truth, people: Int) {
+  require household.known <= people <= home_size(truth)
+    and total.ignores_extra_people(household, truth)
+  claim total.is_within(people, household.rule, truth)
+    == total.is_within(home_size(truth), household.rule, truth)
+  decreases home_size(truth) - people
+
+  if people < home_size(truth) { stays_within(total, household, truth, people + 1) }
 }
