@@ -2,8 +2,10 @@
 import json { Json }
 import unicode
 import ./answers { Answers, applicant }
-import ./households { Household, max_people, presence }
-import ./programs { Document, Program }
+import ./households { Household, is_member, max_people, presence }
+import ./programs { Document, Program, Status }
+import ./rules { Rule }
+import ./truth { Truth }
 import ./verdicts { Verdict }
 
 pub data Item {
@@ -15,38 +17,164 @@ pub data Item {
 
 pub Item is Json
 
+// What a document's rules mean, when everything is known.
+spec fn is_needed(document: Document, household: Rule, truth: Truth) -> Bool {
+  document.when.holds(truth, applicant)
+    and (document.for_each is none
+      or any person in 1..=max_people { is_for(person, document, household, truth) })
+}
+
+spec fn is_for(person: Int, document: Document, household: Rule, truth: Truth) -> Bool {
+  document.for_each is some(who)
+    and is_member(household, truth, person)
+    and who.holds(truth, person)
+}
+
+// Whether the item names this program, and everyone it's for who is known to live in the home.
+spec fn Item.covers(
+  self,
+  id: Text,
+  document: Document,
+  household: Rule,
+  answers: Answers,
+  truth: Truth,
+) -> Bool {
+  @programs.has(id) and every person in 1..=max_people {
+    if presence(answers, person) is :yes and is_for(person, document, household, truth) {
+      @people.has(person)
+    }
+  }
+}
+
 pub fn to_bring(programs: Map<Text, Program>, answers: Answers) -> List<Item> {
+  // Whatever lies behind the answers, nothing is missing that a program which is still open needs.
+  claim every truth: Truth {
+    every id, program in programs {
+      every document in program.documents {
+        if truth.fits(answers)
+            and program.status(answers) is not :ruled_out
+            and is_needed(document, program.household, truth) {
+          any item in result {
+            unicode.name_key(item.name) == unicode.name_key(document.name)
+              and item.covers(id, document, program.household, answers, truth)
+          }
+        }
+      }
+    }
+  }
+
+  // Nothing is listed twice.
+  claim every at, item in result {
+    every earlier in 0..at {
+      unicode.name_key(result[earlier].name) != unicode.name_key(item.name)
+    }
+  }
+
   var items = Map<Text, Item>()
   for id, program in programs {
-    status = program.status(answers)
-    if status is :ruled_out { continue }
-
-    household = Household.of(program.household, answers)
-    for document in program.documents {
-      (is_needed, people) = need_for(document, household, answers)
-      if is_needed is :no { continue }
-
-      edit item = items.get_or_insert(unicode.name_key(document.name), Item { name: document.name })
-      if status is :likely and is_needed is :yes { item.is_certain = true }
-      item.people = Set.of(item.people + people).keys().sorted()
-      item.programs.push_unique(id)
+    invariant every key, item in items { unicode.name_key(item.name) == key }
+    invariant every truth: Truth {
+      every done_id, done in programs {
+        if truth.fits(answers)
+            and not _rest.has(done_id)
+            and done.status(answers) is not :ruled_out {
+          every document in done.documents {
+            lists(items, done_id, document, done.household, answers, truth)
+          }
+        }
+      }
     }
+
+    status = program.status(answers)
+    if status is not :ruled_out { add_documents(edit items, id, program, status, answers) }
   }
 
   items.values().sorted_by(item => not item.is_certain)
 }
 
+spec fn lists(
+  items: Map<Text, Item>,
+  id: Text,
+  document: Document,
+  household: Rule,
+  answers: Answers,
+  truth: Truth,
+) -> Bool {
+  if is_needed(document, household, truth) {
+    items.get(unicode.name_key(document.name)) is some(item)
+      and item.covers(id, document, household, answers, truth)
+  } else {
+    true
+  }
+}
+
+spec fn keeps(before: Map<Text, Item>, after: Map<Text, Item>) -> Bool {
+  every key, earlier in before {
+    after.get(key) is some(item)
+      and (every id in earlier.programs { item.programs.has(id) })
+      and every person in earlier.people { item.people.has(person) }
+  }
+}
+
+fn add_documents(
+  edit items: Map<Text, Item>,
+  id: Text,
+  program: Program,
+  status: Status,
+  answers: Answers,
+) {
+  proved require every key, item in items { unicode.name_key(item.name) == key }
+  claim every key, item in items { unicode.name_key(item.name) == key }
+  claim keeps(old items, items)
+  claim every truth: Truth {
+    if truth.fits(answers) {
+      every document in program.documents {
+        lists(items, id, document, program.household, answers, truth)
+      }
+    }
+  }
+
+  household = Household.of(program.household, answers)
+  for done, document in program.documents {
+    invariant every key, item in items { unicode.name_key(item.name) == key }
+    invariant keeps(old items, items)
+    invariant every truth: Truth {
+      if truth.fits(answers) {
+        every at in 0..done {
+          lists(items, id, program.documents[at], program.household, answers, truth)
+        }
+      }
+    }
+
+    (need, people) = need_for(document, household, answers)
+    if need is :no { continue }
+
+    edit item = items.get_or_insert(unicode.name_key(document.name), Item { name: document.name })
+    if status is :likely and need is :yes { item.is_certain = true }
+    item.people = Set.of(item.people + people).keys().sorted()
+    item.programs.push_unique(id)
+  }
+}
+
 // Whether the document is needed, and for which of the people who are known to live in the home.
 fn need_for(document: Document, household: Household, answers: Answers) -> (Verdict, List<Int>) {
+  claim every truth: Truth {
+    if truth.fits(answers) and household.allows(truth) {
+      result.0.allows(is_needed(document, household.rule, truth))
+        and every person in 1..=max_people {
+          if presence(answers, person) is :yes and is_for(person, document, household.rule, truth) {
+            result.1.has(person)
+          }
+        }
+    }
+  }
+
   applies = document.when.verdict(answers, applicant)
   who = document.for_each else return (applies, [])
 
-  var needs = List<Verdict>(), people = List<Int>()
-  for person in 1..=max_people {
-    need = household.has_matching(who, answers, person)
-    needs.push(need)
-    if need is not :no and presence(answers, person) is :yes { people.push(person) }
-  }
-
+  needs = List.filled_by(max_people, at => household.has_matching(who, answers, at + 1))
+  people = List
+    .filled_by(max_people, at => at + 1)
+    .filter(person => needs[person - 1] is not :no and presence(answers, person) is :yes)
   (verdicts.both(applies, verdicts.any_of(needs)), people)
 }

@@ -3,9 +3,10 @@ import json { Json }
 import ./answers { Answers, Topic }
 import ./documents
 import ./doubts
-import ./households { Household, max_people, presence }
-import ./programs { Condition, Program, Status }
+import ./households { Household, is_member, max_people, presence }
+import ./programs { Condition, Program }
 import ./reasons
+import ./truth { Truth }
 import ./verdicts { Verdict }
 
 pub data Reason { met: Verdict, text: Text }
@@ -29,26 +30,65 @@ pub data Report {
 
 pub Report is Json
 
-pub fn Report.of(programs: Map<Text, Program>, answers: Answers) -> Report {
-  Report {
-    likely: with_status(:likely, programs, answers),
-    undecided: with_status(:undecided, programs, answers)
-      .sorted_by(screening => screening.conditions.count(finding => finding.met is :open)),
-    ruled_out: with_status(:ruled_out, programs, answers),
-    documents: documents.to_bring(programs, answers),
-  }
+spec fn names(screenings: [Screening], id: Text) -> Bool {
+  any screening in screenings { screening.id == id }
 }
 
-fn with_status(status: Status, programs: Map<Text, Program>, answers: Answers) -> List<Screening> {
-  programs.filter_map((id, program) => {
-    if program.status(answers) == status { screen(id, program, answers) } else { none }
-  })
+pub fn Report.of(programs: Map<Text, Program>, answers: Answers) -> Report {
+  // Each program is on the list for its status, and on no other.
+  claim every id, program in programs {
+    status = program.status(answers)
+    names(result.likely, id) == (status is :likely)
+      and names(result.undecided, id) == (status is :undecided)
+      and names(result.ruled_out, id) == (status is :ruled_out)
+  }
+
+  var report = Report {
+    likely: [],
+    undecided: [],
+    ruled_out: [],
+    documents: documents.to_bring(programs, answers),
+  }
+
+  for id, program in programs {
+    invariant every other_id, other in programs {
+      is_done = not _rest.has(other_id)
+      names(report.likely, other_id) == (is_done and other.status(answers) is :likely)
+        and names(report.undecided, other_id) == (is_done and other.status(answers) is :undecided)
+        and names(report.ruled_out, other_id) == (is_done and other.status(answers) is :ruled_out)
+    }
+
+    screening = screen(id, program, answers)
+    match program.status(answers) {
+      :likely => report.likely.push(screening)
+      :undecided => report.undecided.push(screening)
+      :ruled_out => report.ruled_out.push(screening)
+    }
+  }
+
+  report.undecided.sort_by(screening => screening.conditions.count(finding => finding.met is :open))
+  report
 }
 
 fn screen(id: Str, program: Program, answers: Answers) -> Screening {
+  claim result.id == id
+
+  // Those who are called members really are, and no member who is known to live there is left out.
+  claim every truth: Truth {
+    every person in 1..=max_people {
+      if truth.fits(answers) and presence(answers, person) is :yes {
+        if is_member(program.household, truth, person) {
+          result.members.has(person) or result.possible_members.has(person)
+        } else {
+          not result.members.has(person)
+        }
+      }
+    }
+  }
+
   household = Household.of(program.household, answers)
-  people =
-    List.filled_by(max_people, at => at + 1).filter(person => presence(answers, person) is :yes)
+  people = List.filled_by(household.known, at => at + 1)
+  prove every person in 1..=household.known { people[person - 1] == person }
   Screening {
     id,
     name: program.name,
