@@ -5,6 +5,7 @@ import ./answers { Answer, Answers, Range, Topic }
 import ./households { max_people, people_question }
 import ./replies { BadReply, Reply }
 import ./state { AnswerKey, SavedAnswer, State }
+import ./truth { Truth }
 
 // A key can't be optional, so this stands for the household in place of a person.
 const no_person = 0
@@ -13,14 +14,31 @@ fn key_of(interview: Reader, topic: Topic) -> AnswerKey {
   (interview.owner, topic.person else no_person, topic.question)
 }
 
+// The answer that's saved about a topic, unless its question has changed its meaning since.
+spec fn standing(state: State, interview: Reader, topic: Topic) -> Answer? {
+  if topic.person == no_person { return none }
+  stored = state.answers.row((interview.owner, topic.person else no_person, topic.question))
+    else return none
+  saved = stored.read(interview) else return none
+  if saved.revision == state.revision(topic.question) { saved.answer } else { none }
+}
+
 // Leaves out the answers to questions that have since been deleted, or have changed their meaning.
 pub fn load(state: State, interview: Reader) -> Answers {
-  var answers = Answers {}
-  for id, question in state.all_questions() {
-    if question.about is :person { answers.personal.add(id) }
+  // It has this interview's answers as they were saved, and nothing is filled in for the rest.
+  claim every topic: Topic { result.given.get(topic) == standing(state, interview, topic) }
+  claim every id: Text {
+    result.personal.has(id) == (state.question(id)?.about == :person)
   }
 
-  for (_, person, question) in state.answers.all().under(interview.owner).keys() {
+  var answers = Answers { personal: state.personal_questions() }
+  keys = state.answers.keys_in(:under(interview.owner))
+  for done, (_, person, question) in keys {
+    invariant every topic: Topic {
+      is_loaded = keys[..done].has(key_of(interview, topic))
+      answers.given.get(topic) == if is_loaded { standing(state, interview, topic) } else { none }
+    }
+
     topic = Topic { question, person: if person == no_person { none } else { person } }
     if find(state, interview, topic) is some(answer) { answers.given[topic] = answer }
   }
@@ -34,7 +52,52 @@ fn find(state: State, interview: Reader, topic: Topic) -> Answer? {
   if saved.revision == state.revision(topic.question) { saved.answer } else { none }
 }
 
+// Whether the reply suits a question that the center has, about someone who may live in the home.
+spec fn is_welcome(state: State, interview: Reader, topic: Topic, reply: Reply) -> Bool {
+  question = state.question(topic.question) else return false
+  earlier = standing(state, interview, topic)
+  is_about_someone = if question.about is :household {
+    topic.person is none
+  } else {
+    topic.person is some(person)
+      and 1 <= person <= max_people
+      and 100 * person <= said_people(state, interview).max.units
+  }
+
+  is_about_someone and reply.suits(question.kind, earlier)
+}
+
+spec fn said_people(state: State, interview: Reader) -> Range {
+  said = standing(state, interview, Topic { question: people_question })
+  if said?.value is some(:number(range)) { range } else { Range {} }
+}
+
 pub fn record(edit state: State, interview: Reader, topic: Topic, reply: Reply) {
+  // Only the number of people can be refused for its size.
+  claim if topic.question != people_question {
+    succeeds == is_welcome(old state, interview, topic, reply)
+  }
+
+  // What's saved is true of just the families that the reply is true of.
+  claim every truth: Truth {
+    if succeeds and (topic.question != people_question or truth.number(topic) >= 1) {
+      standing(state, interview, topic) is some(answer)
+        and truth.bears_out(topic, answer.value)
+          == reply.is_true(truth, topic, standing(old state, interview, topic))
+    }
+  }
+
+  // No other answer changes, except that those about people beyond the home are deleted.
+  claim every key: AnswerKey {
+    if succeeds and key != key_of(interview, topic) {
+      is_beyond = key.0 == interview.owner
+        and topic.question == people_question
+        and key.1 <= max_people
+        and 100 * key.1 > said_people(state, interview).max.units
+      state.answers.row(key) == if is_beyond { none } else { (old state).answers.row(key) }
+    }
+  }
+
   question = state.question(topic.question) else fail error.bad_request("there is no such question")
   match (question.about, topic.person) {
     (:household, none) => {}
@@ -61,13 +124,31 @@ pub fn record(edit state: State, interview: Reader, topic: Topic, reply: Reply) 
 
   // If the home has shrunk, someone who is added later mustn't inherit another person's answers.
   if topic.question == people_question {
-    for person in most_people(state, interview) + 1..=max_people {
-      _ = state.answers.remove_range(:under((interview.owner, person)))
+    forget_beyond(edit state, interview, most_people(state, interview))
+  }
+}
+
+fn forget_beyond(edit state: State, interview: Reader, people: Int) {
+  claim every key: AnswerKey {
+    is_beyond = key.0 == interview.owner and people < key.1 <= max_people
+    identical(state.answers.row(key), if is_beyond { none } else { (old state).answers.row(key) })
+  }
+
+  for done in people..max_people {
+    invariant every key: AnswerKey {
+      is_gone = key.0 == interview.owner and people < key.1 <= min(done, max_people)
+      identical(state.answers.row(key), if is_gone { none } else { (old state).answers.row(key) })
     }
+
+    _ = state.answers.remove_range(:under((interview.owner, done + 1)))
   }
 }
 
 pub fn withdraw(edit state: State, interview: Reader, topic: Topic) {
+  claim succeeds == (find(old state, interview, topic) is not none)
+  claim if succeeds { standing(state, interview, topic) is none }
+  claim state.answers.differs_only_at((old state).answers, key_of(interview, topic))
+
   _ = error.found(find(state, interview, topic))
   state.answers.remove(key_of(interview, topic))
 }

@@ -1,7 +1,8 @@
 // The ways that a visitor can reply to a question, and the answer that each one leaves.
 import json { Json }
-import ./answers { Answer, Number, Range, Value }
+import ./answers { Answer, Number, Range, Topic, Value }
 import ./questions { Id, Kind, Options }
+import ./truth { Truth }
 
 pub type Reply =
   | yes
@@ -17,9 +18,56 @@ pub Reply is Json
 
 pub type BadReply = wrong_kind | no_such_option | not_whole | nothing_to_narrow
 
+// What a reply says about a topic.
+pub spec fn Reply.is_true(self, truth: Truth, topic: Topic, earlier: Answer?) -> Bool {
+  match self {
+    :yes => truth.option(topic) == "yes"
+    :no => truth.option(topic) == "no"
+    :option(option) => truth.option(topic) == option
+    :one_of(options) => options.has(truth.option(topic))
+    :exactly(number) => truth.number(topic) == number
+    :range(range) => range.min <= truth.number(topic) <= range.max
+    :dont_know => true
+    :cant_narrow => earlier is some(answer) and truth.bears_out(topic, answer.value)
+  }
+}
+
+pub spec fn Reply.suits(self, kind: Kind, earlier: Answer?) -> Bool {
+  match self {
+    :yes => offers(kind, "yes")
+    :no => offers(kind, "no")
+    :option(option) => offers(kind, option)
+    :one_of(options) => every option in options { offers(kind, option) }
+    :exactly(number) => takes(kind, number)
+    :range(range) => takes(kind, range.min) and takes(kind, range.max)
+    :dont_know => true
+    :cant_narrow => earlier is not none
+  }
+}
+
+spec fn offers(kind: Kind, option: Id) -> Bool {
+  if kind is :choice(options) { return options.has(option) }
+  kind is :yes_no and (option == "yes" or option == "no")
+}
+
+spec fn takes(kind: Kind, number: Number) -> Bool {
+  kind is :money or (kind is :whole_number and number.units % 100 == 0)
+}
+
 pub fn Reply.to_answer(self, kind: Kind, earlier: Answer?) -> Answer {
   // Not knowing is always accepted, and leaves no value behind, not even an earlier one.
   claim if self is :dont_know { succeeds and result.value is :unknown and result.is_final }
+  claim succeeds == @suits(kind, earlier)
+  claim if succeeds { result.is_final == (self is :dont_know | :cant_narrow) }
+
+  // The answer says all that the reply does, and no more.
+  claim every truth: Truth {
+    every topic: Topic {
+      if succeeds {
+        truth.bears_out(topic, result.value) == @is_true(truth, topic, earlier)
+      }
+    }
+  }
 
   match self {
     :yes => chosen(["yes"], kind)

@@ -60,6 +60,17 @@ pub fn State.all_questions(self) -> Map<Text, Question> {
   all
 }
 
+pub fn State.personal_questions(self) -> Set<Text> {
+  claim every id: Text { result.has(id) == (@questions.row(id)?.about == :person) }
+
+  var ids = Set<Text>()
+  for id in @questions.keys_in(:all) {
+    if @questions.get(id)?.about == :person { ids.add(id) }
+  }
+
+  ids
+}
+
 pub fn State.revision(self, question: Str) -> Int { @revisions.get(question) else 0 }
 
 pub fn State.void_answers_to(edit self, question: Str) {
