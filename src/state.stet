@@ -93,25 +93,57 @@ pub State is saved_state.Stored {
     by_advisers = questions.all_changes(before.questions, (_, _, _) => is_adviser)
       and revisions.all_changes(before.revisions, (_, _, _) => is_adviser)
       and programs.all_changes(before.programs, (_, _, _) => is_adviser)
-    tx.guard_rule("only advisers change the catalog", by_advisers)
+    kept_by_advisers = tx.keeps_rule("only advisers change the catalog", by_advisers)
+    proved require kept_by_advisers
 
     by_owner = interviews.all_changes(before.interviews, (id, earlier, _) => {
       earlier is none or is_adviser or tx.user_id == visitor_id(id)
     })
 
-    tx.guard_rule("only its visitor or an adviser changes an interview", by_owner)
+    kept_by_owner = tx.keeps_rule("only its visitor or an adviser changes an interview", by_owner)
+    proved require kept_by_owner
 
     own_answers = answers.all_changes(before.answers, ((id, _, _), _, row) => {
       (is_adviser or tx.user_id == visitor_id(id)) and (row is none or row?.owner == id)
     })
 
-    tx.guard_rule("only its visitor or an adviser changes an interview's answers", own_answers)
+    kept_own_answers =
+      tx.keeps_rule("only its visitor or an adviser changes an interview's answers", own_answers)
+    proved require kept_own_answers
 
     none_left = interviews.all_changes(
       before.interviews,
       (id, _, row) => row is not none or answers.count_under(id) == 0,
     )
-    tx.guard_rule("a deleted interview leaves no answers", none_left)
+    kept_none_left = tx.keeps_rule("a deleted interview leaves no answers", none_left)
+    proved require kept_none_left
+
+    is_placed = answers.all_changes(before.answers, ((id, _, question), _, row) => {
+      row is none or (interviews.has(id) and after.question(question) is not none)
+    })
+
+    kept_is_placed =
+      tx.keeps_rule("an answer is saved only in an interview, and to a question", is_placed)
+    proved require kept_is_placed
+
+    // Otherwise a month's wages could be read as a week's.
+    is_voided = questions.all_changes(before.questions, (id, earlier, now) => {
+      was = earlier else return true
+      keeps_meaning = now is some(question)
+        and (question.about, question.kind, question.unit) == (was.about, was.kind, was.unit)
+      keeps_meaning or after.revision(id) > before.revision(id)
+    })
+
+    kept_is_voided =
+      tx.keeps_rule("a question that's deleted or changes its meaning loses its answers", is_voided)
+    proved require kept_is_voided
+
+    stays_void = revisions.all_changes(
+      before.revisions,
+      (id, _, _) => after.revision(id) > before.revision(id),
+    )
+    kept_stays_void = tx.keeps_rule("an answer that's void stays void", stays_void)
+    proved require kept_stays_void
 
     tx.guard_rule(
       "the center has at most 500 questions",

@@ -3,10 +3,13 @@ import ./samples { food_aid }
 
 const age = Question { text: "How old?", about: :person, kind: :whole_number }
 
-// Returns whether the rules let this user make this edit to a State that has Ann's interview.
+// Returns whether the rules let this user make this edit to a State that has Ann's interview,
+// and one question that has been changed once.
 fn is_allowed(user_id: Str, role: Int, make_edit: fn(edit State)) -> Bool {
   var before = State {}
   before.interviews.insert("ann", Interview { started: Moment.epoch(), token_hash: "hash" })
+  before.questions.put("age", age)
+  before.void_answers_to("age")
   var after = copy before, tx = saved_state.fake_tx(user_id, Moment.epoch(), role)
   make_edit(edit after)
   saved_state.run_rules(before, after, edit tx)
@@ -33,8 +36,8 @@ test "the center has at most 200 programs" {
 }
 
 test "the center has at most 500 questions" {
-  expect is_allowed("ada", adviser_role, state => add_questions(edit state, 500))
-  expect not is_allowed("ada", adviser_role, state => add_questions(edit state, 501))
+  expect is_allowed("ada", adviser_role, state => add_questions(edit state, 499))
+  expect not is_allowed("ada", adviser_role, state => add_questions(edit state, 500))
 }
 
 test "only its visitor or an adviser deletes an interview" {
@@ -63,4 +66,44 @@ test "a deleted interview leaves no answers" {
     add_answer(edit state, "ann")
     state.interviews.remove("ann")
   })
+}
+
+test "an answer is saved only in an interview, and to a question" {
+  (interview, question, expected): (Str, Str, Bool) = each(
+    ("ann", "age", true),
+    ("ann", "people", true),
+    ("bo", "age", false),
+    ("ann", "height", false),
+  )
+  saved = SavedAnswer { answer: Answer { value: :unknown }, revision: 0 }
+  expect expected == is_allowed("ada", adviser_role, state => {
+    state.answers.put((interview, 1, question), Private(interview, saved))
+  })
+}
+
+test "a question that's deleted or changes its meaning loses its answers" {
+  reworded = Question { ..age, text: "Age?" }
+  expect is_allowed("ada", adviser_role, state => state.questions.put("age", reworded))
+
+  changed: Question? = each(
+    Question { ..age, unit: "months" },
+    Question { ..age, kind: :money },
+    Question { ..age, about: :household },
+    none,
+  )
+  is_voided = each(true, false)
+  expect is_voided == is_allowed("ada", adviser_role, state => {
+    if changed is some(question) {
+      state.questions.put("age", question)
+    } else {
+      state.questions.remove("age")
+    }
+
+    if is_voided { state.void_answers_to("age") }
+  })
+}
+
+test "an answer that's void stays void" {
+  expect not is_allowed("ada", adviser_role, state => state.revisions.remove("age"))
+  expect not is_allowed("ada", adviser_role, state => state.revisions.put("age", 0))
 }
