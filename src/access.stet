@@ -49,6 +49,8 @@ fn admit(state: State, user_id: Str, role: Int, interview: Str) -> Reader {
     result.owner == interview and may_open(user_id, role, interview)
   }
 
+  claim succeeds == (may_open(user_id, role, interview) and state.interviews.has(interview))
+
   is_allowed = role >= adviser_role or user_id == visitor_id(interview)
   if not (is_allowed and state.interviews.has(interview)) { fail error.not_found() }
   private_rows.read_as(interview)

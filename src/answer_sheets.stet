@@ -1,10 +1,12 @@
 // Reading and writing one interview's saved answers.
+part answer_sheets_proof
+
 import error
 import server/private_rows { Private, Reader }
 import ./answers { Answer, Answers, Range, Topic }
 import ./households { max_people, people_question }
 import ./replies { BadReply, Reply }
-import ./state { AnswerKey, SavedAnswer, State }
+import ./state { AnswerKey, SavedAnswer, State, personal_among }
 import ./truth { Truth }
 
 // A key can't be optional, so this stands for the household in place of a person.
@@ -12,6 +14,10 @@ const no_person = 0
 
 fn key_of(interview: Reader, topic: Topic) -> AnswerKey {
   (interview.owner, topic.person else no_person, topic.question)
+}
+
+fn topic_of(key: AnswerKey) -> Topic {
+  Topic { question: key.2, person: if key.1 == no_person { none } else { key.1 } }
 }
 
 // The answer that's saved about a topic, unless its question has changed its meaning since.
@@ -31,19 +37,42 @@ pub fn load(state: State, interview: Reader) -> Answers {
     result.personal.has(id) == (state.question(id)?.about == :person)
   }
 
-  var answers = Answers { personal: state.personal_questions() }
-  keys = state.answers.keys_in(:under(interview.owner))
-  for done, (_, person, question) in keys {
-    invariant every topic: Topic {
-      is_loaded = keys[..done].has(key_of(interview, topic))
-      answers.given.get(topic) == if is_loaded { standing(state, interview, topic) } else { none }
-    }
+  // Its order comes from this interview's keys alone, which privacy.stet relies on.
+  claim identical(result, Answers {
+    personal: personal_among(state.questions),
+    given: by_topic(
+      keys_of(state, interview),
+      all_standing(state, interview, keys_of(state, interview)),
+    ),
+  })
 
-    topic = Topic { question, person: if person == no_person { none } else { person } }
-    if find(state, interview, topic) is some(answer) { answers.given[topic] = answer }
+  keys = keys_of(state, interview)
+  found = keys.map(key => find(state, interview, topic_of(key)))
+  prove identical(found, all_standing(state, interview, keys))
+  prove every topic: Topic {
+    topic.person == no_person or topic_of(key_of(interview, topic)) == topic
   }
 
-  answers
+  Answers { personal: personal_among(state.questions), given: by_topic(keys, found) }
+}
+
+fn keys_of(state: State, interview: Reader) -> List<AnswerKey> {
+  state.answers.keys_in(:under(interview.owner))
+}
+
+fn by_topic(keys: [AnswerKey], found: [Answer?]) -> Map<Topic, Answer> {
+  claim every topic, answer in result {
+    any at, key in keys { topic_of(key) == topic and found[at] == answer }
+  }
+
+  claim every at, key in keys { found[at] is none or result.has(topic_of(key)) }
+
+  var given = Map<Topic, Answer>()
+  for at, key in keys {
+    if found[at] is some(answer) { given[topic_of(key)] = answer }
+  }
+
+  given
 }
 
 fn find(state: State, interview: Reader, topic: Topic) -> Answer? {

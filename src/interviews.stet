@@ -75,7 +75,7 @@ fn delete(caller: SignedIn<Text>, request: Request, id: Str) -> Response {
   })
 }
 
-data Prompt {
+pub data Prompt {
   question: Text,
   person: Int?,
   text: Text,
@@ -85,13 +85,16 @@ data Prompt {
   bears_on: List<Text>,
 }
 
-data Next is Json { done: Bool, ask: Prompt? }
+pub data Next is Json { done: Bool, ask: Prompt? }
 
 fn show_next(caller: SignedIn<Text>, request: Request, id: Str) -> Next {
-  database.read(request, state => {
-    ask = next_prompt(state, answer_sheets.load(state, access.to_read(state, caller, id)))
-    Next { done: ask is none, ask }
-  })
+  database.read(request, state => next_for(state, caller, id))
+}
+
+// privacy.stet is about this function and `answers_for`, so keep their handlers free of logic.
+pub fn next_for(state: State, caller: SignedIn<Text>, id: Str) -> Next {
+  ask = next_prompt(state, answer_sheets.load(state, access.to_read(state, caller, id)))
+  Next { done: ask is none, ask }
 }
 
 fn next_prompt(state: State, answers: Answers) -> Prompt? {
@@ -109,18 +112,23 @@ fn next_prompt(state: State, answers: Answers) -> Prompt? {
   }
 }
 
-data GivenAnswer { question: Text, person: Int?, answer: Value, is_final: Bool }
-data GivenAnswers is Json { answers: List<GivenAnswer> }
+pub data GivenAnswer { question: Text, person: Int?, answer: Value, is_final: Bool }
+pub data GivenAnswers is Json { answers: List<GivenAnswer> }
 
 fn list_answers(caller: SignedIn<Text>, request: Request, id: Str) -> GivenAnswers {
-  database.read(request, state => {
-    given = answer_sheets.load(state, access.to_read(state, caller, id)).given
-    GivenAnswers {
-      answers: given.map((Topic { question, person }, Answer { value, is_final }) => {
-        GivenAnswer { question, person, answer: value, is_final }
-      }),
-    }
-  })
+  database.read(request, state => answers_for(state, caller, id))
+}
+
+pub fn answers_for(state: State, caller: SignedIn<Text>, id: Str) -> GivenAnswers {
+  listed(answer_sheets.load(state, access.to_read(state, caller, id)))
+}
+
+fn listed(answers: Answers) -> GivenAnswers {
+  GivenAnswers {
+    answers: answers.given.map((Topic { question, person }, Answer { value, is_final }) => {
+      GivenAnswer { question, person, answer: value, is_final }
+    }),
+  }
 }
 
 type Person = Int where 1 <= it <= max_people

@@ -11,6 +11,7 @@ import server/saved_state
 import ./access
 import ./catalog
 import ./interviews
+import ./privacy
 import ./state { adviser_role, database }
 
 // Saved answers can only be read by someone whom `access.admit` has let in.

@@ -4,6 +4,7 @@ import tasks
 import server/access_test { Customer }
 import server/request_search
 import server/scenarios { Reply, TestClient, anonymous, as_user, kill, start, wait }
+import server/two_worlds
 import ./programs { Document, Program }
 import ./rules { NumberCheck }
 import ./samples { at_least, food_aid, needing, sample_questions }
@@ -354,6 +355,33 @@ fn set_up_visitor(name: Str) -> Customer {
 test "each route keeps visitors apart, and out of what's for advisers" {
   set_time_limit(5m)
   access_test.run(with_catalog, set_up_visitor)
+}
+
+test "nobody else can tell what a visitor answered, or whether they did" {
+  set_time_limit(2m)
+  two_worlds.run(with_catalog, worlds => {
+    (ann, bo) = (arrive("ann"), arrive("bo"))
+    expect bo.say("wages", `{"range":{"min":800,"max":1200}}`, 1) == 204
+    for answer in [
+      `{"question":"people","answer":{"exactly":1}}`,
+      `{"question":"wages","person":1,"answer":{"exactly":987}}`,
+    ] {
+      _ = worlds.secretly(
+        owner: ann.client,
+        outsiders: [bo.client, anonymous()],
+        () => ann.client.post("{ann.path}/answers", answer),
+      )
+    }
+
+    // These would be refused, or accepted, if Ann's answers counted as Bo's.
+    expect bo.say("age", `{"exactly":9}`, 2) == 204
+    expect bo.say("people", `"cant_narrow"`) == 400
+    _ = bo.client.post(
+      "{ann.path}/answers",
+      `{"question":"wages","person":1,"answer":"cant_narrow"}`,
+    )
+    _ = bo.client.delete("{ann.path}/answers/wages?person=1")
+  })
 }
 
 test "no sequence of requests breaks a rule" (seed: request_search.Seed) {

@@ -60,12 +60,12 @@ pub fn State.all_questions(self) -> Map<Text, Question> {
   all
 }
 
-pub fn State.personal_questions(self) -> Set<Text> {
-  claim every id: Text { result.has(id) == (@questions.row(id)?.about == :person) }
+pub fn personal_among(questions: store.Table<Text, Question>) -> Set<Text> {
+  claim every id: Text { result.has(id) == (questions.row(id)?.about == :person) }
 
   var ids = Set<Text>()
-  for id in @questions.keys_in(:all) {
-    if @questions.get(id)?.about == :person { ids.add(id) }
+  for id in questions.keys_in(:all) {
+    if questions.get(id)?.about == :person { ids.add(id) }
   }
 
   ids
