@@ -1,6 +1,6 @@
 import ./answers { Number, Value }
 import ./samples { at_least, between, exactly, food_aid, is_among, needing, option, said }
-import ./totals { Source }
+import ./totals { Limits, Source }
 
 // Each topic is written as "age 2", or as "people" for the household's.
 fn doubts(program: Program, entries: [(Str, Int, Value)]) -> Text {
@@ -87,6 +87,23 @@ test "a lodger's range is in doubt only if it straddles the limit when they belo
     ("shares_meals", 2, :unknown),
     ("wages", 2, lodger),
   ])
+}
+
+test "of two lodgers, one's range isn't in doubt for a limit that only the other straddles" {
+  // The second person's wages are too much throughout, or else harmless throughout.
+  (at_most, own, settled): (Limits, Value, Value) = each(
+    ([1000], between(0, 1100), between(1500, 1600)),
+    ([2000, 1000, 2000], exactly(0), between(0, 100)),
+  )
+  total = Total { of: [Source { question: "wages" }], at_most }
+  program = Program { ..needing([:total(total)]), household: at_table.household }
+  in_doubt = doubts(program, [
+    ("people", 1, exactly(3)),
+    ("wages", 1, own),
+    ("wages", 2, settled),
+    ("wages", 3, between(500, 1500)),
+  ])
+  expect in_doubt.contains("wages 3") and not in_doubt.contains("wages 2")
 }
 
 test "the number of people isn't in doubt if it moves neither the total nor its limit" {
