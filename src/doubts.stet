@@ -120,7 +120,6 @@ fn of_rule(rule: Rule, answers: Answers, person: Int) -> List<Topic> {
     :all_of(parts) | :any_of(parts) | :none_of(parts) => {
       var topics = List<Topic>()
       for done, part in parts {
-        invariant every topic in topics { straddles(rule, answers, person, topic) }
         invariant every twins: Twins {
           if twins.fit(answers) and not topics.has(twins.topic) {
             every at in 0..done {

@@ -117,6 +117,8 @@ pub proof fn holds_alike(total: Total, household: Household, one: Truth, other: 
     == total.is_within(people, household.rule, other)
   nobody_else_counts(total, max_people, household.rule, one)
   nobody_else_counts(total, max_people, household.rule, other)
+
+  // Whichever home is the larger, its extra people change nothing.
   if home_size(one) != home_size(other) {
     stays_within(total, household, one, people)
     stays_within(total, household, other, people)
