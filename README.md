@@ -101,23 +101,71 @@ neither, always. In the report, `is_certain` marks those that a likely match sur
 
 ## What's proved and what's tested
 
-Proved, for every program and every set of answers:
+The proofs are about calls that return, and take the store's and the libraries' word for what they do.
+That each handler passes the right things between the proved parts, and the JSON in and out, are only
+tested.
+
+**Verdicts.** Proved, for every program and every set of answers:
 - A household that really qualifies is never ruled out, and one that doesn't is never a likely match,
   whatever the truth is behind its ranges, its "don't know"s and the questions that it wasn't asked.
   This assumes that what it did say is true.
-- "Don't know" is turned into an answer that has no value.
-- The question that's chosen is an open topic of an undecided program, and never one that the visitor
-  has said they can't answer. No other such question is open in more programs, and the interview ends
-  only when there's none. That the right topics are found to be open is only tested, apart from the
-  next line.
-- A rule leaves a topic open only if its answer has values on both sides of one of the rule's checks.
-  For the amounts in a total, and the number of people, that's only tested.
+- Rough answers are enough. A program is a likely match if each condition is met by a test whose
+  answers straddle no limit, and ruled out if all the tests of one condition fail in that way. For a
+  count or a total, the proof needs an exact number of people, and no doubt about who counts. That
+  they're also decided without those, when every family that fits gets the same result, is only tested.
+
+**Questions.** Proved:
+- What's asked is read by an open test in an open condition of an undecided program. It's about the
+  household or someone known to live in the home, and the visitor hasn't said that they can't say more.
+- Its answer so far has values on both sides of a check, or it's an amount whose ends count
+  differently, or it's a number of people that isn't exact. That a range for an amount or for the
+  number of people is narrowed only if it can tip the count or the total is only tested.
+- A question about the household or such a person bears on a program whenever its answer alone could
+  change the result. The exception is a range for an amount in a total, which may wait. When it waits
+  is only tested.
+- No other question that may be asked bears on more programs, and the interview ends only when
+  there's none. The order in a tie is only tested.
+
+**Answers.** Proved:
+- A reply is saved with just its own meaning, so "don't know" has no value. A reply that suits its
+  question is accepted, though for the number of people that's only tested.
+- Saving or withdrawing an answer changes no other, except that a home which shrinks loses the answers
+  about those beyond it.
+- Loading gives just the interview's saved answers that aren't void, and fills in nothing.
+
+**The report.** Proved:
+- Each program is on the list for its status, and on no other.
+- Its members really belong, and everyone who belongs and is known to live in the home is a member or
+  a possible member.
+- Whatever the truth is, the documents include each one that a program which isn't ruled out needs,
+  with that program and the known people whom it's for. None is listed twice. That no others are
+  listed, `is_certain`, the reasons with their figures and the order of each list are only tested.
+
+**Access.** Proved:
 - Only its visitor or an adviser is given the right to read an interview's answers. Working out who a
   token belongs to is only tested.
+- An answer in another interview makes no difference to a visitor's next question or list of answers,
+  or to a refusal of either (src/privacy.stet). For the other routes that's only tested, and nothing
+  covers how long a reply takes.
 
-Checked on every change: only advisers edit the catalog, only its visitor or an adviser edits an
-interview, and a deleted interview leaves no answers.
+**Saved data.** Proved for every route, and checked again on every change:
+- Only advisers edit the catalog, and only its visitor or an adviser edits an interview or its answers.
+- An answer is saved only in an interview that exists, and to a question that does. A deleted
+  interview leaves no answers.
+- Deleting a question, or changing anything but its text, voids its answers for good.
 
-Only tested: that exact answers decide every program (against a plain model, on random families and
-programs), saving and loading answers, the checks on a new program, the report with its reasons and
-documents, and the routes, including races, crashes and the largest catalog.
+The limits of 500 questions and 200 programs are only checked on every change. That a program fits
+its questions is only tested.
+
+**The tests** that go beyond examples compare the service with a plain model, src/families.tests:
+
+| File | What it tries |
+|-|-|
+| src/model.tests | Whole interviews of random families of up to 30, which exact answers always decide |
+| src/small_worlds.tests | Every family that fits some rough answers, for programs of one test and homes of up to 4, to see which answers matter |
+| src/clear_answers.tests | Answers widened as far as no limit is straddled, after which nothing may be asked |
+| src/reports.tests | The report's lists, members, figures and documents |
+| src/visits.tests | Visits to the running server, with corrections, withdrawals, homes that shrink, questions that change and crashes |
+
+src/main.tests also has races, disk faults, access, leaks and random requests, and test/largest.py
+runs the built server on the largest catalog.
