@@ -107,6 +107,10 @@ pub fn record(edit state: State, interview: Reader, topic: Topic, reply: Reply) 
     succeeds == is_welcome(old state, interview, topic, reply)
   }
 
+  claim if succeeds {
+    standing(state, interview, topic)?.is_final == (reply is :dont_know | :cant_narrow)
+  }
+
   // What's saved is true of just the families that the reply is true of.
   claim every truth: Truth {
     if succeeds and (topic.question != people_question or truth.number(topic) >= 1) {
