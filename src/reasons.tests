@@ -1,5 +1,6 @@
 import ./answers { Value }
 import ./samples { at_least, between, exactly, food_aid, is_among, option, said }
+import ./totals { Source }
 
 fn reason(way: Test, entries: [(Str, Int, Value)]) -> Text {
   answers = said(entries)
@@ -30,4 +31,15 @@ test "a total's reason gives its range and its limit, and no upper end for what'
     == "Counts wages, pension."
       + " For a household of 1, the total is 810.25 to 910.25 and the limit is 1000."
       + " For a household of 3, the total is at least 810.25 and the limit is 1900."
+}
+
+test "an open total's reason shows a size that may be over, though both extremes are within" {
+  total = Total { of: [Source { question: "wages" }], at_most: [1000, 1500, 1900] }
+  text = reason(:total(total), [
+    ("people", 1, exactly(3)),
+    ("wages", 1, exactly(900)),
+    ("wages", 2, exactly(700)),
+    ("wages", 3, exactly(0)),
+  ])
+  expect text.contains("For a household of 2, the total is 900 to 1600 and the limit is 1500.")
 }
