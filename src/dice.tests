@@ -90,6 +90,14 @@ fn Dice.source(edit self) -> Source {
   }
 }
 
+pub fn Dice.total(edit self) -> Total {
+  Total {
+    of: List.filled_by(@roll(1, 2), _ => @source()),
+    at_most: List.filled_by(@roll(1, 3), _ => number(@cents(8))),
+    each_extra: if @one_in(3) { 0 } else { number(@cents(3)) },
+  }
+}
+
 fn Dice.way(edit self) -> Test {
   match @roll(0, 3) {
     0 => :applicant(@rule(2))
@@ -98,11 +106,7 @@ fn Dice.way(edit self) -> Test {
       min: @roll(0, 2),
       max: @pick([2, 3, 4, 11, max_people]),
     })
-    else => :total(Total {
-      of: List.filled_by(@roll(1, 2), _ => @source()),
-      at_most: List.filled_by(@roll(1, 3), _ => number(@cents(8))),
-      each_extra: if @one_in(3) { 0 } else { number(@cents(3)) },
-    })
+    else => :total(@total())
   }
 }
 

@@ -4,6 +4,7 @@ import ./dice { Dice, exact_answers }
 import ./families { Family, checks_in, limit_for, meets }
 import ./programs { Document, Test }
 import ./rules { Rule }
+import ./samples { food_aid, needing }
 import ./totals { Total }
 
 data Case { family: Family, programs: Map<Text, Program>, answers: Answers, is_exact: Bool }
@@ -17,6 +18,15 @@ fn Case.draw(seed: u64, is_exact: Bool) -> Case {
 
   answers = if is_exact { exact_answers(family) } else { dice.patchy_answers(family) }
   Case { family, programs, answers, is_exact }
+}
+
+// One means test, for a family that has said everything but who shares its meals.
+fn Case.with_lodgers(edit dice: Dice) -> Case {
+  family = dice.family()
+  var answers = exact_answers(family)
+  answers.given.retain((topic, _) => topic.question != "shares_meals")
+  program = Program { ..needing([:total(dice.total())]), household: food_aid().household }
+  Case { family, programs: Map.of_pairs([("p0", program)]), answers, is_exact: false }
 }
 
 fn Case.report(self) -> Report { Report.of(@programs, @answers) }
@@ -78,7 +88,15 @@ test "members truly belong, and nobody who belongs and is known is missing" (
 }
 
 test "each reason has a true verdict, and true figures" (seed: u64, is_exact: Bool) {
-  drawn = Case.draw(seed, is_exact)
+  check_reasons(Case.draw(seed, is_exact))
+}
+
+test "a total's figures explain its verdict when it isn't known who belongs" (seed: u64) {
+  var dice = Dice(seed)
+  for _ in 0..20 { check_reasons(Case.with_lodgers(edit dice)) }
+}
+
+fn check_reasons(drawn: Case) {
   for screening in drawn.report().screenings() {
     (program, family) = (drawn.programs[screening.id], drawn.family)
     members = family.members(program.household)
@@ -89,13 +107,14 @@ test "each reason has a true verdict, and true figures" (seed: u64, is_exact: Bo
       expect drawn.agrees(finding.met, ways.any(way => family.passes(way, members)))
       for index, reason in finding.reasons {
         expect drawn.agrees(reason.met, family.passes(ways[index], members))
-        drawn.check_figures(reason.text, ways[index], members)
+        drawn.check_figures(reason, ways[index], members)
       }
     }
   }
 }
 
-fn Case.check_figures(self, text: Str, way: Test, members: [Int]) {
+fn Case.check_figures(self, reason: Reason, way: Test, members: [Int]) {
+  Reason { met, text } = reason
   match way {
     :applicant(rule) => @check_rule(text, rule)
     :members(count) => {
@@ -104,7 +123,10 @@ fn Case.check_figures(self, text: Str, way: Test, members: [Int]) {
       matching = members.count(person => meets(count.who, @family.people[person - 1]))
       @check_span(text_between(text, "The count is ", "."), 10_000 * matching)
     }
-    :total(total) => @check_total(text, total, members)
+    :total(total) => {
+      @check_total(text, total, members)
+      expect met == verdict_by_figures(text)
+    }
   }
 }
 
@@ -146,6 +168,19 @@ fn Case.check_total(self, text: Str, total: Total, members: [Int]) {
 
   expect sizes[0] <= members.size <= sizes[sizes.size - 1]
   expect not @is_exact or sizes == [members.size]
+}
+
+// What an adviser would conclude from the totals and the limits in a reason.
+fn verdict_by_figures(text: Str) -> Verdict {
+  var may_pass = false, may_fail = false
+  for sentence in "{text} ".split_text("For a household of ").list()[1..] {
+    span = read_span(text_between(sentence, "the total is ", " and"))
+    limit = read_figure(text_between(sentence, "the limit is ", ". "))
+    if span.low <= limit { may_pass = true }
+    if not (span.high is some(high) and high <= limit) { may_fail = true }
+  }
+
+  if may_pass and may_fail { :open } else if may_pass { :yes } else { :no }
 }
 
 fn Case.check_span(self, text: Str, truly: Int) {
