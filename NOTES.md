@@ -41,6 +41,8 @@
   with 409 if a program would no longer fit its questions. Only the text of `people` can change.
 - A program is refused if it would be ruled out with no answers, or if one of its checks accepts
   every answer. For `people`, that's every home of 1 to 30.
+- The reason for a total shows the smallest and the largest that the household may be, and a size
+  between them if only that explains why it's open.
 - Documents are the same if their names differ only in case or in the spaces around them.
 - Limits include their ends. Numbers go from 0 to 1,000,000,000, with at most two decimal places, so
   a loss is entered as 0. Nothing is rounded.

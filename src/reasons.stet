@@ -3,7 +3,8 @@ import ./answers { Answers, Number, Range, applicant }
 import ./households { Household, MemberCount, max_people }
 import ./programs { Test }
 import ./rules { Rule }
-import ./totals { Total }
+import ./totals { BySize, Span, Total }
+import ./verdicts { Verdict }
 
 pub fn explain(way: Test, household: Household, answers: Answers) -> Text {
   match way {
@@ -61,12 +62,10 @@ fn explain_count(count: MemberCount, household: Household, answers: Answers) -> 
   "Needs {wanted} in the household{who}. The count is {from_to("{fewest}", "{most}")}."
 }
 
-// If the household's size is open, this shows the smallest and the largest that it may be.
 fn explain_total(total: Total, household: Household, answers: Answers) -> Text {
   homes = total.by_home(household, total.shares(household, answers))
   var cases = List<Text>()
-  for size in 1..=household.belongs.size {
-    span = totals.at_size(homes, size) else continue
+  for AtSize { size, span } in worth_showing(total, homes) {
     is_unbounded = span.high >= smallest_unbounded(total)
     counted = if is_unbounded {
       "at least {money(span.low)}"
@@ -79,9 +78,32 @@ fn explain_total(total: Total, household: Household, answers: Answers) -> Text {
     )
   }
 
-  if cases.size > 2 { cases.remove_range(1, cases.size - 1) }
   sources = Set.of(total.of.map(source => source.question)).keys()
   "Counts {sources.join(", ")}. {cases.join(" ")}"
+}
+
+data AtSize { size: Int, span: Span }
+
+// The smallest and the largest that the household may be. If those are both within their limits, or
+// both over, this adds any one size between them that may not be, since it keeps the total open.
+fn worth_showing(total: Total, homes: [BySize]) -> List<AtSize> {
+  var possible = List<AtSize>()
+  for size in 1..=max_people {
+    if totals.at_size(homes, size) is some(span) { possible.push(AtSize { size, span }) }
+  }
+
+  if possible.size <= 2 { return possible }
+  (smallest, largest) = (possible[0], possible[possible.size - 1])
+  verdict = smallest.verdict(total)
+  if verdict is :open or verdict != largest.verdict(total) { return [smallest, largest] }
+
+  exception =
+    possible.first_where(other => other.verdict(total) != verdict) else return [smallest, largest]
+  [smallest, exception, largest]
+}
+
+fn AtSize.verdict(self, total: Total) -> Verdict {
+  Verdict.of(@span.high <= total.limit(@size), @span.low <= total.limit(@size))
 }
 
 // An amount with no upper end goes up to the largest Number, which would look like a real figure.
