@@ -43,3 +43,17 @@ test "an open total's reason shows a size that may be over, though both extremes
   ])
   expect text.contains("For a household of 2, the total is 900 to 1600 and the limit is 1500.")
 }
+
+test "a large total keeps its upper end beside a source of which little counts" {
+  total = Total {
+    of: [Source { question: "wages" }, Source { question: "pension", percent: 1 }],
+    at_most: [15_000_000],
+  }
+
+  text = reason(:total(total), [
+    ("people", 1, exactly(1)),
+    ("wages", 1, between(8_000_000, 12_000_000)),
+    ("pension", 1, exactly(0)),
+  ])
+  expect text.contains("the total is 8000000 to 12000000 and")
+}
