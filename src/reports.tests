@@ -1,6 +1,6 @@
 // Reports on random families and programs, against the plain model.
 import ./answers { Range }
-import ./dice { Dice, exact_answers }
+import ./dice { Dice, exact_answers, hear }
 import ./families { Family, checks_in, limit_for, meets }
 import ./programs { Document, Test }
 import ./rules { Rule }
@@ -94,6 +94,25 @@ test "each reason has a true verdict, and true figures" (seed: u64, is_exact: Bo
 test "a total's figures explain its verdict when it isn't known who belongs" (seed: u64) {
   var dice = Dice(seed)
   for _ in 0..20 { check_reasons(Case.with_lodgers(edit dice)) }
+}
+
+test "a total of any size lacks an upper end just when an amount that counts does" (seed: u64) {
+  var dice = Dice(seed), family = dice.family()
+  (total, household) = (dice.total(), dice.who())
+  for edit facts in family.people {
+    for question in ["wages", "pension"] { facts[question] *= dice.pick([1, 10_000, 100_000_000]) }
+  }
+
+  // No rule that's drawn reads a pension, so it stays clear whose money counts.
+  person = dice.roll(1, family.size())
+  var answers = exact_answers(family)
+  hear(edit answers, answers.topic("pension", person), :dont_know)
+  counts = family.members(household).has(person) and total.of.any(source => {
+    source.question == "pension" and meets(source.who, family.people[person - 1])
+  })
+
+  text = reasons.explain(:total(total), Household.of(household, answers), answers)
+  expect text.contains("at least") == counts
 }
 
 fn check_reasons(drawn: Case) {
