@@ -13,6 +13,8 @@ pub Range is Json
 
 pub fn Range.is_whole(self) -> Bool { @min.units % 100 == 0 and @max.units % 100 == 0 }
 
+pub fn Range.is_open_ended(self) -> Bool { @max == (Range {}).max }
+
 // An exact answer is a range of one number, or a list of one option.
 pub type Value = unknown | number(Range) | one_of(Options)
 

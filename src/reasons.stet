@@ -64,9 +64,10 @@ fn explain_count(count: MemberCount, household: Household, answers: Answers) -> 
 
 fn explain_total(total: Total, household: Household, answers: Answers) -> Text {
   homes = total.by_home(household, total.shares(household, answers))
+  open_ends = total.by_home(household, count_open_ends(total, household, answers))
   var cases = List<Text>()
   for AtSize { size, span } in worth_showing(total, homes) {
-    is_unbounded = span.high >= smallest_unbounded(total)
+    is_unbounded = totals.at_size(open_ends, size) is some(count) and count.high > 0
     counted = if is_unbounded {
       "at least {money(span.low)}"
     } else {
@@ -107,8 +108,14 @@ fn AtSize.verdict(self, total: Total) -> Verdict {
 }
 
 // An amount with no upper end goes up to the largest Number, which would look like a real figure.
-fn smallest_unbounded(total: Total) -> Int {
-  total.of.map(source => source.counted(Range {}.max)).min() else panic("a total has a source")
+// This says how many of those each person may add to the total.
+fn count_open_ends(total: Total, household: Household, answers: Answers) -> List<Span> {
+  List.filled_by(household.belongs.size, at => Span {
+    high: total.of.count(source => {
+      answers.range(answers.topic(source.question, at + 1)).is_open_ended()
+        and source.span(answers, at + 1).high > 0
+    }),
+  })
 }
 
 fn describe(rule: Rule) -> Text {
@@ -122,7 +129,7 @@ fn describe(rule: Rule) -> Text {
 }
 
 fn describe_range(range: Range) -> Text {
-  if range.max == (Range {}).max { return "at least {plain(range.min)}" }
+  if range.is_open_ended() { return "at least {plain(range.min)}" }
   from_to(plain(range.min), plain(range.max))
 }
 

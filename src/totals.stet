@@ -305,7 +305,7 @@ fn Total.share(self, answers: Answers, person: Int) -> Span {
   share
 }
 
-fn Source.span(self, answers: Answers, person: Int) -> Span {
+pub fn Source.span(self, answers: Answers, person: Int) -> Span {
   claim every truth: Truth {
     if truth.fits(answers) { result.low <= @amount(truth, person) <= result.high }
   }
