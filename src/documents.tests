@@ -43,3 +43,10 @@ test "a personal document is for the members of each program's own household" {
   expect to_bring(asking_for([pay_slips], []), answers)[0].people == [3]
   expect to_bring(asking_for([pay_slips], [pay_slips]), answers)[0].people == [2, 3]
 }
+
+test "one program's need for grandmother's ID doesn't hide another's for the household's" {
+  answers = said([("people", 1, exactly(2)), ("age", 1, exactly(30)), ("age", 2, exactly(70))])
+  for_seniors = Document { ..photo_id, for_each: at_least("age", 60) }
+  expect to_bring(asking_for([photo_id], [for_seniors]), answers)
+    != to_bring(asking_for([for_seniors], [for_seniors]), answers)
+}
