@@ -10,8 +10,9 @@ import ./verdicts { Verdict }
 
 pub data Item {
   name: Text,
-  is_certain: Bool = false,  // A likely match surely needs it. Otherwise, bring it just in case.
-  people: List<Int> = [],    // those it may be needed for, if it's personal
+  is_certain: Bool = false,     // A likely match surely needs it. Otherwise, bring it just in case.
+  for_household: Bool = false,  // A program may need it once, apart from any for `people`.
+  people: List<Int> = [],       // those it may be needed for, if it's personal
   programs: List<Text> = [],
 }
 
@@ -30,7 +31,8 @@ spec fn is_for(person: Int, document: Document, household: Rule, truth: Truth) -
     and who.holds(truth, person)
 }
 
-// Whether the item names this program, and everyone it's for who is known to live in the home.
+// Whether the item names this program, and whom it's for: the household, or else each person who is
+// known to live in the home.
 spec fn Item.covers(
   self,
   id: Text,
@@ -39,6 +41,7 @@ spec fn Item.covers(
   answers: Answers,
   truth: Truth,
 ) -> Bool {
+  if document.for_each is none and not @for_household { return false }
   @programs.has(id) and every person in 1..=max_people {
     if presence(answers, person) is :yes and is_for(person, document, household, truth) {
       @people.has(person)

@@ -265,6 +265,7 @@ test "the list has each document that an open program needs, once, and no others
       edit item =
         needed.get_or_insert(plain_name(document.name), documents.Item { name: document.name })
       if report.likely.any(screening => screening.id == id) { item.is_certain = true }
+      if document.for_each is none { item.for_household = true }
       item.programs.push_unique(id)
       for person in drawn.known(people) { item.people.push_unique(person) }
       item.people.sort()
@@ -273,6 +274,7 @@ test "the list has each document that an open program needs, once, and no others
 
   for name, truly in needed {
     expect items.has(name)
+    expect items[name].for_household or not truly.for_household
     expect truly.programs.all(id => items[name].programs.has(id))
     expect truly.people.all(person => items[name].people.has(person))
   }
