@@ -97,7 +97,8 @@ A source is a money `question` about each person. It counts for the members who 
 (answer × `times` − `disregard`) × `percent`, and never below 0. Those four are optional.
 
 **A document** is needed `when` the applicant meets a rule, or `for_each` member who meets one, or with
-neither, always. In the report, `is_certain` marks those that a likely match surely needs.
+neither, always. In the report, bring one for each of its `people`, and one `for_household` if that's
+true. `is_certain` marks those that a likely match surely needs, for at least one of them.
 
 ## What's proved and what's tested
 
@@ -138,8 +139,9 @@ tested.
 - Its members really belong, and everyone who belongs and is known to live in the home is a member or
   a possible member.
 - Whatever the truth is, the documents include each one that a program which isn't ruled out needs,
-  with that program and the known people whom it's for. None is listed twice. That no others are
-  listed, `is_certain`, the reasons with their figures and the order of each list are only tested.
+  with that program, and the household or the known people whom it's for. None is listed twice. That
+  no others are listed, `is_certain`, the reasons with their figures and the order of each list are
+  only tested.
 
 **Access.** Proved:
 - Only its visitor or an adviser is given the right to read an interview's answers. Working out who a

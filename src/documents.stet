@@ -10,8 +10,8 @@ import ./verdicts { Verdict }
 
 pub data Item {
   name: Text,
-  is_certain: Bool = false,     // A likely match surely needs it. Otherwise, bring it just in case.
-  for_household: Bool = false,  // A program may need it once, apart from any for `people`.
+  is_certain: Bool = false,     // A likely match surely needs it. If not, bring it just in case.
+  for_household: Bool = false,  // A program may need it once, besides any for `people`.
   people: List<Int> = [],       // those it may be needed for, if it's personal
   programs: List<Text> = [],
 }
@@ -114,6 +114,7 @@ spec fn lists(
 spec fn keeps(before: Map<Text, Item>, after: Map<Text, Item>) -> Bool {
   every key, earlier in before {
     after.get(key) is some(item)
+      and (item.for_household or not earlier.for_household)
       and (every id in earlier.programs { item.programs.has(id) })
       and every person in earlier.people { item.people.has(person) }
   }
@@ -154,9 +155,18 @@ fn add_documents(
 
     edit item = items.get_or_insert(unicode.name_key(document.name), Item { name: document.name })
     if status is :likely and need is :yes { item.is_certain = true }
-    item.people = Set.of(item.people + people).keys().sorted()
-    item.programs.push_unique(id)
+    item.add_need(id, people, for_household: document.for_each is none)
   }
+}
+
+fn Item.add_need(edit self, program: Text, people: List<Int>, for_household: Bool) {
+  claim every person: Int {
+    @people.has(person) == ((old @people).has(person) or people.has(person))
+  }
+
+  if for_household { @for_household = true }
+  @people = Set.of(@people + people).keys().sorted()
+  @programs.push_unique(program)
 }
 
 // Whether the document is needed, and for which of the people who are known to live in the home.

@@ -14,8 +14,8 @@ fn asking_for(food: List<Document>, open: List<Document>) -> Map<Text, Program> 
 test "a document that several programs need is listed once, and certain ones come first" {
   programs = asking_for([Document { name: "Lease" }, photo_id], [Document { name: "photo id " }])
   expect to_bring(programs, said([])) == [
-    Item { name: "Photo ID", is_certain: true, programs: ["food", "open"] },
-    Item { name: "Lease", programs: ["food"] },
+    Item { name: "Photo ID", is_certain: true, for_household: true, programs: ["food", "open"] },
+    Item { name: "Lease", for_household: true, programs: ["food"] },
   ]
 }
 
