@@ -188,6 +188,28 @@ test "an answer outlasts a new wording of its question, but not a new unit" {
   })
 }
 
+// Replies as a client does, by sending back the fields that say what was asked. Returns the status.
+fn Visitor.reply_to(self, prompt: Reply, reply: Str) -> Int {
+  echoed = ["question", "person", "revision"]
+    .filter(name => prompt.contains("\"{name}\":"))
+    .map(name => "\"{name}\":{prompt.json_at("ask.{name}")}")
+  @client.post("{@path}/answers", "\{{echoed.join(",")},\"answer\":{reply}}").status()
+}
+
+test "a month's wages aren't saved as a week's, if the unit changes while they're being asked" {
+  with_catalog(() => {
+    ann = arrive("ann")
+    expect ann.say("resident", `"yes"`) == 204
+    prompt = ann.client.get("{ann.path}/next")
+    expect prompt.text_at("ask.question") == "wages" and prompt.text_at("ask.unit") == "a month"
+
+    weekly = `{"text":"Pay?","about":"person","kind":"money","unit":"a week"}`
+    expect adviser().put("/questions/wages", weekly).status() == 200
+    _ = ann.reply_to(prompt, `{"exactly":900}`)
+    expect not ann.answers().contains("wages")
+  })
+}
+
 // Expects to be asked this next, replies, and returns the prompt.
 fn Visitor.is_asked(self, question: Str, reply: Str, person: Int? = none) -> Reply {
   prompt = @client.get("{@path}/next")
