@@ -188,14 +188,6 @@ test "an answer outlasts a new wording of its question, but not a new unit" {
   })
 }
 
-// Replies as a client does, by sending back the fields that say what was asked. Returns the status.
-fn Visitor.reply_to(self, prompt: Reply, reply: Str) -> Int {
-  echoed = ["question", "person", "revision"]
-    .filter(name => prompt.contains("\"{name}\":"))
-    .map(name => "\"{name}\":{prompt.json_at("ask.{name}")}")
-  @client.post("{@path}/answers", "\{{echoed.join(",")},\"answer\":{reply}}").status()
-}
-
 test "a month's wages aren't saved as a week's, if the unit changes while they're being asked" {
   with_catalog(() => {
     ann = arrive("ann")

@@ -22,6 +22,14 @@ pub fn arrive(name: Str) -> Visitor {
   Visitor { client: as_user(name).with_login(reply), path: "/interviews/{reply.text_at("id")}" }
 }
 
+// Replies as a client does, by sending back the fields that say what was asked. Returns the status.
+pub fn Visitor.reply_to(self, prompt: scenarios.Reply, reply: Str) -> Int {
+  echoed = ["question", "person", "revision"]
+    .filter(name => prompt.contains("\"{name}\":"))
+    .map(name => "\"{name}\":{prompt.json_at("ask.{name}")}")
+  @client.post("{@path}/answers", "\{{echoed.join(",")},\"answer\":{reply}}").status()
+}
+
 // All that's on the sheet is true of the family.
 type Visit { visitor: Visitor, family: Family, sheet: Answers }
 
@@ -40,10 +48,11 @@ pub fn play(seed: u64, adviser: TestClient) {
 
   for _ in 0..40 {
     at = if dice.one_in(5) { 1 } else { 0 }
-    match dice.roll(0, 19) {
+    match dice.roll(0, 21) {
       0..=15 => center.visits[at].take_step(center.programs, edit dice)
-      16 | 17 => center.change_question(edit dice)
+      16 | 17 => _ = center.change_question(dice.pick(family_questions.keys()), edit dice)
       18 => center.put_program(dice.pick(["p0", "p1"]), dice.program())
+      19 | 20 => center.change_while_asking(at, edit dice)
       else => {
         kill()
         start([])
@@ -121,6 +130,10 @@ fn Visit.say(edit self, topic: Topic, reply: Reply, edit dice: Dice) {
   }
 
   expect status == 204
+  @write_down(topic, reply, edit dice)
+}
+
+fn Visit.write_down(edit self, topic: Topic, reply: Reply, edit dice: Dice) {
   least = number(if topic.question == "people" { 100 } else { 0 })
   value: Value = match reply {
     :yes => :one_of(["yes"])
@@ -152,9 +165,9 @@ fn Center.put_program(edit self, id: Str, program: Program) {
   @programs[id] = program
 }
 
-// Only a new wording keeps the answers. They don't come back if a change is undone.
-fn Center.change_question(edit self, edit dice: Dice) {
-  id = dice.pick(family_questions.keys())
+// Only a new wording keeps the answers. They don't come back if a change is undone. Returns whether
+// they were voided.
+fn Center.change_question(edit self, id: Str, edit dice: Dice) -> Bool {
   earlier = copy @questions[id]
   is_built_in = id == "people"
   is_used = is_built_in or json.encode_deep(@programs).contains("\"question\":\"{id}\"")
@@ -187,6 +200,22 @@ fn Center.change_question(edit self, edit dice: Dice) {
   if is_voided {
     for edit visit in @visits { visit.forget(topic => topic.question == id, edit dice) }
   }
+
+  is_voided
+}
+
+// The catalog changes while a visitor is thinking. Their reply stands only if it would have
+// outlasted that change, had it come first.
+fn Center.change_while_asking(edit self, at: Int, edit dice: Dice) {
+  topic = interviewer.choose(@programs.values(), @visits[at].sheet)?.topic else return
+  visitor = copy @visits[at].visitor
+  prompt = visitor.client.get("{visitor.path}/next")
+  reply = exact_reply(@visits[at].family, topic)
+
+  id = if dice.one_in(4) { dice.pick(family_questions.keys()) } else { topic.question }
+  is_stale = @change_question(id, edit dice) and id == topic.question
+  expect visitor.reply_to(prompt, json.encode(reply)) == if is_stale { 409 } else { 204 }
+  if not is_stale { @visits[at].write_down(topic, reply, edit dice) }
 }
 
 data Listed is Json { question: Text, person: Int?, answer: Value, is_final: Bool }
