@@ -39,6 +39,7 @@
 - A change to a program applies at once to every interview.
 - Deleting a question, or changing anything but its text, voids the answers to it. That's refused
   with 409 if a program would no longer fit its questions. Only the text of `people` can change.
+- An answer that's sent without a `revision` is taken to be to the question as it is now.
 - A program is refused if it would be ruled out with no answers, or if one of its checks accepts
   every answer. For `people`, that's every home of 1 to 30.
 - The reason for a total shows the smallest and the largest that the household may be, and a size

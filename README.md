@@ -49,9 +49,9 @@ id=$(echo "$started" | sed 's/.*"id":"\([^"]*\)".*/\1/')
 visitor=$(echo "$started" | sed 's/.*"token":"\([^"]*\)".*/\1/')
 
 api $visitor /interviews/$id/next
-api $visitor /interviews/$id/answers --json '{"question": "wages", "person": 1, "answer": {"range": {"min": 900, "max": 1400}}}'
+api $visitor /interviews/$id/answers --json '{"question": "wages", "person": 1, "revision": 0, "answer": {"range": {"min": 900, "max": 1400}}}'
 api $visitor /interviews/$id/next
-api $visitor /interviews/$id/answers --json '{"question": "people", "answer": {"exactly": 1}}'
+api $visitor /interviews/$id/answers --json '{"question": "people", "revision": 0, "answer": {"exactly": 1}}'
 api $visitor /interviews/$id/next
 api $ADVISER /interviews/$id/report
 ```
@@ -78,7 +78,8 @@ in the home, is built in. They're numbered from 1, who is the applicant.
 **An answer** is `"yes"`, `"no"`, `{"option": "rent"}`, `{"one_of": ["rent", "own"]}`,
 `{"exactly": 40}`, `{"range": {"min": 30, "max": 49}}` (either end may be left out) or
 `"dont_know"`. When a question comes back with the earlier answer in `narrow`, reply with a narrower
-one, or with `"cant_narrow"` to keep it as it is.
+one, or with `"cant_narrow"` to keep it as it is. Send back the prompt's `revision` too. If the
+question has changed its meaning since it was asked, the answer then gets 409, and isn't saved.
 
 **A rule** is about one person. It's `{"number": {"question", "min", "max"}}`,
 `{"choice": {"question", "one_of"}}`, or a list of rules under `all_of`, `any_of` or `none_of`.

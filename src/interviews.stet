@@ -1,5 +1,6 @@
 // The routes of an interview.
 import codec
+import error
 import json { Json }
 import server/auth
 import server/http { Anyone, Request, Response, SignedIn, Staff }
@@ -78,6 +79,7 @@ fn delete(caller: SignedIn<Text>, request: Request, id: Str) -> Response {
 pub data Prompt {
   question: Text,
   person: Int?,
+  revision: Int,  // to send back with the answer
   text: Text,
   kind: Kind,
   unit: Text?,
@@ -104,6 +106,7 @@ fn next_prompt(state: State, answers: Answers) -> Prompt? {
   Prompt {
     question: topic.question,
     person: topic.person,
+    revision: state.revision(topic.question),
     text: question.text,
     kind: question.kind,
     unit: question.unit,
@@ -132,11 +135,17 @@ fn listed(answers: Answers) -> GivenAnswers {
 }
 
 type Person = Int where 1 <= it <= max_people
-data NewAnswer is Json { question: Id, person: Person?, answer: Reply }
+
+// An answer that wasn't prompted has no `revision`, and is to the question as it is now.
+data NewAnswer is Json { question: Id, person: Person?, revision: Int?, answer: Reply }
 
 fn give_answer(caller: SignedIn<Text>, request: Request, id: Str, new: NewAnswer) -> Response {
   database.write(request, caller, (state, tx) => {
     interview = access.to_change(state, tx, id)
+    if new.revision is some(asked) and asked != state.revision(new.question) {
+      fail error.conflict("this question has changed since it was asked", code: "question_changed")
+    }
+
     topic = Topic { question: new.question, person: new.person }
     answer_sheets.record(edit state, interview, topic, new.answer)
     http.empty(204)
