@@ -34,3 +34,9 @@ test "nothing is asked once every program is decided" {
   expect next([("age", 1, between(30, 50))]) == "done"
   expect choose([], said([])) is none
 }
+
+// Earlier versions saved both this program and this answer.
+test "nobody is asked whether their home is empty" {
+  any_home = needing([:applicant(at_least("people", 1))])
+  expect choose([any_home], each(said([]), said([("people", 1, between(0, 2))]))) is none
+}
