@@ -1,3 +1,4 @@
+import ./families { number }
 import ./samples { at_least, at_most, between, exactly, is_among, option, said }
 
 test "a range decides a rule unless it straddles the limit" {
@@ -40,4 +41,17 @@ test "a person's answer is theirs alone, and a household's is everyone's" {
   answers = said([("age", 1, exactly(70)), ("resident", 1, option("yes"))])
   expect at_least("age", 60).verdict(answers, 2) == :open
   expect is_among("resident", ["yes"]).verdict(answers, 2) == :yes
+}
+
+test "a check on the number of people is open just when real homes lie on both sides of it" {
+  (from, low) = (each(0..4), each(0..4))
+  (to, high) = (each(from..5), each(max(low, 1)..6))
+  is_unknown = low == 0 and high == 5
+  answer: Value = if is_unknown { :unknown } else { between(number(100 * low), number(100 * high)) }
+  check = NumberCheck { question: "people", min: number(100 * from), max: number(100 * to) }
+
+  homes = [1, 2, 3, 4, 5].filter(people => low <= people <= high)
+  passing = homes.count(people => from <= people <= to)
+  expected: Verdict = if passing == homes.size { :yes } else if passing == 0 { :no } else { :open }
+  expect check.verdict(said([("people", 1, answer)]), 1) == expected
 }
