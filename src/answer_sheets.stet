@@ -148,8 +148,8 @@ pub fn record(edit state: State, interview: Reader, topic: Topic, reply: Reply) 
     is_possible = range.max >= 1 and range.min <= max_people
     error.check(is_possible, "a home has 1 to {max_people} people")
 
-    // Otherwise "at most 2" would straddle a check for 1 or 2.
-    answer.value = :number(Range { min: max(range.min, 1), max: range.max })
+    // So that "at most 2" is shown as 1 to 2, which is how it's judged.
+    answer.value = :number(range.at_least_one())
   }
 
   saved = SavedAnswer { answer, revision: state.revision(topic.question) }

@@ -1,5 +1,6 @@
 // What a visitor has said so far, and which values that leaves possible.
 import json { Json }
+import ./households { people_question }
 import ./questions { Options }
 
 pub type Hundredths = Decimal(2)
@@ -14,6 +15,8 @@ pub Range is Json
 pub fn Range.is_whole(self) -> Bool { @min.units % 100 == 0 and @max.units % 100 == 0 }
 
 pub fn Range.is_open_ended(self) -> Bool { @max == (Range {}).max }
+
+pub fn Range.at_least_one(self) -> Range { Range { min: max(@min, 1), max: max(@max, 1) } }
 
 // An exact answer is a range of one number, or a list of one option.
 pub type Value = unknown | number(Range) | one_of(Options)
@@ -32,6 +35,8 @@ pub const applicant = 1
 // A question as it's asked about one person, or with no person, about the whole household.
 pub data Topic { question: Text, person: Int? = none }
 
+pub fn Topic.is_headcount(self) -> Bool { @person is none and @question == people_question }
+
 pub data Answers {
   personal: Set<Text> = Set(),  // the questions that are asked about each person
   given: Map<Topic, Answer> = Map(),
@@ -43,9 +48,10 @@ pub fn Answers.topic(self, question: Str, person: Int) -> Topic {
 
 pub fn Answers.value(self, topic: Topic) -> Value { @given.get(topic)?.value else :unknown }
 
-// The numbers that are still possible. Without an answer, they all are.
+// The numbers that are still possible. Without an answer they all are, but no home is empty.
 pub fn Answers.range(self, topic: Topic) -> Range {
-  if @value(topic) is :number(range) { range } else { Range {} }
+  said = if @value(topic) is :number(range) { range } else { Range {} }
+  if topic.is_headcount() { said.at_least_one() } else { said }
 }
 
 pub fn Answers.is_final(self, topic: Topic) -> Bool {

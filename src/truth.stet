@@ -1,6 +1,7 @@
 // How things really are for a visitor. The service never knows this. Its claims use it to say that
 // a verdict is right for every household that could have given the same answers.
 import ./answers { Answers, Number, Topic, Value }
+import ./households { people_question }
 import ./questions { Id }
 
 // The exact answer to every question. A claim about every Truth covers every value of each topic,
@@ -23,8 +24,10 @@ pub spec fn Truth.bears_out(self, topic: Topic, value: Value) -> Bool {
   }
 }
 
-// Whether all that the visitor said is true. What they didn't say, or didn't know, may be anything.
+// Whether all that the visitor said is true. What they didn't say, or didn't know, may be anything,
+// but their home has at least them in it.
 pub spec fn Truth.fits(self, answers: Answers) -> Bool {
   @personal == answers.personal
+    and @number(Topic { question: people_question }) >= 1
     and every topic, answer in answers.given { @bears_out(topic, answer.value) }
 }
