@@ -33,7 +33,7 @@ fn put_question(adviser: Staff<Text>, request: Request, id: Id, question: Questi
     earlier = state.question(id)
     state.questions.put(id, question)
     if earlier is some(replaced) and not replaced.means_same_as(question) {
-      check_dependents(state, id)
+      check_dependents(id, state.all_questions(), state.all_programs())
       state.void_answers_to(id)
     }
 
@@ -45,23 +45,26 @@ fn delete_question(adviser: Staff<Text>, request: Request, id: Id) -> Response {
   database.write(request, adviser, (state, _) => {
     _ = error.found(state.question(id))
     state.questions.remove(id)
-    check_dependents(state, id)
+    check_dependents(id, state.all_questions(), state.all_programs())
     state.void_answers_to(id)
     http.empty(204)
   })
 }
 
 // Fails if something relied on this question as it was before it changed.
-fn check_dependents(state: State, question_id: Str) {
+fn check_dependents(
+  question_id: Str,
+  all_questions: Map<Text, Question>,
+  all_programs: Map<Text, Program>,
+) {
   if question_id == people_question {
     fail error.conflict("this question is built in, and only its text can change", code: "in_use")
   }
 
-  all_questions = state.all_questions()
-  for row in state.programs.all() {
-    validation.check_program(row.value(), all_questions) catch flaw {
+  for id, program in all_programs {
+    validation.check_program(program, all_questions) catch flaw {
       // The only outside text here is ids, which are safe to log.
-      fail error.conflict(error.any_text("in {row.key()}, {flaw.message()}"), code: "in_use")
+      fail error.conflict(error.any_text("in {id}, {flaw.message()}"), code: "in_use")
     }
   }
 }

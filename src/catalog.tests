@@ -1,0 +1,22 @@
+import ./families { family_questions }
+import ./samples { at_least, food_aid, needing }
+
+// Earlier versions saved a check that every home meets, which `check_program` now refuses.
+fn with_old_flaw(program: Program) -> Program {
+  flawed = needing([:applicant(at_least("people", 1))])
+  Program { ..program, conditions: flawed.conditions + program.conditions }
+}
+
+// Whether this program lets a question change, so that the center has these ones.
+fn allows_change(program: Program, id: Str, after: Map<Text, Question>) -> Bool {
+  check_dependents(id, after, Map.of_pairs([("aid", program)])) catch refusal {
+    expect refusal.status == 409
+    return false
+  }
+
+  true
+}
+
+test "an old flaw in a program doesn't stop an unused question from being deleted" {
+  expect allows_change(with_old_flaw(food_aid()), "height", family_questions)
+}
