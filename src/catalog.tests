@@ -1,3 +1,4 @@
+import ./dice { Dice }
 import ./families { family_questions }
 import ./samples { at_least, food_aid, needing }
 
@@ -19,4 +20,16 @@ fn allows_change(program: Program, id: Str, after: Map<Text, Question>) -> Bool 
 
 test "an old flaw in a program doesn't stop an unused question from being deleted" {
   expect allows_change(with_old_flaw(food_aid()), "height", family_questions)
+}
+
+test "a change to a question is refused just when it's what would break a program" (seed: u64) {
+  var dice = Dice(seed), after = copy family_questions
+  program = dice.program()
+  id = dice.pick(family_questions.keys().filter(key => key != people_question))
+  if dice.one_in(3) { _ = after.swap_remove(id) } else { after[id] = dice.pick(after.values()) }
+
+  var still_fits = true
+  validation.check_program(program, after) catch _ { still_fits = false }
+  expect allows_change(program, id, after) == still_fits
+  expect allows_change(with_old_flaw(program), id, after) == still_fits
 }
