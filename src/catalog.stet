@@ -62,7 +62,7 @@ fn check_dependents(
   }
 
   for id, program in all_programs {
-    validation.check_program(program, all_questions) catch flaw {
+    validation.check_uses(program, all_questions, question_id) catch flaw {
       // The only outside text here is ids, which are safe to log.
       fail error.conflict(error.any_text("in {id}, {flaw.message()}"), code: "in_use")
     }

@@ -34,21 +34,34 @@ pub fn Flaw.message(self) -> LogLine {
 // Fails with the program's first Flaw.
 pub fn check_program(program: Program, questions: Map<Text, Question>) {
   var checker = Checker { questions }
-  checker.check_rule(program.household)
-  for condition in program.conditions {
-    for way in condition.any_of { checker.check_test(way) }
-  }
-
-  for document in program.documents {
-    checker.check_rule(document.when)
-    if document.for_each is some(who) { checker.check_rule(who) }
-  }
+  checker.check_parts(program)
 
   // Only answers may rule a program out.
   if program.status(Answers {}) is :ruled_out { fail Flaw.never_met }
 }
 
-type Checker { questions: read Map<Text, Question>, parts: Int = 0 }
+// Fails if a saved program doesn't fit a question that has changed. Its other questions are left
+// alone, since it may have been saved when less was refused.
+pub fn check_uses(program: Program, questions: Map<Text, Question>, changed: Str) {
+  var checker = Checker { questions, only: changed }
+  checker.check_parts(program)
+}
+
+type Checker { questions: read Map<Text, Question>, only: Str? = none, parts: Int = 0 }
+
+fn Checker.skips(self, id: Id) -> Bool { @only is some(wanted) and id != wanted }
+
+fn Checker.check_parts(edit self, program: Program) {
+  @check_rule(program.household)
+  for condition in program.conditions {
+    for way in condition.any_of { @check_test(way) }
+  }
+
+  for document in program.documents {
+    @check_rule(document.when)
+    if document.for_each is some(who) { @check_rule(who) }
+  }
+}
 
 fn Checker.count_part(edit self) {
   if @parts == max_parts { fail Flaw.too_large }
@@ -65,13 +78,17 @@ fn Checker.check_test(edit self, way: Test) {
     :applicant(rule) => @check_rule(rule)
     :members(count) => @check_rule(count.who)
     :total(total) => for source in total.of {
-      // A household's answer would be counted again for each member.
-      if @question(source.question) is not Question { about: :person, kind: :money, .. } {
-        fail Flaw.not_personal_money(source.question)
-      }
-
+      @check_amount(source.question)
       @check_rule(source.who)
     }
+  }
+}
+
+// A household's answer would be counted again for each member.
+fn Checker.check_amount(self, id: Id) {
+  if @skips(id) { return }
+  if @question(id) is not Question { about: :person, kind: :money, .. } {
+    fail Flaw.not_personal_money(id)
   }
 }
 
@@ -81,6 +98,7 @@ fn Checker.check_rule(edit self, rule: Rule, depth: Int = 1) {
 
   match rule {
     :number(check) => {
+      if @skips(check.question) { return }
       (id, range) = (check.question, Range { min: check.min, max: check.max })
       kind = @question(id).kind
       if kind.options() is not none { fail Flaw.wrong_kind(id) }
@@ -89,6 +107,7 @@ fn Checker.check_rule(edit self, rule: Rule, depth: Int = 1) {
       if range.min <= possible.min and possible.max <= range.max { fail Flaw.always_met(id) }
     }
     :choice(check) => {
+      if @skips(check.question) { return }
       id = check.question
       options = @question(id).kind.options() else fail Flaw.wrong_kind(id)
       if not check.one_of.all(option => options.has(option)) { fail Flaw.no_such_option(id) }
