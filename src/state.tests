@@ -40,6 +40,13 @@ test "the center has at most 500 questions" {
   expect not is_allowed("ada", adviser_role, state => add_questions(edit state, 500))
 }
 
+test "a center with 500 questions can still reword the built-in one" {
+  expect is_allowed("ada", adviser_role, state => {
+    add_questions(edit state, 499)
+    state.questions.put(people_question, Question { ..built_in_people, text: "How many?" })
+  })
+}
+
 test "only its visitor or an adviser deletes an interview" {
   expect is_allowed(visitor_id("ann"), visitor_role, state => state.interviews.remove("ann"))
   expect is_allowed("ada", adviser_role, state => state.interviews.remove("ann"))
