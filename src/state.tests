@@ -35,15 +35,13 @@ test "the center has at most 200 programs" {
   expect not is_allowed("ada", adviser_role, state => add_programs(edit state, 201))
 }
 
-test "the center has at most 500 questions" {
-  expect is_allowed("ada", adviser_role, state => add_questions(edit state, 499))
-  expect not is_allowed("ada", adviser_role, state => add_questions(edit state, 500))
-}
-
-test "a center with 500 questions can still reword the built-in one" {
-  expect is_allowed("ada", adviser_role, state => {
-    add_questions(edit state, 499)
-    state.questions.put(people_question, Question { ..built_in_people, text: "How many?" })
+test "the center has at most 500 questions of its own, however the built-in one is worded" {
+  (own, is_reworded) = (each(499, 500, 501), each(false, true))
+  expect (own <= 500) == is_allowed("ada", adviser_role, state => {
+    add_questions(edit state, own - state.questions.size())
+    if is_reworded {
+      state.questions.put(people_question, Question { ..built_in_people, text: "How many?" })
+    }
   })
 }
 
