@@ -47,7 +47,8 @@
 - Documents are the same if their names differ only in case or in the spaces around them.
 - Limits include their ends. Numbers go from 0 to 1,000,000,000, with at most two decimal places, so
   a loss is entered as 0. Nothing is rounded.
-- A home has at most 30 people. The center has at most 500 questions and 200 programs, and a program
-  at most 200 tests and rules, nested 8 deep. A choice has at most 50 options, and a total 50 sources.
+- A home has at most 30 people. The center has at most 200 programs and 500 questions besides
+  `people`, and a program at most 200 tests and rules, nested 8 deep. A choice has at most 50 options,
+  and a total 50 sources.
 - An id is 1 to 64 of a-z, 0-9, _ and -. A text is at most 500 bytes, and a request's body 64 KiB.
 - One address may start 600 interviews an hour.

@@ -145,9 +145,11 @@ pub State is saved_state.Stored {
     kept_stays_void = tx.keeps_rule("an answer that's void stays void", stays_void)
     proved require kept_stays_void
 
+    // The built-in question has a row only once it's reworded.
+    own_questions = questions.size() - if questions.has(people_question) { 1 } else { 0 }
     tx.guard_rule(
       "the center has at most 500 questions",
-      questions.size() <= 500,
+      own_questions <= 500,
       message: "There are too many questions.",
     )
 
