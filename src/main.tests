@@ -5,9 +5,11 @@ import server/access_test { Customer }
 import server/request_search
 import server/scenarios { Reply, TestClient, anonymous, as_user, kill, start, wait }
 import server/two_worlds
+import ./answers { Number }
+import ./families { family_questions }
 import ./programs { Document, Program }
-import ./rules { NumberCheck }
-import ./samples { at_least, food_aid, needing, sample_questions }
+import ./rules { NumberCheck, Rule }
+import ./samples { at_least, food_aid, is_among, needing, sample_questions }
 import ./visits { Visitor, arrive }
 
 with scenarios
@@ -343,7 +345,38 @@ fn with_catalog(scenario: fn()) {
   })
 }
 
+// The searches below copy their requests from the set-up, so this sends every shape of body.
+fn enter_every_shape() {
+  for id in ["resident", "age", "wages", "home"] {
+    expect adviser().put("/questions/{id}", json.encode(family_questions[id])).status() is 200 | 201
+  }
+
+  rule = Rule.any_of([:none_of([is_among("home", ["own"])]), :all_of([at_least("age", 60)])])
+  program = Program {
+    ..food_aid(),
+    documents: [Document { name: "ID", when: rule, for_each: rule }],
+  }
+
+  expect adviser().put("/programs/food", json.encode_deep(program)).status() == 200
+}
+
+// A leak is known by a name, so each visitor's answers lead to a question that has theirs in it.
+fn lead_to_own_question(visitor: Visitor, name: Str) {
+  district: Number = if name == access_test.names[0] { 1 } else { 2 }
+  question = `{"text":"Which?","about":"household","kind":"whole_number"}`
+  for id in ["district", name] {
+    expect adviser().put("/questions/{id}", question).status() is 200 | 201
+  }
+
+  in_district = NumberCheck { question: "district", min: district, max: district }
+  local = needing([:applicant(:number(in_district)), :applicant(at_least(name, 1))])
+  expect adviser().put("/programs/{name}", json.encode_deep(local)).status() == 201
+  expect visitor.say("district", json.object().put("exactly", district).finish()) == 204
+  expect visitor.client.get("{visitor.path}/next").text_at("ask.question") == name
+}
+
 fn set_up_visitor(name: Str) -> Customer {
+  enter_every_shape()
   visitor = arrive(name)
   expect visitor.say("age", `{"exactly":40}`, 1) == 204
   expect visitor.client.delete("{visitor.path}/answers/age?person=1").status() == 204
@@ -359,6 +392,7 @@ fn set_up_visitor(name: Str) -> Customer {
   }
 
   expect visitor.say("wages", `{"range":{"min":800,"max":1200}}`, 1) == 204
+  lead_to_own_question(visitor, name)
   Customer {
     people: [visitor.client],
     staff: [adviser()],
