@@ -1,5 +1,7 @@
+import tasks
 import ./answers { Value }
 import ./samples { at_least, between, exactly, is_among, needing, option, said }
+import ./totals { Source, Total }
 
 fn next(entries: [(Str, Int, Value)]) -> Text {
   programs = [
@@ -39,4 +41,19 @@ test "nothing is asked once every program is decided" {
 test "nobody is asked whether their home is empty" {
   any_home = needing([:applicant(at_least("people", 1))])
   expect choose([any_home], each(said([]), said([("people", 1, between(0, 2))]))) is none
+}
+
+// Anyone may start an interview, say that their home is full and ask for the next question.
+fn choose_in_16_mb(program: Program, questions: [Text]) {
+  answers = Answers { ..said([("people", 1, exactly(30))]), personal: Set.of(questions) }
+  programs = List.filled(200, program)
+  choice =
+    tasks.isolated(limits: tasks.Limits { memory: 16 << 20 }, () => choose(programs, answers))
+  expect choice?.programs.size == 200
+}
+
+test "a full home's next question takes little memory, though 200 programs count 50 incomes" {
+  questions = List.filled_by(50, at => at.zero_pad(64))
+  total = Total { of: questions.map(question => Source { question }), at_most: [1000] }
+  choose_in_16_mb(needing([:total(total)]), questions)
 }
