@@ -1,5 +1,7 @@
 import tasks
 import ./answers { Value }
+import ./households { MemberCount }
+import ./rules { Rule }
 import ./samples { at_least, between, exactly, is_among, needing, option, said }
 import ./totals { Source, Total }
 
@@ -56,4 +58,17 @@ test "a full home's next question takes little memory, though 200 programs count
   questions = List.filled_by(50, at => at.zero_pad(64))
   total = Total { of: questions.map(question => Source { question }), at_most: [1000] }
   choose_in_16_mb(needing([:total(total)]), questions)
+}
+
+test "choosing takes little memory, wherever the programs read their questions" {
+  questions = List.filled_by(50, at => at.zero_pad(64))
+  rule = Rule.any_of(questions.map(question => at_least(question, 1)))
+  total = Total { of: [Source { question: questions[0], who: rule }], at_most: [1000] }
+  program = each(
+    needing([:applicant(rule)]),
+    needing([:members(MemberCount { who: rule, min: 1 })]),
+    needing([:total(total)]),
+    Program { ..needing([:members(MemberCount { min: 2 })]), household: rule },
+  )
+  choose_in_16_mb(program, questions)
 }
