@@ -48,49 +48,66 @@ pub fn choose(programs: [Program], answers: Answers) -> Choice? {
     }
   }
 
-  open = programs.map(program => Set.of(doubts.of_program(program, answers)))
-
-  prove every topic: Topic { tally(topic, open) == reach(topic, programs, answers) }
-  best = try most_common(open, answers)
-
-  var positions = List<Int>()
-  for at, topics in open {
-    invariant every earlier: Int {
-      positions.has(earlier) == (0 <= earlier < at and open[earlier].has(best))
-    }
-
-    if topics.has(best) { positions.push(at) }
-  }
-
-  Choice { topic: best, programs: positions }
-}
-
-fn most_common(open: [Set<Topic>], answers: Answers) -> Topic? {
-  claim if result is some(best) {
-    not answers.is_final(best) and any topics in open { topics.has(best) }
-  }
-
-  claim every other: Topic {
-    answers.is_final(other)
-      or tally(other, open) <= if result is some(best) { tally(best, open) } else { 0 }
-  }
-
-  var candidates = Set<Topic>()
-  for done, topics in open {
-    invariant every topic: Topic {
-      candidates.has(topic) == any at in 0..done { open[at].has(topic) }
-    }
-
-    candidates.add_all(topics)
-  }
+  bearing = by_topic(programs, answers)
 
   // In a tie, a new question goes first, since its answer may make precision unnecessary.
-  candidates.keys()
+  best = try bearing.keys()
     .filter(topic => not answers.is_final(topic))
-    .min_by(topic => (-tally(topic, open), answers.given.has(topic)))
+    .min_by(topic => (-bearing[topic].size, answers.given.has(topic)))
+  Choice { topic: best, programs: bearing[best] }
 }
 
-fn tally(topic: Topic, open: [Set<Topic>]) -> Int { open.count(topics => topics.has(topic)) }
+// The positions of the programs that each topic bears on. This holds one program's doubts at a
+// time, since all of a large catalog's would take about 100 MB.
+fn by_topic(programs: [Program], answers: Answers) -> Map<Topic, List<Int>> {
+  claim every topic: Topic {
+    (result.get(topic)?.size else 0) == reach(topic, programs, answers)
+  }
+
+  claim every topic: Topic {
+    result.has(topic) == any program in programs { bears_on(topic, program, answers) }
+  }
+
+  claim every topic, positions in result {
+    every at: Int {
+      positions.has(at) == (0 <= at < programs.size and bears_on(topic, programs[at], answers))
+    }
+  }
+
+  // This lets `choose` rely on what `doubts` claims.
+  claim every program in programs { doubts.of_program(program, answers) returns _ }
+
+  var bearing = Map<Topic, List<Int>>()
+  for done, program in programs {
+    invariant every at in 0..done { doubts.of_program(programs[at], answers) returns _ }
+    invariant every topic: Topic {
+      (bearing.get(topic)?.size else 0) == reach(topic, programs[..done], answers)
+    }
+
+    invariant every topic: Topic {
+      bearing.has(topic) == any at in 0..done { bears_on(topic, programs[at], answers) }
+    }
+
+    invariant every topic, positions in bearing {
+      every at: Int {
+        positions.has(at) == (0 <= at < done and bears_on(topic, programs[at], answers))
+      }
+    }
+
+    add_program(edit bearing, done, Set.of(doubts.of_program(program, answers)))
+  }
+
+  bearing
+}
+
+fn add_program(edit bearing: Map<Topic, List<Int>>, at: Int, topics: Set<Topic>) {
+  claim every topic: Topic {
+    earlier = (old bearing).get(topic)
+    bearing.get(topic) == if topics.has(topic) { some((earlier else []) + [at]) } else { earlier }
+  }
+
+  for topic in topics { bearing.get_or_insert(topic, []).push(at) }
+}
 
 spec fn bears_on(topic: Topic, program: Program, answers: Answers) -> Bool {
   doubts.of_program(program, answers).has(topic)
