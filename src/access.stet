@@ -20,25 +20,32 @@ pub fn sign_in(advisers: config.Tokens, request: http.SignInRequest) -> auth.Sig
   })
 }
 
+// This spells out a visitor's id, so that a slip in `visitor_id` can't let one stand for another.
 pub spec fn may_open(user_id: Str, role: Int, interview: Str) -> Bool {
-  role >= adviser_role or user_id == visitor_id(interview)
+  role > visitor_role or user_id == "interview:{interview}"
 }
 
 // Each of these returns the right to an interview, whose id is the Reader's owner.
 pub fn to_read(state: State, caller: http.SignedIn<Text>, interview: Str) -> Reader {
-  claim if succeeds { may_open(caller.id, caller.role, result.owner) }
+  claim if succeeds {
+    result.owner == interview and may_open(caller.id, caller.role, interview)
+  }
 
   admit(state, caller.id, caller.role, interview)
 }
 
 pub fn to_advise(state: State, adviser: http.Staff<Text>, interview: Str) -> Reader {
-  claim if succeeds { may_open(adviser.id, adviser.role, result.owner) }
+  claim if succeeds {
+    result.owner == interview and may_open(adviser.id, adviser.role, interview)
+  }
 
   admit(state, adviser.id, adviser.role, interview)
 }
 
 pub fn to_change(state: State, tx: Tx, interview: Str) -> Reader {
-  claim if succeeds { may_open(tx.user_id, tx.role, result.owner) }
+  claim if succeeds {
+    result.owner == interview and may_open(tx.user_id, tx.role, interview)
+  }
 
   admit(state, tx.user_id, tx.role, interview)
 }

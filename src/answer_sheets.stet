@@ -107,6 +107,16 @@ pub fn record(edit state: State, interview: Reader, topic: Topic, reply: Reply) 
     succeeds == is_welcome(old state, interview, topic, reply)
   }
 
+  // Even that is accepted if it could be true of a home of 1 to 30.
+  claim if succeeds { is_welcome(old state, interview, topic, reply) }
+  claim every truth: Truth {
+    if is_welcome(old state, interview, topic, reply)
+        and 1 <= truth.number(topic) <= 30
+        and reply.is_true(truth, topic, standing(old state, interview, topic)) {
+      succeeds
+    }
+  }
+
   claim if succeeds {
     standing(state, interview, topic)?.is_final == (reply is :dont_know | :cant_narrow)
   }
