@@ -1,8 +1,24 @@
 # Notes
 
 ## Open questions for the owner
-- **How long may an interview be kept?** The spec doesn't say, so each stays until its visitor or an
-  adviser deletes it.
+- **May verdicts assume at most 30 people, and no amount over 1,000,000,000?** They do. So "25 to 40
+  people", or no number, is ruled out by an income that's over the limit for 30, and unknown savings
+  that count at 1% are within a limit of 10,000,000. The alternative is to leave those undecided.
+- **Should a question's unit be fixed while a program uses it?** It isn't, so that a typo can be
+  mended. But after a change from a month to a year, new answers are judged by the old limits, and may
+  be ruled out, until each program is edited. The alternative is 409, and a new question for a new unit.
+- **Is an occasional needless question acceptable?** Checks and sources are judged one by one, and a
+  total as any amount from its least to its most. That rules nobody out, but can narrow a range for
+  nothing, or leave a match undecided. If one source counts adults' wages and another half of
+  children's, 600 to 900 at an unknown age is taken as 0 to 1,350. The alternative is to try the
+  combinations, whose number doubles with each open answer.
+- **How large will the catalog really be?** With 200 programs of two 12-source totals, a question
+  takes about 0.1 s. The limits below also allow 200 programs of 190 long choice checks each, where a
+  home of 30 waits 25 s for a question and its report times out. The alternative is lower limits.
+- **How long may an interview be kept, and may anyone start one?** The spec doesn't say, so anyone
+  may, and each stays until its visitor or an adviser deletes it. So do its void answers, unseen. All
+  are in memory, and with 30 personal questions one address could add about 80 MB an hour. The
+  alternatives are an expiry, or having an adviser start each interview.
 - **Is there more than one advice center, or more than one kind of staff?** One server is one
   center. Every adviser may edit its programs and work on every interview.
 - **May visitors see their own results?** The spec gives them to advisers, so visitors see only
@@ -13,9 +29,11 @@
 2. I'm ruled out of a program only if my answers contradict its conditions.
 3. Every question that I'm asked bears on a program that's still undecided, and no other question
    bears on more of them.
-4. I'm asked to narrow a range only when it straddles a limit.
-5. My list has every document that a program still open to me may need, and has it once.
+4. I'm asked to narrow a range only when it straddles a limit, with checks and sources judged one by
+   one (see the open questions).
+5. My list has every document that a program still open to me may need, once, with whom it's for.
 6. Only I and the advisers can see or change my answers, and only advisers can change the programs.
+7. My reply to a prompt is never saved under a meaning that its question got after I was asked.
 
 ## Other rules that a user would notice
 - A question bears on a program if a check that's still open reads it, inside a test and a condition

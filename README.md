@@ -11,7 +11,8 @@ then get the likely matches, the reasons and one list of documents to bring.
     ADVISER_TOKENS=ada:$ADVISER tmp/main
 
 `ADVISER_TOKENS` has a `name:token` for each adviser, separated by commas. `HOST` and `PORT` default
-to 127.0.0.1 and 8080. `DATA` is the folder for its data, by default `data`.
+to 127.0.0.1 and 8080. `DATA` is the folder for its data, by default `data`. Behind a proxy, set
+`STET_BEHIND_PROXY` to `https` or `http`, or all visitors share one address's limit on new interviews.
 
 ## A first interview
 
@@ -110,7 +111,8 @@ tested.
 **Verdicts.** Proved, for every program and every set of answers:
 - A household that really qualifies is never ruled out, and one that doesn't is never a likely match,
   whatever the truth is behind its ranges, its "don't know"s and the questions that it wasn't asked.
-  This assumes that what it did say is true.
+  This assumes that what it did say is true, that the home has 1 to 30 people, and that no number is
+  over 1,000,000,000.
 - Rough answers are enough. A program is a likely match if each condition is met by a test whose
   answers straddle no limit, and ruled out if all the tests of one condition fail in that way. For a
   count or a total, the proof needs an exact number of people, and no doubt about who counts. That
@@ -121,7 +123,8 @@ tested.
   household or someone known to live in the home, and the visitor hasn't said that they can't say more.
 - Its answer so far has values on both sides of a check, or it's an amount whose ends count
   differently, or it's a number of people that isn't exact. That a range for an amount or for the
-  number of people is narrowed only if it can tip the count or the total is only tested.
+  number of people is narrowed only if it can tip the count or the total is only tested, for programs
+  that read no answer twice. NOTES.md has the exceptions.
 - A question about the household or such a person bears on a program whenever its answer alone could
   change the result. The exception is a range for an amount in a total, which may wait. When it waits
   is only tested.
@@ -130,7 +133,8 @@ tested.
 
 **Answers.** Proved:
 - A reply is saved with just its own meaning, so "don't know" has no value. A reply that suits its
-  question is accepted, though for the number of people that's only tested.
+  question is accepted, as is any number of people that could be 1 to 30. Refusing one whose
+  `revision` is out of date is only tested.
 - Saving or withdrawing an answer changes no other, except that a home which shrinks loses the answers
   about those beyond it.
 - Loading gives just the interview's saved answers that aren't void, and fills in nothing.
@@ -171,4 +175,4 @@ its questions is only tested.
 | src/visits.tests | Visits to the running server, with corrections, withdrawals, homes that shrink, questions that change and crashes |
 
 src/main.tests also has races, disk faults, access, leaks and random requests, and test/largest.py
-runs the built server on the largest catalog.
+runs the built server on a full catalog of means tests.
