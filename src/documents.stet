@@ -186,8 +186,9 @@ fn need_for(document: Document, household: Household, answers: Answers) -> (Verd
   who = document.for_each else return (applies, [])
 
   needs = List.filled_by(max_people, at => household.has_matching(who, answers, at + 1))
-  people = List
-    .filled_by(max_people, at => at + 1)
-    .filter(person => needs[person - 1] is not :no and presence(answers, person) is :yes)
+  everyone = List.filled_by(max_people, at => at + 1)
+  prove every person in 1..=max_people { everyone[person - 1] == person }
+  people =
+    everyone.filter(person => needs[person - 1] is not :no and presence(answers, person) is :yes)
   (verdicts.both(applies, verdicts.any_of(needs)), people)
 }

@@ -264,6 +264,13 @@ fn of_share(
 
     (topic, counts) = (answers.topic(source.question, person), source.who.verdict(answers, person))
     range = answers.range(topic)
+    prove every twins: Twins {
+      if twins.fit(answers) {
+        range.min <= twins.one.number(topic) <= range.max
+          and range.min <= twins.other.number(topic) <= range.max
+      }
+    }
+
     span = Span { low: source.counted(range.min), high: source.counted(range.max) }
     if counts is :no or span.high == 0 { continue }
     topics += of_rule(source.who, answers, person)
