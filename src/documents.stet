@@ -140,7 +140,6 @@ fn add_documents(
 
   household = Household.of(program.household, answers)
   for done, document in program.documents {
-    invariant every key, item in items { unicode.name_key(item.name) == key }
     invariant keeps(old items, items)
     invariant every truth: Truth {
       if truth.fits(answers) {

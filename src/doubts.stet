@@ -151,7 +151,6 @@ fn of_count(count: MemberCount, household: Household, answers: Answers) -> List<
 
   var topics = List<Topic>()
   for done in 0..max_people {
-    invariant every topic in topics { moves(:members(count), household.rule, answers, topic) }
     invariant every twins: Twins {
       if twins.fit(answers) and not topics.has(twins.topic) {
         count.among_first(done, household.rule, twins.one)

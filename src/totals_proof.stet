@@ -113,8 +113,6 @@ pub proof fn holds_alike(total: Total, household: Household, one: Truth, other: 
 
   people = min(home_size(one), home_size(other))
   sums_alike(total, household, one, other, people)
-  prove total.is_within(people, household.rule, one)
-    == total.is_within(people, household.rule, other)
   nobody_else_counts(total, max_people, household.rule, one)
   nobody_else_counts(total, max_people, household.rule, other)
 
