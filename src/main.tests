@@ -10,6 +10,7 @@ import ./families { family_questions }
 import ./programs { Document, Program }
 import ./rules { NumberCheck, Rule }
 import ./samples { at_least, food_aid, is_among, needing, sample_questions }
+import ./totals { Source, Total }
 import ./visits { Visitor, arrive }
 
 with scenarios
@@ -201,6 +202,59 @@ test "a month's wages aren't saved as a week's, if the unit changes while they'r
     expect adviser().put("/questions/wages", weekly).status() == 200
     _ = ann.reply_to(prompt, `{"exactly":900}`)
     expect not ann.answers().contains("wages")
+  })
+}
+
+const monthly_wages = `{"text":"Pay?","about":"person","kind":"money","unit":"dollars a month"}`
+
+// The center asks about ages and wages, and this is its only program.
+fn with_program(program: Program, scenario: fn()) {
+  with_server(() => {
+    expect adviser().put("/questions/age", age).status() == 201
+    expect adviser().put("/questions/wages", monthly_wages).status() == 201
+    expect adviser().put("/programs/aid", json.encode_deep(program)).status() == 201
+    scenario()
+  })
+}
+
+fn Visitor.report(self) -> Reply { adviser().get("{@path}/report") }
+
+const low_wages = Total { of: [Source { question: "wages" }], at_most: [1000] }
+
+test "a unit can't change under a program's limit, though the text can" {
+  with_program(needing([:total(low_wages)]), () => {
+    ann = arrive("ann")
+    expect ann.say("people", `{"exactly":1}`) == 204
+    expect ann.say("wages", `{"exactly":800}`, 1) == 204
+    (questions, answers) = (adviser().get("/questions").body, ann.answers().body)
+
+    for changed in [
+      monthly_wages.replace("month", "year"),
+      monthly_wages.replace(`,"unit":"dollars a month"`, ""),
+    ] {
+      refusal = adviser().put("/questions/wages", changed)
+      expect refusal.status() == 409 and refusal.text_at("code") == "in_use"
+      expect refusal.text_at("message").contains("aid")
+    }
+
+    expect adviser().get("/questions").body == questions and ann.answers().body == answers
+    expect ann.report().text_at("likely.0.id") == "aid"
+    expect arrive("bo").is_asked("wages", `"dont_know"`, 1).int_at("ask.revision") == 0
+    expect adviser().put("/questions/wages", monthly_wages.replace("Pay", "Wages")).status() == 200
+  })
+}
+
+test "a unit that only a document reads is fixed until its program is deleted" {
+  pay_slips = Document { name: "Pay slips", for_each: at_least("wages", 0.01) }
+  with_program(Program { ..needing([]), documents: [pay_slips] }, () => {
+    ann = arrive("ann")
+    expect ann.say("wages", `{"exactly":800}`, 1) == 204
+    yearly = monthly_wages.replace("month", "year")
+    expect adviser().put("/questions/wages", yearly).status() == 409
+
+    expect adviser().delete("/programs/aid").status() == 204
+    expect adviser().put("/questions/wages", yearly).status() == 200
+    expect ann.answers().int_at("answers.size") == 0
   })
 }
 
