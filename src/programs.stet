@@ -26,6 +26,25 @@ pub data Program {
 
 pub Program is Json
 
+pub fn Program.reads(self, question: Str) -> Bool {
+  @household.reads(question)
+    or @conditions.any(condition => condition.any_of.any(way => way.reads(question)))
+    or @documents.any(document => document.reads(question))
+}
+
+fn Test.reads(self, question: Str) -> Bool {
+  match self {
+    :applicant(rule) => rule.reads(question)
+    :members(count) => count.who.reads(question)
+    :total(total) =>
+      total.of.any(source => source.question == question or source.who.reads(question))
+  }
+}
+
+fn Document.reads(self, question: Str) -> Bool {
+  @when.reads(question) or (@for_each is some(who) and who.reads(question))
+}
+
 // A match is only likely, since nobody has checked the answers.
 pub type Status = likely | undecided | ruled_out
 

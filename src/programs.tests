@@ -1,3 +1,6 @@
+import json
+import ./dice { Dice }
+import ./families { family_questions }
 import ./samples { between, exactly, food_aid, option, said }
 
 test "a program is undecided until something is said" {
@@ -21,4 +24,12 @@ test "a failed test leaves a condition open while there's another way to meet it
     ("age", 1, age),
   ])
   expect food_aid().status(answers) == status
+}
+
+test "a program reads just the questions that it names, wherever it names them" (seed: u64) {
+  var dice = Dice(seed)
+  program = dice.program()
+  for id, _ in family_questions {
+    expect program.reads(id) == json.encode_deep(program).contains("\"question\":\"{id}\"")
+  }
 }

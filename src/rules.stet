@@ -22,6 +22,14 @@ pub data NumberCheck { question: Id, min: Number = 0, max: Number = 1_000_000_00
 
 pub data ChoiceCheck { question: Id, one_of: Options }
 
+pub fn Rule.reads(self, question: Str) -> Bool {
+  match self {
+    :number(check) => check.question == question
+    :choice(check) => check.question == question
+    :all_of(parts) | :any_of(parts) | :none_of(parts) => parts.any(part => part.reads(question))
+  }
+}
+
 // What a rule means, when everything is known.
 pub spec fn Rule.holds(self, truth: Truth, person: Int) -> Bool {
   match self {

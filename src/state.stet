@@ -79,6 +79,11 @@ pub fn State.void_answers_to(edit self, question: Str) {
 
 pub fn State.all_programs(self) -> Map<Text, Program> { Map.of_pairs(@programs.all().to_list()) }
 
+// The id of a program that reads this question, if any does.
+pub fn reader_among(programs: store.Table<Text, Program>, question: Str) -> Text? {
+  programs.keys_in(:all).first_where(id => programs.get(id)?.reads(question) == true)
+}
+
 pub State is saved_state.Stored {
   fn check_caller(self, user: saved_state.AppUser, _now: Moment) {
     hash = user.key_hash else return
@@ -137,6 +142,16 @@ pub State is saved_state.Stored {
     kept_is_voided =
       tx.keeps_rule("a question that's deleted or changes its meaning loses its answers", is_voided)
     proved require kept_is_voided
+
+    // Otherwise a year's wages could be held to a limit for a month's.
+    units_stay = questions.all_changes(before.questions, (id, _, now) => {
+      (was, question) = (before.question(id) else return true, now else return true)
+      question.unit == was.unit or reader_among(programs, id) is none
+    })
+
+    kept_units_stay =
+      tx.keeps_rule("a question's unit never changes under a program that reads it", units_stay)
+    proved require kept_units_stay
 
     stays_void = revisions.all_changes(
       before.revisions,

@@ -108,6 +108,15 @@ test "a question that's deleted or changes its meaning loses its answers" {
   })
 }
 
+test "a question's unit never changes under a program that reads it" {
+  is_read = each(true, false)
+  expect is_read != is_allowed("ada", adviser_role, state => {
+    if is_read { add_programs(edit state, 1) }
+    state.questions.put("age", Question { ..age, unit: "months" })
+    state.void_answers_to("age")
+  })
+}
+
 test "an answer that's void stays void" {
   expect not is_allowed("ada", adviser_role, state => state.revisions.remove("age"))
   expect not is_allowed("ada", adviser_role, state => state.revisions.put("age", 0))

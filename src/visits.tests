@@ -165,6 +165,15 @@ fn Center.put_program(edit self, id: Str, program: Program) {
   @programs[id] = program
 }
 
+// The programs are taken away while the question changes, and then put back.
+fn Center.put_without_programs(self, id: Str, question: Question) {
+  for name, _ in @programs { expect @adviser.delete("/programs/{name}").status() == 204 }
+  expect @put_question(id, question) == 200
+  for name, program in @programs {
+    expect @adviser.put("/programs/{name}", json.encode_deep(program)).status() == 201
+  }
+}
+
 // Only a new wording keeps the answers. They don't come back if a change is undone. Returns whether
 // they were voided.
 fn Center.change_question(edit self, id: Str, edit dice: Dice) -> Bool {
@@ -180,7 +189,8 @@ fn Center.change_question(edit self, id: Str, edit dice: Dice) -> Bool {
     }
     1 => {
       changed = Question { ..earlier, unit: if earlier.unit is none { "a month" } else { none } }
-      expect @put_question(id, changed) == if is_built_in { 409 } else { 200 }
+      expect @put_question(id, changed) == if is_used { 409 } else { 200 }
+      if is_used and not is_built_in { @put_without_programs(id, changed) }
       is_voided = not is_built_in
       if is_voided { @questions[id] = changed }
     }
