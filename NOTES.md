@@ -4,9 +4,6 @@
 - **May verdicts assume at most 30 people, and no amount over 1,000,000,000?** They do. So "25 to 40
   people", or no number, is ruled out by an income that's over the limit for 30, and unknown savings
   that count at 1% are within a limit of 10,000,000. The alternative is to leave those undecided.
-- **Should a question's unit be fixed while a program uses it?** It isn't, so that a typo can be
-  mended. But after a change from a month to a year, new answers are judged by the old limits, and may
-  be ruled out, until each program is edited. The alternative is 409, and a new question for a new unit.
 - **Is an occasional needless question acceptable?** Checks and sources are judged one by one, and a
   total as any amount from its least to its most. That rules nobody out, but can narrow a range for
   nothing, or leave a match undecided. If one source counts adults' wages and another half of
@@ -34,6 +31,7 @@
 5. My list has every document that a program still open to me may need, once, with whom it's for.
 6. Only I and the advisers can see or change my answers, and only advisers can change the programs.
 7. My reply to a prompt is never saved under a meaning that its question got after I was asked.
+8. A question's unit never changes under a program that reads it.
 
 ## Other rules that a user would notice
 - A question bears on a program if a check that's still open reads it, inside a test and a condition

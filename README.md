@@ -74,7 +74,9 @@ api $ADVISER /interviews/$id/report
 
 **A question** is `about` the `"household"` or each `"person"`. Its `kind` is `"yes_no"`,
 `"whole_number"`, `"money"` or `{"choice": ["rent", "own"]}`. The question `people`, of how many live
-in the home, is built in. They're numbered from 1, who is the applicant.
+in the home, is built in. They're numbered from 1, who is the applicant. A question may have a `unit`.
+While any program reads it, in its household rule, conditions or documents, adding, changing or
+removing that unit gets 409 `in_use`.
 
 **An answer** is `"yes"`, `"no"`, `{"option": "rent"}`, `{"one_of": ["rent", "own"]}`,
 `{"exactly": 40}`, `{"range": {"min": 30, "max": 49}}` (either end may be left out) or
@@ -160,6 +162,8 @@ tested.
 - An answer is saved only in an interview that exists, and to a question that does. A deleted
   interview leaves no answers.
 - Deleting a question, or changing anything but its text, voids its answers for good.
+- No edit to a question changes its unit while a program reads it. Finding the programs that read it
+  is only tested, as is refusing to delete it.
 
 The limits of 500 questions and 200 programs are only checked on every change. That a program fits
 its questions is only tested.

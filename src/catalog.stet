@@ -6,7 +6,7 @@ import server/verbs { Verbs }
 import ./households { people_question }
 import ./programs { Program }
 import ./questions { Id, Question }
-import ./state { State, database }
+import ./state { State, database, reader_among }
 import ./validation
 
 pub fn add_routes(edit router: http.Router<Text>) {
@@ -33,6 +33,7 @@ fn put_question(adviser: Staff<Text>, request: Request, id: Id, question: Questi
     earlier = state.question(id)
     state.questions.put(id, question)
     if earlier is some(replaced) and not replaced.means_same_as(question) {
+      if replaced.unit != question.unit { check_unread(state, id) }
       check_dependents(id, state.all_questions(), state.all_programs())
       state.void_answers_to(id)
     }
@@ -49,6 +50,13 @@ fn delete_question(adviser: Staff<Text>, request: Request, id: Id) -> Response {
     state.void_answers_to(id)
     http.empty(204)
   })
+}
+
+// A program's limits are in its questions' units, though it doesn't name them.
+fn check_unread(state: State, question_id: Str) {
+  id = reader_among(state.programs, question_id) else return
+  message = error.any_text("{id} reads {question_id}, so its unit can't change")
+  fail error.conflict(message, code: "in_use")
 }
 
 // Fails if something relied on this question as it was before it changed.

@@ -82,7 +82,9 @@ test "a program can't use a question that the center doesn't have" {
 test "a question can be reworded, but not changed under a program that relies on it" {
   with_server(() => {
     enter_catalog()
-    expect adviser().put("/questions/age", age).status() == 200
+    reworded = `{"text":"Age?","about":"person","kind":"whole_number"}`
+    expect adviser().put("/questions/age", reworded).status() == 200
+    expect adviser().put("/questions/age", age).status() == 409
     for id in ["resident", "people"] {
       expect adviser().put("/questions/{id}", age).status() == 409
       expect adviser().delete("/questions/{id}").status() == 409
@@ -186,6 +188,7 @@ test "an answer outlasts a new wording of its question, but not a new unit" {
     monthly = `{"text":"Pay?","about":"person","kind":"money","unit":"a month"}`
     expect adviser().put("/questions/wages", monthly).status() == 200
     expect ann.answers().int_at("answers.size") == 1
+    expect adviser().delete("/programs/food").status() == 204
     expect adviser().put("/questions/wages", monthly.replace("month", "week")).status() == 200
     expect ann.answers().int_at("answers.size") == 0
   })
@@ -199,6 +202,7 @@ test "a month's wages aren't saved as a week's, if the unit changes while they'r
     expect prompt.text_at("ask.question") == "wages" and prompt.text_at("ask.unit") == "a month"
 
     weekly = `{"text":"Pay?","about":"person","kind":"money","unit":"a week"}`
+    expect adviser().delete("/programs/food").status() == 204
     expect adviser().put("/questions/wages", weekly).status() == 200
     _ = ann.reply_to(prompt, `{"exactly":900}`)
     expect not ann.answers().contains("wages")
@@ -233,7 +237,7 @@ test "a unit can't change under a program's limit, though the text can" {
       monthly_wages.replace(`,"unit":"dollars a month"`, ""),
     ] {
       refusal = adviser().put("/questions/wages", changed)
-      expect refusal.status() == 409 and refusal.text_at("code") == "in_use"
+      expect refusal.status() == 409 and refusal.text_at("error") == "in_use"
       expect refusal.text_at("message").contains("aid")
     }
 
@@ -363,6 +367,25 @@ test "when one adviser deletes a question as another uses it, only one succeeds"
     }))
 
     expect statuses == [204, 400] or statuses == [409, 201]
+  })
+}
+
+test "when one adviser changes a unit as another uses it, it changes first or not at all" {
+  with_server(() => {
+    expect adviser().put("/questions/wages", monthly_wages).status() == 201
+    aid = json.encode_deep(needing([:total(low_wages)]))
+    seen = simulate(only: [], () => tasks.map_index(2, i => {
+      if i == 0 {
+        expect adviser().put("/programs/aid", aid).status() == 201
+      } else {
+        yearly = monthly_wages.replace("month", "year")
+        expect adviser().put("/questions/wages", yearly).status() is 200 | 409
+      }
+
+      adviser().get("/questions").text_at("wages.unit")
+    }))
+
+    expect seen[0] == seen[1]
   })
 }
 

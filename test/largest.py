@@ -21,14 +21,15 @@ def start():
     return server
 
 
-def call(method, path, body=None, token=ADVISER):
+def call(method, path, body=None, token=ADVISER, refusal=None):
     connection = http.client.HTTPConnection("127.0.0.1", int(os.environ["PORT"]), timeout=60)
     headers = {"authorization": f"Bearer {token}", "content-type": "application/json"}
     connection.request(method, path, body and json.dumps(body), headers)
     reply = connection.getresponse()
     text = reply.read()
     connection.close()
-    assert reply.status < 300, (method, path, reply.status, text)
+    is_expected = reply.status == refusal if refusal else reply.status < 300
+    assert is_expected, (method, path, reply.status, text)
     return json.loads(text) if text else None
 
 
@@ -87,7 +88,7 @@ try:
     assert ask["question"] == "q0" and "narrow" in ask and len(ask["bears_on"]) == PROGRAMS
     report = timed("GET", f"{path}/report")
     assert len(report["undecided"]) == PROGRAMS and len(report["documents"]) == 1
-    timed("PUT", "/questions/q0", income("a week"))
+    timed("PUT", "/questions/q0", income("a week"), ADVISER, 409)
     timed("DELETE", path, None, token)
 
     server.terminate()
