@@ -9,7 +9,7 @@ import ./answers { Number }
 import ./families { family_questions }
 import ./programs { Document, Program }
 import ./rules { NumberCheck, Rule }
-import ./samples { at_least, food_aid, is_among, needing, sample_questions }
+import ./samples { at_least, food_aid, is_among, needing, sample_questions, split_total }
 import ./totals { Source, Total }
 import ./visits { Visitor, arrive }
 
@@ -286,6 +286,60 @@ test "an interview asks only what it needs, and for precision only at a limit" {
     expect again.json_at("ask.narrow") == `{"range":{"min":700.00,"max":950.00}}`
     expect ann.client.get("{ann.path}/next").body == `{"done":true}`
   })
+}
+
+// Each person in their home earns 600 to 900.
+fn arrive_earning(people: Int) -> Visitor {
+  ann = arrive("ann")
+  expect ann.say("people", json.object().put("exactly", people).finish()) == 204
+  for person in 1..=people {
+    expect ann.say("wages", `{"range":{"min":600,"max":900}}`, person) == 204
+  }
+
+  ann
+}
+
+// Expects the only program to be on this list with this total, and nothing to be left to ask.
+fn Visitor.ends_as(self, status: Str, total: Str) {
+  reason = @report().text_at("{status}.0.conditions.0.reasons.0.text")
+  expect reason.contains("the total is {total} and")
+  expect @client.get("{@path}/next").body == `{"done":true}`
+}
+
+test "wages that count in full or by half aren't counted both ways, or neither" {
+  with_program(split_total([1000]), () => {
+    ann = arrive_earning(1)
+    ann.ends_as("likely", "300 to 900")
+    expect ann.say("age", `"dont_know"`, 1) == 204
+    ann.ends_as("likely", "300 to 900")
+
+    expect ann.say("wages", `{"exactly":800}`, 1) == 204
+    expect ann.say("age", `{"range":{"min":16,"max":20}}`, 1) == 204
+    ann.ends_as("likely", "400 to 800")
+  })
+}
+
+test "wages aren't narrowed if they're on one side of the limit at each age" {
+  (limit, status): (Number, Str) = each((250, "ruled_out"), (500, "undecided"))
+  with_program(split_total([limit]), () => {
+    ann = arrive_earning(1)
+    expect ann.say("age", `"dont_know"`, 1) == 204
+    ann.ends_as(status, "300 to 900")
+  })
+}
+
+test "wages are narrowed if they straddle the limit at some age" {
+  with_program(split_total([700]), () => {
+    ann = arrive_earning(1)
+    expect ann.say("age", `"dont_know"`, 1) == 204
+    expect ann.report().text_at("undecided.0.id") == "aid"
+    expect ann.is_asked("wages", `{"exactly":650}`, 1).contains("narrow")
+    ann.ends_as("likely", "325 to 650")
+  })
+}
+
+test "two people of unknown ages each add from their least to their most" {
+  with_program(split_total([1000, 1800]), () => arrive_earning(2).ends_as("likely", "600 to 1800"))
 }
 
 test "a home of at most two isn't taken for one that may be empty" {

@@ -4,7 +4,7 @@ import ./households { MemberCount }
 import ./programs { Condition, Program, Test }
 import ./questions { Id, Options, Question }
 import ./rules { ChoiceCheck, NumberCheck, Rule }
-import ./totals { Source, Total }
+import ./totals { Limits, Source, Total }
 
 pub fn at_least(question: Id, min: Number) -> Rule { :number(NumberCheck { question, min }) }
 
@@ -32,6 +32,13 @@ pub fn said(entries: [(Str, Int, Value)]) -> Answers {
 // A program with one condition for each test.
 pub fn needing(tests: [Test]) -> Program {
   Program { name: "Aid", conditions: tests.map(way => Condition { text: "Needed", any_of: [way] }) }
+}
+
+// Wages count in full from the age of 18, and by half up to 17.
+pub fn split_total(limits: Limits) -> Program {
+  adults = Source { question: "wages", who: at_least("age", 18) }
+  children = Source { question: "wages", who: at_most("age", 17), percent: 50 }
+  needing([:total(Total { of: [adults, children], at_most: limits })])
 }
 
 // For residents. Those who share meals must have a low income, unless one of them is 60 or over.
