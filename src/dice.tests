@@ -76,6 +76,23 @@ fn Dice.parts(edit self, depth: Int) -> List<Rule> {
   List.filled_by(@roll(1, 3), _ => @rule(depth - 1))
 }
 
+// A rule that reads just this question. Its limits are up to 5 years, people or cents.
+pub fn Dice.rule_on(edit self, question: Id, depth: Int = 2) -> Rule {
+  if depth > 0 and @one_in(3) {
+    parts = List.filled_by(@roll(1, 3), _ => @rule_on(question, depth - 1))
+    return @pick<Rule>([:all_of(parts), :any_of(parts), :none_of(parts)])
+  }
+
+  if options_of(question) is not none { return @choice_check(question) }
+  step = if family_questions[question].kind is :money { 1 } else { 100 }
+  (low, high) = (number(step * @roll(1, 3)), number(step * @roll(3, 5)))
+  @pick<Rule>([
+    at_most(question, low),
+    at_least(question, @pick([low, high])),
+    :number(NumberCheck { question, min: low, max: high }),
+  ])
+}
+
 pub fn Dice.who(edit self) -> Rule {
   if @one_in(2) { rules.everyone } else { @rule(1) }
 }

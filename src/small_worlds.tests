@@ -1,12 +1,13 @@
 // Tries every family that could lie behind some rough answers, to find out by brute force which
-// answers matter. Each program has one test that reads no answer twice, so judging its checks one
-// by one loses nothing.
+// answers matter. Each program has one test. Either it reads no answer twice, so judging its checks
+// one by one loses nothing, or it's a total in which one answer says which sources count.
 import ./answers { Answer, Answers, Range, Topic, Value }
 import ./dice { Dice, exact_answers }
 import ./doubts
 import ./families { Family, limit_for, number, options_of }
 import ./households { MemberCount, people_question }
 import ./programs { Program, Status, Test }
+import ./questions { Id }
 import ./rules { NumberCheck, Rule }
 import ./samples { is_among, needing }
 import ./totals { Source, Total }
@@ -54,6 +55,22 @@ fn Dice.small_test(edit self) -> (Test, List<Text>) {
   }
 }
 
+// No amount counts twice, so that a dollar more never takes the total past a whole dollar.
+fn Dice.split_test(edit self) -> (Test, List<Text>) {
+  deciding = @pick<Id>(["age", "relation"])
+  who = @rule_on(deciding)
+  others = Source { question: "wages", who: :none_of([who]), disregard: @whole(0, 1) }
+  pension = Source { question: "pension", who: @rule_on(deciding) }
+  total = Total {
+    of: [Source { question: "wages", who }]
+      + @pick<List<Source>>([[others, pension], [Source { ..others, question: "pension" }]]),
+    at_most: List.filled_by(@roll(1, 3), _ => @whole(1, 4)),
+    each_extra: @whole(0, 1),
+  }
+
+  (:total(total), ["wages", "wages", "pension", deciding, deciding])
+}
+
 fn Dice.small_family(edit self) -> Family {
   (size, home) = (@roll(1, most_people), @roll(0, 3))
   Family {
@@ -61,6 +78,7 @@ fn Dice.small_family(edit self) -> Family {
       ("people", 100 * size),
       ("home", home),
       ("shares_meals", @roll(0, 1)),
+      ("relation", @roll(0, 2)),
       ("age", 100 * @roll(0, 3)),
       ("wages", 100 * @pick([0, 0, 0, 1, 2, 4])),
       ("pension", 100 * @pick([0, 0, 1, 2])),
@@ -94,8 +112,9 @@ fn Dice.blur(edit self, family: Family, topic: Topic) -> (Value, List<Int>) {
 
 // Everyone who might live in the home has answers, as they do after a visitor corrects "4 people"
 // to "2 to 4".
-fn Dice.world(edit self) -> World {
-  ((way, questions), family) = (@small_test(), @small_family())
+fn Dice.world(edit self, is_split: Bool) -> World {
+  (way, questions) = if is_split { @split_test() } else { @small_test() }
+  family = @small_family()
   household = if @one_in(3) { rules.everyone } else { is_among("shares_meals", ["yes"]) }
   program = Program { ..needing([way]), household }
 
@@ -172,7 +191,7 @@ fn World.figures_could_decide(self) -> Bool {
 
 fn in_worlds(seed: u64, look: fn(World)) {
   var dice = Dice(seed)
-  for _ in 0..10 { look(dice.world()) }
+  for at in 0..20 { look(dice.world(is_split: at >= 10)) }
 }
 
 test "a program is undecided just when the families that fit the answers differ" (seed: u64) {
@@ -216,7 +235,7 @@ test "an amount is narrowed just when it can tip a total that exact figures coul
 test "the number of people is in doubt only if it can tip the result" (seed: u64) {
   in_worlds(seed, world => {
     in_doubt = doubts.of_program(world.program, world.answers)
-    may_skip = world.gaps.any(gap => gap.topic.question is "age" | "shares_meals")
+    may_skip = world.gaps.any(gap => gap.topic.question is "age" | "relation" | "shares_meals")
     for at, Gap { topic, .. } in world.gaps {
       if topic.question == people_question and in_doubt.has(topic) {
         expect world.tips(at) or (may_skip and world.changes(world.margins, at))

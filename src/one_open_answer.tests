@@ -1,0 +1,87 @@
+// Totals in which one answer says which sources count. These tests try every value that a person's
+// answers allow, to find the least and the most that they could really add.
+import ./answers { Answer, Answers, Range, Topic }
+import ./dice { Dice, exact_answers }
+import ./families { Family, family_questions, number, options_of }
+import ./households { Household }
+import ./questions { Id }
+import ./reasons
+import ./totals { Source, Span, Total }
+import ./rules
+
+// No limit that's drawn is over 5 years or cents, so this stands for all the numbers above that.
+const beyond = 6
+
+fn Dice.source_by(edit self, question: Id) -> Source {
+  Source {
+    question: @pick<Id>(["wages", "pension"]),
+    who: if @one_in(6) { rules.everyone } else { @rule_on(question) },
+    times: @roll(1, 2),
+    disregard: number(@roll(0, 3)),
+    percent: @pick([33, 50, 100]),
+  }
+}
+
+// Gives an exact, rough or unknown answer, or none, and returns the facts that it leaves possible.
+fn Dice.leave_open(edit self, edit answers: Answers, topic: Topic) -> List<Int> {
+  _ = answers.given.swap_remove(topic)
+  is_given = not @one_in(3)
+  if not is_given and @one_in(2) { answers.given[topic] = Answer { value: :unknown } }
+
+  if options_of(topic.question) is some(options) {
+    sure = @roll(0, options.size - 1)
+    facts =
+      List.filled_by(options.size, at => at).filter(at => at == sure or not is_given or @one_in(2))
+    if is_given {
+      answers.given[topic] = Answer { value: :one_of(facts.map(at => options[at])) }
+    }
+
+    return facts
+  }
+
+  step = if family_questions[topic.question].kind is :money { 1 } else { 100 }
+  low = if is_given { @roll(0, beyond) } else { 0 }
+  high = if is_given { @roll(low, beyond) } else { beyond }
+  var facts = List.filled_by(high - low + 1, at => step * (low + at))
+  if high == beyond { facts.push(Range {}.max.units) }
+
+  range = Range { min: number(facts[0]), max: number(facts[facts.size - 1]) }
+  if is_given { answers.given[topic] = Answer { value: :number(range) } }
+  facts
+}
+
+// What the applicant adds in each family that these gaps allow.
+fn all_sums(take family: Family, total: Total, gaps: [(Topic, List<Int>)]) -> List<Int> {
+  (topic, facts) = gaps.first() else return [family.sum(total, [1])]
+  facts.flat_map(fact => {
+    family.set(topic, fact)
+    all_sums(family, total, gaps[1..])
+  })
+}
+
+test "a person adds from the least to the most that they really could" (seed: u64) {
+  var dice = Dice(seed)
+  for deciding in ["age", "relation", "shares_meals", "home", "wages"] {
+    var family = dice.family()
+    family.people.truncate(1)
+    family.set(Topic { question: "people" }, 100)
+    total = Total {
+      of: List.filled_by(dice.roll(1, 4), _ => dice.source_by(deciding)),
+      at_most: [0],
+    }
+
+    var answers = exact_answers(family)
+    gaps = Set.of([deciding, "wages", "pension"]).map(question => {
+      topic = answers.topic(question, 1)
+      (topic, dice.leave_open(edit answers, topic))
+    })
+
+    sums = all_sums(family, total, gaps).sorted()
+    truly = Span { low: sums[0], high: sums[sums.size - 1] }
+    household = Household.of(rules.everyone, answers)
+    expect total.shares(household, answers) == [truly]
+
+    is_unbounded = truly.high > Range {}.max.units
+    expect reasons.explain(:total(total), household, answers).contains("at least") == is_unbounded
+  }
+}
