@@ -6,7 +6,7 @@ import server/private_rows { Private, Reader }
 import ./answers { Answer, Answers, Range, Topic }
 import ./households { max_people, people_question }
 import ./replies { BadReply, Reply }
-import ./state { AnswerKey, SavedAnswer, State, personal_among }
+import ./state { AnswerKey, SavedAnswer, State, kinds_among, personal_among }
 import ./truth { Truth }
 
 // A key can't be optional, so this stands for the household in place of a person.
@@ -37,9 +37,12 @@ pub fn load(state: State, interview: Reader) -> Answers {
     result.personal.has(id) == (state.question(id)?.about == :person)
   }
 
+  claim every id: Text { result.kinds.get(id) == state.question(id)?.kind }
+
   // Its order comes from this interview's keys alone, which privacy.stet relies on.
   claim identical(result, Answers {
     personal: personal_among(state.questions),
+    kinds: kinds_among(state.questions),
     given: by_topic(
       keys_of(state, interview),
       all_standing(state, interview, keys_of(state, interview)),
@@ -53,7 +56,11 @@ pub fn load(state: State, interview: Reader) -> Answers {
     topic.person == no_person or topic_of(key_of(interview, topic)) == topic
   }
 
-  Answers { personal: personal_among(state.questions), given: by_topic(keys, found) }
+  Answers {
+    personal: personal_among(state.questions),
+    kinds: kinds_among(state.questions),
+    given: by_topic(keys, found),
+  }
 }
 
 fn keys_of(state: State, interview: Reader) -> List<AnswerKey> {

@@ -1,7 +1,7 @@
 // What a visitor has said so far, and which values that leaves possible.
 import json { Json }
 import ./households { people_question }
-import ./questions { Options }
+import ./questions { Kind, Options }
 
 pub type Hundredths = Decimal(2)
 pub type Number = Hundredths where 0 <= it <= 1_000_000_000
@@ -38,7 +38,8 @@ pub data Topic { question: Text, person: Int? = none }
 pub fn Topic.is_headcount(self) -> Bool { @person is none and @question == people_question }
 
 pub data Answers {
-  personal: Set<Text> = Set(),  // the questions that are asked about each person
+  personal: Set<Text> = Set(),     // the questions that are asked about each person
+  kinds: Map<Text, Kind> = Map(),  // which values each question takes
   given: Map<Topic, Answer> = Map(),
 }
 

@@ -28,7 +28,8 @@ pub const family_questions: Map<Text, Question> = make_questions()
 
 pub fn nothing_said() -> Answers {
   personal = family_questions.keys().filter(id => family_questions[id].about is :person)
-  Answers { personal: Set.of(personal) }
+  kinds = Map.of(family_questions.keys(), id => (id, family_questions[id].kind))
+  Answers { personal: Set.of(personal), kinds }
 }
 
 // Returns none if the answer is a number.

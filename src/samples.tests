@@ -22,6 +22,7 @@ pub fn option(name: Id) -> Value { :one_of([name]) }
 pub fn said(entries: [(Str, Int, Value)]) -> Answers {
   personal: List<Text> = ["age", "shares_meals", "wages", "pension"]
   var answers = Answers { personal: Set.of(personal) }
+  for id, question in sample_questions() { answers.kinds[id] = question.kind }
   for (question, person, value) in entries {
     answers.given[answers.topic(question, person)] = Answer { value, is_final: value is :unknown }
   }

@@ -6,7 +6,7 @@ import server/store
 import ./answers { Answer }
 import ./households { people_question }
 import ./programs { Program }
-import ./questions { Question }
+import ./questions { Kind, Question }
 
 pub const visitor_role = 0
 pub const adviser_role = 1
@@ -69,6 +69,29 @@ pub fn personal_among(questions: store.Table<Text, Question>) -> Set<Text> {
   }
 
   ids
+}
+
+pub fn kinds_among(questions: store.Table<Text, Question>) -> Map<Text, Kind> {
+  claim every id: Text {
+    result.get(id)
+      == if questions.row(id) is some(question) {
+        some(question.kind)
+      } else if id == people_question {
+        some(Kind.whole_number)
+      } else {
+        none
+      }
+  }
+
+  var kinds = Map<Text, Kind>()
+  for id in questions.keys_in(:all) {
+    invariant every other, kind in kinds { questions.row(other)?.kind == kind }
+
+    if questions.get(id) is some(question) { kinds[id] = question.kind }
+  }
+
+  if not kinds.has(people_question) { kinds[people_question] = built_in_people.kind }
+  kinds
 }
 
 pub fn State.revision(self, question: Str) -> Int { @revisions.get(question) else 0 }

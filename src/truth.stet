@@ -1,8 +1,8 @@
 // How things really are for a visitor. The service never knows this. Its claims use it to say that
 // a verdict is right for every household that could have given the same answers.
 import ./answers { Answers, Number, Topic, Value }
-import ./households { people_question }
-import ./questions { Id }
+import ./households { max_people, people_question }
+import ./questions { Id, Kind }
 
 // The exact answer to every question. A claim about every Truth covers every value of each topic,
 // so it doesn't matter what a topic that's missing from these maps stands for.
@@ -24,10 +24,22 @@ pub spec fn Truth.bears_out(self, topic: Topic, value: Value) -> Bool {
   }
 }
 
-// Whether all that the visitor said is true. What they didn't say, or didn't know, may be anything,
-// but their home has at least them in it.
+spec fn Truth.is_of_kind(self, topic: Topic, kind: Kind) -> Bool {
+  match kind {
+    :yes_no => @option(topic) == "yes" or @option(topic) == "no"
+    :choice(options) => options.has(@option(topic))
+    :whole_number => @number(topic).units % 100 == 0
+    :money => true
+  }
+}
+
+// Whether all that the visitor said is true. What they didn't say, or didn't know, may be anything
+// that its question takes, but their home has at least them in it.
 pub spec fn Truth.fits(self, answers: Answers) -> Bool {
   @personal == answers.personal
     and @number(Topic { question: people_question }) >= 1
-    and every topic, answer in answers.given { @bears_out(topic, answer.value) }
+    and (every topic, answer in answers.given { @bears_out(topic, answer.value) })
+    and every question, kind in answers.kinds {
+      every person in 1..=max_people { @is_of_kind(@topic(question, person), kind) }
+    }
 }
