@@ -4,11 +4,6 @@
 - **May verdicts assume at most 30 people, and no amount over 1,000,000,000?** They do. So "25 to 40
   people", or no number, is ruled out by an income that's over the limit for 30, and unknown savings
   that count at 1% are within a limit of 10,000,000. The alternative is to leave those undecided.
-- **Is an occasional needless question acceptable?** Checks and sources are judged one by one, and a
-  total as any amount from its least to its most. That rules nobody out, but can narrow a range for
-  nothing, or leave a match undecided. If one source counts adults' wages and another half of
-  children's, 600 to 900 at an unknown age is taken as 0 to 1,350. The alternative is to try the
-  combinations, whose number doubles with each open answer.
 - **How large will the catalog really be?** With 200 programs of two 12-source totals, a question
   takes about 0.1 s. The limits below also allow 200 programs of 190 long choice checks each, where a
   home of 30 waits 25 s for a question and its report times out. The alternative is lower limits.
@@ -23,11 +18,12 @@
 
 ## Rules that must always hold
 1. What I don't know, or haven't been asked, is never taken as zero or no.
-2. I'm ruled out of a program only if my answers contradict its conditions.
+2. I'm ruled out of a program only if my answers contradict its conditions, and a likely match only
+   if they meet them.
 3. Every question that I'm asked bears on a program that's still undecided, and no other question
    bears on more of them.
-4. I'm asked to narrow a range only when it straddles a limit, with checks and sources judged one by
-   one (see the open questions).
+4. I'm asked to narrow a range only when it straddles a limit, with just the exceptions that
+   README.md gives under "Rough answers".
 5. My list has every document that a program still open to me may need, once, with whom it's for.
 6. Only I and the advisers can see or change my answers, and only advisers can change the programs.
 7. My reply to a prompt is never saved under a meaning that its question got after I was asked.
@@ -36,12 +32,13 @@
 ## Other rules that a user would notice
 - A question bears on a program if a check that's still open reads it, inside a test and a condition
   that are still open. That doesn't promise that its answer will tip the result.
-- Checks are judged one by one. So "under 18, or 18 and over" stays open until the age is on one side.
 - In a tie, a new question goes before narrowing, and then they go by program id and by condition.
   Within a total, the range that moves it most is narrowed first.
 - The ranges in a total are narrowed only if exact figures for them could decide it. So they wait
   while another income is unknown, unless they may be too much by themselves. An amount that may not
   count is narrowed only if the total would still be open if it did.
+- A household's answer, or an amount itself, can be the one answer that says which sources count. A
+  source that can only add 0 leaves nothing open.
 - The number of people bears on a total only if one more person could take it across its limit. For
   that, a total is taken to be any amount from its least to its most for the household's size.
 - A question isn't asked again after "dont_know" or "cant_narrow", so an interview can end with

@@ -104,6 +104,22 @@ A source is a money `question` about each person. It counts for the members who 
 neither, always. In the report, bring one for each of its `people`, and one `for_household` if that's
 true. `is_certain` marks those that a likely match surely needs, for at least one of them.
 
+## Rough answers
+
+One answer may leave open which of a total's sources count for a person, as an age does if wages count
+in full from 18 and by half up to 17. That person then adds from the least to the most that they
+really could, so wages of 600 to 900 add 300 to 900. Whole numbers have nothing between them. The
+verdict, the reason's figures and what's asked all go by this.
+
+A range is narrowed only when it straddles a limit, with these exceptions. Each can cost a needless
+question or leave a program undecided, but none gives a wrong verdict.
+- Where two or more answers leave open which sources count for one person, their sources are judged
+  one by one. The same wages may then be counted twice at the top, and not at all at the bottom.
+- Who belongs to the household is judged separately from which sources count.
+- Other checks are judged one by one. So a condition of "under 18, or 18 and over" stays open until
+  the age is on one side.
+- A total is taken to be any amount from its least to its most.
+
 ## What's proved and what's tested
 
 The proofs are about calls that return, and take the store's and the libraries' word for what they do.

@@ -2,11 +2,11 @@
 // is already decided has no doubts, however little is known about the questions inside it.
 import ./answers { Answers, Topic, applicant }
 import ./households { Household, MemberCount, max_people, people_question, presence }
-import ./narrowing { RoughAmount }
+import ./narrowing { RoughAmount, RoughShare }
 import ./programs { Condition, Program, Test }
 import ./relevance { Twins, can_be_asked, may_wait, moves, moves_source, straddles }
 import ./rules { Rule }
-import ./totals { Span, Total }
+import ./totals { Outlook, Span, Total }
 
 // These come in the order of the conditions. Nobody is named who isn't known to live in the home.
 pub fn of_program(program: Program, answers: Answers) -> List<Topic> {
@@ -184,10 +184,13 @@ fn of_total(total: Total, household: Household, answers: Answers) -> List<Topic>
   people_can_tip = narrowing.people_can_tip(total, household, shares, homes)
   size_matters = total.depends_on_size()
 
-  var topics = List<Topic>(), rough = List<RoughAmount>()
+  var topics = List<Topic>(), rough = List<RoughShare>()
   for at, share in shares {
     invariant every topic in topics { moves(:total(total), household.rule, answers, topic) }
-    invariant every amount in rough { moves(:total(total), household.rule, answers, amount.topic) }
+    invariant every person in rough {
+      every amount in person.amounts { moves(:total(total), household.rule, answers, amount.topic) }
+    }
+
     invariant every twins: Twins {
       if twins.fit(answers)
           and not topics.has(twins.topic)
@@ -208,7 +211,11 @@ fn of_total(total: Total, household: Household, answers: Answers) -> List<Topic>
 
     if household.belongs[at] is :no { continue }
     if size_matters or share.high > 0 { topics += of_membership(household, answers, at + 1) }
-    topics += of_share(total, answers, at + 1, at < household.known, edit rough)
+
+    var amounts = List<RoughAmount>()
+    outlook = total.outlook(answers, at + 1)
+    topics += of_share(total, outlook, answers, at + 1, at < household.known, edit amounts)
+    if not amounts.is_empty() { rough.push(RoughShare { person: at + 1, outlook, amounts }) }
   }
 
   prove every twins: Twins {
@@ -228,6 +235,7 @@ fn of_total(total: Total, household: Household, answers: Answers) -> List<Topic>
 // in `rough` instead.
 fn of_share(
   total: Total,
+  outlook: Outlook,
   answers: Answers,
   person: Int,
   is_known: Bool,
@@ -261,7 +269,7 @@ fn of_share(
       }
     }
 
-    (topic, counts) = (answers.topic(source.question, person), source.who.verdict(answers, person))
+    topic = answers.topic(source.question, person)
     range = answers.range(topic)
     prove every twins: Twins {
       if twins.fit(answers) {
@@ -270,13 +278,13 @@ fn of_share(
       }
     }
 
-    span = Span { low: source.counted(range.min), high: source.counted(range.max) }
-    if counts is :no or span.high == 0 { continue }
+    if outlook.cases.all(case => source.span(case.entries[done]).high == 0) { continue }
     topics += of_rule(source.who, answers, person)
 
-    if span.low == span.high { continue }
+    width = source.width(range)
+    if width == 0 { continue }
     if is_known and answers.given.has(topic) and not answers.is_final(topic) {
-      rough.push(RoughAmount { topic, person, span, surely_counts: counts is :yes })
+      rough.push(RoughAmount { topic, source: done, width })
     } else {
       topics.push(topic)
     }

@@ -3,63 +3,104 @@
 import ./answers { Topic }
 import ./households { Household, home_size, max_people }
 import ./rules { Rule }
-import ./totals { BySize, Span, Total }
+import ./totals { BySize, Case, Outlook, Span, Total }
 import ./truth { Truth }
 
-// An amount that was given as a range, and could be narrowed. `span` is what it adds, if it counts.
-pub data RoughAmount { topic: Topic, person: Int, span: Span, surely_counts: Bool }
+// An amount that was given as a range, and could be narrowed. `source` is its position in the
+// total, and `width` is how far it moves the total if it counts.
+pub data RoughAmount { topic: Topic, source: Int, width: Int }
 
-fn RoughAmount.width(self) -> Int { @span.high - @span.low }
+// Someone who has such amounts.
+pub data RoughShare { person: Int, outlook: Outlook, amounts: List<RoughAmount> }
 
 // The one that moves the total most comes first.
 pub fn worth_narrowing(
-  rough: [RoughAmount],
+  rough: [RoughShare],
   total: Total,
   household: Household,
   shares: [Span],
   homes: [BySize],
 ) -> List<Topic> {
   claim every topic in result {
-    any amount in rough { amount.topic == topic }
+    any share in rough {
+      any amount in share.amounts { amount.topic == topic }
+    }
   }
 
   if not could_settle(rough, total, household, shares) { return [] }
   rough
-    .filter(amount => homes.any(by_size => amount.can_tip(total, household, shares, by_size)))
-    .sorted_by(amount => -amount.width())
+    .flat_map(
+      share => share.amounts.filter(amount => share.can_tip(amount, total, household, homes))
+    )
+    .sorted_by(amount => -amount.width)
     .map(amount => amount.topic)
 }
 
 // Whether exact figures for the rough amounts could decide the total. If not, it's open for some
 // other reason, such as an income that nobody knows, and precision would be wasted.
-fn could_settle(rough: [RoughAmount], total: Total, household: Household, shares: [Span]) -> Bool {
+fn could_settle(rough: [RoughShare], total: Total, household: Household, shares: [Span]) -> Bool {
   if rough.is_empty() { return false }
 
   var lowest = copy shares, highest = copy shares
-  for amount in rough {
-    lowest[amount.person - 1].high -= amount.width()
-    if amount.surely_counts { highest[amount.person - 1].low += amount.width() }
+  for share in rough {
+    (lowest[share.person - 1].high, highest[share.person - 1].low) = share.with_exact_figures(total)
   }
 
   total.compare(total.by_home(household, lowest)) is :yes
     or total.compare(total.by_home(household, highest)) is :no
 }
 
-// Whether the total would still be open if this amount were known to count. A lodger's wages that
-// are too much at either end of their range can't tip it.
-fn RoughAmount.can_tip(
+// How far down exact figures could bring the top of this share, and how far up its bottom.
+fn RoughShare.with_exact_figures(self, total: Total) -> (Int, Int) {
+  // Any case may still be the true one, unless it's one of those figures that says which.
+  picks_case = @amounts.any(amount => @outlook.deciding == amount.topic.question)
+
+  var (top, bottom) = @ends_in(@outlook.cases[0], total)
+  for case in @outlook.cases[1..] {
+    (high, low) = @ends_in(case, total)
+    top = if picks_case { min(top, high) } else { max(top, high) }
+    bottom = if picks_case { max(bottom, low) } else { min(bottom, low) }
+  }
+
+  (top, bottom)
+}
+
+fn RoughShare.ends_in(self, case: Case, total: Total) -> (Int, Int) {
+  var top = case.share.high, bottom = case.share.low
+  for amount in @amounts {
+    entry = case.entries[amount.source]
+    width = total.of[amount.source].width(entry.range)
+    if entry.counts is not :no { top -= width }
+    if entry.counts is :yes { bottom += width }
+  }
+
+  (top, bottom)
+}
+
+// Whether the total would still be open in some case where this amount counts. A lodger's wages
+// that are too much at either end of their range can't tip it, and nor can wages that are too much
+// for an adult and fine for a child.
+fn RoughShare.can_tip(
   self,
+  amount: RoughAmount,
   total: Total,
   household: Household,
-  shares: [Span],
-  by_size: BySize,
+  homes: [BySize],
 ) -> Bool {
-  (belongs, share) = (household.belongs[@person - 1], shares[@person - 1])
-  left_out = if @surely_counts { 0 } else { @span.low }
-  any size in 1..by_size.size {
-    possible = if belongs is :yes { by_size[size] } else { with_member(by_size, size, share) }
-    possible is some(span) and span.low + left_out <= total.limit(size) < span.high
-  }
+  (source, share) = (total.of[amount.source], @outlook.share())
+  belongs = household.belongs[@person - 1]
+  @outlook.cases.any(case => {
+    entry = case.entries[amount.source]
+    if entry.counts is :no or source.width(entry.range) == 0 { return false }
+
+    // How much closer together the total's ends are, in this case and with this amount counted.
+    left_out = if entry.counts is :yes { 0 } else { source.counted(entry.range.min) }
+    (rise, fall) = (case.share.low + left_out - share.low, share.high - case.share.high)
+    homes.any(by_size => any size in 1..by_size.size {
+      possible = if belongs is :yes { by_size[size] } else { with_member(by_size, size, share) }
+      possible is some(span) and span.low + rise <= total.limit(size) < span.high - fall
+    })
+  })
 }
 
 // The total at this size, if someone who may belong does. The least total has the members with the

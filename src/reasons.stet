@@ -110,11 +110,18 @@ fn AtSize.verdict(self, total: Total) -> Verdict {
 // An amount with no upper end goes up to the largest Number, which would look like a real figure.
 // This says how many of those each person may add to the total.
 fn count_open_ends(total: Total, household: Household, answers: Answers) -> List<Span> {
-  List.filled_by(household.belongs.size, at => Span {
-    high: total.of.count(source => {
-      answers.range(answers.topic(source.question, at + 1)).is_open_ended()
-        and source.span(answers, at + 1).high > 0
-    }),
+  List.filled_by(household.belongs.size, person => {
+    cases = total.outlook(answers, person + 1).cases
+    var count = 0
+    for at, source in total.of {
+      if cases.any(
+        case => case.entries[at].range.is_open_ended() and source.span(case.entries[at]).high > 0
+      ) {
+        count += 1
+      }
+    }
+
+    Span { high: count }
   })
 }
 

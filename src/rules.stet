@@ -79,12 +79,47 @@ pub fn Rule.verdict(self, answers: Answers, person: Int) -> Verdict {
   }
 }
 
+// The verdict if the answer to this question were `value`.
+pub fn Rule.verdict_if(
+  self,
+  question: Str,
+  value: Value,
+  answers: Answers,
+  person: Int,
+) -> Verdict {
+  claim every truth: Truth {
+    if truth.fits(answers) and truth.bears_out(truth.topic(question, person), value) {
+      result.allows(@holds(truth, person))
+    }
+  }
+
+  match self {
+    :number(check) if check.question == question and value is :number(range) => check.judge(range)
+    :choice(check) if check.question == question => check.judge(value)
+    :number(_) | :choice(_) => @verdict(answers, person)
+    :all_of(parts) =>
+      verdicts.all_of(parts.map(part => part.verdict_if(question, value, answers, person)))
+    :any_of(parts) =>
+      verdicts.any_of(parts.map(part => part.verdict_if(question, value, answers, person)))
+    :none_of(parts) => verdicts.any_of(
+      parts.map(part => part.verdict_if(question, value, answers, person))
+    ).opposite()
+  }
+}
+
 fn NumberCheck.verdict(self, answers: Answers, person: Int) -> Verdict {
-  range = answers.range(answers.topic(@question, person))
+  @judge(answers.range(answers.topic(@question, person)))
+}
+
+fn NumberCheck.judge(self, range: Range) -> Verdict {
   Verdict.of(@min <= range.min and range.max <= @max, @min <= range.max and range.min <= @max)
 }
 
 fn ChoiceCheck.verdict(self, answers: Answers, person: Int) -> Verdict {
-  :one_of(options) = answers.value(answers.topic(@question, person)) else return :open
+  @judge(answers.value(answers.topic(@question, person)))
+}
+
+fn ChoiceCheck.judge(self, value: Value) -> Verdict {
+  :one_of(options) = value else return :open
   Verdict.of(options.all(option => @one_of.has(option)), options.any(option => @one_of.has(option)))
 }

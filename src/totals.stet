@@ -2,10 +2,11 @@
 part totals_proof
 
 import json { Json }
-import ./answers { Answers, Number }
+import ./answers { Answers, Number, Range, Value }
 import ./households { Household, home_size, is_clear_for_all, is_member, max_people }
 import ./questions { Id }
 import ./rules { Rule }
+import ./splits { OpenChecks }
 import ./truth { Truth }
 import ./verdicts { Verdict }
 
@@ -278,14 +279,24 @@ pub fn Total.shares(self, household: Household, answers: Answers) -> List<Span> 
   List.filled_by(household.belongs.size, at => if household.belongs[at] is :no {
     Span {}
   } else {
-    @share(answers, at + 1)
+    @outlook(answers, at + 1).share()
   })
 }
 
-fn Total.share(self, answers: Answers, person: Int) -> Span {
+// Whether a source counts for someone, and the range of their answer to it.
+pub data Entry { counts: Verdict, range: Range }
+
+// One way that things may be for a person: an entry for each source, and what those add up to.
+pub data Case { entries: List<Entry>, share: Span }
+
+// If just one answer leaves open which sources count, `deciding` is its question, and there's a
+// case for each piece of it. Otherwise there's one case, whose sources are judged one by one.
+pub data Outlook { deciding: Text?, cases: List<Case> }
+
+pub fn Total.outlook(self, answers: Answers, person: Int) -> Outlook {
   claim every truth: Truth {
     if truth.fits(answers) {
-      result.low <= @amount_of(@of.size, truth, person) <= result.high
+      any case in result.cases { @describes(case, truth, person) }
     }
   }
 
@@ -294,37 +305,70 @@ fn Total.share(self, answers: Answers, person: Int) -> Span {
       if truth.fits(answers) and every source in @of {
         source.who.is_clear(answers, person) and source.is_at(end, truth, answers, person)
       } {
-        result.at(end) == @amount_of(@of.size, truth, person)
+        every case in result.cases { case.share.at(end) == @amount_of(@of.size, truth, person) }
       }
     }
   }
 
+  entries = @of.map(source => Entry {
+    counts: source.who.verdict(answers, person),
+    range: answers.range(answers.topic(source.question, person)),
+  })
+
+  var open = OpenChecks()
+  for at, source in @of {
+    if entries[at].counts is :open and source.span(entries[at]).high > 0 {
+      open.add(source.who, answers, person)
+    }
+  }
+
+  split = open.split(answers, person)
+    else return Outlook { deciding: none, cases: [@case(entries)] }
+  cases = split.pieces.map(piece => @case(List.filled_by(@of.size, at => {
+    @of[at].entry_if(split.question, piece, entries[at], answers, person)
+  })))
+
+  Outlook { deciding: split.question, cases }
+}
+
+// What becomes of this source's entry if the answer to a question is `piece`.
+fn Source.entry_if(
+  self,
+  question: Str,
+  piece: Value,
+  entry: Entry,
+  answers: Answers,
+  person: Int,
+) -> Entry {
+  Entry {
+    counts: if entry.counts is :open {
+      @who.verdict_if(question, piece, answers, person)
+    } else {
+      entry.counts
+    },
+    range: if @question == question and piece is :number(range) { range } else { entry.range },
+  }
+}
+
+fn Total.case(self, take entries: List<Entry>) -> Case {
   var share = Span {}
-  for source in @of { share = share.plus(source.span(answers, person)) }
+  for at, source in @of { share = share.plus(source.span(entries[at])) }
+
+  Case { entries, share }
+}
+
+// From the least to the most that the person adds in any case.
+pub fn Outlook.share(self) -> Span {
+  var share = @cases[0].share
+  for case in @cases { share = share.around(case.share) }
 
   share
 }
 
-pub fn Source.span(self, answers: Answers, person: Int) -> Span {
-  claim every truth: Truth {
-    if truth.fits(answers) { result.low <= @amount(truth, person) <= result.high }
-  }
-
-  claim every truth: Truth {
-    every end: End {
-      if truth.fits(answers)
-          and @who.is_clear(answers, person)
-          and @is_at(end, truth, answers, person) {
-        result.at(end) == @amount(truth, person)
-      }
-    }
-  }
-
-  counts = @who.verdict(answers, person)
-  range = answers.range(answers.topic(@question, person))
+pub fn Source.span(self, entry: Entry) -> Span {
   Span {
-    low: if counts is :yes { @counted(range.min) } else { 0 },
-    high: if counts is :no { 0 } else { @counted(range.max) },
+    low: if entry.counts is :yes { @counted(entry.range.min) } else { 0 },
+    high: if entry.counts is :no { 0 } else { @counted(entry.range.max) },
   }
 }
 
@@ -332,11 +376,18 @@ pub fn Source.counted(self, amount: Number) -> Int {
   max(amount.units * @times - @disregard.units, 0) * @percent
 }
 
+// How much more counts at the top of this range than at its bottom.
+pub fn Source.width(self, range: Range) -> Int { @counted(range.max) - @counted(range.min) }
+
 fn Span.plus(self, other: Span) -> Span { Span { low: @low + other.low, high: @high + other.high } }
 
 // The smallest span that has both in it.
+fn Span.around(self, other: Span) -> Span {
+  Span { low: min(@low, other.low), high: max(@high, other.high) }
+}
+
 fn either(first: Span?, second: Span?) -> Span? {
   a = first else return second
   b = second else return first
-  Span { low: min(a.low, b.low), high: max(a.high, b.high) }
+  a.around(b)
 }

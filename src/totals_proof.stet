@@ -1,6 +1,22 @@
 // Terms and lemmas that only the proofs about totals use.
 part of totals
 
+spec fn Source.has_entry(self, entry: Entry, truth: Truth, person: Int) -> Bool {
+  entry.counts.allows(@who.holds(truth, person))
+    and entry.range.min <= truth.number(truth.topic(@question, person)) <= entry.range.max
+}
+
+spec fn Total.has_entries(self, entries: [Entry], truth: Truth, person: Int) -> Bool {
+  entries.size == @of.size
+    and every at, source in @of { source.has_entry(entries[at], truth, person) }
+}
+
+// Whether this is the case that's true of the person.
+pub spec fn Total.describes(self, case: Case, truth: Truth, person: Int) -> Bool {
+  @has_entries(case.entries, truth, person)
+    and case.share.low <= @amount_of(@of.size, truth, person) <= case.share.high
+}
+
 pub spec fn Total.are_shares(self, shares: [Span], household: Household, truth: Truth) -> Bool {
   shares.size == household.belongs.size and every at, share in shares {
     household.belongs[at] is :no or share.low <= @amount_of(@of.size, truth, at + 1) <= share.high

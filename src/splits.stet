@@ -1,0 +1,80 @@
+// When just one answer leaves some rules open, it can be split into pieces that each decide them
+// all. There are few of those, where several answers would multiply them.
+import ./answers { Answers, Hundredths, Range, Topic, Value }
+import ./households { max_people }
+import ./rules { Rule }
+import ./truth { Truth }
+
+// The checks that keep some rules open for one person.
+pub type OpenChecks {
+  question: Str? = none,
+  reads_several: Bool = false,
+  limits: List<Range> = [],  // of the checks on numbers
+}
+
+pub fn OpenChecks.new() -> OpenChecks { OpenChecks {} }
+
+// The rule has to be open.
+pub fn OpenChecks.add(edit self, rule: Rule, answers: Answers, person: Int) {
+  from rule
+
+  match rule {
+    :number(check) => {
+      @note(check.question)
+      @limits.push(Range { min: check.min, max: check.max })
+    }
+    :choice(check) => @note(check.question)
+    :all_of(parts) | :any_of(parts) | :none_of(parts) => for part in parts {
+      if part.verdict(answers, person) is :open { @add(part, answers, person) }
+    }
+  }
+}
+
+fn OpenChecks.note(edit self, question: Str) {
+  from question
+
+  if @question is some(earlier) and earlier != question { @reads_several = true }
+  @question = question
+}
+
+pub data Split { question: Text, pieces: List<Value> }
+
+// Returns none unless the checks all read one question.
+pub fn OpenChecks.split(self, answers: Answers, person: Int) -> Split? {
+  require 1 <= person <= max_people
+
+  // No value that the answer allows is left out.
+  claim every truth: Truth {
+    if truth.fits(answers) and result is some(split) {
+      any piece in split.pieces { truth.bears_out(truth.topic(split.question, person), piece) }
+    }
+  }
+
+  if @reads_several { return none }
+  question = try @question
+  (topic, kind) = (answers.topic(question, person), try answers.kinds.get(question))
+  offered = kind.options() else {
+    ranges = cut(answers.range(topic), @limits, is_whole: kind is :whole_number)
+    return Split { question, pieces: ranges.map(range => Value.number(range)) }
+  }
+
+  options = if answers.value(topic) is :one_of(said) { said } else { offered }
+  Split { question, pieces: options.map(option => Value.one_of([option])) }
+}
+
+// Cuts a range at both ends of each limit. Between two whole numbers, there's no piece.
+fn cut(range: Range, limits: [Range], is_whole: Bool) -> List<Range> {
+  step = if is_whole { 100 } else { 1 }
+  var ends: List<Int> = [range.max.units]
+  for limit in limits { ends.extend([limit.min.units - step, limit.max.units]) }
+
+  var pieces = List<Range>(), from = range.min.units
+  for end in ends.sorted() {
+    if from <= end <= range.max.units {
+      pieces.push(Range { min: Hundredths.units(from), max: Hundredths.units(end) })
+      from = (end + 1).round_up(step)
+    }
+  }
+
+  pieces
+}
