@@ -7,6 +7,7 @@ import ./programs { Condition, Program, Test }
 import ./relevance { Twins, can_be_asked, may_wait, moves, moves_source, straddles }
 import ./rules { Rule }
 import ./totals { Outlook, Span, Total }
+import ./verdicts { Verdict }
 
 // These come in the order of the conditions. Nobody is named who isn't known to live in the home.
 pub fn of_program(program: Program, answers: Answers) -> List<Topic> {
@@ -33,9 +34,13 @@ pub fn of_program(program: Program, answers: Answers) -> List<Topic> {
     }
   }
 
-  if program.status(answers) is not :undecided { return [] }
-
+  // Judging a test is most of the work, so each is judged once.
   household = Household.of(program.household, answers)
+  met = program.conditions.map(
+    condition => condition.any_of.map(way => way.verdict(household, answers))
+  )
+  if verdicts.all_of(met.map(ways => verdicts.any_of(ways))) is not :open { return [] }
+
   var topics = Set<Topic>()
   for done, condition in program.conditions {
     invariant every topic in topics {
@@ -54,7 +59,7 @@ pub fn of_program(program: Program, answers: Answers) -> List<Topic> {
       }
     }
 
-    topics.extend(of_condition(condition, household, answers))
+    topics.extend(of_condition(condition, met[done], household, answers))
   }
 
   topics.keys().filter(topic => presence(answers, topic.person else applicant) is :yes)
@@ -65,8 +70,15 @@ spec fn is_unmoved(condition: Condition, household: Rule, answers: Answers, twin
     or any way in condition.any_of { may_wait(way, answers, twins.topic) }
 }
 
-fn of_condition(condition: Condition, household: Household, answers: Answers) -> List<Topic> {
+// `met` has the verdict of each of its tests.
+fn of_condition(
+  condition: Condition,
+  met: [Verdict],
+  household: Household,
+  answers: Answers,
+) -> List<Topic> {
   proved require household.is_for(answers)
+  proved require met == condition.any_of.map(way => way.verdict(household, answers))
   claim every topic in result {
     condition.verdict(household, answers) is :open and any way in condition.any_of {
       way.verdict(household, answers) is :open and moves(way, household.rule, answers, topic)
@@ -79,16 +91,19 @@ fn of_condition(condition: Condition, household: Household, answers: Answers) ->
     }
   }
 
-  if condition.verdict(household, answers) is not :open { return [] }
-  condition.any_of.flat_map(way => of_test(way, household, answers))
+  if verdicts.any_of(met) is not :open { return [] }
+
+  var topics = List<Topic>()
+  for done, way in condition.any_of {
+    if met[done] is :open { topics += of_test(way, household, answers) }
+  }
+
+  topics
 }
 
 fn of_test(way: Test, household: Household, answers: Answers) -> List<Topic> {
   proved require household.is_for(answers)
-  claim every topic in result {
-    way.verdict(household, answers) is :open and moves(way, household.rule, answers, topic)
-  }
-
+  claim every topic in result { moves(way, household.rule, answers, topic) }
   claim every twins: Twins {
     if twins.fit(answers)
         and not result.has(twins.topic)
@@ -97,7 +112,6 @@ fn of_test(way: Test, household: Household, answers: Answers) -> List<Topic> {
     }
   }
 
-  if way.verdict(household, answers) is not :open { return [] }
   match way {
     :applicant(rule) => of_rule(rule, answers, applicant)
     :members(count) => of_count(count, household, answers)
@@ -179,7 +193,8 @@ fn of_total(total: Total, household: Household, answers: Answers) -> List<Topic>
     }
   }
 
-  shares = total.shares(household, answers)
+  outlooks = total.outlooks(household, answers)
+  shares = totals.shares_in(outlooks)
   homes = total.by_home(household, shares)
   people_can_tip = narrowing.people_can_tip(total, household, shares, homes)
   size_matters = total.depends_on_size()
@@ -209,11 +224,10 @@ fn of_total(total: Total, household: Household, answers: Answers) -> List<Topic>
       topics.push(answers.topic(people_question, applicant))
     }
 
-    if household.belongs[at] is :no { continue }
+    outlook = outlooks[at] else continue
     if size_matters or share.high > 0 { topics += of_membership(household, answers, at + 1) }
 
     var amounts = List<RoughAmount>()
-    outlook = total.outlook(answers, at + 1)
     topics += of_share(total, outlook, answers, at + 1, at < household.known, edit amounts)
     if not amounts.is_empty() { rough.push(RoughShare { person: at + 1, outlook, amounts }) }
   }

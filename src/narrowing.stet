@@ -11,7 +11,7 @@ import ./truth { Truth }
 pub data RoughAmount { topic: Topic, source: Int, width: Int }
 
 // Someone who has such amounts.
-pub data RoughShare { person: Int, outlook: Outlook, amounts: List<RoughAmount> }
+pub data RoughShare { person: Int, outlook: read Outlook, amounts: List<RoughAmount> }
 
 // The one that moves the total most comes first.
 pub fn worth_narrowing(

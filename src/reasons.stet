@@ -3,7 +3,7 @@ import ./answers { Answers, Number, Range, applicant }
 import ./households { Household, MemberCount, max_people }
 import ./programs { Test }
 import ./rules { Rule }
-import ./totals { BySize, Span, Total }
+import ./totals { BySize, Outlook, Span, Total }
 import ./verdicts { Verdict }
 
 pub fn explain(way: Test, household: Household, answers: Answers) -> Text {
@@ -63,8 +63,9 @@ fn explain_count(count: MemberCount, household: Household, answers: Answers) -> 
 }
 
 fn explain_total(total: Total, household: Household, answers: Answers) -> Text {
-  homes = total.by_home(household, total.shares(household, answers))
-  open_ends = total.by_home(household, count_open_ends(total, household, answers))
+  outlooks = total.outlooks(household, answers)
+  homes = total.by_home(household, totals.shares_in(outlooks))
+  open_ends = total.by_home(household, outlooks.map(outlook => count_open_ends(total, outlook)))
   var cases = List<Text>()
   for AtSize { size, span } in worth_showing(total, homes) {
     is_unbounded = totals.at_size(open_ends, size) is some(count) and count.high > 0
@@ -108,21 +109,19 @@ fn AtSize.verdict(self, total: Total) -> Verdict {
 }
 
 // An amount with no upper end goes up to the largest Number, which would look like a real figure.
-// This says how many of those each person may add to the total.
-fn count_open_ends(total: Total, household: Household, answers: Answers) -> List<Span> {
-  List.filled_by(household.belongs.size, person => {
-    cases = total.outlook(answers, person + 1).cases
-    var count = 0
-    for at, source in total.of {
-      if cases.any(
-        case => case.entries[at].range.is_open_ended() and source.span(case.entries[at]).high > 0
-      ) {
-        count += 1
-      }
-    }
+// This says how many of those a person may add to the total.
+fn count_open_ends(total: Total, outlook: Outlook?) -> Span {
+  member = outlook else return Span {}
+  var count = 0
+  for at, source in total.of {
+    is_open_ended = member.cases.any(case => {
+      case.entries[at].range.is_open_ended() and source.span(case.entries[at]).high > 0
+    })
 
-    Span { high: count }
-  })
+    if is_open_ended { count += 1 }
+  }
+
+  Span { high: count }
 }
 
 fn describe(rule: Rule) -> Text {

@@ -100,14 +100,14 @@ fn screen(id: Str, program: Program, answers: Answers) -> Screening {
 }
 
 fn examine(condition: Condition, household: Household, answers: Answers) -> Finding {
+  found = condition.any_of.map(way => Reason {
+    met: way.verdict(household, answers),
+    text: reasons.explain(way, household, answers),
+  })
+
   Finding {
     text: condition.text,
-    met: condition.verdict(household, answers),
-    reasons: condition.any_of.map(way => {
-      Reason {
-        met: way.verdict(household, answers),
-        text: reasons.explain(way, household, answers),
-      }
-    }),
+    met: verdicts.any_of(found.map(reason => reason.met)),
+    reasons: found,
   }
 }

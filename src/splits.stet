@@ -21,7 +21,7 @@ pub fn OpenChecks.add(edit self, rule: Rule, answers: Answers, person: Int) {
   match rule {
     :number(check) => {
       @note(check.question)
-      @limits.push(Range { min: check.min, max: check.max })
+      @limits.push_unique(Range { min: check.min, max: check.max })
     }
     :choice(check) => @note(check.question)
     :all_of(parts) | :any_of(parts) | :none_of(parts) => for part in parts {

@@ -276,10 +276,19 @@ pub fn Total.shares(self, household: Household, answers: Answers) -> List<Span> 
     }
   }
 
+  shares_in(@outlooks(household, answers))
+}
+
+pub fn shares_in(outlooks: [Outlook?]) -> List<Span> {
+  outlooks.map(outlook => outlook?.share() else Span {})
+}
+
+// There's none for someone who doesn't belong.
+pub fn Total.outlooks(self, household: Household, answers: Answers) -> List<Outlook?> {
   List.filled_by(household.belongs.size, at => if household.belongs[at] is :no {
-    Span {}
+    none
   } else {
-    @outlook(answers, at + 1).share()
+    some(@outlook(answers, at + 1))
   })
 }
 
@@ -293,7 +302,7 @@ pub data Case { entries: List<Entry>, share: Span }
 // case for each piece of it. Otherwise there's one case, whose sources are judged one by one.
 pub data Outlook { deciding: Text?, cases: List<Case> }
 
-pub fn Total.outlook(self, answers: Answers, person: Int) -> Outlook {
+fn Total.outlook(self, answers: Answers, person: Int) -> Outlook {
   claim every truth: Truth {
     if truth.fits(answers) {
       any case in result.cases { @describes(case, truth, person) }
