@@ -3,11 +3,12 @@
 import ./answers { Answers, Topic, applicant }
 import ./households { Household, MemberCount, max_people, people_question, presence }
 import ./narrowing { RoughAmount, RoughShare }
-import ./programs { Condition, Program, Test }
+import ./programs { Condition, Program, Status, Test }
 import ./relevance { Twins, can_be_asked, may_wait, moves, moves_source, straddles }
 import ./rules { Rule }
 import ./totals { Outlook, Span, Total }
 import ./verdicts { Verdict }
+import ./truth
 
 // These come in the order of the conditions. Nobody is named who isn't known to live in the home.
 pub fn of_program(program: Program, answers: Answers) -> List<Topic> {
@@ -36,10 +37,8 @@ pub fn of_program(program: Program, answers: Answers) -> List<Topic> {
 
   // Judging a test is most of the work, so each is judged once.
   household = Household.of(program.household, answers)
-  met = program.conditions.map(
-    condition => condition.any_of.map(way => way.verdict(household, answers))
-  )
-  if verdicts.all_of(met.map(ways => verdicts.any_of(ways))) is not :open { return [] }
+  met = program.judge_tests(household, answers)
+  if Status.of(met) is not :undecided { return [] }
 
   var topics = Set<Topic>()
   for done, condition in program.conditions {
@@ -78,7 +77,8 @@ fn of_condition(
   answers: Answers,
 ) -> List<Topic> {
   proved require household.is_for(answers)
-  proved require met == condition.any_of.map(way => way.verdict(household, answers))
+  proved require condition.judge_tests(household, answers) returns _
+  proved require met == condition.judge_tests(household, answers)
   claim every topic in result {
     condition.verdict(household, answers) is :open and any way in condition.any_of {
       way.verdict(household, answers) is :open and moves(way, household.rule, answers, topic)
@@ -95,6 +95,23 @@ fn of_condition(
 
   var topics = List<Topic>()
   for done, way in condition.any_of {
+    invariant every topic in topics {
+      any earlier in condition.any_of {
+        earlier.verdict(household, answers) is :open
+          and moves(earlier, household.rule, answers, topic)
+      }
+    }
+
+    invariant every twins: Twins {
+      if twins.fit(answers) and not topics.has(twins.topic) {
+        every earlier in condition.any_of[..done] {
+          may_wait(earlier, answers, twins.topic)
+            or earlier.holds(household.rule, twins.one)
+              == earlier.holds(household.rule, twins.other)
+        }
+      }
+    }
+
     if met[done] is :open { topics += of_test(way, household, answers) }
   }
 
@@ -195,6 +212,10 @@ fn of_total(total: Total, household: Household, answers: Answers) -> List<Topic>
 
   outlooks = total.outlooks(household, answers)
   shares = totals.shares_in(outlooks)
+  prove every truth: truth.Truth {
+    if truth.fits(answers) { total.are_shares(shares, household, truth) }
+  }
+
   homes = total.by_home(household, shares)
   people_can_tip = narrowing.people_can_tip(total, household, shares, homes)
   size_matters = total.depends_on_size()
@@ -255,6 +276,7 @@ fn of_share(
   is_known: Bool,
   edit rough: List<RoughAmount>,
 ) -> List<Topic> {
+  proved require total.is_outlook(outlook, answers, person)
   claim every topic in result {
     any source in total.of { moves_source(source, answers, person, topic) }
   }
@@ -292,7 +314,7 @@ fn of_share(
       }
     }
 
-    if outlook.cases.all(case => source.span(case.entries[done]).high == 0) { continue }
+    if total.never_adds(done, outlook) { continue }
     topics += of_rule(source.who, answers, person)
 
     width = source.width(range)

@@ -114,8 +114,26 @@ pub fn Program.status(self, answers: Answers) -> Status {
     if truth.fits(answers) and is_clear { result is :ruled_out }
   }
 
-  household = Household.of(@household, answers)
-  match verdicts.all_of(@conditions.map(condition => condition.verdict(household, answers))) {
+  Status.of(@judge_tests(Household.of(@household, answers), answers))
+}
+
+// The verdict of each test in each condition.
+pub fn Program.judge_tests(self, household: Household, answers: Answers) -> List<List<Verdict>> {
+  claim result.size == @conditions.size
+  claim every at, condition in @conditions {
+    condition.judge_tests(household, answers) returns _
+      and result[at] == condition.judge_tests(household, answers)
+  }
+
+  @conditions.map(condition => condition.judge_tests(household, answers))
+}
+
+pub fn Condition.judge_tests(self, household: Household, answers: Answers) -> List<Verdict> {
+  @any_of.map(way => way.verdict(household, answers))
+}
+
+pub fn Status.of(met: [List<Verdict>]) -> Status {
+  match verdicts.all_of(met.map(ways => verdicts.any_of(ways))) {
     :yes => :likely
     :open => :undecided
     :no => :ruled_out
@@ -136,7 +154,7 @@ pub fn Condition.verdict(self, household: Household, answers: Answers) -> Verdic
     }
   }
 
-  verdicts.any_of(@any_of.map(way => way.verdict(household, answers)))
+  verdicts.any_of(@judge_tests(household, answers))
 }
 
 pub fn Test.verdict(self, household: Household, answers: Answers) -> Verdict {

@@ -1,6 +1,6 @@
 // When just one answer leaves some rules open, it can be split into pieces that each decide them
 // all. There are few of those, where several answers would multiply them.
-import ./answers { Answers, Hundredths, Range, Topic, Value }
+import ./answers { Answers, Hundredths, Number, Range, Topic, Value }
 import ./households { max_people }
 import ./rules { Rule }
 import ./truth { Truth }
@@ -39,16 +39,19 @@ fn OpenChecks.note(edit self, question: Str) {
 
 pub data Split { question: Text, pieces: List<Value> }
 
+// Whether no value that the answer allows is left out.
+pub spec fn Split.covers(self, answers: Answers, person: Int) -> Bool {
+  every truth: Truth {
+    if truth.fits(answers) {
+      any piece in @pieces { truth.bears_out(truth.topic(@question, person), piece) }
+    }
+  }
+}
+
 // Returns none unless the checks all read one question.
 pub fn OpenChecks.split(self, answers: Answers, person: Int) -> Split? {
   require 1 <= person <= max_people
-
-  // No value that the answer allows is left out.
-  claim every truth: Truth {
-    if truth.fits(answers) and result is some(split) {
-      any piece in split.pieces { truth.bears_out(truth.topic(split.question, person), piece) }
-    }
-  }
+  claim if result is some(split) { split.covers(answers, person) }
 
   if @reads_several { return none }
   question = try @question
@@ -59,21 +62,50 @@ pub fn OpenChecks.split(self, answers: Answers, person: Int) -> Split? {
   }
 
   options = if answers.value(topic) is :one_of(said) { said } else { offered }
-  Split { question, pieces: options.map(option => Value.one_of([option])) }
+  pieces = options.map(option => Value.one_of([option]))
+  prove every truth: Truth {
+    if truth.fits(answers) {
+      any piece in pieces { truth.bears_out(topic, piece) }
+    }
+  } by {
+    prove truth.topic(question, person) == topic and truth.is_of_kind(topic, kind)
+    prove options.has(truth.option(topic))
+    prove every at, option in options {
+      if option == truth.option(topic) { truth.bears_out(topic, pieces[at]) }
+    }
+  }
+
+  Split { question, pieces }
 }
 
 // Cuts a range at both ends of each limit. Between two whole numbers, there's no piece.
 fn cut(range: Range, limits: [Range], is_whole: Bool) -> List<Range> {
+  claim every number: Number {
+    if range.min <= number <= range.max and (not is_whole or number.units % 100 == 0) {
+      any piece in result { piece.min <= number <= piece.max }
+    }
+  }
+
   step = if is_whole { 100 } else { 1 }
-  var ends: List<Int> = [range.max.units]
+  var ends = List<Int>()
   for limit in limits { ends.extend([limit.min.units - step, limit.max.units]) }
 
   var pieces = List<Range>(), from = range.min.units
   for end in ends.sorted() {
-    if from <= end <= range.max.units {
-      pieces.push(Range { min: Hundredths.units(from), max: Hundredths.units(end) })
-      from = (end + 1).round_up(step)
+    invariant every number: Number {
+      if range.min.units <= number.units < from and (not is_whole or number.units % 100 == 0) {
+        any piece in pieces { piece.min <= number <= piece.max }
+      }
     }
+
+    if from <= end < range.max.units {
+      pieces.push(Range { min: Hundredths.units(from), max: Hundredths.units(end) })
+      from = if is_whole { (end + 1).round_up(100) } else { end + 1 }
+    }
+  }
+
+  if from <= range.max.units {
+    pieces.push(Range { min: Hundredths.units(from), max: range.max })
   }
 
   pieces

@@ -6,7 +6,7 @@ import ./answers { Answers, Number, Range, Value }
 import ./households { Household, home_size, is_clear_for_all, is_member, max_people }
 import ./questions { Id }
 import ./rules { Rule }
-import ./splits { OpenChecks }
+import ./splits { OpenChecks, Split }
 import ./truth { Truth }
 import ./verdicts { Verdict }
 
@@ -280,11 +280,25 @@ pub fn Total.shares(self, household: Household, answers: Answers) -> List<Span> 
 }
 
 pub fn shares_in(outlooks: [Outlook?]) -> List<Span> {
+  claim result.size == outlooks.size
+  claim every at, found in outlooks {
+    if found is some(outlook) { outlook.has_share(result[at]) }
+  }
+
   outlooks.map(outlook => outlook?.share() else Span {})
 }
 
 // There's none for someone who doesn't belong.
 pub fn Total.outlooks(self, household: Household, answers: Answers) -> List<Outlook?> {
+  claim result.size == household.belongs.size
+  claim every at, found in result {
+    if found is some(outlook) {
+      @is_outlook(outlook, answers, at + 1) and @has_ends(outlook, answers, at + 1)
+    } else {
+      household.belongs[at] is :no
+    }
+  }
+
   List.filled_by(household.belongs.size, at => if household.belongs[at] is :no {
     none
   } else {
@@ -303,26 +317,31 @@ pub data Case { entries: List<Entry>, share: Span }
 pub data Outlook { deciding: Text?, cases: List<Case> }
 
 fn Total.outlook(self, answers: Answers, person: Int) -> Outlook {
-  claim every truth: Truth {
-    if truth.fits(answers) {
-      any case in result.cases { @describes(case, truth, person) }
-    }
-  }
-
-  claim every truth: Truth {
-    every end: End {
-      if truth.fits(answers) and every source in @of {
-        source.who.is_clear(answers, person) and source.is_at(end, truth, answers, person)
-      } {
-        every case in result.cases { case.share.at(end) == @amount_of(@of.size, truth, person) }
-      }
-    }
-  }
+  claim @is_outlook(result, answers, person)
+  claim @has_ends(result, answers, person)
 
   entries = @of.map(source => Entry {
     counts: source.who.verdict(answers, person),
     range: answers.range(answers.topic(source.question, person)),
   })
+
+  prove every truth: Truth {
+    if truth.fits(answers) { @has_entries(entries, truth, person) }
+  }
+
+  split = @split(entries, answers, person)
+    else return Outlook { deciding: none, cases: [@case(entries)] }
+  cases = split.pieces.map(piece => @case_if(split.question, piece, entries, answers, person))
+  Outlook { deciding: split.question, cases }
+}
+
+// Returns none unless just one answer leaves open which sources count.
+fn Total.split(self, entries: [Entry], answers: Answers, person: Int) -> Split? {
+  claim if result is some(split) {
+    split.covers(answers, person) and any entry in entries { entry.counts is :open }
+  }
+
+  if entries.all(entry => entry.counts is not :open) { return none }
 
   var open = OpenChecks()
   for at, source in @of {
@@ -331,50 +350,125 @@ fn Total.outlook(self, answers: Answers, person: Int) -> Outlook {
     }
   }
 
-  split = open.split(answers, person)
-    else return Outlook { deciding: none, cases: [@case(entries)] }
-  cases = split.pieces.map(piece => @case(List.filled_by(@of.size, at => {
-    @of[at].entry_if(split.question, piece, entries[at], answers, person)
-  })))
-
-  Outlook { deciding: split.question, cases }
+  open.split(answers, person)
 }
 
-// What becomes of this source's entry if the answer to a question is `piece`.
-fn Source.entry_if(
+// What becomes of these entries if the answer to a question is `piece`.
+fn Total.case_if(
   self,
   question: Str,
   piece: Value,
-  entry: Entry,
+  entries: [Entry],
   answers: Answers,
   person: Int,
-) -> Entry {
-  Entry {
-    counts: if entry.counts is :open {
-      @who.verdict_if(question, piece, answers, person)
-    } else {
-      entry.counts
-    },
-    range: if @question == question and piece is :number(range) { range } else { entry.range },
+) -> Case {
+  claim every truth: Truth {
+    if truth.fits(answers)
+        and @has_entries(entries, truth, person)
+        and truth.bears_out(truth.topic(question, person), piece) {
+      @describes(result, truth, person)
+    }
   }
+
+  @case(List.filled_by(@of.size, at => {
+    (source, entry) = (@of[at], entries[at])
+    Entry {
+      counts: if entry.counts is :open {
+        source.who.verdict_if(question, piece, answers, person)
+      } else {
+        entry.counts
+      },
+      range: if source.question == question and piece is :number(range) {
+        range
+      } else {
+        entry.range
+      },
+    }
+  }))
 }
 
 fn Total.case(self, take entries: List<Entry>) -> Case {
+  claim every truth: Truth {
+    every person: Int {
+      if @has_entries(old entries, truth, person) { @describes(result, truth, person) }
+    }
+  }
+
+  claim every truth: Truth {
+    every person: Int {
+      every end: End {
+        if @has_entries_at(end, old entries, truth, person) {
+          result.share.at(end) == @amount_of(@of.size, truth, person)
+        }
+      }
+    }
+  }
+
   var share = Span {}
-  for at, source in @of { share = share.plus(source.span(entries[at])) }
+  for done, source in @of {
+    invariant every truth: Truth {
+      every person: Int {
+        if @has_entries(entries, truth, person) {
+          share.low <= @amount_of(done, truth, person) <= share.high
+        }
+      }
+    }
+
+    invariant every truth: Truth {
+      every person: Int {
+        every end: End {
+          if @has_entries_at(end, entries, truth, person) {
+            share.at(end) == @amount_of(done, truth, person)
+          }
+        }
+      }
+    }
+
+    share = share.plus(source.span(entries[done]))
+  }
 
   Case { entries, share }
 }
 
 // From the least to the most that the person adds in any case.
 pub fn Outlook.share(self) -> Span {
+  claim @has_share(result)
+
   var share = @cases[0].share
-  for case in @cases { share = share.around(case.share) }
+  for done, case in @cases {
+    invariant every at in 0..done {
+      share.low <= @cases[at].share.low and @cases[at].share.high <= share.high
+    }
+
+    invariant any other in @cases { other.share.low == share.low }
+    invariant any other in @cases { other.share.high == share.high }
+
+    share = share.around(case.share)
+  }
 
   share
 }
 
+// Whether the source at this position adds nothing, in every case.
+pub fn Total.never_adds(self, at: Int, outlook: Outlook) -> Bool {
+  claim every truth: Truth {
+    every person: Int {
+      if result and any case in outlook.cases { @describes(case, truth, person) } {
+        @amount_of(at + 1, truth, person) == @amount_of(at, truth, person)
+      }
+    }
+  }
+
+  outlook.cases.all(case => @of[at].span(case.entries[at]).high == 0)
+}
+
 pub fn Source.span(self, entry: Entry) -> Span {
+  claim every truth: Truth {
+    every person: Int {
+      if @has_entry(entry, truth, person) { result.low <= @amount(truth, person) <= result.high }
+    }
+  }
+
   Span {
     low: if entry.counts is :yes { @counted(entry.range.min) } else { 0 },
     high: if entry.counts is :no { 0 } else { @counted(entry.range.max) },

@@ -17,6 +17,46 @@ pub spec fn Total.describes(self, case: Case, truth: Truth, person: Int) -> Bool
     and case.share.low <= @amount_of(@of.size, truth, person) <= case.share.high
 }
 
+// Whether it's known which sources count, and each amount is at this end of its range.
+spec fn Total.has_entries_at(self, end: End, entries: [Entry], truth: Truth, person: Int) -> Bool {
+  @has_entries(entries, truth, person) and every at, entry in entries {
+    amount = truth.number(truth.topic(@of[at].question, person))
+    entry.counts is not :open
+      and amount == if end is :bottom { entry.range.min } else { entry.range.max }
+  }
+}
+
+// Whether one of the cases is true, whatever lies behind the answers.
+pub spec fn Total.is_outlook(self, outlook: Outlook, answers: Answers, person: Int) -> Bool {
+  every truth: Truth {
+    if truth.fits(answers) {
+      any case in outlook.cases { @describes(case, truth, person) }
+    }
+  }
+}
+
+// Whether the cases' ends can be reached, when it's clear which sources count.
+spec fn Total.has_ends(self, outlook: Outlook, answers: Answers, person: Int) -> Bool {
+  every truth: Truth {
+    every end: End {
+      if truth.fits(answers) and every source in @of {
+        source.who.is_clear(answers, person) and source.is_at(end, truth, answers, person)
+      } {
+        every case in outlook.cases { case.share.at(end) == @amount_of(@of.size, truth, person) }
+      }
+    }
+  }
+}
+
+// Whether this is the smallest span that has every case's share in it.
+pub spec fn Outlook.has_share(self, share: Span) -> Bool {
+  (every case in @cases {
+    share.low <= case.share.low and case.share.high <= share.high
+  })
+    and (any case in @cases { case.share.low == share.low })
+    and any case in @cases { case.share.high == share.high }
+}
+
 pub spec fn Total.are_shares(self, shares: [Span], household: Household, truth: Truth) -> Bool {
   shares.size == household.belongs.size and every at, share in shares {
     household.belongs[at] is :no or share.low <= @amount_of(@of.size, truth, at + 1) <= share.high

@@ -24,7 +24,7 @@ pub spec fn Truth.bears_out(self, topic: Topic, value: Value) -> Bool {
   }
 }
 
-spec fn Truth.is_of_kind(self, topic: Topic, kind: Kind) -> Bool {
+pub spec fn Truth.is_of_kind(self, topic: Topic, kind: Kind) -> Bool {
   match kind {
     :yes_no => @option(topic) == "yes" or @option(topic) == "no"
     :choice(options) => options.has(@option(topic))
