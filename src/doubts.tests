@@ -1,6 +1,6 @@
 import ./answers { Number, Value }
-import ./samples { at_least, between, exactly, food_aid, is_among, needing, option, said }
-import ./totals { Limits, Source }
+import ./samples { at_least, at_most, between, exactly, food_aid, is_among, needing, option, said }
+import ./totals { Limits, Percent, Source }
 
 // Each topic is written as "age 2", or as "people" for the household's.
 fn doubts(program: Program, entries: [(Str, Int, Value)]) -> Text {
@@ -114,5 +114,32 @@ test "the number of people isn't in doubt if it moves neither the total nor its 
     ("wages", 2, exactly(0)),
     ("wages", 3, exactly(0)),
     ("wages", 4, exactly(fourth)),
+  ])
+}
+
+// Each adds a pension in full, but an adult's sources are listed in another order than a child's.
+test "an age is in doubt only if someone's money counts differently on its two sides" {
+  (percent, wages, expected): (Percent, Value, Str) = each(
+    (100, between(600, 900), "wages 1, pension 1"),
+    (50, between(600, 900), "age 1, wages 1, pension 1"),
+    (50, exactly(0), "pension 1"),
+    (50, exactly(800), "age 1, pension 1"),
+  )
+  (adult, child) = (at_least("age", 18), at_most("age", 17))
+  total = Total {
+    of: [
+      Source { question: "wages", who: adult },
+      Source { question: "pension", who: adult },
+      Source { question: "pension", who: child },
+      Source { question: "wages", who: child, percent },
+    ],
+    at_most: [1000],
+  }
+
+  expect expected == doubts(needing([:total(total)]), [
+    ("people", 1, exactly(1)),
+    ("age", 1, between(16, 20)),
+    ("wages", 1, wages),
+    ("pension", 1, if wages == exactly(0) { between(900, 1100) } else { between(100, 300) }),
   ])
 }
