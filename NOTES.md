@@ -38,7 +38,8 @@
   while another income is unknown, unless they may be too much by themselves. An amount that may not
   count is narrowed only if the total would still be open if it did.
 - A household's answer, or an amount itself, can be the one answer that says which sources count. A
-  source that can only add 0 leaves nothing open.
+  source that can only add 0 leaves nothing open. That answer doesn't bear on the total if the same
+  amounts count on the same terms, whatever it is.
 - The number of people bears on a total only if one more person could take it across its limit. For
   that, a total is taken to be any amount from its least to its most for the household's size.
 - A question isn't asked again after "dont_know" or "cant_narrow", so an interview can end with

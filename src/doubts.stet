@@ -326,5 +326,9 @@ fn of_share(
     }
   }
 
+  if outlook.deciding is some(question) and total.counts_despite(question, outlook) {
+    return topics.filter(topic => topic != answers.topic(question, person))
+  }
+
   topics
 }

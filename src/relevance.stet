@@ -79,6 +79,14 @@ pub spec fn Twins.fit(self, answers: Answers) -> Bool {
   }
 }
 
+// Whether the person's numbers are the same in both, apart from their answer to this question.
+pub spec fn Twins.differ_only_in(self, question: Str, person: Int) -> Bool {
+  every other: Text {
+    other == question
+      or @one.number(@one.topic(other, person)) == @other.number(@other.topic(other, person))
+  }
+}
+
 // Whether this is an amount in a total, and was given as a range that may yet be narrowed. That can
 // wait, while some other gap would keep the total open.
 pub spec fn may_wait(way: Test, answers: Answers, topic: Topic) -> Bool {

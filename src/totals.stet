@@ -1,10 +1,11 @@
 // Means tests, which compare what a household's members have with a limit for its size.
-part totals_proof
+part formulas, totals_proof
 
 import json { Json }
 import ./answers { Answers, Number, Range, Value }
 import ./households { Household, home_size, is_clear_for_all, is_member, max_people }
 import ./questions { Id }
+import ./relevance { Twins }
 import ./rules { Rule }
 import ./splits { OpenChecks, Split }
 import ./truth { Truth }
