@@ -169,6 +169,32 @@ test "an answer that doesn't fit is refused" {
   })
 }
 
+test "a range of people can't go past 30, unless it has no upper end" {
+  with_server(() => {
+    ann = arrive("ann")
+    expect ann.say("people", `{"exactly":4}`) == 204
+    for range in [`{"min":25,"max":40}`, `{"max":31}`, `{"min":25,"max":999999999}`] {
+      expect ann.say("people", `{"range":` + range + "}") == 400
+    }
+
+    expect ann.answers().json_at("answers.0.answer") == `{"range":{"min":4.00,"max":4.00}}`
+    for range in [`{"min":25,"max":30}`, `{"min":25}`, `{"min":25,"max":1000000000}`] {
+      expect ann.say("people", `{"range":` + range + "}") == 204
+    }
+  })
+}
+
+test "a home of at least 25 is taken for one of 25 to 30" {
+  with_server(() => {
+    large = needing([:applicant(:number(NumberCheck { question: "people", min: 20, max: 30 }))])
+    expect adviser().put("/programs/house", json.encode_deep(large)).status() == 201
+    ann = arrive("ann")
+    expect ann.say("people", `{"range":{"min":25}}`) == 204
+    expect ann.client.get("{ann.path}/next").body == `{"done":true}`
+    expect ann.report().text_at("likely.0.id") == "house"
+  })
+}
+
 test "a person who is taken out of the home takes their answers along" {
   with_server(() => {
     enter_catalog()
