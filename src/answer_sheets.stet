@@ -124,6 +124,16 @@ pub fn record(edit state: State, interview: Reader, topic: Topic, reply: Reply) 
     }
   }
 
+  // Verdicts count 30 people at most, so nobody gets to state a figure that a larger home fits.
+  claim every truth: Truth {
+    if succeeds
+        and topic.is_headcount()
+        and reply.states_a_most()
+        and reply.is_true(truth, topic, standing(old state, interview, topic)) {
+      truth.number(topic) <= 30
+    }
+  }
+
   claim if succeeds {
     standing(state, interview, topic)?.is_final == (reply is :dont_know | :cant_narrow)
   }

@@ -32,6 +32,11 @@ pub spec fn Reply.is_true(self, truth: Truth, topic: Topic, earlier: Answer?) ->
   }
 }
 
+// An upper end that's left out is read as 1,000,000,000.
+pub spec fn Reply.states_a_most(self) -> Bool {
+  self is :exactly(_) or (self is :range(range) and range.max < 1_000_000_000)
+}
+
 pub spec fn Reply.suits(self, kind: Kind, earlier: Answer?) -> Bool {
   match self {
     :yes => offers(kind, "yes")

@@ -55,3 +55,16 @@ test "a check on the number of people is open just when real homes lie on both s
   expected: Verdict = if passing == homes.size { :yes } else if passing == 0 { :no } else { :open }
   expect check.verdict(said([("people", 1, answer)]), 1) == expected
 }
+
+// Earlier versions saved ranges that end past 30.
+test "a check on a large home is open just when homes of up to 30 lie on both sides of it" {
+  (from, low) = (each(28..33), each(28..31))
+  (to, high) = (each(from, 32, 1_000_000_000), each(low, 30, 31, 40, 1_000_000_000))
+  check = NumberCheck { question: "people", min: number(100 * from), max: number(100 * to) }
+  answers = said([("people", 1, between(number(100 * low), number(100 * high)))])
+
+  homes = [28, 29, 30].filter(people => low <= people <= high)
+  passing = homes.count(people => from <= people <= to)
+  expected: Verdict = if passing == homes.size { :yes } else if passing == 0 { :no } else { :open }
+  expect check.verdict(answers, 1) == expected
+}
