@@ -1,9 +1,6 @@
 # Notes
 
 ## Open questions for the owner
-- **May verdicts assume at most 30 people, and no amount over 1,000,000,000?** They do. So "25 to 40
-  people", or no number, is ruled out by an income that's over the limit for 30, and unknown savings
-  that count at 1% are within a limit of 10,000,000. The alternative is to leave those undecided.
 - **How large will the catalog really be?** With 200 programs of two 12-source totals, a question
   takes about 0.1 s. The limits below also allow 200 programs of 190 long choice checks each, where a
   home of 30 waits 25 s for a question and its report times out. The alternative is lower limits.
@@ -49,6 +46,8 @@
   people", the third and the fourth still count as possible members, about whom nothing is assumed
   but that there's no fourth without a third.
 - A home has at least its applicant, so "at most 2 people" is saved as "1 to 2".
+- A number of people with no upper end, or that was saved with one past 30, is shown as it was given.
+  "cant_narrow" keeps it.
 - Lowering the number of people deletes the answers about those beyond it.
 - A change to a program applies at once to every interview.
 - Deleting a question, or changing anything but its text, voids the answers to it. That's refused
@@ -61,8 +60,7 @@
 - Documents are the same if their names differ only in case or in the spaces around them.
 - Limits include their ends. Numbers go from 0 to 1,000,000,000, with at most two decimal places, so
   a loss is entered as 0. Nothing is rounded.
-- A home has at most 30 people. The center has at most 200 programs and 500 questions besides
-  `people`, and a program at most 200 tests and rules, nested 8 deep. A choice has at most 50 options,
-  and a total 50 sources.
+- The center has at most 200 programs and 500 questions besides `people`, and a program at most 200
+  tests and rules, nested 8 deep. A choice has at most 50 options, and a total 50 sources.
 - An id is 1 to 64 of a-z, 0-9, _ and -. A text is at most 500 bytes, and a request's body 64 KiB.
 - One address may start 600 interviews an hour.

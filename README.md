@@ -84,6 +84,10 @@ removing that unit gets 409 `in_use`.
 one, or with `"cant_narrow"` to keep it as it is. Send back the prompt's `revision` too. If the
 question has changed its meaning since it was asked, the answer then gets 409, and isn't saved.
 
+The service is for homes of 1 to 30 people. An answer to `people` that's over 30, or a range whose upper
+end is, gets 400, and any earlier answer stands. An upper end that's left out is shown as
+1,000,000,000, and either way it means up to 30. So does one over 30 that's already saved.
+
 **A rule** is about one person. It's `{"number": {"question", "min", "max"}}`,
 `{"choice": {"question", "one_of"}}`, or a list of rules under `all_of`, `any_of` or `none_of`.
 
@@ -151,8 +155,8 @@ tested.
 
 **Answers.** Proved:
 - A reply is saved with just its own meaning, so "don't know" has no value. A reply that suits its
-  question is accepted, as is any number of people that could be 1 to 30. Refusing one whose
-  `revision` is out of date is only tested.
+  question is accepted, but a number of people only if it could be 1 to 30 and states no upper end
+  over 30. Refusing one whose `revision` is out of date is only tested.
 - Saving or withdrawing an answer changes no other, except that a home which shrinks loses the answers
   about those beyond it.
 - Loading gives just the interview's saved answers that aren't void, and fills in nothing.

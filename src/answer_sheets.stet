@@ -114,11 +114,12 @@ pub fn record(edit state: State, interview: Reader, topic: Topic, reply: Reply) 
     succeeds == is_welcome(old state, interview, topic, reply)
   }
 
-  // Even that is accepted if it could be true of a home of 1 to 30.
+  // Even that is accepted if it could be true of a home of 1 to 30, and states no more.
   claim if succeeds { is_welcome(old state, interview, topic, reply) }
   claim every truth: Truth {
     if is_welcome(old state, interview, topic, reply)
         and 1 <= truth.number(topic) <= 30
+        and not (reply is :range(range) and 30 < range.max < 1_000_000_000)
         and reply.is_true(truth, topic, standing(old state, interview, topic)) {
       succeeds
     }
@@ -173,7 +174,10 @@ pub fn record(edit state: State, interview: Reader, topic: Topic, reply: Reply) 
 
   if topic.question == people_question and answer.value is :number(range) {
     is_possible = range.max >= 1 and range.min <= max_people
-    error.check(is_possible, "a home has 1 to {max_people} people")
+
+    // Earlier versions saved ranges that end past the limit, and a visitor may still keep theirs.
+    ends_within = range.max <= max_people or range.is_open_ended() or reply is :cant_narrow
+    error.check(is_possible and ends_within, "a home has 1 to {max_people} people")
 
     // So that "at most 2" is shown as 1 to 2, which is how it's judged.
     answer.value = :number(range.at_least_one())

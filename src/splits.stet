@@ -57,7 +57,13 @@ pub fn OpenChecks.split(self, answers: Answers, person: Int) -> Split? {
   question = try @question
   (topic, kind) = (answers.topic(question, person), try answers.kinds.get(question))
   offered = kind.options() else {
-    ranges = cut(answers.range(topic), @limits, is_whole: kind is :whole_number)
+    possible = if topic.is_headcount() {
+      answers.range(topic).of_home()
+    } else {
+      answers.range(topic)
+    }
+
+    ranges = cut(possible, @limits, is_whole: kind is :whole_number)
     return Split { question, pieces: ranges.map(range => Value.number(range)) }
   }
 

@@ -1,5 +1,5 @@
 import ./answers { Value }
-import ./samples { at_least, between, exactly, is_among, option, said }
+import ./samples { at_least, at_most, between, exactly, is_among, option, said }
 
 const wages = Source { question: "wages" }
 const low_wages = Total { of: [wages], at_most: [1000, 1500], each_extra: 400 }
@@ -77,4 +77,18 @@ test "the largest total doesn't overflow" {
   }
 
   expect judge(total, []) == :open
+}
+
+test "sources for homes of every size up to 30 leave no gap, if the size isn't known" {
+  small = Source { ..wages, who: at_most("people", 3) }
+  large = Source {
+    ..wages,
+    who: :all_of([at_least("people", 4), at_most("people", 30)]),
+    percent: 50,
+  }
+
+  var answers = said([("wages", 1, exactly(800))])
+  answers.kinds["people"] = :whole_number
+  total = Total { of: [small, large], at_most: [300] }
+  expect total.verdict(Household.of(:any_of([]), answers), answers) == :no
 }

@@ -34,10 +34,10 @@ pub spec fn Truth.is_of_kind(self, topic: Topic, kind: Kind) -> Bool {
 }
 
 // Whether all that the visitor said is true. What they didn't say, or didn't know, may be anything
-// that its question takes, but their home has at least them in it.
+// that its question takes, but their home has 1 to 30 people.
 pub spec fn Truth.fits(self, answers: Answers) -> Bool {
   @personal == answers.personal
-    and @number(Topic { question: people_question }) >= 1
+    and 1 <= @number(Topic { question: people_question }) <= 30
     and (every topic, answer in answers.given { @bears_out(topic, answer.value) })
     and every question, kind in answers.kinds {
       every person in 1..=max_people { @is_of_kind(@topic(question, person), kind) }
