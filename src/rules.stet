@@ -121,5 +121,7 @@ fn ChoiceCheck.verdict(self, answers: Answers, person: Int) -> Verdict {
 
 fn ChoiceCheck.judge(self, value: Value) -> Verdict {
   :one_of(options) = value else return :open
-  Verdict.of(options.all(option => @one_of.has(option)), options.any(option => @one_of.has(option)))
+  is_met = @one_of.has(options[0])
+  if any at in 1..options.size { @one_of.has(options[at]) != is_met } { return :open }
+  if is_met { :yes } else { :no }
 }
