@@ -1,17 +1,7 @@
 # Notes
 
 ## Open questions for the owner
-- **How large will the catalog really be?** With 200 programs of two 12-source totals, a question
-  takes about 0.1 s. The limits below also allow 200 programs of 190 long choice checks each, where a
-  home of 30 waits 25 s for a question and its report times out. The alternative is lower limits.
-- **How long may an interview be kept, and may anyone start one?** The spec doesn't say, so anyone
-  may, and each stays until its visitor or an adviser deletes it. So do its void answers, unseen. All
-  are in memory, and with 30 personal questions one address could add about 80 MB an hour. The
-  alternatives are an expiry, or having an adviser start each interview.
-- **Is there more than one advice center, or more than one kind of staff?** One server is one
-  center. Every adviser may edit its programs and work on every interview.
-- **May visitors see their own results?** The spec gives them to advisers, so visitors see only
-  their questions and answers.
+None.
 
 ## Rules that must always hold
 1. What I don't know, or haven't been asked, is never taken as zero or no.
@@ -27,6 +17,15 @@
 8. A question's unit never changes under a program that reads it.
 
 ## Other rules that a user would notice
+- One server is one center, with one kind of staff. Every adviser may edit its programs and work on
+  every interview. Results are for advisers alone, so visitors see only their questions and answers.
+- Anyone may start an interview, and it's kept until its visitor or an adviser deletes it. So are its
+  void answers, unseen.
+- Verdicts assume at most 30 people, and no amount over 1,000,000,000. So an unknown number of people
+  is ruled out by an income that's over the limit for 30, and unknown savings that count at 1% are
+  within a limit of 10,000,000.
+- Checks are judged one by one, except where just one answer leaves open which of a total's sources
+  count. A total is any amount from its least to its most.
 - A question bears on a program if a check that's still open reads it, inside a test and a condition
   that are still open. That doesn't promise that its answer will tip the result.
 - In a tie, a new question goes before narrowing, and then they go by program id and by condition.
@@ -37,8 +36,7 @@
 - A household's answer, or an amount itself, can be the one answer that says which sources count. A
   source that can only add 0 leaves nothing open. That answer doesn't bear on the total if the same
   amounts count on the same terms, whatever it is.
-- The number of people bears on a total only if one more person could take it across its limit. For
-  that, a total is taken to be any amount from its least to its most for the household's size.
+- The number of people bears on a total only if one more person could take it across its limit.
 - A question isn't asked again after "dont_know" or "cant_narrow", so an interview can end with
   programs undecided. Any question can still be answered later, whether or not it was asked.
 - "dont_know" replaces an earlier answer, even a range.
@@ -51,7 +49,8 @@
 - Lowering the number of people deletes the answers about those beyond it.
 - A change to a program applies at once to every interview.
 - Deleting a question, or changing anything but its text, voids the answers to it. That's refused
-  with 409 if a program would no longer fit its questions. Only the text of `people` can change.
+  with 409 if a program would no longer fit its questions, or reads the one whose unit would change.
+  Only the text of `people` can change.
 - An answer that's sent without a `revision` is taken to be to the question as it is now.
 - A program is refused if it would be ruled out with no answers, or if one of its checks accepts
   every answer. For `people`, that's every home of 1 to 30.

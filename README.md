@@ -14,6 +14,13 @@ then get the likely matches, the reasons and one list of documents to bring.
 to 127.0.0.1 and 8080. `DATA` is the folder for its data, by default `data`. Behind a proxy, set
 `STET_BEHIND_PROXY` to `https` or `http`, or all visitors share one address's limit on new interviews.
 
+Anyone who can reach the server may start an interview, which is kept until it's deleted. All of them
+are held in memory, so only the center's visitors should be able to reach it.
+
+The most extreme catalog that the limits in NOTES.md allow is too slow to use. With 200 programs of two
+12-source totals, a question takes about 0.1 s. With 200 programs that each read one answer in 100
+checks or more, it can take 10 to 25 s, and the report may time out.
+
 ## A first interview
 
 In another shell, with the same `ADVISER`, enter some questions and a program:
@@ -133,12 +140,13 @@ tested.
 **Verdicts.** Proved, for every program and every set of answers:
 - A household that really qualifies is never ruled out, and one that doesn't is never a likely match,
   whatever the truth is behind its ranges, its "don't know"s and the questions that it wasn't asked.
-  This assumes that what it did say is true, that the home has 1 to 30 people, and that no number is
-  over 1,000,000,000.
+  This assumes that what it did say is true, that the home has 1 to 30 people, that no number is
+  over 1,000,000,000, and that each true answer is one that its question takes, such as a whole age.
 - Rough answers are enough. A program is a likely match if each condition is met by a test whose
   answers straddle no limit, and ruled out if all the tests of one condition fail in that way. For a
   count or a total, the proof needs an exact number of people, and no doubt about who counts. That
   they're also decided without those, when every family that fits gets the same result, is only tested.
+  So is that a person with one open answer could really add the least and the most that are shown.
 
 **Questions.** Proved:
 - What's asked is read by an open test in an open condition of an undecided program. It's about the
@@ -146,7 +154,7 @@ tested.
 - Its answer so far has values on both sides of a check, or it's an amount whose ends count
   differently, or it's a number of people that isn't exact. That a range for an amount or for the
   number of people is narrowed only if it can tip the count or the total is only tested, for programs
-  that read no answer twice. NOTES.md has the exceptions.
+  that read no answer twice and for totals with one open answer. "Rough answers" has the exceptions.
 - A question about the household or such a person bears on a program whenever its answer alone could
   change the result. The exception is a range for an amount in a total, which may wait. When it waits
   is only tested.
@@ -194,6 +202,7 @@ its questions is only tested.
 |-|-|
 | src/model.tests | Whole interviews of random families of up to 30, which exact answers always decide |
 | src/small_worlds.tests | Every family that fits some rough answers, for programs of one test and homes of up to 4, to see which answers matter |
+| src/one_open_answer.tests | Every value that a person's answers allow, for the least and the most that they add to a total |
 | src/clear_answers.tests | Answers widened as far as no limit is straddled, after which nothing may be asked |
 | src/reports.tests | The report's lists, members, figures and documents |
 | src/visits.tests | Visits to the running server, with corrections, withdrawals, homes that shrink, questions that change and crashes |
