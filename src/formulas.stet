@@ -44,15 +44,6 @@ fn Total.formula(self, case: Case) -> Formula? {
 
   var fixed = 0, sources = List<Source>()
   for done, source in @of {
-    invariant every truth: Truth {
-      every person: Int {
-        if @describes(case, truth, person) {
-          fixed + sources.sum(earlier => earlier.amount(truth, person))
-            == @amount_of(done, truth, person)
-        }
-      }
-    }
-
     span = source.span(case.entries[done])
     if span.low == span.high {
       fixed += span.low

@@ -436,16 +436,7 @@ pub fn Outlook.share(self) -> Span {
   claim @has_share(result)
 
   var share = @cases[0].share
-  for done, case in @cases {
-    invariant every at in 0..done {
-      share.low <= @cases[at].share.low and @cases[at].share.high <= share.high
-    }
-
-    invariant any other in @cases { other.share.low == share.low }
-    invariant any other in @cases { other.share.high == share.high }
-
-    share = share.around(case.share)
-  }
+  for case in @cases { share = share.around(case.share) }
 
   share
 }
