@@ -120,6 +120,11 @@ fn ChoiceCheck.verdict(self, answers: Answers, person: Int) -> Verdict {
 }
 
 fn ChoiceCheck.judge(self, value: Value) -> Verdict {
+  claim (result is :open) == @is_straddled_by(value)
+  claim if value is :one_of(options) {
+    every option in options { result.allows(@one_of.has(option)) }
+  }
+
   :one_of(options) = value else return :open
   is_met = @one_of.has(options[0])
   if any at in 1..options.size { @one_of.has(options[at]) != is_met } { return :open }
