@@ -143,3 +143,25 @@ test "an age is in doubt only if someone's money counts differently on its two s
     ("pension", 1, if wages == exactly(0) { between(900, 1100) } else { between(100, 300) }),
   ])
 }
+
+const wages_from_500 = Total {
+  of: [Source { question: "wages", who: at_least("wages", 500) }, Source { question: "pension" }],
+  at_most: [450],
+}
+
+test "a pension isn't in doubt if all that matters is whether the wages count" {
+  expect "wages 1" == doubts(needing([:total(wages_from_500)]), [
+    ("people", 1, exactly(1)),
+    ("wages", 1, between(400, 600)),
+    ("pension", 1, between(0, 200)),
+  ])
+}
+
+test "a range doesn't wait for an unknown income if exact wages could count, and be too much" {
+  expect "wages 1, pension 2, pension 1" == doubts(needing([:total(wages_from_500)]), [
+    ("people", 1, exactly(2)),
+    ("wages", 1, between(400, 600)),
+    ("pension", 1, between(0, 200)),
+    ("wages", 2, exactly(0)),
+  ])
+}
