@@ -97,14 +97,28 @@ pub fn Rule.verdict_if(
     :number(check) if check.question == question and value is :number(range) => check.judge(range)
     :choice(check) if check.question == question => check.judge(value)
     :number(_) | :choice(_) => @verdict(answers, person)
-    :all_of(parts) =>
-      verdicts.all_of(parts.map(part => part.verdict_if(question, value, answers, person)))
-    :any_of(parts) =>
-      verdicts.any_of(parts.map(part => part.verdict_if(question, value, answers, person)))
-    :none_of(parts) => verdicts.any_of(
-      parts.map(part => part.verdict_if(question, value, answers, person))
-    ).opposite()
+    :all_of(parts) => verdicts.all_of(verdicts_if(parts, question, value, answers, person))
+    :any_of(parts) => verdicts.any_of(verdicts_if(parts, question, value, answers, person))
+    :none_of(parts) =>
+      verdicts.any_of(verdicts_if(parts, question, value, answers, person)).opposite()
   }
+}
+
+fn verdicts_if(
+  parts: [Rule],
+  question: Str,
+  value: Value,
+  answers: Answers,
+  person: Int,
+) -> List<Verdict> {
+  claim result.size == parts.size
+  claim every truth: Truth {
+    if truth.fits(answers) and truth.bears_out(truth.topic(question, person), value) {
+      every at, part in parts { result[at].allows(part.holds(truth, person)) }
+    }
+  }
+
+  parts.map(part => part.verdict_if(question, value, answers, person))
 }
 
 fn NumberCheck.verdict(self, answers: Answers, person: Int) -> Verdict {
