@@ -8,13 +8,17 @@ None.
 2. I'm ruled out of a program only if my answers contradict its conditions, and a likely match only
    if they meet them.
 3. Every question that I'm asked bears on a program that's still undecided, and no other question
-   bears on more of them.
+   bears on more of them. When prompts are joined, each joined prompt counts as one question.
 4. I'm asked to narrow a range only when it straddles a limit, with just the exceptions that
    README.md gives under "Rough answers".
 5. My list has every document that a program still open to me may need, once, with whom it's for.
 6. Only I and the advisers can see or change my answers, and only advisers can change the programs.
 7. My reply to a prompt is never saved under a meaning that its question got after I was asked.
 8. A question's unit never changes under a program that reads it.
+9. What I say about the others never replaces an answer, and reaches only people who might have
+   lived in my home when I said it.
+10. Answers that I send together are all saved, or none is.
+11. Everyone in a joined prompt is asked something that bears on an undecided program.
 
 ## Other rules that a user would notice
 - One server is one center, with one kind of staff. Every adviser may edit its programs and work on
@@ -29,7 +33,10 @@ None.
 - A question bears on a program if a check that's still open reads it, inside a test and a condition
   that are still open. That doesn't promise that its answer will tip the result.
 - In a tie, a new question goes before narrowing, and then they go by program id and by condition.
-  Within a total, the range that moves it most is narrowed first.
+  Within a total, the range that moves it most is narrowed first. A joined prompt takes the place of
+  its earliest part.
+- A joined prompt has `people` even if that's just one person. `together` or `others` in a query gets
+  400 if it's neither true nor false.
 - The ranges in a total are narrowed only if exact figures for them could decide it. So they wait
   while another income is unknown, unless they may be too much by themselves. An amount that may not
   count is narrowed only if the total would still be open if it did.
@@ -46,12 +53,15 @@ None.
 - A home has at least its applicant, so "at most 2 people" is saved as "1 to 2".
 - A number of people with no upper end, or that was saved with one past 30, is shown as it was given.
   "cant_narrow" keeps it.
-- Lowering the number of people deletes the answers about those beyond it.
+- Lowering the number of people deletes the answers about those beyond it, shared ones included.
+- A shared answer is given once, to those whom it reaches then. So sending it again reaches only
+  people who have no answer by then. To correct it, withdraw it first.
 - A change to a program applies at once to every interview.
 - Deleting a question, or changing anything but its text, voids the answers to it. That's refused
   with 409 if a program would no longer fit its questions, or reads the one whose unit would change.
   Only the text of `people` can change.
-- An answer that's sent without a `revision` is taken to be to the question as it is now.
+- An answer that's sent without a `revision` is taken to be to the question as it is now. One with a
+  stale `revision` gets 409, even if the question has since been deleted, or no longer takes it.
 - A program is refused if it would be ruled out with no answers, or if one of its checks accepts
   every answer. For `people`, that's every home of 1 to 30.
 - The reason for a total shows the smallest and the largest that the household may be, and a size
