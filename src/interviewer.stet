@@ -4,8 +4,9 @@ import ./doubts
 import ./programs { Program }
 import ./relevance { Twins, can_be_asked, moves }
 
-// `programs` has the positions of those that the topic bears on.
-pub data Choice { topic: Topic, programs: List<Int> }
+// `programs` has the positions of those that the topic bears on. A joined prompt lists its
+// `people`, and its topic has no person.
+pub data Choice { topic: Topic, people: List<Int>? = none, programs: List<Int> }
 
 // Returns none when there's nothing left that the visitor could usefully say.
 pub fn choose(programs: [Program], answers: Answers) -> Choice? {
@@ -49,12 +50,51 @@ pub fn choose(programs: [Program], answers: Answers) -> Choice? {
   }
 
   bearing = by_topic(programs, answers)
-
-  // In a tie, a new question goes first, since its answer may make precision unnecessary.
   best = try bearing.keys()
     .filter(topic => not answers.is_final(topic))
-    .min_by(topic => (-bearing[topic].size, answers.given.has(topic)))
+    .min_by(topic => rank(topic, bearing[topic], answers))
   Choice { topic: best, programs: bearing[best] }
+}
+
+// The lowest is asked. In a tie, a new question goes first, since its answer may make precision
+// unnecessary.
+fn rank(topic: Topic, programs: [Int], answers: Answers) -> (Int, Bool) {
+  (-programs.size, answers.given.has(topic))
+}
+
+// How a topic is asked when prompts are joined: by itself, or with the rest of its question.
+type Ask = alone(Topic) | joined(Text)
+
+fn Ask.of(topic: Topic, answers: Answers) -> Ask {
+  is_alone = topic.person is none or answers.given.has(topic)
+  if is_alone { :alone(topic) } else { :joined(topic.question) }
+}
+
+// Like `choose`, but a question is asked once for all the people who haven't answered it.
+pub fn choose_together(programs: [Program], answers: Answers) -> Choice? {
+  bearing = by_topic(programs, answers)
+
+  // Each group takes the place of its earliest part, which settles ties.
+  groups = bearing.keys()
+    .filter(topic => not answers.is_final(topic))
+    .group_by(topic => Ask.of(topic, answers))
+  choices = groups.map((ask, parts) => join(ask, parts, bearing))
+  choices.min_by(choice => rank(choice.topic, choice.programs, answers))
+}
+
+fn join(ask: Ask, parts: [Topic], bearing: Map<Topic, List<Int>>) -> Choice {
+  var reached = Set<Int>()
+  for part in parts { reached.extend(bearing[part]) }
+
+  programs = reached.keys().sorted()
+  match ask {
+    :alone(topic) => Choice { topic, programs }
+    :joined(question) => Choice {
+      topic: Topic { question },
+      people: parts.filter_map(part => part.person).sorted(),
+      programs,
+    }
+  }
 }
 
 // The positions of the programs that each topic bears on. This holds one program's doubts at a

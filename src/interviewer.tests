@@ -45,13 +45,67 @@ test "nobody is asked whether their home is empty" {
   expect choose([any_home], each(said([]), said([("people", 1, between(0, 2))]))) is none
 }
 
+fn joined(programs: [Program], entries: [(Str, Int, Value)]) -> Text {
+  Choice { topic, people, programs: positions } =
+    choose_together(programs, said(entries)) else return "done"
+  whom = if people is some(all) { "{all}" } else { "{topic.person else 0}" }
+  "{topic.question} for {whom} bears on {positions}"
+}
+
+fn has_member(who: Rule) -> Program { needing([:members(MemberCount { who, min: 1 })]) }
+
+test "a joined prompt leaves out those who have answered, don't matter or may not live there" {
+  senior = Program {
+    ..has_member(at_least("age", 60)),
+    household: is_among("shares_meals", ["yes"]),
+  }
+
+  entries: List<(Str, Int, Value)> = [
+    ("people", 1, between(5, 7)),
+    ("age", 2, :unknown),
+    ("shares_meals", 3, option("no")),
+    ("age", 4, between(50, 70)),
+  ]
+  expect joined([senior], entries) == "age for [1, 5] bears on [0]"
+}
+
+test "a joined prompt lists its people and programs in order, once each, however they were found" {
+  children = Program {
+    ..needing([:members(MemberCount { min: 2 })]),
+    household: at_least("age", 5),
+  }
+
+  programs = [children, needing([:applicant(at_least("age", 65))]), children]
+  expect joined(programs, [("people", 1, exactly(3))]) == "age for [1, 2, 3] bears on [0, 1, 2]"
+}
+
+test "in a tie, a joined prompt takes the place of its earliest part, which narrowing isn't" {
+  programs = [
+    needing([:applicant(at_least("age", 60))]),
+    needing([:applicant(is_among("resident", ["yes"]))]),
+    Program { ..needing([:members(MemberCount { min: 2 })]), household: at_least("age", 5) },
+  ]
+  expect joined(programs, [("people", 1, exactly(1))]) == "age for [1] bears on [0]"
+  expect joined(programs, [("people", 1, exactly(2)), ("age", 1, between(50, 70))])
+    == "resident for 0 bears on [1]"
+}
+
+test "narrowing stays apart from a joined prompt, and goes first only if it bears on more" {
+  programs = [has_member(at_least("age", 60)), needing([:applicant(at_least("age", 65))])]
+  entries: List<(Str, Int, Value)> = [("people", 1, exactly(3)), ("age", 1, between(50, 70))]
+  expect joined(programs, entries) == "age for 1 bears on [0, 1]"
+  expect joined(programs[..1], entries) == "age for [2, 3] bears on [0]"
+}
+
 // Anyone may start an interview, say that their home is full and ask for the next question.
 fn choose_in_16_mb(program: Program, questions: [Text]) {
   answers = Answers { ..said([("people", 1, exactly(30))]), personal: Set.of(questions) }
   programs = List.filled(200, program)
-  choice =
-    tasks.isolated(limits: tasks.Limits { memory: 16 << 20 }, () => choose(programs, answers))
-  expect choice?.programs.size == 200
+  (single, together) = tasks.isolated(limits: tasks.Limits { memory: 16 << 20 }, () => {
+    (choose(programs, answers), choose_together(programs, answers))
+  })
+
+  expect single?.programs.size == 200 and together?.programs.size == 200
 }
 
 test "a full home's next question takes little memory, though 200 programs count 50 incomes" {

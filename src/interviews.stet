@@ -79,7 +79,8 @@ fn delete(caller: SignedIn<Text>, request: Request, id: Str) -> Response {
 pub data Prompt {
   question: Text,
   person: Int?,
-  revision: Int,  // to send back with the answer
+  people: List<Int>?,  // in place of `person`, if the prompt is a joined one
+  revision: Int,       // to send back with the answer
   text: Text,
   kind: Kind,
   unit: Text?,
@@ -89,23 +90,33 @@ pub data Prompt {
 
 pub data Next is Json { done: Bool, ask: Prompt? }
 
-fn show_next(caller: SignedIn<Text>, request: Request, id: Str) -> Next {
-  database.read(request, state => next_for(state, caller, id))
+data Asking is http.Query { together: Bool = false }
+
+fn show_next(caller: SignedIn<Text>, request: Request, id: Str, asking: Asking) -> Next {
+  database.read(request, state => next_for(state, caller, id, asking.together))
 }
 
 // privacy.stet is about this function and `answers_for`, so keep their handlers free of logic.
-pub fn next_for(state: State, caller: SignedIn<Text>, id: Str) -> Next {
-  ask = next_prompt(state, answer_sheets.load(state, access.to_read(state, caller, id)))
+pub fn next_for(state: State, caller: SignedIn<Text>, id: Str, is_together: Bool) -> Next {
+  answers = answer_sheets.load(state, access.to_read(state, caller, id))
+  ask = next_prompt(state, answers, is_together)
   Next { done: ask is none, ask }
 }
 
-fn next_prompt(state: State, answers: Answers) -> Prompt? {
-  ids = state.programs.all().keys()
-  Choice { topic, programs } = try interviewer.choose(state.programs.all().values(), answers)
+fn next_prompt(state: State, answers: Answers, is_together: Bool) -> Prompt? {
+  (ids, all) = (state.programs.all().keys(), state.programs.all().values())
+  choice = if is_together {
+    interviewer.choose_together(all, answers)
+  } else {
+    interviewer.choose(all, answers)
+  }
+
+  Choice { topic, people, programs } = try choice
   question = state.question(topic.question) else panic("a program's questions can't be deleted")
   Prompt {
     question: topic.question,
     person: topic.person,
+    people,
     revision: state.revision(topic.question),
     text: question.text,
     kind: question.kind,

@@ -7,9 +7,10 @@ import server/scenarios { Reply, TestClient, anonymous, as_user, kill, start, wa
 import server/two_worlds
 import ./answers { Number }
 import ./families { family_questions }
+import ./households { MemberCount }
 import ./programs { Document, Program }
 import ./rules { NumberCheck, Rule }
-import ./samples { at_least, food_aid, is_among, needing, sample_questions, split_total }
+import ./samples { at_least, at_most, food_aid, is_among, needing, sample_questions, split_total }
 import ./totals { Source, Total }
 import ./visits { Visitor, arrive }
 
@@ -417,6 +418,45 @@ test "undecided programs come with the nearest first" {
     report = adviser().get("{arrive("ann").path}/report")
     expect report.text_at("undecided.0.id") == "transit"
       and report.text_at("undecided.1.id") == "food"
+  })
+}
+
+fn Visitor.joined_prompt(self) -> Reply { @client.get("{@path}/next?together=true") }
+
+// Expects the next joined prompt to be this question, for these people.
+fn Visitor.is_asked_together(self, question: Str, people: [Int]) {
+  prompt = @joined_prompt()
+  expect prompt.text_at("ask.question") == question and not prompt.contains(`"person"`)
+  expect json.decode<List<Int>>(prompt.json_at("ask.people")) == people
+}
+
+test "a joined prompt bears on each program that any of its answers does" {
+  with_server(() => {
+    for id in ["age", "home"] {
+      expect adviser().put("/questions/{id}", json.encode(family_questions[id])).status() == 201
+    }
+
+    two_members = needing([:members(MemberCount { min: 2 })])
+    for id, program in Map.of_pairs([
+      ("a", needing([:applicant(is_among("home", ["rent"]))])),
+      ("b", needing([:applicant(at_least("age", 65))])),
+      ("c", Program { ..two_members, household: at_most("age", 17) }),
+    ]) {
+      expect adviser().put("/programs/{id}", json.encode_deep(program)).status() == 201
+    }
+
+    ann = arrive("ann")
+    expect ann.say("people", `{"exactly":3}`) == 204
+    ann.is_asked_together("age", [1, 2, 3])
+    expect ann.joined_prompt().json_at("ask.bears_on") == `["b","c"]`
+
+    single = ann.client.get("{ann.path}/next")
+    expect single.text_at("ask.question") == "home" and single.json_at("ask.bears_on") == `["a"]`
+    expect ann.client.get("{ann.path}/next?together=false").body == single.body
+    expect ann.client.get("{ann.path}/next?together=maybe").status() == 400
+
+    for person in 1..=3 { expect ann.say("age", `"dont_know"`, person) == 204 }
+    expect ann.joined_prompt().body == single.body
   })
 }
 

@@ -1,8 +1,10 @@
 // Whole interviews of random families about random programs, against the plain model.
-import ./answers { Topic }
+import ./answers { Answers, Topic }
 import ./dice { Dice, exact_reply }
 import ./families { Family, family_questions, nothing_said }
-import ./interviewer
+import ./doubts
+import ./interviewer { Choice }
+import ./programs { Program }
 import ./replies { Reply }
 
 // Replies truthfully, and roughly at first. A vague visitor sometimes can't say, or can't say more.
@@ -42,6 +44,57 @@ test "no verdict is ever wrong, and a visitor who can answer gets one for every 
     for program in programs {
       status = program.status(answers)
       expect status is :undecided or status == family.status(program)
+    }
+  }
+
+  expect is_vague or programs.all(program => program.status(answers) == family.status(program))
+}
+
+// The joined prompt as README.md words it, worked out afresh for each single one.
+fn plain_joined_prompt(programs: [Program], answers: Answers) -> Choice? {
+  bearing = programs.map(program => doubts.of_program(program, answers))
+  singles = bearing.flat_map(topics => topics.filter(topic => not answers.is_final(topic)))
+  prompts = singles.map(topic => {
+    is_joined = answers.personal.has(topic.question) and not answers.given.has(topic)
+    people = List.filled_by(30, at => at + 1).filter(person => {
+      part = Topic { question: topic.question, person }
+      singles.has(part) and not answers.given.has(part)
+    })
+
+    parts = if is_joined { people.map(person => Topic { ..topic, person }) } else { [topic] }
+    Choice {
+      topic: if is_joined { Topic { question: topic.question } } else { topic },
+      people: if is_joined { some(people) } else { none },
+      programs: List
+        .filled_by(programs.size, at => at)
+        .filter(at => parts.any(part => bearing[at].has(part))),
+    }
+  })
+
+  most = try prompts.map(prompt => prompt.programs.size).max()
+  tied = prompts.filter(prompt => prompt.programs.size == most)
+  tied.first_where(prompt => not answers.given.has(prompt.topic)) else tied[0]
+}
+
+test "joined prompts are as a plain model has them, and end when single ones do" (
+  seed: u64,
+  is_vague: Bool,
+) {
+  var dice = Dice(seed), answers = nothing_said()
+  (family, programs) = (dice.family(), List.filled_by(4, _ => dice.program()))
+
+  loop {
+    found = interviewer.choose_together(programs, answers)
+    expect found == plain_joined_prompt(programs, answers)
+    expect (found is none) == (interviewer.choose(programs, answers) is none)
+
+    // The visitor may answer for only some of those who are listed.
+    Choice { topic: asked, people, .. } = found else break
+    parts = people?.map(person => Topic { ..asked, person }) else [asked]
+    for topic in parts.filter(part => part == parts.last() or not dice.one_in(4)) {
+      earlier = answers.given.get(topic)
+      reply = dice.reply(family, topic, earlier is not none, is_vague)
+      answers.given[topic] = reply.to_answer(family_questions[topic.question].kind, earlier)
     }
   }
 

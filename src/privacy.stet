@@ -18,6 +18,7 @@ pub fn others_answers_change_no_reply(
   edit state: State,
   caller: SignedIn<Text>,
   id: Str,
+  is_together: Bool,
   key: AnswerKey,
   secret: Private<SavedAnswer>?,
 ) -> ProofOnly<Bool> fails nothing {
@@ -25,7 +26,7 @@ pub fn others_answers_change_no_reply(
 
   if caller.role >= adviser_role or caller.id == "interview:{key.0}" { return proof_only(true) }
 
-  next = outcome(() => interviews.next_for(state, caller, id))
+  next = outcome(() => interviews.next_for(state, caller, id, is_together))
   listed = outcome(() => interviews.answers_for(state, caller, id))
   spec before = state
   if secret is some(row) { state.answers.put(key, row) } else { state.answers.remove(key) }
@@ -39,7 +40,7 @@ pub fn others_answers_change_no_reply(
     answer_sheets.load_ignores_others(before, state, interview)
   }
 
-  next_after = outcome(() => interviews.next_for(state, caller, id))
+  next_after = outcome(() => interviews.next_for(state, caller, id, is_together))
   listed_after = outcome(() => interviews.answers_for(state, caller, id))
   proof_only(identical(next, next_after) and identical(listed, listed_after))
 }
