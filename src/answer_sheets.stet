@@ -5,7 +5,7 @@ import error
 import server/private_rows { Private, Reader }
 import ./answers { Answer, Answers, Range, Topic }
 import ./households { max_people, people_question }
-import ./replies { BadReply, Reply }
+import ./replies { BadReply, OwnReply, Reply }
 import ./state { AnswerKey, SavedAnswer, State, kinds_among, personal_among }
 import ./truth { Truth }
 
@@ -189,6 +189,17 @@ pub fn record(edit state: State, interview: Reader, topic: Topic, reply: Reply) 
   // If the home has shrunk, someone who is added later mustn't inherit another person's answers.
   if topic.question == people_question {
     forget_beyond(edit state, interview, most_people(state, interview))
+  }
+}
+
+// Saves several people's answers to one question. A refusal may come after some are saved, so it
+// has to fail the whole change.
+pub fn record_together(edit state: State, interview: Reader, question: Str, own: [OwnReply]) {
+  error.check(not own.is_empty(), "there is no answer")
+  error.check(Set.of(own.map(reply => reply.person)).size == own.size, "a person is given twice")
+
+  for OwnReply { person, answer } in own {
+    record(edit state, interview, Topic { question, person }, answer)
   }
 }
 

@@ -13,7 +13,7 @@ import ./answers { Answer, Answers, Topic, Value }
 import ./households { max_people }
 import ./interviewer { Choice }
 import ./questions { Id, Kind }
-import ./replies { Reply }
+import ./replies { OwnReply, Reply }
 import ./reports { Report }
 import ./state { Interview, State, database }
 
@@ -26,6 +26,7 @@ pub fn add_routes(edit router: http.Router<Text>) {
   router.read("GET /interviews/:id/next", show_next)
   router.read("GET /interviews/:id/answers", list_answers)
   router.write("POST /interviews/:id/answers", give_answer)
+  router.write("POST /interviews/:id/answers/:question", answer_together)
   router.write("DELETE /interviews/:id/answers/:question", withdraw_answer)
 }
 
@@ -153,13 +154,35 @@ data NewAnswer is Json { question: Id, person: Person?, revision: Int?, answer: 
 fn give_answer(caller: SignedIn<Text>, request: Request, id: Str, new: NewAnswer) -> Response {
   database.write(request, caller, (state, tx) => {
     interview = access.to_change(state, tx, id)
-    if new.revision is some(asked) and asked != state.revision(new.question) {
-      fail error.conflict("this question has changed since it was asked", code: "question_changed")
-    }
-
+    check_revision(state, new.question, new.revision)
     topic = Topic { question: new.question, person: new.person }
     answer_sheets.record(edit state, interview, topic, new.answer)
     http.empty(204)
+  })
+}
+
+fn check_revision(state: State, question: Str, revision: Int?) {
+  if revision is some(asked) and asked != state.revision(question) {
+    fail error.conflict("this question has changed since it was asked", code: "question_changed")
+  }
+}
+
+data NewAnswers is Json { revision: Int?, each: List<OwnReply> = [] }
+data Reached is Json { shared_with: List<Int> }
+
+// `question` isn't an Id, since one that's malformed gets 400 like any other that's unknown.
+fn answer_together(
+  caller: SignedIn<Text>,
+  request: Request,
+  id: Str,
+  question: Str,
+  new: NewAnswers,
+) -> Response {
+  database.write(request, caller, (state, tx) => {
+    interview = access.to_change(state, tx, id)
+    check_revision(state, question, new.revision)
+    answer_sheets.record_together(edit state, interview, question, new.each)
+    http.json_of(200, Reached { shared_with: [] })
   })
 }
 

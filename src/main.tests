@@ -9,10 +9,11 @@ import ./answers { Number }
 import ./families { family_questions }
 import ./households { MemberCount }
 import ./programs { Document, Program }
+import ./replies { OwnReply }
 import ./rules { NumberCheck, Rule }
 import ./samples { at_least, at_most, food_aid, is_among, needing, sample_questions, split_total }
 import ./totals { Source, Total }
-import ./visits { Visitor, arrive }
+import ./visits { Together, Visitor, arrive }
 
 with scenarios
 
@@ -460,6 +461,77 @@ test "a joined prompt bears on each program that any of its answers does" {
   })
 }
 
+// Everyone's wages count, up to 1,000 and 500 for each extra member. Earners bring pay slips.
+fn with_means_test(scenario: fn()) {
+  pay_slips = Document { name: "Pay slips", for_each: at_least("wages", 0.01) }
+  means_test = needing([:total(Total { ..low_wages, each_extra: 500 })])
+  with_program(Program { ..means_test, documents: [pay_slips] }, scenario)
+}
+
+// `people` is their reply to that question.
+fn arrive_with(people: Str) -> Visitor {
+  ann = arrive("ann")
+  expect ann.say("people", people) == 204
+  ann
+}
+
+// A body in which each of these people earns exactly this much.
+fn earning(wages: [(Int, Number)]) -> Text {
+  own = wages.map(((person, amount)) => OwnReply { person, answer: :exactly(amount) })
+  json.encode(Together { each: own })
+}
+
+fn Visitor.send(self, body: Str, question: Str = "wages") -> Reply {
+  @client.post("{@path}/answers/{question}", body)
+}
+
+test "answers that are sent together are each that person's own" {
+  with_means_test(() => {
+    ann = arrive_with(`{"exactly":3}`)
+    expect ann.say("wages", `{"range":{"max":100}}`, 3) == 204
+    reply = ann.send(earning([(2, 600), (1, 900)]))
+    expect reply.status() == 200 and reply.body == `{"shared_with":[]}`
+    ann.ends_as("likely", "1500 to 1600")
+
+    body = `{"revision":0,"each":[{"person":3,"answer":"cant_narrow"}]}`
+    expect adviser().post("{ann.path}/answers/wages", body).status() == 200
+    expect ann.answers().json_at("answers.3.is_final") == "true"
+  })
+}
+
+test "if one of the answers that are sent together is refused, none is saved" {
+  with_means_test(() => {
+    ann = arrive_with(`{"exactly":2}`)
+    first = `"each":[{"person":1,"answer":{"exactly":500}}`
+    for rest in [
+      `,{"person":3,"answer":{"exactly":0}}]`,
+      `,{"person":0,"answer":{"exactly":0}}]`,
+      `,{"person":1,"answer":{"exactly":500}}]`,
+      `,{"person":2,"answer":"yes"}]`,
+      `,{"person":2,"answer":"cant_narrow"}]`,
+    ] {
+      expect ann.send("\{{first}{rest}}").status() == 400
+    }
+
+    stale = ann.send("\{{first}],\"revision\":1}")
+    expect stale.status() == 409 and stale.text_at("error") == "question_changed"
+    expect arrive("bo").client.post("{ann.path}/answers/wages", "\{{first}]}").status() == 404
+    expect ann.answers().int_at("answers.size") == 1
+  })
+}
+
+test "answering together takes an answer, and a question about each person" {
+  with_means_test(() => {
+    ann = arrive("ann")
+    for body in [`{}`, `{"revision":0,"each":[]}`] { expect ann.send(body).status() == 400 }
+    for question in ["people", "height", "Not%20an%20id", "q".repeat(4_000)[..]] {
+      expect ann.send(earning([(1, 2)]), question).status() == 400
+    }
+
+    expect ann.answers().int_at("answers.size") == 0
+  })
+}
+
 test "an answer about someone can't slip past their removal" {
   with_server(() => {
     enter_catalog()
@@ -588,6 +660,7 @@ fn set_up_visitor(name: Str) -> Customer {
     expect visitor.say("resident", reply) == 204
   }
 
+  expect visitor.send(earning([(1, 900), (2, 0)])).status() == 200
   expect visitor.say("wages", `{"range":{"min":800,"max":1200}}`, 1) == 204
   lead_to_own_question(visitor, name)
   Customer {
@@ -626,6 +699,9 @@ test "nobody else can tell what a visitor answered, or whether they did" {
       `{"question":"wages","person":1,"answer":"cant_narrow"}`,
     )
     _ = bo.client.delete("{ann.path}/answers/wages?person=1")
+    for outsider in [bo.client, anonymous()] {
+      _ = outsider.post("{ann.path}/answers/wages", earning([(2, 0)]))
+    }
   })
 }
 

@@ -16,6 +16,9 @@ pub type Reply =
 
 pub Reply is Json
 
+// One person's reply, among several to the same question.
+pub data OwnReply { person: Int, answer: Reply }
+
 pub type BadReply = wrong_kind | no_such_option | not_whole | nothing_to_narrow
 
 // What a reply says about a topic.

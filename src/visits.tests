@@ -9,7 +9,7 @@ import ./families { Family, family_questions, nothing_said, number }
 import ./interviewer
 import ./programs { Program }
 import ./questions { Question }
-import ./replies { Reply }
+import ./replies { OwnReply, Reply }
 import ./reports { Report }
 
 const most_people = 6
@@ -21,6 +21,10 @@ pub fn arrive(name: Str) -> Visitor {
   expect reply.status() == 201
   Visitor { client: as_user(name).with_login(reply), path: "/interviews/{reply.text_at("id")}" }
 }
+
+// The body for answering together.
+pub data Together { each: List<OwnReply> = [] }
+pub Together is Json
 
 // Replies as a client does, by sending back the fields that say what was asked. Returns the status.
 pub fn Visitor.reply_to(self, prompt: scenarios.Reply, reply: Str) -> Int {
