@@ -3,7 +3,7 @@ part answer_sheets_proof
 
 import error
 import server/private_rows { Private, Reader }
-import ./answers { Answer, Answers, Range, Topic }
+import ./answers { Answer, Answers, Range, Topic, applicant }
 import ./households { max_people, people_question }
 import ./replies { BadReply, OwnReply, Reply }
 import ./state { AnswerKey, SavedAnswer, State, kinds_among, personal_among }
@@ -192,15 +192,44 @@ pub fn record(edit state: State, interview: Reader, topic: Topic, reply: Reply) 
   }
 }
 
-// Saves several people's answers to one question. A refusal may come after some are saved, so it
-// has to fail the whole change.
-pub fn record_together(edit state: State, interview: Reader, question: Str, own: [OwnReply]) {
-  error.check(not own.is_empty(), "there is no answer")
+// Saves several people's answers to one question, and returns those whom `others` reached. A
+// refusal may come after some are saved, so it has to fail the whole change.
+pub fn record_together(
+  edit state: State,
+  interview: Reader,
+  question: Str,
+  own: [OwnReply],
+  others: Reply?,
+) -> List<Int> {
+  error.check(not own.is_empty() or others is not none, "there is no answer")
   error.check(Set.of(own.map(reply => reply.person)).size == own.size, "a person is given twice")
 
   for OwnReply { person, answer } in own {
     record(edit state, interview, Topic { question, person }, answer)
   }
+
+  if others is some(reply) { share(edit state, interview, question, reply) } else { [] }
+}
+
+// Each person gets a row of their own, so that it's corrected, withdrawn, deleted and voided as any
+// answer is, and so that someone who is added to the home later has none.
+fn share(edit state: State, interview: Reader, id: Str, reply: Reply) -> List<Int> {
+  question = state.question(id) else fail error.bad_request("there is no such question")
+  error.check(question.about is :person, "this question isn't about each person")
+
+  // It only reaches people who have no earlier answer, so there's never one to keep.
+  answer = reply.to_answer(question.kind, none) catch bad { fail error.bad_request(explain(bad)) }
+  saved = SavedAnswer { answer: Answer { ..answer, is_shared: true }, revision: state.revision(id) }
+
+  var reached = List<Int>()
+  for person in applicant + 1..most_people(state, interview) + 1 {
+    topic = Topic { question: id, person }
+    if find(state, interview, topic) is not none { continue }
+    state.answers.put(key_of(interview, topic), Private(interview.owner, saved))
+    reached.push(person)
+  }
+
+  reached
 }
 
 fn forget_beyond(edit state: State, interview: Reader, people: Int) {

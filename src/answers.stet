@@ -31,8 +31,9 @@ pub Value is Json {
   number as "range"
 }
 
-// `is_final` means that the visitor can say no more than this.
-pub data Answer { value: Value, is_final: Bool = false }
+// `is_final` means that the visitor can say no more than this. `is_shared` means that they said it
+// of everyone else, and not of this person alone. Such an answer counts like any other.
+pub data Answer { value: Value, is_final: Bool = false, is_shared: Bool = false }
 
 // People are numbered from 1, and the first is the one who is applying.
 pub const applicant = 1

@@ -127,7 +127,14 @@ fn next_prompt(state: State, answers: Answers, is_together: Bool) -> Prompt? {
   }
 }
 
-pub data GivenAnswer { question: Text, person: Int?, answer: Value, is_final: Bool }
+pub data GivenAnswer {
+  question: Text,
+  person: Int?,
+  answer: Value,
+  is_final: Bool,
+  is_shared: Bool,
+}
+
 pub data GivenAnswers is Json { answers: List<GivenAnswer> }
 
 fn list_answers(caller: SignedIn<Text>, request: Request, id: Str) -> GivenAnswers {
@@ -140,9 +147,11 @@ pub fn answers_for(state: State, caller: SignedIn<Text>, id: Str) -> GivenAnswer
 
 fn listed(answers: Answers) -> GivenAnswers {
   GivenAnswers {
-    answers: answers.given.map((Topic { question, person }, Answer { value, is_final }) => {
-      GivenAnswer { question, person, answer: value, is_final }
-    }),
+    answers: answers.given.map(
+      (Topic { question, person }, Answer { value, is_final, is_shared }) => {
+        GivenAnswer { question, person, answer: value, is_final, is_shared }
+      }
+    ),
   }
 }
 
@@ -167,7 +176,7 @@ fn check_revision(state: State, question: Str, revision: Int?) {
   }
 }
 
-data NewAnswers is Json { revision: Int?, each: List<OwnReply> = [] }
+data NewAnswers is Json { revision: Int?, each: List<OwnReply> = [], others: Reply? }
 data Reached is Json { shared_with: List<Int> }
 
 // `question` isn't an Id, since one that's malformed gets 400 like any other that's unknown.
@@ -181,8 +190,9 @@ fn answer_together(
   database.write(request, caller, (state, tx) => {
     interview = access.to_change(state, tx, id)
     check_revision(state, question, new.revision)
-    answer_sheets.record_together(edit state, interview, question, new.each)
-    http.json_of(200, Reached { shared_with: [] })
+    shared_with =
+      answer_sheets.record_together(edit state, interview, question, new.each, new.others)
+    http.json_of(200, Reached { shared_with })
   })
 }
 

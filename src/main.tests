@@ -5,9 +5,10 @@ import server/access_test { Customer }
 import server/request_search
 import server/scenarios { Reply, TestClient, anonymous, as_user, kill, start, wait }
 import server/two_worlds
-import ./answers { Number }
+import ./answers { Number, Range }
 import ./families { family_questions }
 import ./households { MemberCount }
+import ./interviews { GivenAnswers }
 import ./programs { Document, Program }
 import ./replies { OwnReply }
 import ./rules { NumberCheck, Rule }
@@ -142,7 +143,7 @@ test "an answer is saved, corrected and withdrawn" {
     kill()
     start([])
     expect ann.answers().json_at("answers")
-      == `[{"question":"age","person":1,"answer":"dont_know","is_final":true}]`
+      == `[{"question":"age","person":1,"answer":"dont_know","is_final":true,"is_shared":false}]`
     expect ann.client.delete("{ann.path}/answers/age?person=1").status() == 204
     expect ann.answers().int_at("answers.size") == 0
   })
@@ -476,9 +477,9 @@ fn arrive_with(people: Str) -> Visitor {
 }
 
 // A body in which each of these people earns exactly this much.
-fn earning(wages: [(Int, Number)]) -> Text {
+fn earning(wages: [(Int, Number)], others: replies.Reply? = none) -> Text {
   own = wages.map(((person, amount)) => OwnReply { person, answer: :exactly(amount) })
-  json.encode(Together { each: own })
+  json.encode(Together { each: own, others })
 }
 
 fn Visitor.send(self, body: Str, question: Str = "wages") -> Reply {
@@ -509,6 +510,9 @@ test "if one of the answers that are sent together is refused, none is saved" {
       `,{"person":1,"answer":{"exactly":500}}]`,
       `,{"person":2,"answer":"yes"}]`,
       `,{"person":2,"answer":"cant_narrow"}]`,
+      `,{"person":2,"answer":"cant_narrow"}],"others":{"exactly":0}`,
+      `,{"person":2,"answer":{"exactly":0}}],"others":"yes"`,
+      `],"others":"cant_narrow"`,
     ] {
       expect ann.send("\{{first}{rest}}").status() == 400
     }
@@ -526,9 +530,113 @@ test "answering together takes an answer, and a question about each person" {
     for body in [`{}`, `{"revision":0,"each":[]}`] { expect ann.send(body).status() == 400 }
     for question in ["people", "height", "Not%20an%20id", "q".repeat(4_000)[..]] {
       expect ann.send(earning([(1, 2)]), question).status() == 400
+      expect ann.send(earning([], :exactly(2)), question).status() == 400
     }
 
     expect ann.answers().int_at("answers.size") == 0
+  })
+}
+
+// Sends answers about wages, and returns the people whom `others` reached.
+fn Visitor.share(self, body: Str) -> List<Int> {
+  reply = @send(body)
+  expect reply.status() == 200
+  json.decode<List<Int>>(reply.json_at("shared_with"))
+}
+
+// Whose listed answers are shared, or whose are their own. The household's are left out.
+fn Visitor.listed(self, is_shared: Bool) -> List<Int> {
+  given = json.decode<GivenAnswers>(@answers().body).answers
+  given.filter(answer => answer.is_shared == is_shared).filter_map(answer => answer.person)
+}
+
+fn Visitor.is_matched(self, total: Str, pay_slips: Str) {
+  @ends_as("likely", total)
+  expect @joined_prompt().body == `{"done":true}`
+  expect @report().json_at("documents.0.people") == pay_slips
+}
+
+// Two of their four earn something.
+fn arrive_with_two_earners() -> Visitor {
+  ann = arrive_with(`{"exactly":4}`)
+  ann.is_asked_together("wages", [1, 2, 3, 4])
+  rough = OwnReply { person: 1, answer: :range(Range { min: 900, max: 1400 }) }
+  own = [rough, OwnReply { person: 2, answer: :exactly(600) }]
+  expect ann.share(json.encode(Together { each: own, others: :exactly(0) })) == [3, 4]
+  ann
+}
+
+test "one prompt settles who earns what, and the list says which answers are shared" {
+  with_means_test(() => {
+    ann = arrive_with_two_earners()
+    ann.is_matched("1500 to 2000", pay_slips: "[1,2]")
+    expect ann.listed(is_shared: true) == [3, 4]
+
+    kill()
+    start([])
+    expect ann.listed(is_shared: true) == [3, 4] and ann.listed(is_shared: false) == [1, 2]
+    expect ann.answers().json_at("answers.0.is_shared") == "false"
+  })
+}
+
+test "a shared answer can decide a program with no exact number of people" {
+  with_means_test(() => {
+    ann = arrive_with(`{"range":{"min":2,"max":4}}`)
+    expect ann.share(earning([(1, 1100)], :range(Range { max: 100 }))) == [2, 3, 4]
+    expect ann.report().text_at("likely.0.id") == "aid"
+    expect ann.joined_prompt().body == `{"done":true}`
+    expect ann.report().json_at("documents.0.people") == "[1,2]"
+  })
+}
+
+test "a shared answer reaches up to 30 people, but nobody who is added after the home shrinks" {
+  with_means_test(() => {
+    ann = arrive_with(`"dont_know"`)
+    expect ann.share(earning([(1, 900)], :exactly(0))) == List.filled_by(29, at => at + 2)
+    expect ann.report().text_at("likely.0.id") == "aid"
+
+    expect ann.say("people", `{"exactly":2}`) == 204 and ann.say("people", `{"exactly":3}`) == 204
+    expect ann.report().text_at("undecided.0.id") == "aid"
+    ann.is_asked_together("wages", [3])
+  })
+}
+
+test "a shared answer reaches neither the applicant nor someone whose answer isn't known" {
+  with_means_test(() => {
+    ann = arrive_with(`{"exactly":3}`)
+    expect ann.say("wages", `"dont_know"`, 2) == 204
+    expect ann.share(`{"others":{"exactly":0}}`) == [3]
+    ann.is_asked_together("wages", [1])
+
+    expect ann.share(earning([(1, 500)], :exactly(7))).is_empty()
+    expect ann.joined_prompt().body == `{"done":true}`
+    expect ann.report().text_at("undecided.0.id") == "aid"
+  })
+}
+
+test "a shared range is narrowed for one person at a time, whose answer is then their own" {
+  with_means_test(() => {
+    ann = arrive_with(`{"exactly":3}`)
+    expect ann.share(earning([(1, 1000)], :range(Range { max: 600 }))) == [2, 3]
+    prompt = ann.joined_prompt()
+    expect prompt.text_at("ask.question") == "wages" and prompt.int_at("ask.person") == 2
+    expect prompt.contains(`"narrow"`) and not prompt.contains(`"people"`)
+
+    expect ann.reply_to(prompt, `{"exactly":300}`) == 204
+    ann.is_matched("1300 to 1900", pay_slips: "[1,2,3]")
+    expect ann.listed(is_shared: true) == [3]
+    expect ann.say("wages", `"cant_narrow"`, 3) == 204 and ann.listed(is_shared: true).is_empty()
+  })
+}
+
+test "a shared answer is voided with its question, and takes the place of a void one" {
+  with_means_test(() => {
+    ann = arrive_with_two_earners()
+    expect adviser().delete("/programs/aid").status() == 204
+    expect adviser().put("/questions/wages", monthly_wages.replace("month", "week")).status() == 200
+    expect ann.answers().int_at("answers.size") == 1
+    expect ann.send(`{"revision":0,"others":"dont_know"}`).status() == 409
+    expect ann.share(`{"revision":1,"others":"dont_know"}`) == [2, 3, 4]
   })
 }
 
@@ -660,7 +768,7 @@ fn set_up_visitor(name: Str) -> Customer {
     expect visitor.say("resident", reply) == 204
   }
 
-  expect visitor.send(earning([(1, 900), (2, 0)])).status() == 200
+  expect visitor.send(earning([(1, 900), (2, 0)], :exactly(0))).status() == 200
   expect visitor.say("wages", `{"range":{"min":800,"max":1200}}`, 1) == 204
   lead_to_own_question(visitor, name)
   Customer {
@@ -700,7 +808,7 @@ test "nobody else can tell what a visitor answered, or whether they did" {
     )
     _ = bo.client.delete("{ann.path}/answers/wages?person=1")
     for outsider in [bo.client, anonymous()] {
-      _ = outsider.post("{ann.path}/answers/wages", earning([(2, 0)]))
+      _ = outsider.post("{ann.path}/answers/wages", earning([(2, 0)], :exactly(0)))
     }
   })
 }

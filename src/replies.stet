@@ -88,6 +88,7 @@ pub fn Reply.to_answer(self, kind: Kind, earlier: Answer?) -> Answer {
     :cant_narrow => Answer {
       value: earlier?.value else fail BadReply.nothing_to_narrow,
       is_final: true,
+      is_shared: false,  // Keeping a shared answer makes it this person's own.
     }
   }
 }

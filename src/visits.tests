@@ -23,7 +23,7 @@ pub fn arrive(name: Str) -> Visitor {
 }
 
 // The body for answering together.
-pub data Together { each: List<OwnReply> = [] }
+pub data Together { each: List<OwnReply> = [], others: Reply? = none }
 pub Together is Json
 
 // Replies as a client does, by sending back the fields that say what was asked. Returns the status.
