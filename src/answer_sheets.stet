@@ -257,6 +257,18 @@ pub fn withdraw(edit state: State, interview: Reader, topic: Topic) {
   state.answers.remove(key_of(interview, topic))
 }
 
+pub fn withdraw_shared(edit state: State, interview: Reader, question: Str) {
+  var is_found = false
+  for person in applicant + 1..max_people + 1 {
+    topic = Topic { question, person }
+    if find(state, interview, topic)?.is_shared != true { continue }
+    state.answers.remove(key_of(interview, topic))
+    is_found = true
+  }
+
+  if not is_found { fail error.not_found() }
+}
+
 fn most_people(state: State, interview: Reader) -> Int {
   said = find(state, interview, Topic { question: people_question })
   if said?.value is some(:number(range)) {

@@ -196,7 +196,7 @@ fn answer_together(
   })
 }
 
-data About is http.Query { person: Person? }
+data About is http.Query { person: Person?, others: Bool = false }
 
 fn withdraw_answer(
   caller: SignedIn<Text>,
@@ -207,7 +207,13 @@ fn withdraw_answer(
 ) -> Response {
   database.write(request, caller, (state, tx) => {
     interview = access.to_change(state, tx, id)
-    answer_sheets.withdraw(edit state, interview, Topic { question, person: about.person })
+    if about.others {
+      error.check(about.person is none, "give either person or others, and not both")
+      answer_sheets.withdraw_shared(edit state, interview, question)
+    } else {
+      answer_sheets.withdraw(edit state, interview, Topic { question, person: about.person })
+    }
+
     http.empty(204)
   })
 }

@@ -579,6 +579,41 @@ test "one prompt settles who earns what, and the list says which answers are sha
   })
 }
 
+// Returns the status.
+fn Visitor.withdraw_wages(self, query: Str) -> Int {
+  @client.delete("{@path}/answers/wages?{query}").status()
+}
+
+test "a newcomer is asked, and a shared answer that's replaced or withdrawn doesn't come back" {
+  with_means_test(() => {
+    ann = arrive_with_two_earners()
+    expect ann.say("people", `{"exactly":5}`) == 204
+    expect ann.report().text_at("undecided.0.id") == "aid"
+    ann.is_asked_together("wages", [5])
+    expect ann.share(earning([], :exactly(100))) == [5]
+    ann.is_matched("1600 to 2100", pay_slips: "[1,2,5]")
+
+    expect ann.say("wages", `{"exactly":50}`, 3) == 204 and ann.withdraw_wages("person=3") == 204
+    ann.is_asked_together("wages", [3])
+
+    expect ann.withdraw_wages("others=true") == 204 and ann.listed(is_shared: false) == [1, 2]
+    ann.is_asked_together("wages", [3, 4, 5])
+    expect ann.withdraw_wages("others=true") == 404
+  })
+}
+
+test "shared answers are withdrawn for just one question, and not by a request that's refused" {
+  with_means_test(() => {
+    ann = arrive_with_two_earners()
+    expect ann.send(`{"others":"dont_know"}`, "age").status() == 200
+    expect ann.withdraw_wages("others=true&person=3") == 400
+    expect ann.withdraw_wages("others=maybe") == 400 and ann.withdraw_wages("others=false") == 404
+    path = "{ann.path}/answers/age?others=true"
+    expect arrive("bo").client.delete(path).status() == 404
+    expect adviser().delete(path).status() == 204 and ann.listed(is_shared: true) == [3, 4]
+  })
+}
+
 test "a shared answer can decide a program with no exact number of people" {
   with_means_test(() => {
     ann = arrive_with(`{"range":{"min":2,"max":4}}`)
@@ -634,7 +669,7 @@ test "a shared answer is voided with its question, and takes the place of a void
     ann = arrive_with_two_earners()
     expect adviser().delete("/programs/aid").status() == 204
     expect adviser().put("/questions/wages", monthly_wages.replace("month", "week")).status() == 200
-    expect ann.answers().int_at("answers.size") == 1
+    expect ann.answers().int_at("answers.size") == 1 and ann.withdraw_wages("others=true") == 404
     expect ann.send(`{"revision":0,"others":"dont_know"}`).status() == 409
     expect ann.share(`{"revision":1,"others":"dont_know"}`) == [2, 3, 4]
   })
@@ -769,6 +804,8 @@ fn set_up_visitor(name: Str) -> Customer {
   }
 
   expect visitor.send(earning([(1, 900), (2, 0)], :exactly(0))).status() == 200
+  expect visitor.withdraw_wages("others=true") == 204
+  expect visitor.send(`{"revision":0,"others":{"range":{"min":0,"max":9}}}`).status() == 200
   expect visitor.say("wages", `{"range":{"min":800,"max":1200}}`, 1) == 204
   lead_to_own_question(visitor, name)
   Customer {
@@ -810,6 +847,27 @@ test "nobody else can tell what a visitor answered, or whether they did" {
     for outsider in [bo.client, anonymous()] {
       _ = outsider.post("{ann.path}/answers/wages", earning([(2, 0)], :exactly(0)))
     }
+  })
+}
+
+test "nobody else can tell what a visitor said about the others" {
+  set_time_limit(2m)
+  two_worlds.run(with_catalog, worlds => {
+    (ann, bo) = (arrive_with(`{"exactly":3}`), arrive("bo"))
+    outsiders = [bo.client, anonymous()]
+    _ = worlds.secretly(owner: ann.client, outsiders, () => ann.send(earning([], :exactly(987))))
+    for outsider in outsiders {
+      _ = outsider.post(
+        "{ann.path}/answers",
+        `{"question":"wages","person":2,"answer":"cant_narrow"}`,
+      )
+      _ = outsider.post("{ann.path}/answers/wages", earning([], :exactly(0)))
+      _ = outsider.delete("{ann.path}/answers/wages?others=true")
+    }
+
+    // These would go otherwise if Ann's answers counted as Bo's.
+    expect bo.withdraw_wages("others=true") == 404
+    expect bo.share(earning([], :exactly(0))).size == 29
   })
 }
 
