@@ -687,6 +687,33 @@ test "an answer about someone can't slip past their removal" {
   })
 }
 
+test "a shared answer neither replaces one that races with it, nor outlasts a home that shrinks" {
+  with_means_test(() => {
+    ann = arrive_with(`{"exactly":5}`)
+    reached = simulate(only: [], () => tasks.map_index(4, i => {
+      if i == 0 { expect ann.say("people", `{"exactly":4}`) == 204 }
+      if i == 1 { expect ann.say("wages", `{"exactly":600}`, 2) == 204 }
+      if i >= 2 { ann.share(earning([], :exactly(0))) } else { [] }
+    }))
+
+    expect reached[2].is_empty() != reached[3].is_empty()
+    expect ann.listed(is_shared: false) == [2] and ann.listed(is_shared: true) == [3, 4]
+  })
+}
+
+test "whatever fails, answers that are sent together are all saved, or none is" {
+  with_means_test(() => {
+    ann = arrive_with(`{"exactly":4}`)
+    body = earning([(1, 900), (2, 600)], :exactly(0))
+    reply = simulate(() => ann.send(body))
+
+    saved = ann.answers().int_at("answers.size")
+    expect saved == 5 or (saved == 1 and reply.end is not :status(200))
+    expect ann.share(body).is_empty() == (saved == 5)
+    expect ann.listed(is_shared: false) == [1, 2] and ann.listed(is_shared: true) == [3, 4]
+  })
+}
+
 test "when one adviser deletes a question as another uses it, only one succeeds" {
   with_server(() => {
     expect adviser().put("/questions/age", age).status() == 201

@@ -1,18 +1,20 @@
-// Random visits to the running server. The visitors answer, correct and withdraw, their homes grow
-// and shrink, and an adviser changes the catalog. After each step, what the server says is compared
-// with a plain sheet of the answers that should stand, and with the truth.
+// Random visits to the running server. The visitors answer, share, correct and withdraw, their
+// homes grow and shrink, and an adviser changes the catalog. After each step, what the server says
+// is compared with a plain sheet of the answers that should stand, and with the truth.
 import json { Json }
 import server/scenarios { TestClient, anonymous, as_user, kill, start }
 import ./answers { Answer, Answers, Range, Topic, Value }
 import ./dice { Dice, exact_reply }
 import ./families { Family, family_questions, nothing_said, number }
-import ./interviewer
+import ./interviewer { Choice }
 import ./programs { Program }
 import ./questions { Question }
 import ./replies { OwnReply, Reply }
 import ./reports { Report }
 
+// Homes have up to 6 people, but a shared answer reaches all 30 while that isn't known.
 const most_people = 6
+const everyone: List<Int> = List.filled_by(30, at => at + 1)
 
 pub data Visitor { client: TestClient, path: Text }
 
@@ -50,13 +52,15 @@ pub fn play(seed: u64, adviser: TestClient) {
   for id in ["p0", "p1"] { center.put_program(id, dice.program()) }
   for name in ["ann", "bo"] { center.visits.push(Visit.begin(name, edit dice)) }
 
-  for _ in 0..40 {
+  for _ in 0..50 {
     at = if dice.one_in(5) { 1 } else { 0 }
-    match dice.roll(0, 21) {
+    match dice.roll(0, 27) {
       0..=15 => center.visits[at].take_step(center.programs, edit dice)
       16 | 17 => _ = center.change_question(dice.pick(family_questions.keys()), edit dice)
       18 => center.put_program(dice.pick(["p0", "p1"]), dice.program())
       19 | 20 => center.change_while_asking(at, edit dice)
+      21..=24 => center.visits[at].say_together(edit dice)
+      25 | 26 => center.visits[at].withdraw_shared(edit dice)
       else => {
         kill()
         start([])
@@ -71,7 +75,7 @@ pub fn play(seed: u64, adviser: TestClient) {
 
 fn Visit.begin(name: Str, edit dice: Dice) -> Visit {
   var family = dice.family()
-  family.people = List.filled(most_people, family.people[0])
+  family.people = List.filled(everyone.size, family.people[0])
   var visit = Visit { visitor: arrive(name), family, sheet: nothing_said() }
   visit.family.set(Topic { question: "people" }, 100 * dice.roll(1, most_people))
   visit.forget(topic => topic.question != "people", edit dice)
@@ -81,7 +85,7 @@ fn Visit.begin(name: Str, edit dice: Dice) -> Visit {
 // Drops some answers, and changes the truth behind them, so that a stale one would mislead.
 fn Visit.forget(edit self, is_dropped: fn(Topic) -> Bool, edit dice: Dice) {
   for question, _ in family_questions {
-    for person in 1..=most_people {
+    for person in everyone {
       topic = @sheet.topic(question, person)
       if not is_dropped(topic) { continue }
       _ = @sheet.given.swap_remove(topic)
@@ -123,12 +127,72 @@ fn Visit.withdraw(edit self, topic: Topic) {
   expect status == if @sheet.given.swap_remove(topic) is none { 404 } else { 204 }
 }
 
+fn Visit.withdraw_shared(edit self, edit dice: Dice) {
+  question = dice.pick(@sheet.given.keys().map(topic => topic.question) + ["wages"])
+  status = @visitor.client.delete("{@visitor.path}/answers/{question}?others=true").status()
+  earlier = @sheet.given.size
+  @sheet.given.retain((topic, answer) => topic.question != question or not answer.is_shared)
+  expect status == if @sheet.given.size == earlier { 404 } else { 204 }
+}
+
+fn any_reply(family: Family, topic: Topic, edit dice: Dice) -> Reply {
+  match dice.roll(0, 7) {
+    0 => :dont_know
+    1 => :cant_narrow
+    2..=4 => exact_reply(family, topic)
+    else => dice.rough_reply(family, topic)
+  }
+}
+
+// What's said of the others is true of the applicant, and is made true of those whom it reaches.
+fn Visit.say_together(edit self, edit dice: Dice) {
+  question = dice.pick(family_questions.keys())
+  about = Map.of(everyone, person => (person, Topic { question, person }))
+  people = List.filled_by(dice.roll(0, 2), _ => dice.roll(1, most_people))
+  own = people.map(person => OwnReply {
+    person,
+    answer: any_reply(@family, about[person], edit dice),
+  })
+
+  others = if dice.one_in(4) { none } else { some(any_reply(@family, about[1], edit dice)) }
+
+  body = json.encode(Together { each: own, others })
+  sent = @visitor.client.post("{@visitor.path}/answers/{question}", body)
+  is_refused = (own.is_empty() and others is none)
+    or family_questions[question].about is :household
+    or people.any(person => people.count(other => other == person) > 1)
+    or own.any(reply => @refuses(about[reply.person], reply.answer))
+    or others is some(:cant_narrow)
+  expect sent.status() == if is_refused { 400 } else { 200 }
+  if is_refused { return }
+
+  var reached = List<Int>()
+  if others is some(reply) {
+    for person in everyone[1..] {
+      topic = about[person]
+      if people.has(person) or @sheet.given.has(topic) or @is_beyond_home(topic) { continue }
+      @family.set(topic, @family.fact(about[1]))
+      @write_down(topic, reply, edit dice)
+      @sheet.given[topic].is_shared = true
+      reached.push(person)
+    }
+  }
+
+  for reply in own { @write_down(about[reply.person], reply.answer, edit dice) }
+
+  expect json.decode<List<Int>>(sent.json_at("shared_with")) == reached
+}
+
+fn Visit.refuses(self, topic: Topic, reply: Reply) -> Bool {
+  @is_beyond_home(topic) or (reply is :cant_narrow and not @sheet.given.has(topic))
+}
+
 data Sent is Json { question: Text, person: Int?, answer: Reply }
 
 fn Visit.say(edit self, topic: Topic, reply: Reply, edit dice: Dice) {
   sent = json.encode(Sent { question: topic.question, person: topic.person, answer: reply })
   status = @visitor.client.post("{@visitor.path}/answers", sent).status()
-  if @is_beyond_home(topic) or (reply is :cant_narrow and not @sheet.given.has(topic)) {
+  if @refuses(topic, reply) {
     expect status == 400
     return
   }
@@ -232,11 +296,12 @@ fn Center.change_while_asking(edit self, at: Int, edit dice: Dice) {
   if not is_stale { @visits[at].write_down(topic, reply, edit dice) }
 }
 
-data Listed is Json { question: Text, person: Int?, answer: Value, is_final: Bool }
+data Listed is Json { question: Text, person: Int?, answer: Value, is_final: Bool, is_shared: Bool }
 
 data Asked is Json {
   question: Text,
   person: Int?,
+  people: List<Int>?,
   text: Text,
   narrow: Value?,
   bears_on: List<Text>,
@@ -246,25 +311,37 @@ fn Center.compare(self, visit: Visit) {
   Visitor { client, path } = visit.visitor
   listed = json.decode<List<Listed>>(client.get("{path}/answers").json_at("answers"))
   expect listed.size == visit.sheet.given.size
-  for Listed { question, person, answer, is_final } in listed {
-    expect visit.sheet.given.get(Topic { question, person }) == Answer { value: answer, is_final }
+  for Listed { question, person, answer, is_final, is_shared } in listed {
+    expect visit.sheet.given.get(Topic { question, person })
+      == Answer { value: answer, is_final, is_shared }
   }
 
-  next = client.get("{path}/next")
-  if interviewer.choose(@programs.values(), visit.sheet) is some(choice) {
+  // Everything else is as if each answer were that person's own.
+  var sheet = copy visit.sheet
+  for topic in sheet.given.keys() { sheet.given[topic].is_shared = false }
+
+  programs = @programs.values()
+  @compare_prompt(client.get("{path}/next"), interviewer.choose(programs, sheet), sheet)
+  joined = interviewer.choose_together(programs, sheet)
+  @compare_prompt(client.get("{path}/next?together=true"), joined, sheet)
+
+  report = json.decode<Report>(@adviser.get("{path}/report").body)
+  expect report == Report.of(@programs, sheet)
+  expect report.likely.all(found => visit.family.status(@programs[found.id]) == :likely)
+  expect report.ruled_out.all(found => visit.family.status(@programs[found.id]) == :ruled_out)
+}
+
+fn Center.compare_prompt(self, next: scenarios.Reply, expected: Choice?, sheet: Answers) {
+  if expected is some(choice) {
     expect json.decode<Asked>(next.json_at("ask")) == Asked {
       question: choice.topic.question,
       person: choice.topic.person,
+      people: choice.people,
       text: @questions[choice.topic.question].text,
-      narrow: visit.sheet.given.get(choice.topic)?.value,
+      narrow: sheet.given.get(choice.topic)?.value,
       bears_on: choice.programs.map(at => "p{at}"),
     }
   } else {
     expect next.body == `{"done":true}`
   }
-
-  report = json.decode<Report>(@adviser.get("{path}/report").body)
-  expect report == Report.of(@programs, visit.sheet)
-  expect report.likely.all(found => visit.family.status(@programs[found.id]) == :likely)
-  expect report.ruled_out.all(found => visit.family.status(@programs[found.id]) == :ruled_out)
 }
