@@ -65,6 +65,28 @@ def answer_everything(path, token, person):
         call("POST", f"{path}/answers", rough, token)
 
 
+def interview_together():
+    """With nothing answered, every person's answer to every question is a part of some prompt."""
+    interview = call("POST", "/interviews")
+    path, token = f"/interviews/{interview['id']}", interview["token"]
+    everyone, zero = list(range(1, PEOPLE + 1)), {"exactly": 0}
+    call("POST", f"{path}/answers", {"question": "people", "answer": {"exactly": PEOPLE}}, token)
+    timed("GET", f"{path}/next", None, token)
+    ask = timed("GET", f"{path}/next?together=true", None, token)["ask"]
+    assert ask["question"] == "q0" and ask["people"] == everyone
+    assert len(ask["bears_on"]) == PROGRAMS
+
+    own = [{"person": person, "answer": zero} for person in everyone]
+    assert timed("POST", f"{path}/answers/q0", {"each": own}, token) == {"shared_with": []}
+    for at in range(1, QUESTIONS):
+        reply = call("POST", f"{path}/answers/q{at}", {"each": own[:1], "others": zero}, token)
+        assert reply == {"shared_with": everyone[1:]}
+    assert timed("GET", f"{path}/next?together=true", None, token) == {"done": True}
+
+    timed("DELETE", f"{path}/answers/q1?others=true", None, token)
+    assert call("GET", f"{path}/next?together=true", None, token)["ask"]["people"] == everyone[1:]
+
+
 server = start()
 try:
     for at in range(QUESTIONS):
@@ -86,10 +108,12 @@ try:
     assert len(timed("GET", f"{path}/answers", None, token)["answers"]) == QUESTIONS * PEOPLE + 1
     ask = timed("GET", f"{path}/next", None, token)["ask"]
     assert ask["question"] == "q0" and "narrow" in ask and len(ask["bears_on"]) == PROGRAMS
+    assert timed("GET", f"{path}/next?together=true", None, token)["ask"] == ask
     report = timed("GET", f"{path}/report")
     assert len(report["undecided"]) == PROGRAMS and len(report["documents"]) == 1
     timed("PUT", "/questions/q0", income("a week"), ADVISER, 409)
     timed("DELETE", path, None, token)
+    interview_together()
 
     server.terminate()
     assert server.wait(30) == 0, "the server didn't stop cleanly"
