@@ -139,6 +139,9 @@ pub fn record(edit state: State, interview: Reader, topic: Topic, reply: Reply) 
     standing(state, interview, topic)?.is_final == (reply is :dont_know | :cant_narrow)
   }
 
+  // It's the person's own, even if it keeps what was shared with them.
+  claim if succeeds { standing(state, interview, topic)?.is_shared == false }
+
   // What's saved is true of just the families that the reply is true of.
   claim every truth: Truth {
     if succeeds and (topic.question != people_question or truth.number(topic) >= 1) {
@@ -192,6 +195,53 @@ pub fn record(edit state: State, interview: Reader, topic: Topic, reply: Reply) 
   }
 }
 
+// Whether this is someone besides the applicant who may live in the home, and has no answer.
+spec fn is_left(state: State, interview: Reader, question: Str, person: Int) -> Bool {
+  2 <= person <= 30
+    and 100 * person <= said_people(state, interview).max.units
+    and standing(state, interview, Topic { question, person }) is none
+}
+
+// Whether the person's answer is their own, and says just what this reply does.
+spec fn is_own(
+  reply: OwnReply,
+  before: State,
+  after: State,
+  interview: Reader,
+  question: Str,
+) -> Bool {
+  topic = Topic { question, person: reply.person }
+  standing(after, interview, topic) is some(answer)
+    and not answer.is_shared
+    and every truth: Truth {
+      truth.bears_out(topic, answer.value)
+        == reply.answer.is_true(truth, topic, standing(before, interview, topic))
+    }
+}
+
+// Whether the person has a shared answer that says just what this reply does.
+spec fn is_shared(reply: Reply, state: State, interview: Reader, topic: Topic) -> Bool {
+  standing(state, interview, topic) is some(answer)
+    and answer.is_shared
+    and answer.is_final == (reply is :dont_know)
+    and every truth: Truth {
+      truth.bears_out(topic, answer.value) == reply.is_true(truth, topic, none)
+    }
+}
+
+spec fn can_share(state: State, id: Str, reply: Reply) -> Bool {
+  state.question(id) is some(question)
+    and question.about is :person
+    and reply.suits(question.kind, none)
+}
+
+// Whether the reply at this position would be accepted alone, and is its person's first.
+spec fn is_welcome_at(at: Int, own: [OwnReply], state: State, interview: Reader, id: Str) -> Bool {
+  reply = own.get(at) else return false
+  is_welcome(state, interview, Topic { question: id, person: reply.person }, reply.answer)
+    and every earlier in 0..at { own[earlier].person != reply.person }
+}
+
 // Saves several people's answers to one question, and returns those whom `others` reached. A
 // refusal may come after some are saved, so it has to fail the whole change.
 pub fn record_together(
@@ -201,10 +251,58 @@ pub fn record_together(
   own: [OwnReply],
   others: Reply?,
 ) -> List<Int> {
-  error.check(not own.is_empty() or others is not none, "there is no answer")
-  error.check(Set.of(own.map(reply => reply.person)).size == own.size, "a person is given twice")
+  claim succeeds
+    == ((own.size > 0 or others is not none)
+      and question != people_question
+      and (every at in 0..own.size { is_welcome_at(at, own, old state, interview, question) })
+      and if others is some(reply) { can_share(old state, question, reply) } else { true })
 
-  for OwnReply { person, answer } in own {
+  claim if succeeds {
+    every reply in own { is_own(reply, old state, state, interview, question) }
+  }
+
+  // What's said about the others reaches just those who are left.
+  claim every person: Int {
+    if succeeds {
+      result.has(person)
+        == (others is not none
+          and is_left(old state, interview, question, person)
+          and every reply in own { reply.person != person })
+    }
+  }
+
+  claim if succeeds and others is some(reply) {
+    every person in result {
+      is_shared(reply, state, interview, Topic { question, person })
+    }
+  }
+
+  // Nothing else changes, so it never replaces an answer.
+  claim every key: AnswerKey {
+    if succeeds {
+      is_named = key.0 == interview.owner
+        and key.2 == question
+        and (result.has(key.1) or any reply in own { reply.person == key.1 })
+      is_named or state.answers.row(key) == (old state).answers.row(key)
+    }
+  }
+
+  error.check(not own.is_empty() or others is not none, "there is no answer")
+
+  // An answer to this one would change who the others are.
+  error.check(question != people_question, "this question isn't about each person")
+
+  for done, OwnReply { person, answer } in own {
+    invariant every at in 0..done { is_welcome_at(at, own, old state, interview, question) }
+    invariant every at in 0..done { is_own(own[at], old state, state, interview, question) }
+    invariant every key: AnswerKey {
+      is_named = key.0 == interview.owner
+        and key.2 == question
+        and any at in 0..done { own[at].person == key.1 }
+      is_named or state.answers.row(key) == (old state).answers.row(key)
+    }
+
+    error.check(own[..done].all(earlier => earlier.person != person), "a person is given twice")
     record(edit state, interview, Topic { question, person }, answer)
   }
 
@@ -214,6 +312,29 @@ pub fn record_together(
 // Each person gets a row of their own, so that it's corrected, withdrawn, deleted and voided as any
 // answer is, and so that someone who is added to the home later has none.
 fn share(edit state: State, interview: Reader, id: Str, reply: Reply) -> List<Int> {
+  claim succeeds == can_share(old state, id, reply)
+  claim every person: Int {
+    if succeeds {
+      result.has(person) == is_left(old state, interview, id, person)
+    }
+  }
+
+  claim if succeeds {
+    every at in 1..result.size { result[at - 1] < result[at] }
+  }
+
+  claim if succeeds {
+    every person in result {
+      is_shared(reply, state, interview, Topic { question: id, person })
+    }
+  }
+
+  claim every key: AnswerKey {
+    if succeeds and not (key.0 == interview.owner and result.has(key.1) and key.2 == id) {
+      state.answers.row(key) == (old state).answers.row(key)
+    }
+  }
+
   question = state.question(id) else fail error.bad_request("there is no such question")
   error.check(question.about is :person, "this question isn't about each person")
 
@@ -223,6 +344,19 @@ fn share(edit state: State, interview: Reader, id: Str, reply: Reply) -> List<In
 
   var reached = List<Int>()
   for person in applicant + 1..most_people(state, interview) + 1 {
+    invariant every other: Int {
+      reached.has(other) == (other < person and is_left(old state, interview, id, other))
+    }
+
+    invariant every at in 1..reached.size { reached[at - 1] < reached[at] }
+    invariant every key: AnswerKey {
+      if key.0 == interview.owner and reached.has(key.1) and key.2 == id {
+        state.answers.row(key) is some(row) and row.owner == key.0 and row.read(interview) == saved
+      } else {
+        state.answers.row(key) == (old state).answers.row(key)
+      }
+    }
+
     topic = Topic { question: id, person }
     if find(state, interview, topic) is not none { continue }
     state.answers.put(key_of(interview, topic), Private(interview.owner, saved))
@@ -257,9 +391,31 @@ pub fn withdraw(edit state: State, interview: Reader, topic: Topic) {
   state.answers.remove(key_of(interview, topic))
 }
 
+spec fn has_shared(state: State, interview: Reader, question: Str, person: Int) -> Bool {
+  2 <= person <= 30 and standing(state, interview, Topic { question, person })?.is_shared == true
+}
+
 pub fn withdraw_shared(edit state: State, interview: Reader, question: Str) {
+  claim succeeds == any person in 2..=30 { has_shared(old state, interview, question, person) }
+  claim every key: AnswerKey {
+    is_gone = key.0 == interview.owner
+      and key.2 == question
+      and has_shared(old state, interview, question, key.1)
+    state.answers.row(key) == if is_gone { none } else { (old state).answers.row(key) }
+  }
+
   var is_found = false
   for person in applicant + 1..max_people + 1 {
+    invariant is_found
+      == any other in 2..person { has_shared(old state, interview, question, other) }
+    invariant every key: AnswerKey {
+      is_gone = key.0 == interview.owner
+        and key.2 == question
+        and key.1 < person
+        and has_shared(old state, interview, question, key.1)
+      state.answers.row(key) == if is_gone { none } else { (old state).answers.row(key) }
+    }
+
     topic = Topic { question, person }
     if find(state, interview, topic)?.is_shared != true { continue }
     state.answers.remove(key_of(interview, topic))

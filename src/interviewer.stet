@@ -1,4 +1,6 @@
 // Chooses what to ask next.
+part interviewer_proof
+
 import ./answers { Answers, Topic }
 import ./doubts
 import ./programs { Program }
@@ -72,19 +74,122 @@ fn Ask.of(topic: Topic, answers: Answers) -> Ask {
 
 // Like `choose`, but a question is asked once for all the people who haven't answered it.
 pub fn choose_together(programs: [Program], answers: Answers) -> Choice? {
-  bearing = by_topic(programs, answers)
+  // It's the whole prompt for something that's worth asking.
+  claim if result is some(choice) {
+    any topic: Topic {
+      is_wanted(topic, programs, answers) and choice.is_prompt_for(topic, programs, answers)
+    }
+  }
 
-  // Each group takes the place of its earliest part, which settles ties.
-  groups = bearing.keys()
-    .filter(topic => not answers.is_final(topic))
-    .group_by(topic => Ask.of(topic, answers))
-  choices = groups.map((ask, parts) => join(ask, parts, bearing))
+  // No other prompt bears on more programs, and the interview goes on while any bears on one.
+  claim every other: Topic {
+    if is_wanted(other, programs, answers) {
+      result is some(choice) and joined_reach(other, programs, answers) <= choice.programs.size
+    }
+  }
+
+  claim if choose(programs, answers) returns single { (result is none) == (single is none) }
+
+  // Everyone in a prompt is asked something that an undecided program needs to know better.
+  claim every topic: Topic {
+    if result is some(choice) and choice.asks(topic) {
+      not answers.is_final(topic) and can_be_asked(answers, topic) and any program in programs {
+        program.status(answers) is :undecided and any condition in program.conditions {
+          any way in condition.any_of { moves(way, program.household, answers, topic) }
+        }
+      }
+    }
+  }
+
+  choices = joined_prompts(programs, answers)
   choices.min_by(choice => rank(choice.topic, choice.programs, answers))
 }
 
+// Each takes the place of its earliest part, which settles ties.
+fn joined_prompts(programs: [Program], answers: Answers) -> List<Choice> {
+  claim every choice in result {
+    any topic: Topic {
+      is_wanted(topic, programs, answers) and choice.is_prompt_for(topic, programs, answers)
+    }
+  }
+
+  claim every topic: Topic {
+    if is_wanted(topic, programs, answers) {
+      any choice in result { choice.is_prompt_for(topic, programs, answers) }
+    }
+  }
+
+  claim every program in programs { doubts.of_program(program, answers) returns _ }
+
+  bearing = by_topic(programs, answers)
+  groups = group(bearing, answers)
+
+  var choices = List<Choice>()
+  for ask, parts in groups {
+    invariant every choice in choices {
+      any topic: Topic {
+        is_wanted(topic, programs, answers) and choice.is_prompt_for(topic, programs, answers)
+      }
+    }
+
+    invariant every topic: Topic {
+      if is_wanted(topic, programs, answers) and not _rest.has(Ask.of(topic, answers)) {
+        any choice in choices { choice.is_prompt_for(topic, programs, answers) }
+      }
+    }
+
+    choice = join(ask, parts, bearing)
+    prove every topic in parts { choice.is_prompt_for(topic, programs, answers) } by {
+      prove every other: Topic {
+        parts.has(other)
+          == (goes_with(other, topic, answers) and is_wanted(other, programs, answers))
+      }
+
+      prove names_programs(choice.programs, topic, programs, answers)
+      named_programs_count(choice.programs, topic, programs, answers)
+    }
+
+    prove is_wanted(parts[0], programs, answers)
+    choices.push(choice)
+  }
+
+  choices
+}
+
+fn group(bearing: Map<Topic, List<Int>>, answers: Answers) -> Map<Ask, List<Topic>> {
+  claim every topic, _ in bearing {
+    answers.is_final(topic) or result.has(Ask.of(topic, answers))
+  }
+
+  claim every ask, parts in result {
+    parts.size > 0 and every topic: Topic {
+      parts.has(topic)
+        == (bearing.has(topic) and not answers.is_final(topic) and Ask.of(topic, answers) == ask)
+    }
+  }
+
+  bearing.keys()
+    .filter(topic => not answers.is_final(topic))
+    .group_by(topic => Ask.of(topic, answers))
+}
+
 fn join(ask: Ask, parts: [Topic], bearing: Map<Topic, List<Int>>) -> Choice {
+  proved require parts.size > 0 and every part in parts { bearing.has(part) and ask.covers(part) }
+  claim every topic: Topic { result.asks(topic) == parts.has(topic) }
+  claim every at: Int {
+    result.programs.has(at) == any part in parts { bearing[part].has(at) }
+  }
+
+  claim every at in 1..result.programs.size { result.programs[at - 1] < result.programs[at] }
+
   var reached = Set<Int>()
-  for part in parts { reached.extend(bearing[part]) }
+  for done, part in parts {
+    invariant every at: Int {
+      reached.has(at) == any earlier in 0..done { bearing[parts[earlier]].has(at) }
+    }
+
+    reached.extend(bearing[part])
+  }
 
   programs = reached.keys().sorted()
   match ask {

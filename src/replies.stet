@@ -67,6 +67,7 @@ pub fn Reply.to_answer(self, kind: Kind, earlier: Answer?) -> Answer {
   claim if self is :dont_know { succeeds and result.value is :unknown and result.is_final }
   claim succeeds == @suits(kind, earlier)
   claim if succeeds { result.is_final == (self is :dont_know | :cant_narrow) }
+  claim if succeeds { not result.is_shared }
 
   // The answer says all that the reply does, and no more.
   claim every truth: Truth {
