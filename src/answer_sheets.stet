@@ -294,7 +294,6 @@ pub fn record_together(
 
   for done, OwnReply { person, answer } in own {
     invariant every at in 0..done { is_welcome_at(at, own, old state, interview, question) }
-    invariant every at in 0..done { is_own(own[at], old state, state, interview, question) }
     invariant every key: AnswerKey {
       is_named = key.0 == interview.owner
         and key.2 == question
@@ -348,7 +347,6 @@ fn share(edit state: State, interview: Reader, id: Str, reply: Reply) -> List<In
       reached.has(other) == (other < person and is_left(old state, interview, id, other))
     }
 
-    invariant every at in 1..reached.size { reached[at - 1] < reached[at] }
     invariant every key: AnswerKey {
       if key.0 == interview.owner and reached.has(key.1) and key.2 == id {
         state.answers.row(key) is some(row) and row.owner == key.0 and row.read(interview) == saved

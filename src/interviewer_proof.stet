@@ -58,14 +58,15 @@ proof fn named_programs_count(named: [Int], topic: Topic, programs: [Program], a
   claim named.size == joined_reach(topic, programs, answers)
   decreases programs.size
 
-  if programs.size == 0 {
-    prove named.size == 0 or named.has(named[0])
-    return
-  }
+  if programs.size == 0 { return }
 
   last = programs.size - 1
   rest = if named.has(last) { named[..named.size - 1] } else { named }
+
+  // Each position is some program's, and they rise, so only the last can be the last program's.
   prove every at in 0..named.size { named.has(named[at]) }
+
+  // So the rest name the programs before it.
   prove every at: Int { rest.has(at) == (named.has(at) and at != last) }
   named_programs_count(rest, topic, programs[..last], answers)
 }
