@@ -64,6 +64,48 @@ api $visitor /interviews/$id/next
 api $ADVISER /interviews/$id/report
 ```
 
+## The whole home at once
+
+With `together=true`, a question about each person is asked once. Here a family of four is asked who
+earns what, and the applicant says "I do, and nobody else":
+
+```sh
+started=$(curl -s -X POST 127.0.0.1:8080/interviews)
+id=$(echo "$started" | sed 's/.*"id":"\([^"]*\)".*/\1/')
+visitor=$(echo "$started" | sed 's/.*"token":"\([^"]*\)".*/\1/')
+
+api $visitor /interviews/$id/answers --json '{"question": "people", "answer": {"exactly": 4}}'
+api $visitor "/interviews/$id/next?together=true"   # wages, with "people": [1, 2, 3, 4]
+api $visitor /interviews/$id/answers/wages --json '{
+  "revision": 0,
+  "each": [{"person": 1, "answer": {"range": {"min": 1600, "max": 2000}}}],
+  "others": {"exactly": 0}
+}'                                                  # {"shared_with": [2, 3, 4]}
+api $visitor "/interviews/$id/next?together=true"   # meals, with "people": [2, 3, 4]
+api $visitor /interviews/$id/answers/meals --json '{"revision": 0, "others": "yes"}'
+api $visitor "/interviews/$id/next?together=true"   # {"done": true}
+api $ADVISER /interviews/$id/report
+```
+
+**A joined prompt** has `people` in place of `person`. That's everyone known to live in the home who
+has no answer to the question, and whose answer bears on an undecided program. `bears_on` has each
+program that any of those answers bears on, and the prompt that bears on the most is asked. A
+household's question is asked as usual, and so is narrowing, one person at a time.
+
+**Answers that are sent together** are all saved, or none is. Each field is optional, and each answer in
+`each` is that person's own. A stale `revision` gets 409. A request gets 400 if it has no answer, the
+question is unknown or about the household, a person is given twice or can't be in the home, `others`
+is `"cant_narrow"`, or any answer would be refused alone, even an `others` that would reach nobody.
+
+**A shared answer,** `others`, reaches everyone who may live in the home when it's saved, up to 30,
+whether or not a prompt listed them. It never reaches the applicant, or anyone who has an answer to
+that question, even `"dont_know"` or an earlier shared one. `shared_with` says whom it reached.
+- It counts as each person's own would, and is listed for each of them with `is_shared` true.
+- A later answer for one of them, even `"cant_narrow"`, is their own, and changes nobody else's.
+  Withdrawing a person's answer leaves them with none.
+- It's deleted when the home shrinks, and voided when its question changes, like any answer. Someone
+  who is added to the home later is asked.
+
 ## Routes
 
 | Route | Who | What for |
@@ -72,9 +114,11 @@ api $ADVISER /interviews/$id/report
 | `GET /programs`, and `GET`, `PUT` or `DELETE /programs/:id` | advisers | The programs |
 | `POST /interviews` | anyone | Start an interview |
 | `GET /interviews?limit=50&from=CURSOR` | advisers | List them, newest first. `next` is the cursor |
-| `GET /interviews/:id/next` | its visitor, advisers | The question to `ask`, or `"done": true` |
+| `GET /interviews/:id/next` | its visitor, advisers | The question to `ask`, or `"done": true`. `?together=true` joins prompts |
 | `GET` or `POST /interviews/:id/answers` | its visitor, advisers | List answers, or give or correct one |
+| `POST /interviews/:id/answers/:question` | its visitor, advisers | Answer for several people at once |
 | `DELETE /interviews/:id/answers/:question?person=2` | its visitor, advisers | Withdraw an answer |
+| `DELETE /interviews/:id/answers/:question?others=true` | its visitor, advisers | Withdraw its shared answers. It gets 404 if there are none, and 400 with `person` |
 | `GET /interviews/:id/report` | advisers | `likely`, `undecided`, `ruled_out` and `documents` |
 | `DELETE /interviews/:id` | its visitor, advisers | Delete it, with its answers |
 | `GET /healthz` | anyone | A health check |
@@ -160,6 +204,11 @@ tested.
   is only tested.
 - No other question that may be asked bears on more programs, and the interview ends only when
   there's none. The order in a tie is only tested.
+- Everyone in a joined prompt is known to live in the home, and is asked something that bears on an
+  undecided program. It leaves out no such person who has no answer to its question, and names just
+  the programs that their answers bear on. No other prompt bears on more, and both ways of asking end
+  together. The order of its people and programs, and that a prompt for one person has `people`, are
+  only tested.
 
 **Answers.** Proved:
 - A reply is saved with just its own meaning, so "don't know" has no value. A reply that suits its
@@ -167,6 +216,13 @@ tested.
   over 30. Refusing one whose `revision` is out of date is only tested.
 - Saving or withdrawing an answer changes no other, except that a home which shrinks loses the answers
   about those beyond it.
+- Answers that are sent together are accepted in just the cases given above, apart from the
+  `revision`, and each is saved with just its own meaning. That a refusal or a crash saves none of them
+  is the store's work, and is only tested.
+- A shared answer reaches just those, besides the applicant, who may live in the home and have no
+  answer, so it never replaces one. A later answer for one of them is their own. Withdrawing the shared
+  answers to a question removes those of persons 2 to 30, and nothing else. That a shared answer leads
+  to the same prompts and report as a person's own is only tested.
 - Loading gives just the interview's saved answers that aren't void, and fills in nothing.
 
 **The report.** Proved:
@@ -181,9 +237,9 @@ tested.
 **Access.** Proved:
 - Only its visitor or an adviser is given the right to read an interview's answers. Working out who a
   token belongs to is only tested.
-- An answer in another interview makes no difference to a visitor's next question or list of answers,
-  or to a refusal of either (src/privacy.stet). For the other routes that's only tested, and nothing
-  covers how long a reply takes.
+- An answer in another interview makes no difference to a visitor's next question, joined or not,
+  to their list of answers, or to a refusal of either (src/privacy.stet). For the other routes that's
+  only tested, and nothing covers how long a reply takes.
 
 **Saved data.** Proved for every route, and checked again on every change:
 - Only advisers edit the catalog, and only its visitor or an adviser edits an interview or its answers.
@@ -200,12 +256,12 @@ its questions is only tested.
 
 | File | What it tries |
 |-|-|
-| src/model.tests | Whole interviews of random families of up to 30, which exact answers always decide |
+| src/model.tests | Whole interviews of random families of up to 30, which exact answers always decide, with single and with joined prompts |
 | src/small_worlds.tests | Every family that fits some rough answers, for programs of one test and homes of up to 4, to see which answers matter |
 | src/one_open_answer.tests | Every value that a person's answers allow, for the least and the most that they add to a total |
 | src/clear_answers.tests | Answers widened as far as no limit is straddled, after which nothing may be asked |
 | src/reports.tests | The report's lists, members, figures and documents |
-| src/visits.tests | Visits to the running server, with corrections, withdrawals, homes that shrink, questions that change and crashes |
+| src/visits.tests | Visits to the running server, with shared answers, corrections, withdrawals, homes that shrink, questions that change and crashes |
 
 src/main.tests also has races, disk faults, access, leaks and random requests, and test/largest.py
 runs the built server on a full catalog of means tests.
