@@ -1,7 +1,10 @@
 # Notes
 
 ## Open questions for the owner
-None.
+- Should "dont_know" also keep an earlier "no" or exact 0, even a shared one? It does, since the
+  ticket keeps every earlier answer, prompted or not. Rule 1 is read as allowing that, because the
+  zero or the no is what the visitor said. But someone who means "I take that back" has to withdraw
+  the answer first, or it goes on deciding programs.
 
 ## Rules that must always hold
 1. What I don't know, or haven't been asked, is never taken as zero or no.
@@ -19,6 +22,8 @@ None.
    lived in my home when I said it.
 10. Answers that I send together are all saved, or none is.
 11. Everyone in a joined prompt is asked something that bears on an undecided program.
+12. When I'm asked to be more precise and say that I don't know, no verdict changes, and I'm not asked
+    that again.
 
 ## Other rules that a user would notice
 - One server is one center, with one kind of staff. Every adviser may edit its programs and work on
@@ -46,13 +51,14 @@ None.
 - The number of people bears on a total only if one more person could take it across its limit.
 - A question isn't asked again after "dont_know" or "cant_narrow", so an interview can end with
   programs undecided. Any question can still be answered later, whether or not it was asked.
-- "dont_know" replaces an earlier answer, even a range.
+- "dont_know" keeps an earlier answer, even an exact one. A shared one becomes that person's own, even
+  if it's "dont_know" too.
 - Nobody is asked about, or named in a report, until they're known to live in the home. With "2 to 4
   people", the third and the fourth still count as possible members, about whom nothing is assumed
   but that there's no fourth without a third.
 - A home has at least its applicant, so "at most 2 people" is saved as "1 to 2".
 - A number of people with no upper end, or that was saved with one past 30, is shown as it was given.
-  "cant_narrow" keeps it.
+  "cant_narrow" and "dont_know" keep it.
 - Lowering the number of people deletes the answers about those beyond it, shared ones included.
 - A shared answer is given once, to those whom it reaches then. So sending it again reaches only
   people who have no answer by then. To correct it, withdraw it first.
