@@ -101,8 +101,8 @@ is `"cant_narrow"`, or any answer would be refused alone, even an `others` that 
 whether or not a prompt listed them. It never reaches the applicant, or anyone who has an answer to
 that question, even `"dont_know"` or an earlier shared one. `shared_with` says whom it reached.
 - It counts as each person's own would, and is listed for each of them with `is_shared` true.
-- A later answer for one of them, even `"cant_narrow"`, is their own, and changes nobody else's.
-  Withdrawing a person's answer leaves them with none.
+- A later answer for one of them is their own, and changes nobody else's. So is one that
+  `"cant_narrow"` or `"dont_know"` keeps. Withdrawing a person's answer leaves them with none.
 - It's deleted when the home shrinks, and voided when its question changes, like any answer. Someone
   who is added to the home later is asked.
 
@@ -134,6 +134,11 @@ removing that unit gets 409 `in_use`.
 `"dont_know"`. When a question comes back with the earlier answer in `narrow`, reply with a narrower
 one, or with `"cant_narrow"` to keep it as it is. Send back the prompt's `revision` too. If the
 question has changed its meaning since it was asked, the answer then gets 409, and isn't saved.
+
+**`"dont_know"` keeps an earlier answer,** just as `"cant_narrow"` does, whether it's sent alone or in
+`each`, and whether or not a prompt asked. The answer stays as it was, is listed with `is_final` true,
+and isn't asked again. Any other answer can still replace it. Where there's no earlier answer, or it's
+void or withdrawn, `"dont_know"` itself is saved. So to take an answer back, withdraw it first.
 
 The service is for homes of 1 to 30 people. An answer to `people` that's over 30, or a range whose upper
 end is, gets 400, and any earlier answer stands. An upper end that's left out is shown as

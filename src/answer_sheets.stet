@@ -175,7 +175,10 @@ pub fn record(edit state: State, interview: Reader, topic: Topic, reply: Reply) 
     fail error.bad_request(explain(bad))
   }
 
-  if topic.question == people_question and answer.value is :number(range) {
+  // Not knowing is never refused, and leaves a saved number of people just as it is.
+  if topic.question == people_question
+      and reply is not :dont_know
+      and answer.value is :number(range) {
     is_possible = range.max >= 1 and range.min <= max_people
 
     // Earlier versions saved ranges that end past the limit, and a visitor may still keep theirs.

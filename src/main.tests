@@ -137,13 +137,17 @@ test "an answer is saved, corrected and withdrawn" {
   with_server(() => {
     enter_catalog()
     ann = arrive("ann")
+    expect ann.say("age", `"dont_know"`, 1) == 204
+    expect ann.answers().json_at("answers")
+      == `[{"question":"age","person":1,"answer":"dont_know","is_final":true,"is_shared":false}]`
     expect ann.say("age", `{"exactly":40}`, 1) == 204
     expect ann.say("age", `"dont_know"`, 1) == 204
 
     kill()
     start([])
     expect ann.answers().json_at("answers")
-      == `[{"question":"age","person":1,"answer":"dont_know","is_final":true,"is_shared":false}]`
+      == `[{"question":"age","person":1,"answer":{"range":{"min":40.00,"max":40.00}},`
+        + `"is_final":true,"is_shared":false}]`
     expect ann.client.delete("{ann.path}/answers/age?person=1").status() == 204
     expect ann.answers().int_at("answers.size") == 0
   })

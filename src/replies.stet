@@ -11,7 +11,7 @@ pub type Reply =
   | one_of(Options)
   | exactly(Number)
   | range(Range)
-  | dont_know
+  | dont_know    // Like `cant_narrow`, but it's accepted with no earlier answer too.
   | cant_narrow  // The earlier answer stands, and is as precise as it will get.
 
 pub Reply is Json
@@ -30,7 +30,7 @@ pub spec fn Reply.is_true(self, truth: Truth, topic: Topic, earlier: Answer?) ->
     :one_of(options) => options.has(truth.option(topic))
     :exactly(number) => truth.number(topic) == number
     :range(range) => range.min <= truth.number(topic) <= range.max
-    :dont_know => true
+    :dont_know => if earlier is some(answer) { truth.bears_out(topic, answer.value) } else { true }
     :cant_narrow => earlier is some(answer) and truth.bears_out(topic, answer.value)
   }
 }
@@ -63,8 +63,17 @@ spec fn takes(kind: Kind, number: Number) -> Bool {
 }
 
 pub fn Reply.to_answer(self, kind: Kind, earlier: Answer?) -> Answer {
-  // Not knowing is always accepted, and leaves no value behind, not even an earlier one.
-  claim if self is :dont_know { succeeds and result.value is :unknown and result.is_final }
+  // Not knowing is always accepted. It loses no earlier value, and makes none up.
+  claim if self is :dont_know {
+    succeeds
+      and result.is_final
+      and if earlier is some(answer) {
+        result.value == answer.value
+      } else {
+        result.value is :unknown
+      }
+  }
+
   claim succeeds == @suits(kind, earlier)
   claim if succeeds { result.is_final == (self is :dont_know | :cant_narrow) }
   claim if succeeds { not result.is_shared }
@@ -85,7 +94,7 @@ pub fn Reply.to_answer(self, kind: Kind, earlier: Answer?) -> Answer {
     :one_of(options) => chosen(options, kind)
     :exactly(number) => measured(Range { min: number, max: number }, kind)
     :range(range) => measured(range, kind)
-    :dont_know => Answer { value: :unknown, is_final: true }
+    :dont_know => Answer { value: earlier?.value else :unknown, is_final: true }
     :cant_narrow => Answer {
       value: earlier?.value else fail BadReply.nothing_to_narrow,
       is_final: true,

@@ -6,10 +6,22 @@ test "a reply leaves the values that are still possible" {
   expect Reply.range(Range { max: 17 }).to_answer(:whole_number, none).value == between(0, 17)
 }
 
-test "a range that can't be narrowed is kept, and one that isn't known after all is dropped" {
-  earlier = Answer { value: between(800, 1200) }
-  expect Reply.cant_narrow.to_answer(:money, earlier) == Answer { ..earlier, is_final: true }
-  expect Reply.dont_know.to_answer(:money, earlier) == Answer { value: :unknown, is_final: true }
+test "a visitor who can't say more keeps the earlier answer, as their own" {
+  (kind, value): (Kind, Value) = each(
+    (:money, between(800, 1200)),
+    (:whole_number, exactly(0)),
+    (:yes_no, option("no")),
+    (:choice(["rent", "own", "none"]), :one_of(["rent", "own"])),
+    (:money, :unknown),
+  )
+
+  earlier = Answer { value, is_final: each(false, true), is_shared: each(false, true) }
+  expect Reply.cant_narrow.to_answer(kind, earlier) == Answer { value, is_final: true }
+  expect Reply.dont_know.to_answer(kind, earlier) == Answer { value, is_final: true }
+}
+
+test "not knowing leaves no value where there was none" {
+  expect Reply.dont_know.to_answer(:money, none) == Answer { value: :unknown, is_final: true }
 }
 
 test "a reply has to fit its question" {

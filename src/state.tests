@@ -131,7 +131,7 @@ test "a saved range of people that ends past 30 can be kept, and means up to 30"
   var state = State {}
   state.answers.put(("ann", 0, people_question), Private("ann", saved))
 
-  answer_sheets.record(edit state, ann, people, :cant_narrow)
+  answer_sheets.record(edit state, ann, people, each(:cant_narrow, :dont_know))
   loaded = answer_sheets.load(state, ann)
   expect loaded.given[people] == Answer { ..saved.answer, is_final: true }
   expect loaded.range(people) == Range { min: 25, max: 30 }
