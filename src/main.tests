@@ -5,14 +5,16 @@ import server/access_test { Customer }
 import server/request_search
 import server/scenarios { Reply, TestClient, anonymous, as_user, kill, start, wait }
 import server/two_worlds
-import ./answers { Number, Range }
+import ./answers { Answer, Number, Range }
 import ./families { family_questions }
 import ./households { MemberCount }
 import ./interviews { GivenAnswers }
 import ./programs { Document, Program }
 import ./replies { OwnReply }
 import ./rules { NumberCheck, Rule }
-import ./samples { at_least, at_most, food_aid, is_among, needing, sample_questions, split_total }
+import ./samples {
+  at_least, at_most, between, exactly, food_aid, is_among, needing, sample_questions, split_total,
+}
 import ./totals { Source, Total }
 import ./visits { Together, Visitor, arrive }
 
@@ -676,6 +678,136 @@ test "a shared answer is voided with its question, and takes the place of a void
     expect ann.answers().int_at("answers.size") == 1 and ann.withdraw_wages("others=true") == 404
     expect ann.send(`{"revision":0,"others":"dont_know"}`).status() == 409
     expect ann.share(`{"revision":1,"others":"dont_know"}`) == [2, 3, 4]
+  })
+}
+
+// Everyone's wages count, up to 1,000 for food and 2,000 for heat, and 500 for each extra member.
+fn with_food_and_heat(scenario: fn()) {
+  with_server(() => {
+    expect adviser().put("/questions/wages", monthly_wages).status() == 201
+    for id, limit in Map<Text, Number>.of_pairs([("food", 1000), ("heat", 2000)]) {
+      program = needing([:total(Total { ..low_wages, at_most: [limit], each_extra: 500 })])
+      expect adviser().put("/programs/{id}", json.encode_deep(program)).status() == 201
+    }
+
+    scenario()
+  })
+}
+
+// They live alone. `wages` is their reply to that question.
+fn arrive_alone(wages: Str) -> Visitor {
+  ann = arrive_with(`{"exactly":1}`)
+  expect ann.say("wages", wages, 1) == 204
+  ann
+}
+
+fn Visitor.answer_to(self, question: Str, person: Int? = none) -> Answer? {
+  given = json.decode<GivenAnswers>(@answers().body).answers
+  found = try given.first_where(answer => answer.question == question and answer.person == person)
+  Answer { value: found.answer, is_final: found.is_final, is_shared: found.is_shared }
+}
+
+// The ids of the programs on one of the report's lists.
+fn Visitor.programs(self, status: Str) -> List<Text> {
+  report = @report()
+  List.filled_by(report.int_at("{status}.size"), at => report.text_at("{status}.{at}.id"))
+}
+
+fn Visitor.is_done(self) -> Bool { @client.get("{@path}/next").body == `{"done":true}` }
+
+const rough_wages = `{"range":{"min":900,"max":1400}}`
+
+test "not knowing more keeps a range and its match, until another answer replaces it" {
+  with_food_and_heat(() => {
+    ann = arrive_alone(rough_wages)
+    expect ann.is_asked("wages", `"dont_know"`, 1).contains(`"narrow"`)
+    expect ann.answer_to("wages", 1) == Answer { value: between(900, 1400), is_final: true }
+    expect ann.programs("likely") == ["heat"] and ann.programs("undecided") == ["food"]
+    expect ann.is_done()
+
+    kept = (ann.answers().body, ann.report().body)
+    kill()
+    start([])
+    expect (ann.answers().body, ann.report().body) == kept and ann.is_done()
+    expect ann.say("wages", `"dont_know"`, 1) == 204
+    expect (ann.answers().body, ann.report().body) == kept and ann.is_done()
+
+    expect ann.say("wages", `{"exactly":950}`, 1) == 204
+    expect ann.programs("likely") == ["food", "heat"]
+    expect ann.answer_to("wages", 1) == Answer { value: exactly(950), is_final: false }
+  })
+}
+
+test "not knowing more leaves a program ruled out, whether the visitor or an adviser says it" {
+  is_adviser = each(false, true)
+  with_food_and_heat(() => {
+    ann = arrive_alone(`{"range":{"min":1200,"max":2500}}`)
+    speaker = if is_adviser { Visitor { ..ann, client: adviser() } } else { ann }
+    expect speaker.say("wages", `"dont_know"`, 1) == 204
+    expect ann.programs("ruled_out") == ["food"] and ann.programs("undecided") == ["heat"]
+    expect ann.is_done()
+  })
+}
+
+test "not knowing more makes a shared range that person's own, and nobody else's" {
+  with_food_and_heat(() => {
+    ann = arrive_with(`{"exactly":3}`)
+    expect ann.share(earning([(1, 1000)], :range(Range { max: 600 }))) == [2, 3]
+    expect ann.share(`{"each":[{"person":2,"answer":"dont_know"}]}`).is_empty()
+    expect ann.answer_to("wages", 2) == Answer { value: between(0, 600), is_final: true }
+    expect ann.answer_to("wages", 3) == Answer { value: between(0, 600), is_shared: true }
+    expect ann.programs("likely") == ["heat"]
+
+    prompt = ann.client.get("{ann.path}/next")
+    expect prompt.text_at("ask.question") == "wages" and prompt.int_at("ask.person") == 3
+    expect prompt.contains(`"narrow"`)
+  })
+}
+
+test "not knowing more keeps a range of people" {
+  with_food_and_heat(() => {
+    ann = arrive_with(`{"range":{"min":2,"max":4}}`)
+    expect ann.say("people", `"dont_know"`) == 204
+    expect ann.answer_to("people") == Answer { value: between(2, 4), is_final: true }
+    expect ann.say("wages", `{"exactly":0}`, 5) == 400
+  })
+}
+
+test "not knowing doesn't bring back a withdrawn answer" {
+  with_food_and_heat(() => {
+    ann = arrive_alone(rough_wages)
+    expect ann.withdraw_wages("person=1") == 204 and ann.say("wages", `"dont_know"`, 1) == 204
+    expect ann.answer_to("wages", 1) == Answer { value: :unknown, is_final: true }
+    expect ann.programs("undecided") == ["food", "heat"] and ann.is_done()
+  })
+}
+
+test "not knowing doesn't bring back a void answer" {
+  with_food_and_heat(() => {
+    ann = arrive_alone(rough_wages)
+    for id in ["food", "heat"] { expect adviser().delete("/programs/{id}").status() == 204 }
+    expect adviser().put("/questions/wages", monthly_wages.replace("month", "week")).status() == 200
+    expect ann.say("wages", `"dont_know"`, 1) == 204
+    expect ann.answer_to("wages", 1) == Answer { value: :unknown, is_final: true }
+  })
+}
+
+test "not knowing more keeps a list of options" {
+  with_server(() => {
+    home = `{"text":"Home?","about":"household","kind":{"choice":["rent","own","none"]}}`
+    expect adviser().put("/questions/home", home).status() == 201
+    for id, program in Map.of_pairs([
+      ("rent", needing([:applicant(is_among("home", ["rent"]))])),
+      ("repair", needing([:applicant(is_among("home", ["rent", "own"]))])),
+    ]) {
+      expect adviser().put("/programs/{id}", json.encode_deep(program)).status() == 201
+    }
+
+    ann = arrive("ann")
+    expect ann.say("home", `{"one_of":["rent","own"]}`) == 204
+    expect ann.say("home", `"dont_know"`) == 204
+    expect ann.programs("likely") == ["repair"] and ann.programs("undecided") == ["rent"]
+    expect ann.is_done()
   })
 }
 
