@@ -837,6 +837,26 @@ test "a shared answer neither replaces one that races with it, nor outlasts a ho
   })
 }
 
+test "not knowing neither undoes a correction that races with it, nor a withdrawal" {
+  is_withdrawn = each(false, true)
+  with_food_and_heat(() => {
+    ann = arrive_alone(rough_wages)
+    helper = Visitor { ..ann, client: adviser() }
+    statuses = simulate(only: [], () => tasks.map_index(2, i => {
+      if i == 0 { return ann.say("wages", `"dont_know"`, 1) }
+      if is_withdrawn {
+        helper.withdraw_wages("person=1")
+      } else {
+        helper.say("wages", `{"exactly":950}`, 1)
+      }
+    }))
+
+    expect statuses == [204, 204]
+    value = ann.answer_to("wages", 1)?.value else :unknown
+    expect value == if is_withdrawn { :unknown } else { exactly(950) }
+  })
+}
+
 test "whatever fails, answers that are sent together are all saved, or none is" {
   with_means_test(() => {
     ann = arrive_with(`{"exactly":4}`)
@@ -1002,6 +1022,9 @@ test "nobody else can tell what a visitor answered, or whether they did" {
     // These would be refused, or accepted, if Ann's answers counted as Bo's.
     expect bo.say("age", `{"exactly":9}`, 2) == 204
     expect bo.say("people", `"cant_narrow"`) == 400
+
+    // And this would keep hers.
+    expect bo.say("people", `"dont_know"`) == 204 and bo.answer_to("people")?.value == :unknown
     _ = bo.client.post(
       "{ann.path}/answers",
       `{"question":"wages","person":1,"answer":"cant_narrow"}`,

@@ -1,6 +1,6 @@
 // Whole interviews of random families about random programs, against the plain model.
 import ./answers { Answers, Topic }
-import ./dice { Dice, exact_reply }
+import ./dice { Dice, exact_reply, hear }
 import ./families { Family, family_questions, nothing_said }
 import ./doubts
 import ./interviewer { Choice }
@@ -48,6 +48,29 @@ test "no verdict is ever wrong, and a visitor who can answer gets one for every 
   }
 
   expect is_vague or programs.all(program => program.status(answers) == family.status(program))
+}
+
+test "not knowing when asked to be more precise changes no verdict, and isn't asked again" (
+  seed: u64,
+) {
+  var dice = Dice(seed), answers = nothing_said(), given_up = Set<Topic>()
+  (family, programs) = (dice.family(), List.filled_by(6, _ => dice.program()))
+
+  while interviewer.choose(programs, answers) is some(Choice { topic, .. }) {
+    joined = interviewer.choose_together(programs, answers) else panic("both ways end together")
+    expect not given_up.has(topic) and not given_up.has(joined.topic)
+
+    earlier = answers.given.get(topic)
+    if earlier is none {
+      hear(edit answers, topic, dice.rough_reply(family, topic))
+      continue
+    }
+
+    before = programs.map(program => program.status(answers))
+    answers.given[topic] = Reply.dont_know.to_answer(family_questions[topic.question].kind, earlier)
+    expect programs.map(program => program.status(answers)) == before
+    given_up.add(topic)
+  }
 }
 
 // The joined prompt as README.md words it, worked out afresh for each single one.

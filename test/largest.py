@@ -65,6 +65,16 @@ def answer_everything(path, token, person):
         call("POST", f"{path}/answers", rough, token)
 
 
+def give_up_narrowing(path, token):
+    """Everyone keeps their range for q0, and so does the home its size."""
+    before = call("GET", f"{path}/answers", None, token)["answers"]
+    own = [{"person": person, "answer": "dont_know"} for person in range(1, PEOPLE + 1)]
+    assert timed("POST", f"{path}/answers/q0", {"each": own}, token) == {"shared_with": []}
+    timed("POST", f"{path}/answers", {"question": "people", "answer": "dont_know"}, token)
+    kept = [{**answer, "is_final": answer["question"] in ("q0", "people")} for answer in before]
+    assert call("GET", f"{path}/answers", None, token)["answers"] == kept
+
+
 def interview_together():
     """With nothing answered, every person's answer to every question is a part of some prompt."""
     interview = call("POST", "/interviews")
@@ -111,6 +121,7 @@ try:
     assert timed("GET", f"{path}/next?together=true", None, token)["ask"] == ask
     report = timed("GET", f"{path}/report")
     assert len(report["undecided"]) == PROGRAMS and len(report["documents"]) == 1
+    give_up_narrowing(path, token)
     timed("PUT", "/questions/q0", income("a week"), ADVISER, 409)
     timed("DELETE", path, None, token)
     interview_together()
