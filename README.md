@@ -216,9 +216,13 @@ tested.
   only tested.
 
 **Answers.** Proved:
-- A reply is saved with just its own meaning, so "don't know" has no value. A reply that suits its
-  question is accepted, but a number of people only if it could be 1 to 30 and states no upper end
-  over 30. Refusing one whose `revision` is out of date is only tested.
+- A reply is saved with just its own meaning. A reply that suits its question is accepted, but a number
+  of people only if it could be 1 to 30 and states no upper end over 30. Refusing one whose `revision`
+  is out of date is only tested.
+- "Don't know", alone or in `each`, keeps the earlier answer as it was, and has no value if there's none.
+  Either way the answer is then final and the person's own, so it isn't asked again. It's never refused
+  for what the earlier answer was, and costs no other answer about the household or anyone who may live
+  in it. That the verdicts then stay the same is only tested.
 - Saving or withdrawing an answer changes no other, except that a home which shrinks loses the answers
   about those beyond it.
 - Answers that are sent together are accepted in just the cases given above, apart from the
@@ -261,7 +265,7 @@ its questions is only tested.
 
 | File | What it tries |
 |-|-|
-| src/model.tests | Whole interviews of random families of up to 30, which exact answers always decide, with single and with joined prompts |
+| src/model.tests | Whole interviews of random families of up to 30, which exact answers always decide, with single and with joined prompts, and "don't know" to each request for precision |
 | src/small_worlds.tests | Every family that fits some rough answers, for programs of one test and homes of up to 4, to see which answers matter |
 | src/one_open_answer.tests | Every value that a person's answers allow, for the least and the most that they add to a total |
 | src/clear_answers.tests | Answers widened as far as no limit is straddled, after which nothing may be asked |

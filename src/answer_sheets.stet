@@ -142,6 +142,22 @@ pub fn record(edit state: State, interview: Reader, topic: Topic, reply: Reply) 
   // It's the person's own, even if it keeps what was shared with them.
   claim if succeeds { standing(state, interview, topic)?.is_shared == false }
 
+  // Not knowing is never refused for what was said earlier, and leaves that just as it was.
+  claim if reply is :dont_know and is_welcome(old state, interview, topic, reply) {
+    earlier = standing(old state, interview, topic)
+    succeeds and standing(state, interview, topic)?.value == some(earlier?.value else :unknown)
+  }
+
+  // Nor does it cost any other answer about the household, or about someone who may live there.
+  claim every other: Topic {
+    if reply is :dont_know
+        and succeeds
+        and 100 * (other.person else 0) <= said_people(old state, interview).max.units {
+      earlier = standing(old state, interview, other)
+      earlier is none or standing(state, interview, other)?.value == earlier?.value
+    }
+  }
+
   // What's saved is true of just the families that the reply is true of.
   claim every truth: Truth {
     if succeeds and (topic.question != people_question or truth.number(topic) >= 1) {
@@ -214,11 +230,13 @@ spec fn is_own(
   question: Str,
 ) -> Bool {
   topic = Topic { question, person: reply.person }
+  earlier = standing(before, interview, topic)
   standing(after, interview, topic) is some(answer)
     and not answer.is_shared
+    and answer.is_final == (reply.answer is :dont_know | :cant_narrow)
+    and (reply.answer is not :dont_know or answer.value == (earlier?.value else :unknown))
     and every truth: Truth {
-      truth.bears_out(topic, answer.value)
-        == reply.answer.is_true(truth, topic, standing(before, interview, topic))
+      truth.bears_out(topic, answer.value) == reply.answer.is_true(truth, topic, earlier)
     }
 }
 
