@@ -183,8 +183,7 @@ question or leave a program undecided, but none gives a wrong verdict.
 ## What's proved and what's tested
 
 The proofs are about calls that return, and take the store's and the libraries' word for what they do.
-That each handler passes the right things between the proved parts, and the JSON in and out, are only
-tested.
+That the right things are passed between the proved parts, and the JSON in and out, are only tested.
 
 **Verdicts.** Proved, for every program and every set of answers:
 - A household that really qualifies is never ruled out, and one that doesn't is never a likely match,
@@ -192,56 +191,65 @@ tested.
   This assumes that what it did say is true, that the home has 1 to 30 people, that no number is
   over 1,000,000,000, and that each true answer is one that its question takes, such as a whole age.
 - Rough answers are enough. A program is a likely match if each condition is met by a test whose
-  answers straddle no limit, and ruled out if all the tests of one condition fail in that way. For a
-  count or a total, the proof needs an exact number of people, and no doubt about who counts. That
-  they're also decided without those, when every family that fits gets the same result, is only tested.
-  So is that a person with one open answer could really add the least and the most that are shown.
+  answers straddle no limit. It's ruled out if all the tests of one condition fail, and their answers
+  straddle no limit. For a count or a total, this is proved only where the number of people is exact,
+  and there's no doubt about who counts.
+
+Only tested: that rough answers decide a count or a total in other cases too, apart from the exceptions
+under "Rough answers". So is that, where one answer leaves open which sources count, a person could
+really add the least and the most that are shown.
 
 **Questions.** Proved:
-- What's asked is read by an open test in an open condition of an undecided program. It's about the
-  household or someone known to live in the home, and the visitor hasn't said that they can't say more.
-- Its answer so far has values on both sides of a check, or it's an amount whose ends count
-  differently, or it's a number of people that isn't exact. That a range for an amount or for the
-  number of people is narrowed only if it can tip the count or the total is only tested, for programs
-  that read no answer twice and for totals with one open answer. "Rough answers" has the exceptions.
-- A question about the household or such a person bears on a program whenever its answer alone could
-  change the result. The exception is a range for an amount in a total, which may wait. When it waits
-  is only tested.
-- No other question that may be asked bears on more programs, and the interview ends only when
-  there's none. The order in a tie is only tested.
+- What's asked is needed by an undecided program, for a condition and a test that are still open. It's
+  about the household or someone known to live in the home, and its answer isn't final.
+- Only something that's still uncertain is asked. It's an answer that could fall on either side of a
+  check, an amount that could add more or less to a total, or a number of people that isn't exact.
+- If an answer about the household, or about someone known to live there, could change a program's
+  result by itself, its question bears on that program. This leaves out narrowing an amount in a total.
+- No other question that may be asked bears on more programs, and the interview ends only when there's
+  none left.
 - Everyone in a joined prompt is known to live in the home, and is asked something that bears on an
-  undecided program. It leaves out no such person who has no answer to its question, and names just
-  the programs that their answers bear on. No other prompt bears on more, and both ways of asking end
-  together. The order of its people and programs, and that a prompt for one person has `people`, are
-  only tested.
+  undecided program. The prompt leaves out no such person who has no answer to its question, and names
+  just the programs that their answers bear on. No other prompt bears on more. The interview ends at
+  the same point whether or not prompts are joined.
+
+Only tested: that an amount in a total is narrowed when that could decide the total. So is that an amount
+or the number of people isn't narrowed needlessly, which is tried for programs that read no answer
+twice, and for totals where one answer leaves open which sources count. The order in a tie, the order of
+a prompt's lists, and that a joined prompt for one person has `people`, are only tested too.
 
 **Answers.** Proved:
-- A reply is saved with just its own meaning. A reply that suits its question is accepted, but a number
-  of people only if it could be 1 to 30 and states no upper end over 30. Refusing one whose `revision`
-  is out of date is only tested.
-- "Don't know", alone or in `each`, keeps the earlier answer as it was, and has no value if there's none.
-  Either way the answer is then final and the person's own, so it isn't asked again. It's never refused
-  for what the earlier answer was, and costs no other answer about the household or anyone who may live
-  in it. That the verdicts then stay the same is only tested.
+- A reply is saved as it was meant, with nothing added or left out.
+- A reply that suits its question is accepted, if it's about the household or someone who may live in
+  the home. A number of people must also fit a home of 1 to 30. Refusing a figure or an upper end over
+  30 is proved, but refusing 0 or "at least 31" isn't.
+- "Don't know", alone or in `each`, keeps the earlier answer as it was. If there's none, it's saved as
+  unknown. Either way the answer is then final and the person's own, so it isn't asked again. It's never
+  refused because of the earlier answer, and loses no other answer about the household or anyone who
+  may live in it.
 - Saving or withdrawing an answer changes no other, except that a home which shrinks loses the answers
   about those beyond it.
-- Answers that are sent together are accepted in just the cases given above, apart from the
-  `revision`, and each is saved with just its own meaning. That a refusal or a crash saves none of them
-  is the store's work, and is only tested.
+- Answers that are sent together are refused for just the reasons under "The whole home at once".
+  Otherwise each is saved as it was meant.
 - A shared answer reaches just those, besides the applicant, who may live in the home and have no
   answer, so it never replaces one. A later answer for one of them is their own. Withdrawing the shared
-  answers to a question removes those of persons 2 to 30, and nothing else. That a shared answer leads
-  to the same prompts and report as a person's own is only tested.
-- Loading gives just the interview's saved answers that aren't void, and fills in nothing.
+  answers to a question removes them all, and nothing else.
+- An interview is loaded with just its own saved answers that aren't void. Nothing is filled in.
+
+Only tested: that a stale `revision` is refused, that "don't know" changes no verdict, and that a shared
+answer leads to the same prompts and report as a person's own. So is that a refusal or a crash never
+saves just some of the answers that were sent together.
 
 **The report.** Proved:
 - Each program is on the list for its status, and on no other.
-- Its members really belong, and everyone who belongs and is known to live in the home is a member or
-  a possible member.
-- Whatever the truth is, the documents include each one that a program which isn't ruled out needs,
-  with that program, and the household or the known people whom it's for. None is listed twice. That
-  no others are listed, `is_certain`, the reasons with their figures and the order of each list are
-  only tested.
+- Among the people known to live in the home, those listed as members really belong, and everyone who
+  belongs is listed as a member or a possible member.
+- Whatever the truth is, the list has every document that's needed by a program which isn't ruled out.
+  Each names that program, and the household or the known people whom it's for. None is listed twice.
+
+Only tested: that nobody else is listed as a member, and that exact answers leave no possible
+members. So are each condition's `met`, the reasons with their figures, `is_certain`, that no needless
+document is listed, and the order of each list.
 
 **Access.** Proved:
 - Only its visitor or an adviser is given the right to read an interview's answers. Working out who a
@@ -254,12 +262,14 @@ tested.
 - Only advisers edit the catalog, and only its visitor or an adviser edits an interview or its answers.
 - An answer is saved only in an interview that exists, and to a question that does. A deleted
   interview leaves no answers.
-- Deleting a question, or changing anything but its text, voids its answers for good.
+- Deleting one of the center's own questions, or changing anything but its text, voids its answers for
+  good.
 - No edit to a question changes its unit while a program reads it. Finding the programs that read it
-  is only tested, as is refusing to delete it.
+  is only tested.
 
-The limits of 500 questions and 200 programs are only checked on every change. That a program fits
-its questions is only tested.
+The limits of 500 questions and 200 programs aren't proved, but are checked on every change. Only
+tested: that a program fits its questions, that a question which it reads can't be deleted, and that
+only the text of `people` can change.
 
 **The tests** that go beyond examples compare the service with a plain model, src/families.tests:
 
