@@ -811,6 +811,77 @@ test "not knowing more keeps a list of options" {
   })
 }
 
+test "not knowing takes back an exact figure" {
+  wages = each(`{"exactly":0}`, `{"range":{"min":0,"max":0}}`, `{"exactly":3000}`)
+  with_food_and_heat(() => {
+    ann = arrive_alone(wages)
+    expect ann.say("wages", `"dont_know"`, 1) == 204
+    expect ann.answer_to("wages", 1) == Answer { value: :unknown, is_final: true }
+    expect ann.programs("undecided") == ["food", "heat"] and ann.is_done()
+
+    saved = (ann.answers().body, ann.report().body)
+    kill()
+    start([])
+    expect (ann.answers().body, ann.report().body) == saved and ann.is_done()
+  })
+}
+
+test "not knowing keeps a range from 0, and not narrowing keeps an exact 0" {
+  (wages, reply, kept) = each(
+    (`{"range":{"min":0,"max":600}}`, `"dont_know"`, between(0, 600)),
+    (`{"exactly":0}`, `"cant_narrow"`, exactly(0)),
+  )
+  with_food_and_heat(() => {
+    ann = arrive_alone(wages)
+    expect ann.say("wages", reply, 1) == 204
+    expect ann.answer_to("wages", 1) == Answer { value: kept, is_final: true }
+    expect ann.programs("likely") == ["food", "heat"]
+  })
+}
+
+test "not knowing takes back a shared 0 for that person alone, who then needs pay slips" {
+  with_food_and_heat(() => {
+    food = json.decode<Program>(adviser().get("/programs/food").body)
+    pay_slips = Document { name: "Pay slips", for_each: at_least("wages", 0.01) }
+    with_slips = json.encode_deep(Program { ..food, documents: [pay_slips] })
+    expect adviser().put("/programs/food", with_slips).status() == 200
+
+    ann = arrive_with(`{"exactly":3}`)
+    expect ann.share(earning([(1, 900)], :exactly(0))) == [2, 3]
+    expect ann.share(`{"each":[{"person":2,"answer":"dont_know"}]}`).is_empty()
+    expect ann.answer_to("wages", 2) == Answer { value: :unknown, is_final: true }
+    expect ann.answer_to("wages", 3) == Answer { value: exactly(0), is_shared: true }
+    expect ann.programs("undecided") == ["food", "heat"]
+    expect ann.report().json_at("documents.0.people") == "[1,2]"
+  })
+}
+
+test "not knowing takes back a no or a yes" {
+  (reply, status) = each((`"no"`, "ruled_out"), (`"yes"`, "likely"))
+  with_server(() => {
+    disabled = `{"text":"Disabled?","about":"person","kind":"yes_no"}`
+    expect adviser().put("/questions/disabled", disabled).status() == 201
+    program = needing([:applicant(is_among("disabled", ["yes"]))])
+    expect adviser().put("/programs/aid", json.encode_deep(program)).status() == 201
+
+    ann = arrive("ann")
+    expect ann.say("disabled", reply, 1) == 204 and ann.programs(status) == ["aid"]
+    expect ann.say("disabled", `"dont_know"`, 1) == 204
+    expect ann.programs("undecided") == ["aid"] and ann.is_done()
+  })
+}
+
+test "not knowing takes back an exact number of people, and no answer about them" {
+  with_food_and_heat(() => {
+    ann = arrive_with(`{"exactly":2}`)
+    expect ann.share(earning([(1, 900)], :exactly(0))) == [2]
+    expect ann.say("people", `"dont_know"`) == 204
+    expect ann.answer_to("people") == Answer { value: :unknown, is_final: true }
+    expect ann.answer_to("wages", 2) == Answer { value: exactly(0), is_shared: true }
+    expect ann.programs("undecided") == ["food", "heat"]
+  })
+}
+
 test "an answer about someone can't slip past their removal" {
   with_server(() => {
     enter_catalog()
