@@ -142,6 +142,11 @@ pub fn record(edit state: State, interview: Reader, topic: Topic, reply: Reply) 
   // It's the person's own, even if it keeps what was shared with them.
   claim if succeeds { standing(state, interview, topic)?.is_shared == false }
 
+  // Not knowing never leaves a zero or a no, whatever was said or shared before.
+  claim if succeeds and reply is :dont_know {
+    standing(state, interview, topic) is some(answer) and not answer.value.is_zero_or_no()
+  }
+
   // Not knowing is never refused for what was said earlier, and leaves that just as it was.
   claim if reply is :dont_know and is_welcome(old state, interview, topic, reply) {
     earlier = standing(old state, interview, topic)
@@ -234,6 +239,7 @@ spec fn is_own(
   standing(after, interview, topic) is some(answer)
     and not answer.is_shared
     and answer.is_final == (reply.answer is :dont_know | :cant_narrow)
+    and not (reply.answer is :dont_know and answer.value.is_zero_or_no())
     and (reply.answer is not :dont_know or answer.value == (earlier?.value else :unknown))
     and every truth: Truth {
       truth.bears_out(topic, answer.value) == reply.answer.is_true(truth, topic, earlier)
@@ -245,6 +251,7 @@ spec fn is_shared(reply: Reply, state: State, interview: Reader, topic: Topic) -
   standing(state, interview, topic) is some(answer)
     and answer.is_shared
     and answer.is_final == (reply is :dont_know)
+    and not (reply is :dont_know and answer.value.is_zero_or_no())
     and every truth: Truth {
       truth.bears_out(topic, answer.value) == reply.is_true(truth, topic, none)
     }

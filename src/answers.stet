@@ -31,6 +31,15 @@ pub Value is Json {
   number as "range"
 }
 
+// Whether it leaves nothing possible but 0, or nothing but "no".
+pub spec fn Value.is_zero_or_no(self) -> Bool {
+  match self {
+    :unknown => false
+    :number(range) => range.max == 0
+    :one_of(options) => every option in options { option == "no" }
+  }
+}
+
 // `is_final` means that the visitor can say no more than this. `is_shared` means that they said it
 // of everyone else, and not of this person alone. Such an answer counts like any other.
 pub data Answer { value: Value, is_final: Bool = false, is_shared: Bool = false }

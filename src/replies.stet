@@ -63,6 +63,9 @@ spec fn takes(kind: Kind, number: Number) -> Bool {
 }
 
 pub fn Reply.to_answer(self, kind: Kind, earlier: Answer?) -> Answer {
+  // Not knowing never leaves a zero or a no, whatever was said before.
+  claim if self is :dont_know { succeeds and not result.value.is_zero_or_no() }
+
   // Not knowing is always accepted. It loses no earlier value, and makes none up.
   claim if self is :dont_know {
     succeeds
