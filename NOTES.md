@@ -1,11 +1,5 @@
 # Notes
 
-## Open questions for the owner
-- Should "dont_know" also keep an earlier "no" or exact 0, even a shared one? It does, since the
-  ticket keeps every earlier answer, prompted or not. Rule 1 is read as allowing that, because the
-  zero or the no is what the visitor said. But someone who means "I take that back" has to withdraw
-  the answer first, or it goes on deciding programs.
-
 ## Rules that must always hold
 1. What I don't know, or haven't been asked, is never taken as zero or no.
 2. I'm ruled out of a program only if my answers contradict its conditions, and a likely match only
@@ -51,8 +45,8 @@
 - The number of people bears on a total only if one more person could take it across its limit.
 - A question isn't asked again after "dont_know" or "cant_narrow", so an interview can end with
   programs undecided. Any question can still be answered later, whether or not it was asked.
-- "dont_know" keeps an earlier answer, even an exact one. A shared one becomes that person's own, even
-  if it's "dont_know" too.
+- After "dont_know", a shared answer is that person's own, even if it was "dont_know" too. Taking back
+  an exact number of people deletes no answer about them.
 - Nobody is asked about, or named in a report, until they're known to live in the home. With "2 to 4
   people", the third and the fourth still count as possible members, about whom nothing is assumed
   but that there's no fourth without a third.

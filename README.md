@@ -135,10 +135,12 @@ removing that unit gets 409 `in_use`.
 one, or with `"cant_narrow"` to keep it as it is. Send back the prompt's `revision` too. If the
 question has changed its meaning since it was asked, the answer then gets 409, and isn't saved.
 
-**`"dont_know"` keeps an earlier answer,** just as `"cant_narrow"` does, whether it's sent alone or in
-`each`, and whether or not a prompt asked. The answer stays as it was, is listed with `is_final` true,
-and isn't asked again. Any other answer can still replace it. Where there's no earlier answer, or it's
-void or withdrawn, `"dont_know"` itself is saved. So to take an answer back, withdraw it first.
+**`"dont_know"` replaces an exact answer, and keeps a rough one,** whether that's the person's own or
+shared, whether it's sent alone or in `each`, and whether or not a prompt asked. Exact means one option,
+yes, no, one figure, or a range with equal ends. `"cant_narrow"` keeps either kind. Where there's no
+earlier answer, or it's void or withdrawn, `"dont_know"` itself is saved. Either way the answer is listed
+with `is_final` true, and isn't asked again. Any other answer can still replace it. To take back a rough
+answer, withdraw it.
 
 The service is for homes of 1 to 30 people. An answer to `people` that's over 30, or a range whose upper
 end is, gets 400, and any earlier answer stands. An upper end that's left out is shown as
@@ -223,10 +225,10 @@ a prompt's lists, and that a joined prompt for one person has `people`, are only
 - A reply that suits its question is accepted, if it's about the household or someone who may live in
   the home. A number of people must also fit a home of 1 to 30. Refusing a figure or an upper end over
   30 is proved, but refusing 0 or "at least 31" isn't.
-- "Don't know", alone or in `each`, keeps the earlier answer as it was. If there's none, it's saved as
-  unknown. Either way the answer is then final and the person's own, so it isn't asked again. It's never
-  refused because of the earlier answer, and loses no other answer about the household or anyone who
-  may live in it.
+- "Don't know" never leaves a zero or a no. Alone or in `each`, it keeps a rough answer as it was. After
+  an exact one, or none, it's saved as unknown. Either way the answer is then final and the person's
+  own, so it isn't asked again. It's never refused because of the earlier answer, and loses no other
+  answer about the household or anyone who may live in it.
 - Saving or withdrawing an answer changes no other, except that a home which shrinks loses the answers
   about those beyond it.
 - Answers that are sent together are refused for just the reasons under "The whole home at once".
@@ -236,9 +238,9 @@ a prompt's lists, and that a joined prompt for one person has `people`, are only
   answers to a question removes them all, and nothing else.
 - An interview is loaded with just its own saved answers that aren't void. Nothing is filled in.
 
-Only tested: that a stale `revision` is refused, that "don't know" changes no verdict, and that a shared
-answer leads to the same prompts and report as a person's own. So is that a refusal or a crash never
-saves just some of the answers that were sent together.
+Only tested: that a stale `revision` is refused, that "don't know" to a request for precision changes no
+verdict, and that a shared answer leads to the same prompts and report as a person's own. So is that a
+refusal or a crash never saves just some of the answers that were sent together.
 
 **The report.** Proved:
 - Each program is on the list for its status, and on no other.

@@ -5,7 +5,7 @@ import error
 import server/private_rows { Private, Reader }
 import ./answers { Answer, Answers, Range, Topic, applicant }
 import ./households { max_people, people_question }
-import ./replies { BadReply, OwnReply, Reply }
+import ./replies { BadReply, OwnReply, Reply, rough_part }
 import ./state { AnswerKey, SavedAnswer, State, kinds_among, personal_among }
 import ./truth { Truth }
 
@@ -147,16 +147,17 @@ pub fn record(edit state: State, interview: Reader, topic: Topic, reply: Reply) 
     standing(state, interview, topic) is some(answer) and not answer.value.is_zero_or_no()
   }
 
-  // Not knowing is never refused for what was said earlier, and leaves that just as it was.
+  // It's never refused for what was said earlier, and keeps that just if it's rough.
   claim if reply is :dont_know and is_welcome(old state, interview, topic, reply) {
     earlier = standing(old state, interview, topic)
-    succeeds and standing(state, interview, topic)?.value == some(earlier?.value else :unknown)
+    succeeds and standing(state, interview, topic)?.value == some(rough_part(earlier))
   }
 
   // Nor does it cost any other answer about the household, or about someone who may live there.
   claim every other: Topic {
     if reply is :dont_know
         and succeeds
+        and other != topic
         and 100 * (other.person else 0) <= said_people(old state, interview).max.units {
       earlier = standing(old state, interview, other)
       earlier is none or standing(state, interview, other)?.value == earlier?.value
@@ -196,7 +197,7 @@ pub fn record(edit state: State, interview: Reader, topic: Topic, reply: Reply) 
     fail error.bad_request(explain(bad))
   }
 
-  // Not knowing is never refused, and leaves a saved number of people just as it is.
+  // Not knowing is never refused, and leaves a saved range of people just as it is.
   if topic.question == people_question
       and reply is not :dont_know
       and answer.value is :number(range) {
@@ -240,7 +241,7 @@ spec fn is_own(
     and not answer.is_shared
     and answer.is_final == (reply.answer is :dont_know | :cant_narrow)
     and not (reply.answer is :dont_know and answer.value.is_zero_or_no())
-    and (reply.answer is not :dont_know or answer.value == (earlier?.value else :unknown))
+    and (reply.answer is not :dont_know or answer.value == rough_part(earlier))
     and every truth: Truth {
       truth.bears_out(topic, answer.value) == reply.answer.is_true(truth, topic, earlier)
     }

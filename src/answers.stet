@@ -31,6 +31,14 @@ pub Value is Json {
   number as "range"
 }
 
+pub fn Value.is_exact(self) -> Bool {
+  match self {
+    :unknown => false
+    :number(range) => range.min == range.max
+    :one_of(options) => options.size == 1
+  }
+}
+
 // Whether it leaves nothing possible but 0, or nothing but "no".
 pub spec fn Value.is_zero_or_no(self) -> Bool {
   match self {

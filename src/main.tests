@@ -143,7 +143,7 @@ test "an answer is saved, corrected and withdrawn" {
     expect ann.answers().json_at("answers")
       == `[{"question":"age","person":1,"answer":"dont_know","is_final":true,"is_shared":false}]`
     expect ann.say("age", `{"exactly":40}`, 1) == 204
-    expect ann.say("age", `"dont_know"`, 1) == 204
+    expect ann.say("age", `"cant_narrow"`, 1) == 204
 
     kill()
     start([])
@@ -918,13 +918,13 @@ test "not knowing neither undoes a correction that races with it, nor a withdraw
       if is_withdrawn {
         helper.withdraw_wages("person=1")
       } else {
-        helper.say("wages", `{"exactly":950}`, 1)
+        helper.say("wages", `{"range":{"min":900,"max":950}}`, 1)
       }
     }))
 
     expect statuses == [204, 204]
     value = ann.answer_to("wages", 1)?.value else :unknown
-    expect value == if is_withdrawn { :unknown } else { exactly(950) }
+    expect value == if is_withdrawn { :unknown } else { between(900, 950) }
   })
 }
 

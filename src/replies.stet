@@ -11,7 +11,7 @@ pub type Reply =
   | one_of(Options)
   | exactly(Number)
   | range(Range)
-  | dont_know    // Like `cant_narrow`, but it's accepted with no earlier answer too.
+  | dont_know    // A rough earlier answer stands, but an exact one is taken back.
   | cant_narrow  // The earlier answer stands, and is as precise as it will get.
 
 pub Reply is Json
@@ -30,8 +30,17 @@ pub spec fn Reply.is_true(self, truth: Truth, topic: Topic, earlier: Answer?) ->
     :one_of(options) => options.has(truth.option(topic))
     :exactly(number) => truth.number(topic) == number
     :range(range) => range.min <= truth.number(topic) <= range.max
-    :dont_know => if earlier is some(answer) { truth.bears_out(topic, answer.value) } else { true }
+    :dont_know => truth.bears_out(topic, rough_part(earlier))
     :cant_narrow => earlier is some(answer) and truth.bears_out(topic, answer.value)
+  }
+}
+
+// The earlier value, if it has more than one figure or option.
+pub spec fn rough_part(earlier: Answer?) -> Value {
+  match earlier?.value {
+    some(:number(range)) if range.min < range.max => :number(range)
+    some(:one_of(options)) if options.size > 1 => :one_of(options)
+    else => :unknown
   }
 }
 
@@ -66,15 +75,9 @@ pub fn Reply.to_answer(self, kind: Kind, earlier: Answer?) -> Answer {
   // Not knowing never leaves a zero or a no, whatever was said before.
   claim if self is :dont_know { succeeds and not result.value.is_zero_or_no() }
 
-  // Not knowing is always accepted. It loses no earlier value, and makes none up.
+  // It's always accepted. It loses no rough value, keeps no exact one, and makes none up.
   claim if self is :dont_know {
-    succeeds
-      and result.is_final
-      and if earlier is some(answer) {
-        result.value == answer.value
-      } else {
-        result.value is :unknown
-      }
+    succeeds and result.is_final and result.value == rough_part(earlier)
   }
 
   claim succeeds == @suits(kind, earlier)
@@ -97,7 +100,10 @@ pub fn Reply.to_answer(self, kind: Kind, earlier: Answer?) -> Answer {
     :one_of(options) => chosen(options, kind)
     :exactly(number) => measured(Range { min: number, max: number }, kind)
     :range(range) => measured(range, kind)
-    :dont_know => Answer { value: earlier?.value else :unknown, is_final: true }
+    :dont_know => {
+      value = earlier?.value else :unknown
+      Answer { value: if value.is_exact() { :unknown } else { value }, is_final: true }
+    }
     :cant_narrow => Answer {
       value: earlier?.value else fail BadReply.nothing_to_narrow,
       is_final: true,

@@ -6,18 +6,21 @@ test "a reply leaves the values that are still possible" {
   expect Reply.range(Range { max: 17 }).to_answer(:whole_number, none).value == between(0, 17)
 }
 
-test "a visitor who can't say more keeps the earlier answer, as their own" {
-  (kind, value): (Kind, Value) = each(
-    (:money, between(800, 1200)),
-    (:whole_number, exactly(0)),
-    (:yes_no, option("no")),
-    (:choice(["rent", "own", "none"]), :one_of(["rent", "own"])),
-    (:money, :unknown),
+test "not narrowing keeps any earlier answer, and not knowing a rough one, as the visitor's own" {
+  (kind, value, is_exact): (Kind, Value, Bool) = each(
+    (:money, between(800, 1200), false),
+    (:money, between(0, 0.01), false),
+    (:whole_number, exactly(0), true),
+    (:yes_no, option("no"), true),
+    (:choice(["rent", "own", "none"]), option("rent"), true),
+    (:choice(["rent", "own", "none"]), :one_of(["rent", "own"]), false),
+    (:money, :unknown, false),
   )
 
   earlier = Answer { value, is_final: each(false, true), is_shared: each(false, true) }
   expect Reply.cant_narrow.to_answer(kind, earlier) == Answer { value, is_final: true }
-  expect Reply.dont_know.to_answer(kind, earlier) == Answer { value, is_final: true }
+  expect Reply.dont_know.to_answer(kind, earlier)
+    == Answer { value: if is_exact { :unknown } else { value }, is_final: true }
 }
 
 test "not knowing leaves no value where there was none" {

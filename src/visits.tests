@@ -210,7 +210,11 @@ fn Visit.write_down(edit self, topic: Topic, reply: Reply, edit dice: Dice) {
     :one_of(options) => :one_of(options)
     :exactly(figure) => :number(Range { min: figure, max: figure })
     :range(range) => :number(Range { min: max(range.min, least), max: range.max })
-    :dont_know => if @sheet.given.has(topic) { @sheet.given[topic].value } else { :unknown }
+    :dont_know => match @sheet.given.get(topic)?.value {
+      none | some(:one_of([_])) => :unknown
+      some(:number(range)) if range.min == range.max => :unknown
+      some(rough) => rough
+    }
     :cant_narrow => @sheet.given[topic].value
   }
 

@@ -66,12 +66,13 @@ def answer_everything(path, token, person):
 
 
 def give_up_narrowing(path, token):
-    """Everyone keeps their range for q0, and so does the home its size."""
+    """Everyone keeps their range for q0, but the home's exact size is taken back."""
     before = call("GET", f"{path}/answers", None, token)["answers"]
     own = [{"person": person, "answer": "dont_know"} for person in range(1, PEOPLE + 1)]
     assert timed("POST", f"{path}/answers/q0", {"each": own}, token) == {"shared_with": []}
     timed("POST", f"{path}/answers", {"question": "people", "answer": "dont_know"}, token)
     kept = [{**answer, "is_final": answer["question"] in ("q0", "people")} for answer in before]
+    next(answer for answer in kept if answer["question"] == "people")["answer"] = "dont_know"
     assert call("GET", f"{path}/answers", None, token)["answers"] == kept
 
 
