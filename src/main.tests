@@ -882,6 +882,65 @@ test "not knowing takes back an exact number of people, and no answer about them
   })
 }
 
+// It's for applicants of 65 or over.
+fn senior_aid() -> Program {
+  Program {
+    ..needing([:applicant(at_least("age", 65))]),
+    documents: [
+      Document { name: "Lease" },
+      Document { name: "Photo ID", for_each: rules.everyone },
+      Document { name: "Birth certificate", for_each: at_most("age", 17) },
+    ],
+  }
+}
+
+fn arrive_at_70() -> Visitor {
+  ann = arrive("ann")
+  _ = ann.is_asked("age", `{"exactly":70}`, 1)
+  expect ann.is_done()
+  ann
+}
+
+// Whom each document in the report is for, and whether it may be for more.
+fn Visitor.documents(self) -> List<Text> {
+  report = @report()
+  List.filled_by(report.int_at("documents.size"), at => {
+    fields = ["name", "people", "may_be_for_more"]
+    fields.map(field => report.json_at("documents.{at}.{field}")).join(" ")
+  })
+}
+
+test "a document may be for more people until it's known who lives in the home" {
+  with_program(senior_aid(), () => {
+    ann = arrive_at_70()
+    lease = `"Lease" [] false`
+    expect ann.documents() == [lease, `"Photo ID" [1] true`, `"Birth certificate" [] true`]
+
+    expect ann.say("people", `{"range":{"min":2,"max":4}}`) == 204 and ann.is_done()
+    expect ann.documents() == [lease, `"Photo ID" [1,2] true`, `"Birth certificate" [2] true`]
+
+    expect ann.say("people", `{"exactly":4}`) == 204
+    expect ann.documents()
+      == [lease, `"Photo ID" [1,2,3,4] false`, `"Birth certificate" [2,3,4] false`]
+  })
+}
+
+test "a document isn't for more people if nobody else belongs" {
+  with_program(Program { ..senior_aid(), household: :any_of([]) }, () => {
+    expect arrive_at_70().documents() == [`"Lease" [] false`, `"Photo ID" [1] false`]
+  })
+}
+
+test "a document isn't for more people if what's said of the others shows that it isn't" {
+  with_program(senior_aid(), () => {
+    ann = arrive_at_70()
+    adults = `{"each":[{"person":2,"answer":{"exactly":9}}],"others":{"range":{"min":18}}}`
+    expect ann.say("people", `{"range":{"min":2,"max":4}}`) == 204
+    expect ann.send(adults, "age").status() == 200
+    expect ann.documents()[1..] == [`"Photo ID" [1,2] true`, `"Birth certificate" [2] false`]
+  })
+}
+
 test "an answer about someone can't slip past their removal" {
   with_server(() => {
     enter_catalog()
