@@ -13,6 +13,7 @@ pub data Item {
   is_certain: Bool = false,     // A likely match surely needs it. If not, bring it just in case.
   for_household: Bool = false,  // A program may need it once, besides any for `people`.
   people: List<Int> = [],       // those it may be needed for, if it's personal
+  may_be_for_more: Bool = false,  // and perhaps for someone who isn't known to live in the home
   programs: List<Text> = [],
 }
 
@@ -31,8 +32,8 @@ spec fn is_for(person: Int, document: Document, household: Rule, truth: Truth) -
     and who.holds(truth, person)
 }
 
-// Whether the item names this program, and whom it's for: the household, or else each person who is
-// known to live in the home.
+// Whether the item names this program, and whom it's for: the household, or else each person. For
+// someone who isn't known to live in the home, it has to say that there may be more.
 spec fn Item.covers(
   self,
   id: Text,
@@ -43,8 +44,8 @@ spec fn Item.covers(
 ) -> Bool {
   if document.for_each is none and not @for_household { return false }
   @programs.has(id) and every person in 1..=max_people {
-    if presence(answers, person) is :yes and is_for(person, document, household, truth) {
-      @people.has(person)
+    if is_for(person, document, household, truth) {
+      if presence(answers, person) is :yes { @people.has(person) } else { @may_be_for_more }
     }
   }
 }

@@ -1,7 +1,7 @@
 // Reports on random families and programs, against the plain model.
 import ./answers { Range }
 import ./dice { Dice, exact_answers, hear }
-import ./families { Family, checks_in, limit_for, meets }
+import ./families { Family, checks_in, limit_for, meets, number }
 import ./programs { Document, Test }
 import ./rules { Rule }
 import ./samples { food_aid, needing }
@@ -267,6 +267,7 @@ test "the list has each document that an open program needs, once, and no others
       if report.likely.any(screening => screening.id == id) { item.is_certain = true }
       if document.for_each is none { item.for_household = true }
       item.programs.push_unique(id)
+      if drawn.known(people) != people { item.may_be_for_more = true }
       for person in drawn.known(people) { item.people.push_unique(person) }
       item.people.sort()
     }
@@ -275,6 +276,7 @@ test "the list has each document that an open program needs, once, and no others
   for name, truly in needed {
     expect items.has(name)
     expect items[name].for_household or not truly.for_household
+    expect items[name].may_be_for_more or not truly.may_be_for_more
     expect truly.programs.all(id => items[name].programs.has(id))
     expect truly.people.all(person => items[name].people.has(person))
   }
@@ -289,4 +291,26 @@ test "the list has each document that an open program needs, once, and no others
   }
 
   if is_exact { expect items == needed }
+}
+
+// All is known of everyone who may live in the home, so no document is needed just in case.
+test "a document may be for more just when someone who may live there would need it" (seed: u64) {
+  var drawn = Case.draw(seed, is_exact: true), dice = Dice(seed)
+  drawn.programs.retain((_, program) => not program.reads("people"))
+  most = drawn.family.size()
+  people = Range { min: dice.whole(1, most), max: number(100 * most) }
+  drawn.answers.given[Topic { question: "people" }].value = :number(people)
+
+  report = drawn.report()
+  var for_more = Set<Text>()
+  for screening in report.likely + report.undecided {
+    program = drawn.programs[screening.id]
+    for document in program.documents {
+      needing_it = drawn.need(program, document) else continue
+      if drawn.known(needing_it) != needing_it { for_more.add(plain_name(document.name)) }
+    }
+  }
+
+  flagged = report.documents.filter(item => item.may_be_for_more)
+  expect Set.of(flagged.map(item => plain_name(item.name))) == for_more
 }
