@@ -9,6 +9,7 @@
 4. I'm asked to narrow a range only when it straddles a limit, with just the exceptions that
    README.md gives under "Rough answers".
 5. My list has every document that a program still open to me may need, once, with whom it's for.
+   If it may be needed for someone in my home, my list names them or says that there may be more.
 6. Only I and the advisers can see or change my answers, and only advisers can change the programs.
 7. My reply to a prompt is never saved under a meaning that its question got after I was asked.
 8. A question's unit never changes under a program that reads it.

@@ -164,7 +164,10 @@ A source is a money `question` about each person. It counts for the members who 
 
 **A document** is needed `when` the applicant meets a rule, or `for_each` member who meets one, or with
 neither, always. In the report, bring one for each of its `people`, and one `for_household` if that's
-true. `is_certain` marks those that a likely match surely needs, for at least one of them.
+true. `is_certain` marks those that a likely match surely needs, for at least one of them. `people` has only
+those who are known to live in the home. `may_be_for_more` is true if a program that isn't ruled out may
+need the document for someone else who may live there, by all that's been said about them. Nothing is
+asked just for a document, so answer `people` to get the whole list.
 
 ## Rough answers
 
@@ -247,11 +250,12 @@ refusal or a crash never saves just some of the answers that were sent together.
 - Among the people known to live in the home, those listed as members really belong, and everyone who
   belongs is listed as a member or a possible member.
 - Whatever the truth is, the list has every document that's needed by a program which isn't ruled out.
-  Each names that program, and the household or the known people whom it's for. None is listed twice.
+  Each names that program, and the household or the known people whom it's for. If it's for anyone
+  else in the home, it says that it may be for more. None is listed twice.
 
 Only tested: that nobody else is listed as a member, and that exact answers leave no possible
 members. So are each condition's `met`, the reasons with their figures, `is_certain`, that no needless
-document is listed, and the order of each list.
+document is listed, that `may_be_for_more` is never true needlessly, and the order of each list.
 
 **Access.** Proved:
 - Only its visitor or an adviser is given the right to read an interview's answers. Working out who a

@@ -10,9 +10,9 @@ import ./verdicts { Verdict }
 
 pub data Item {
   name: Text,
-  is_certain: Bool = false,     // A likely match surely needs it. If not, bring it just in case.
-  for_household: Bool = false,  // A program may need it once, besides any for `people`.
-  people: List<Int> = [],       // those it may be needed for, if it's personal
+  is_certain: Bool = false,       // A likely match surely needs it. If not, bring it just in case.
+  for_household: Bool = false,    // A program may need it once, besides any for `people`.
+  people: List<Int> = [],         // those it may be needed for, if it's personal
   may_be_for_more: Bool = false,  // and perhaps for someone who isn't known to live in the home
   programs: List<Text> = [],
 }
@@ -116,6 +116,7 @@ spec fn keeps(before: Map<Text, Item>, after: Map<Text, Item>) -> Bool {
   every key, earlier in before {
     after.get(key) is some(item)
       and (item.for_household or not earlier.for_household)
+      and (item.may_be_for_more or not earlier.may_be_for_more)
       and (every id in earlier.programs { item.programs.has(id) })
       and every person in earlier.people { item.people.has(person) }
   }
@@ -150,12 +151,13 @@ fn add_documents(
       }
     }
 
-    (need, people) = need_for(document, household, answers)
-    if need is :no { continue }
+    need = need_for(document, household, answers)
+    if need.verdict is :no { continue }
 
     edit item = items.get_or_insert(unicode.name_key(document.name), Item { name: document.name })
-    if status is :likely and need is :yes { item.is_certain = true }
-    item.add_need(id, people, for_household: document.for_each is none)
+    if status is :likely and need.verdict is :yes { item.is_certain = true }
+    if need.may_be_for_more { item.may_be_for_more = true }
+    item.add_need(id, need.people, for_household: document.for_each is none)
   }
 }
 
@@ -169,26 +171,33 @@ fn Item.add_need(edit self, program: Text, people: List<Int>, for_household: Boo
   @programs.push_unique(program)
 }
 
-// Whether the document is needed, and for which of the people who are known to live in the home.
-fn need_for(document: Document, household: Household, answers: Answers) -> (Verdict, List<Int>) {
+// Whether a document is needed, for which of the people who are known to live in the home, and
+// whether it may be for any who aren't.
+data Need { verdict: Verdict, people: List<Int> = [], may_be_for_more: Bool = false }
+
+fn need_for(document: Document, household: Household, answers: Answers) -> Need {
   claim every truth: Truth {
     if truth.fits(answers) and household.allows(truth) {
-      result.0.allows(is_needed(document, household.rule, truth))
+      result.verdict.allows(is_needed(document, household.rule, truth))
         and every person in 1..=max_people {
-          if presence(answers, person) is :yes and is_for(person, document, household.rule, truth) {
-            result.1.has(person)
+          if is_for(person, document, household.rule, truth) {
+            is_known = presence(answers, person) is :yes
+            if is_known { result.people.has(person) } else { result.may_be_for_more }
           }
         }
     }
   }
 
   applies = document.when.verdict(answers, applicant)
-  who = document.for_each else return (applies, [])
+  who = document.for_each else return Need { verdict: applies }
 
   needs = List.filled_by(max_people, at => household.has_matching(who, answers, at + 1))
   everyone = List.filled_by(max_people, at => at + 1)
   prove every person in 1..=max_people { everyone[person - 1] == person }
-  people =
-    everyone.filter(person => needs[person - 1] is not :no and presence(answers, person) is :yes)
-  (verdicts.both(applies, verdicts.any_of(needs)), people)
+  may_need = everyone.filter(person => needs[person - 1] is not :no)
+  Need {
+    verdict: verdicts.both(applies, verdicts.any_of(needs)),
+    people: may_need.filter(person => presence(answers, person) is :yes),
+    may_be_for_more: may_need.any(person => presence(answers, person) is not :yes),
+  }
 }
