@@ -1,7 +1,8 @@
 // Whole interviews of random families about random programs, against the plain model.
-import ./answers { Answers, Topic }
-import ./dice { Dice, exact_reply, hear }
-import ./families { Family, family_questions, nothing_said }
+import json
+import ./answers { Answer, Answers, Range, Topic }
+import ./dice { Dice, exact_answers, exact_reply, hear }
+import ./families { Family, family_questions, nothing_said, number }
 import ./doubts
 import ./interviewer { Choice }
 import ./programs { Program }
@@ -71,6 +72,55 @@ test "not knowing when asked to be more precise changes no verdict, and isn't as
     expect programs.map(program => program.status(answers)) == before
     given_up.add(topic)
   }
+}
+
+// Gives one end that's inside an earlier range, as a client would send it. Returns false if there's
+// no room for one.
+fn Dice.narrow(edit self, edit answers: Answers, topic: Topic) -> Bool {
+  (earlier, kind) = (copy answers.given[topic], family_questions[topic.question].kind)
+  :number(range) = earlier.value else return false
+  step = if kind is :money { 1 } else { 100 }
+  (low, high) = (range.min.units / step, min(range.max.units, range.min.units + 800) / step)
+  if high - low < 2 { return false }
+
+  (end, figure) = (@pick<Text>(["min", "max"]), number(step * @roll(low + 1, high - 1)))
+  reply = json.decode<Reply>("\{\"range\":\{\"{end}\":{figure.text()}}}")
+  answers.given[topic] = reply.to_answer(kind, earlier)
+
+  narrowed = Range {
+    min: if end == "min" { figure } else { range.min },
+    max: if end == "max" { figure } else { range.max },
+  }
+
+  expect answers.given[topic] == Answer { value: :number(narrowed) }
+  true
+}
+
+// Narrows random answers, and expects each program that's decided to stay as it is.
+fn Dice.keep_narrowing(edit self, programs: [Program], take answers: Answers) {
+  var before = programs.map(program => program.status(answers))
+  for _ in 0..40 {
+    if not @narrow(edit answers, @pick(answers.given.keys())) { continue }
+    after = programs.map(program => program.status(answers))
+    for at, status in before { expect status is :undecided or after[at] == status }
+    before = after
+  }
+}
+
+// Every answer about the family is a true one, and about half are rough.
+fn Dice.rough_answers(edit self, family: Family) -> Answers {
+  var answers = exact_answers(family)
+  for topic in answers.given.keys() {
+    if @one_in(2) { hear(edit answers, topic, @rough_reply(family, topic)) }
+  }
+
+  answers
+}
+
+test "narrowing a range by one end never loses a likely match, or any other verdict" (seed: u64) {
+  var dice = Dice(seed)
+  (family, programs) = (dice.family(), List.filled_by(6, _ => dice.program()))
+  dice.keep_narrowing(programs, dice.rough_answers(family))
 }
 
 // The joined prompt as README.md words it, worked out afresh for each single one.
