@@ -19,6 +19,7 @@
 11. Everyone in a joined prompt is asked something that bears on an undecided program.
 12. When I'm asked to be more precise and say that I don't know, no verdict changes, and I'm not asked
     that again.
+13. Narrowing my range by one end never loses a likely match.
 
 ## Other rules that a user would notice
 - One server is one center, with one kind of staff. Every adviser may edit its programs and work on
@@ -53,7 +54,7 @@
   but that there's no fourth without a third.
 - A home has at least its applicant, so "at most 2 people" is saved as "1 to 2".
 - A number of people with no upper end, or that was saved with one past 30, is shown as it was given.
-  "cant_narrow" and "dont_know" keep it.
+  "cant_narrow" and "dont_know" keep it, and a lower end that narrows it keeps its upper end.
 - Lowering the number of people deletes the answers about those beyond it, shared ones included.
 - A shared answer is given once, to those whom it reaches then. So sending it again reaches only
   people who have no answer by then. To correct it, withdraw it first.

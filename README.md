@@ -135,6 +135,12 @@ removing that unit gets 409 `in_use`.
 one, or with `"cant_narrow"` to keep it as it is. Send back the prompt's `revision` too. If the
 question has changed its meaning since it was asked, the answer then gets 409, and isn't saved.
 
+**A range with just one end narrows the earlier answer,** if that end is strictly between the earlier
+ones. The other end is then kept, so 900 to 1,400 and then "at least 1,100" is 1,100 to 1,400. That holds
+for every number, alone or in `each`, whether or not a prompt asked, and also if the earlier answer is
+shared or final. Any other range replaces the earlier answer. So to correct a range, give both ends, or
+withdraw it first.
+
 **`"dont_know"` replaces an exact answer, and keeps a rough one,** whether that's the person's own or
 shared, whether it's sent alone or in `each`, and whether or not a prompt asked. Exact means one option,
 yes, no, one figure, or a range with equal ends. `"cant_narrow"` keeps either kind. Where there's no
@@ -143,8 +149,9 @@ with `is_final` true, and isn't asked again. Any other answer can still replace 
 answer, withdraw it.
 
 The service is for homes of 1 to 30 people. An answer to `people` that's over 30, or a range whose upper
-end is, gets 400, and any earlier answer stands. An upper end that's left out is shown as
-1,000,000,000, and either way it means up to 30. So does one over 30 that's already saved.
+end is, gets 400, and any earlier answer stands. An upper end that's left out, and isn't kept from the
+earlier answer, is shown as 1,000,000,000. Either way it means up to 30, and so does one over 30 that's
+already saved.
 
 **A rule** is about one person. It's `{"number": {"question", "min", "max"}}`,
 `{"choice": {"question", "one_of"}}`, or a list of rules under `all_of`, `any_of` or `none_of`.
@@ -225,6 +232,8 @@ a prompt's lists, and that a joined prompt for one person has `people`, are only
 
 **Answers.** Proved:
 - A reply is saved as it was meant, with nothing added or left out.
+- A range with one end, strictly inside the earlier answer, is saved as what both allow. Any other range
+  is saved as it was sent, though a number of people starts at 1.
 - A reply that suits its question is accepted, if it's about the household or someone who may live in
   the home. A number of people must also fit a home of 1 to 30. Refusing a figure or an upper end over
   30 is proved, but refusing 0 or "at least 31" isn't.
@@ -243,7 +252,8 @@ a prompt's lists, and that a joined prompt for one person has `people`, are only
 
 Only tested: that a stale `revision` is refused, that "don't know" to a request for precision changes no
 verdict, and that a shared answer leads to the same prompts and report as a person's own. So is that a
-refusal or a crash never saves just some of the answers that were sent together.
+refusal or a crash never saves just some of the answers that were sent together, and that narrowing a
+range by one end loses no likely match.
 
 **The report.** Proved:
 - Each program is on the list for its status, and on no other.
@@ -281,7 +291,7 @@ only the text of `people` can change.
 
 | File | What it tries |
 |-|-|
-| src/model.tests | Whole interviews of random families of up to 30, which exact answers always decide, with single and with joined prompts, and "don't know" to each request for precision |
+| src/model.tests | Whole interviews of random families of up to 30, which exact answers always decide, with single and with joined prompts, "don't know" to each request for precision, and ranges narrowed by one end |
 | src/small_worlds.tests | Every family that fits some rough answers, for programs of one test and homes of up to 4, to see which answers matter |
 | src/one_open_answer.tests | Every value that a person's answers allow, for the least and the most that they add to a total |
 | src/clear_answers.tests | Answers widened as far as no limit is straddled, after which nothing may be asked |

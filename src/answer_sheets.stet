@@ -5,7 +5,7 @@ import error
 import server/private_rows { Private, Reader }
 import ./answers { Answer, Answers, Range, Topic, applicant }
 import ./households { max_people, people_question }
-import ./replies { BadReply, OwnReply, Reply, rough_part }
+import ./replies { BadReply, Ends, OwnReply, Reply, rough_part }
 import ./state { AnswerKey, SavedAnswer, State, kinds_among, personal_among }
 import ./truth { Truth }
 
@@ -119,7 +119,7 @@ pub fn record(edit state: State, interview: Reader, topic: Topic, reply: Reply) 
   claim every truth: Truth {
     if is_welcome(old state, interview, topic, reply)
         and 1 <= truth.number(topic) <= 30
-        and not (reply is :range(range) and 30 < range.max < 1_000_000_000)
+        and not (reply is :range(ends) and 30 < (ends.max else 0) < 1_000_000_000)
         and reply.is_true(truth, topic, standing(old state, interview, topic)) {
       succeeds
     }
@@ -204,7 +204,8 @@ pub fn record(edit state: State, interview: Reader, topic: Topic, reply: Reply) 
     is_possible = range.max >= 1 and range.min <= max_people
 
     // Earlier versions saved ranges that end past the limit, and a visitor may still keep theirs.
-    ends_within = range.max <= max_people or range.is_open_ended() or reply is :cant_narrow
+    is_kept = reply is :cant_narrow | :range(Ends { max: none, .. })
+    ends_within = range.max <= max_people or range.is_open_ended() or is_kept
     error.check(is_possible and ends_within, "a home has 1 to {max_people} people")
 
     // So that "at most 2" is shown as 1 to 2, which is how it's judged.

@@ -33,10 +33,13 @@ fn Limits.of(program: Program) -> Limits {
 fn Limits.is_clear(self, family: Family, topic: Topic, reply: Reply) -> Bool {
   person = family.people[(topic.person else 1) - 1]
   @checks.all(rule => match (rule, reply) {
-    (:number(check), :range(range)) if check.question == topic.question => if meets(rule, person) {
-      check.min <= range.min and range.max <= check.max
-    } else {
-      range.max < check.min or check.max < range.min
+    (:number(check), :range(ends)) if check.question == topic.question => {
+      range = Range { min: ends.min else 0, max: ends.max else Range {}.max }
+      if meets(rule, person) {
+        check.min <= range.min and range.max <= check.max
+      } else {
+        range.max < check.min or check.max < range.min
+      }
     }
     (:choice(check), :one_of(options)) if check.question == topic.question =>
       options.all(option => check.one_of.has(option) == meets(rule, person))

@@ -6,7 +6,7 @@ import ./families { Family, family_questions, nothing_said, number, options_of }
 import ./households { MemberCount, max_people }
 import ./programs { Condition, Document, Program, Test }
 import ./questions { Id, Wording }
-import ./replies { Reply }
+import ./replies { Ends, Reply }
 import ./rules { NumberCheck, Rule }
 import ./samples { at_least, at_most, is_among }
 import ./totals { Source, Total }
@@ -185,9 +185,9 @@ pub fn Dice.rough_reply(edit self, family: Family, topic: Topic) -> Reply {
     (100 * @roll(0, 2), 100 * @roll(0, 2))
   }
 
-  :range(Range {
-    min: if @one_in(6) { 0 } else { number(max(fact - below, 0)) },
-    max: if @one_in(6) { Range {}.max } else { number(fact + above) },
+  :range(Ends {
+    min: if @one_in(6) { @pick<Number?>([none, 0]) } else { number(max(fact - below, 0)) },
+    max: if @one_in(6) { @pick<Number?>([none, Range {}.max]) } else { number(fact + above) },
   })
 }
 

@@ -10,7 +10,7 @@ import ./families { family_questions }
 import ./households { MemberCount }
 import ./interviews { GivenAnswers }
 import ./programs { Document, Program }
-import ./replies { OwnReply }
+import ./replies { Ends, OwnReply }
 import ./rules { NumberCheck, Rule }
 import ./samples {
   at_least, at_most, between, exactly, food_aid, is_among, needing, sample_questions, split_total,
@@ -567,7 +567,7 @@ fn Visitor.is_matched(self, total: Str, pay_slips: Str) {
 fn arrive_with_two_earners() -> Visitor {
   ann = arrive_with(`{"exactly":4}`)
   ann.is_asked_together("wages", [1, 2, 3, 4])
-  rough = OwnReply { person: 1, answer: :range(Range { min: 900, max: 1400 }) }
+  rough = OwnReply { person: 1, answer: :range(Ends { min: 900, max: 1400 }) }
   own = [rough, OwnReply { person: 2, answer: :exactly(600) }]
   expect ann.share(json.encode(Together { each: own, others: :exactly(0) })) == [3, 4]
   ann
@@ -624,7 +624,7 @@ test "shared answers are withdrawn for just one question, and not by a request t
 test "a shared answer can decide a program with no exact number of people" {
   with_means_test(() => {
     ann = arrive_with(`{"range":{"min":2,"max":4}}`)
-    expect ann.share(earning([(1, 1100)], :range(Range { max: 100 }))) == [2, 3, 4]
+    expect ann.share(earning([(1, 1100)], :range(Ends { max: 100 }))) == [2, 3, 4]
     expect ann.report().text_at("likely.0.id") == "aid"
     expect ann.joined_prompt().body == `{"done":true}`
     expect ann.report().json_at("documents.0.people") == "[1,2]"
@@ -659,7 +659,7 @@ test "a shared answer reaches neither the applicant nor someone whose answer isn
 test "a shared range is narrowed for one person at a time, whose answer is then their own" {
   with_means_test(() => {
     ann = arrive_with(`{"exactly":3}`)
-    expect ann.share(earning([(1, 1000)], :range(Range { max: 600 }))) == [2, 3]
+    expect ann.share(earning([(1, 1000)], :range(Ends { max: 600 }))) == [2, 3]
     prompt = ann.joined_prompt()
     expect prompt.text_at("ask.question") == "wages" and prompt.int_at("ask.person") == 2
     expect prompt.contains(`"narrow"`) and not prompt.contains(`"people"`)
@@ -753,7 +753,7 @@ test "not knowing more leaves a program ruled out, whether the visitor or an adv
 test "not knowing more makes a shared range that person's own, and nobody else's" {
   with_food_and_heat(() => {
     ann = arrive_with(`{"exactly":3}`)
-    expect ann.share(earning([(1, 1000)], :range(Range { max: 600 }))) == [2, 3]
+    expect ann.share(earning([(1, 1000)], :range(Ends { max: 600 }))) == [2, 3]
     expect ann.share(`{"each":[{"person":2,"answer":"dont_know"}]}`).is_empty()
     expect ann.answer_to("wages", 2) == Answer { value: between(0, 600), is_final: true }
     expect ann.answer_to("wages", 3) == Answer { value: between(0, 600), is_shared: true }

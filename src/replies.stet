@@ -4,13 +4,20 @@ import ./answers { Answer, Number, Range, Topic, Value }
 import ./questions { Id, Kind, Options }
 import ./truth { Truth }
 
+// A range as it's sent. An end that's left out may be kept from the earlier answer, so it isn't the
+// same as one of 0 or 1,000,000,000.
+pub data Ends { min: Number? = none, max: Number? = none }
+  where (min else 0) <= (max else 1_000_000_000), "min can't be more than max"
+
+pub Ends is Json { null_is_none = false }
+
 pub type Reply =
   | yes
   | no
   | option(Id)
   | one_of(Options)
   | exactly(Number)
-  | range(Range)
+  | range(Ends)
   | dont_know    // A rough earlier answer stands, but an exact one is taken back.
   | cant_narrow  // The earlier answer stands, and is as precise as it will get.
 
@@ -29,9 +36,21 @@ pub spec fn Reply.is_true(self, truth: Truth, topic: Topic, earlier: Answer?) ->
     :option(option) => truth.option(topic) == option
     :one_of(options) => options.has(truth.option(topic))
     :exactly(number) => truth.number(topic) == number
-    :range(range) => range.min <= truth.number(topic) <= range.max
+    :range(ends) => (ends.min else 0) <= truth.number(topic) <= (ends.max else 1_000_000_000)
+      and (not @narrows(earlier) or truth.bears_out(topic, rough_part(earlier)))
     :dont_know => truth.bears_out(topic, rough_part(earlier))
     :cant_narrow => earlier is some(answer) and truth.bears_out(topic, answer.value)
+  }
+}
+
+// Whether it gives just one end, and that's strictly between those of the earlier answer.
+pub spec fn Reply.narrows(self, earlier: Answer?) -> Bool {
+  match (self, earlier?.value) {
+    (:range(Ends { min: some(end), max: none }), some(:number(range))) =>
+      range.min < end < range.max
+    (:range(Ends { min: none, max: some(end) }), some(:number(range))) =>
+      range.min < end < range.max
+    else => false
   }
 }
 
@@ -44,9 +63,9 @@ pub spec fn rough_part(earlier: Answer?) -> Value {
   }
 }
 
-// An upper end that's left out is read as 1,000,000,000.
+// An upper end of 1,000,000,000 is as good as none.
 pub spec fn Reply.states_a_most(self) -> Bool {
-  self is :exactly(_) or (self is :range(range) and range.max < 1_000_000_000)
+  self is :exactly(_) or (self is :range(ends) and ends.max is some(most) and most < 1_000_000_000)
 }
 
 pub spec fn Reply.suits(self, kind: Kind, earlier: Answer?) -> Bool {
@@ -56,7 +75,7 @@ pub spec fn Reply.suits(self, kind: Kind, earlier: Answer?) -> Bool {
     :option(option) => offers(kind, option)
     :one_of(options) => every option in options { offers(kind, option) }
     :exactly(number) => takes(kind, number)
-    :range(range) => takes(kind, range.min) and takes(kind, range.max)
+    :range(ends) => takes(kind, ends.min else 0) and takes(kind, ends.max else 0)
     :dont_know => true
     :cant_narrow => earlier is not none
   }
@@ -80,6 +99,14 @@ pub fn Reply.to_answer(self, kind: Kind, earlier: Answer?) -> Answer {
     succeeds and result.is_final and result.value == rough_part(earlier)
   }
 
+  // Being more precise never brings back a figure that the earlier answer had left out.
+  claim if succeeds and @narrows(earlier) {
+    earlier?.value is some(:number(was))
+      and result.value is :number(now)
+      and was.min <= now.min
+      and now.max <= was.max
+  }
+
   claim succeeds == @suits(kind, earlier)
   claim if succeeds { result.is_final == (self is :dont_know | :cant_narrow) }
   claim if succeeds { not result.is_shared }
@@ -98,8 +125,8 @@ pub fn Reply.to_answer(self, kind: Kind, earlier: Answer?) -> Answer {
     :no => chosen(["no"], kind)
     :option(option) => chosen([option], kind)
     :one_of(options) => chosen(options, kind)
-    :exactly(number) => measured(Range { min: number, max: number }, kind)
-    :range(range) => measured(range, kind)
+    :exactly(number) => measured(Ends { min: number, max: number }, kind, earlier)
+    :range(ends) => measured(ends, kind, earlier)
     :dont_know => {
       value = earlier?.value else :unknown
       Answer { value: if value.is_exact() { :unknown } else { value }, is_final: true }
@@ -118,8 +145,22 @@ fn chosen(options: Options, kind: Kind) -> Answer {
   Answer { value: :one_of(options) }
 }
 
-fn measured(range: Range, kind: Kind) -> Answer {
+fn measured(ends: Ends, kind: Kind, earlier: Answer?) -> Answer {
+  sent = ends.filled_from(Range {})
   if kind.options() is not none { fail BadReply.wrong_kind }
-  if kind is :whole_number and not range.is_whole() { fail BadReply.not_whole }
-  Answer { value: :number(range) }
+  if kind is :whole_number and not sent.is_whole() { fail BadReply.not_whole }
+
+  // If both ends are given, there's none to keep.
+  if earlier?.value is some(:number(range))
+      and (ends.min else ends.max) is some(end)
+      and range.min < end < range.max {
+    return Answer { value: :number(ends.filled_from(range)) }
+  }
+
+  Answer { value: :number(sent) }
+}
+
+// Takes from this range each end that's left out.
+fn Ends.filled_from(self, range: Range) -> Range {
+  Range { min: @min else range.min, max: @max else range.max }
 }

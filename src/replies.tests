@@ -3,7 +3,7 @@ import ./samples { between, exactly, option }
 test "a reply leaves the values that are still possible" {
   expect Reply.no.to_answer(:yes_no, none) == Answer { value: option("no") }
   expect Reply.exactly(12.5).to_answer(:money, none) == Answer { value: exactly(12.5) }
-  expect Reply.range(Range { max: 17 }).to_answer(:whole_number, none).value == between(0, 17)
+  expect Reply.range(Ends { max: 17 }).to_answer(:whole_number, none).value == between(0, 17)
 }
 
 test "not narrowing keeps any earlier answer, and not knowing a rough one, as the visitor's own" {

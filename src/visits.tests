@@ -9,7 +9,7 @@ import ./families { Family, family_questions, nothing_said, number }
 import ./interviewer { Choice }
 import ./programs { Program }
 import ./questions { Question }
-import ./replies { OwnReply, Reply }
+import ./replies { Ends, OwnReply, Reply }
 import ./reports { Report }
 
 // Homes have up to 6 people, but a shared answer reaches all 30 while that isn't known.
@@ -209,7 +209,14 @@ fn Visit.write_down(edit self, topic: Topic, reply: Reply, edit dice: Dice) {
     :option(option) => :one_of([option])
     :one_of(options) => :one_of(options)
     :exactly(figure) => :number(Range { min: figure, max: figure })
-    :range(range) => :number(Range { min: max(range.min, least), max: range.max })
+    :range(ends) => {
+      range = @range_after(topic, ends)
+
+      // An end that's kept may be from before the truth changed.
+      fact = @family.fact(topic)
+      @family.set(topic, fact.clamp(range.min.units, range.max.units))
+      :number(Range { min: max(range.min, least), max: range.max })
+    }
     :dont_know => match @sheet.given.get(topic)?.value {
       none | some(:one_of([_])) => :unknown
       some(:number(range)) if range.min == range.max => :unknown
@@ -221,6 +228,18 @@ fn Visit.write_down(edit self, topic: Topic, reply: Reply, edit dice: Dice) {
   @sheet.given[topic] = Answer { value, is_final: reply is :dont_know | :cant_narrow }
   most = @most_people()
   @forget(other => (other.person else 1) > most, edit dice)
+}
+
+fn Visit.range_after(self, topic: Topic, ends: Ends) -> Range {
+  if @sheet.given.get(topic)?.value is some(:number(earlier)) {
+    match (ends.min, ends.max) {
+      (some(min), none) if earlier.min < min < earlier.max => return Range { ..earlier, min }
+      (none, some(max)) if earlier.min < max < earlier.max => return Range { ..earlier, max }
+      else => {}
+    }
+  }
+
+  Range { min: ends.min else 0, max: ends.max else 1_000_000_000 }
 }
 
 fn Visit.most_people(self) -> Int { @sheet.range(Topic { question: "people" }).max.units / 100 }
