@@ -84,6 +84,26 @@ test "a program can't use a question that the center doesn't have" {
   })
 }
 
+test "a count that every home meets is refused, whether its limits are given or left out" {
+  (limits, is_refused) = each(
+    ("", true),
+    (`,"min":0`, true),
+    (`,"max":30`, true),
+    (`,"min":0,"max":30`, true),
+    (`,"min":1`, false),
+    (`,"max":0`, false),
+  )
+  with_server(() => {
+    expect adviser().put("/questions/age", age).status() == 201
+    count = `{"members":{"who":{"number":{"question":"age","min":60}}` + limits + "}}"
+    program = `{"name":"Aid","conditions":[{"text":"A senior","any_of":[` + count + "]}]}"
+    reply = adviser().put("/programs/aid", program)
+    expect reply.status() == if is_refused { 400 } else { 201 }
+    if is_refused { expect reply.text_at("error") == "invalid_program" }
+    expect adviser().get("/programs/aid").status() == if is_refused { 404 } else { 200 }
+  })
+}
+
 test "a question can be reworded, but not changed under a program that relies on it" {
   with_server(() => {
     enter_catalog()
