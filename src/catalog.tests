@@ -1,11 +1,23 @@
 import ./dice { Dice }
 import ./families { family_questions }
+import ./households { MemberCount }
 import ./samples { at_least, food_aid, needing }
 
-// Earlier versions saved a check that every home meets, which `check_program` now refuses.
+// Earlier versions saved a check and a count that every home meets, which `check_program` refuses.
 fn with_old_flaw(program: Program) -> Program {
-  flawed = needing([:applicant(at_least("people", 1))])
+  flawed = needing([:applicant(at_least("people", 1)), :members(MemberCount {})])
   Program { ..program, conditions: flawed.conditions + program.conditions }
+}
+
+// A program that's drawn may have that flaw too, and it has nothing to do with its questions.
+fn with_limited_counts(take program: Program) -> Program {
+  for edit condition in program.conditions {
+    for edit way in condition.any_of {
+      if edit way is :members(count) { count.max = min(count.max, 29) }
+    }
+  }
+
+  program
 }
 
 // Whether this program lets a question change, so that the center has these ones.
@@ -29,7 +41,7 @@ test "a change to a question is refused just when it's what would break a progra
   if dice.one_in(3) { _ = after.swap_remove(id) } else { after[id] = dice.pick(after.values()) }
 
   var still_fits = true
-  validation.check_program(program, after) catch _ { still_fits = false }
+  validation.check_program(with_limited_counts(program), after) catch _ { still_fits = false }
   expect allows_change(program, id, after) == still_fits
   expect allows_change(with_old_flaw(program), id, after) == still_fits
 }

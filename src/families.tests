@@ -108,3 +108,9 @@ pub fn Family.status(self, program: Program) -> Status {
     program.conditions.all(condition => condition.any_of.any(way => @passes(way, members)))
   if qualifies { :likely } else { :ruled_out }
 }
+
+// Such a program is refused, but earlier versions saved it.
+pub fn has_unlimited_count(program: Program) -> Bool {
+  ways = program.conditions.flat_map(condition => condition.any_of)
+  ways.any(way => way is :members(count) and count.min == 0 and count.max == 30)
+}

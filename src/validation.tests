@@ -1,3 +1,4 @@
+import ./households { MemberCount }
 import ./programs { Document }
 import ./samples { at_least, at_most, food_aid, is_among, needing, sample_questions }
 import ./totals { Source, Total }
@@ -32,6 +33,18 @@ test "a check on the number of people has to leave out some home" {
 
   any_home = needing([:applicant(each(at_least("people", 1), at_most("people", 30)))])
   expect check_program(any_home, questions) fails Flaw.always_met("people")
+}
+
+test "a count is accepted just if it turns some number of members away, wherever it stands" {
+  has_senior = MemberCount { who: at_least("age", 60), min: 1 }
+  for min in 0..=30 {
+    for max in min..=30 {
+      var program = food_aid(), is_accepted = true
+      program.conditions[min % 2].any_of.push(:members(MemberCount { ..has_senior, min, max }))
+      check_program(program, sample_questions()) catch _ { is_accepted = false }
+      expect is_accepted == any count in 0..=30 { count < min or count > max }
+    }
+  }
 }
 
 test "a total adds up only people's money" {

@@ -5,7 +5,7 @@ import json { Json }
 import server/scenarios { TestClient, anonymous, as_user, kill, start }
 import ./answers { Answer, Answers, Range, Topic, Value }
 import ./dice { Dice, exact_reply }
-import ./families { Family, family_questions, nothing_said, number }
+import ./families { Family, family_questions, has_unlimited_count, nothing_said, number }
 import ./interviewer { Choice }
 import ./programs { Program }
 import ./questions { Question }
@@ -49,7 +49,10 @@ type Center {
 pub fn play(seed: u64, adviser: TestClient) {
   var dice = Dice(seed), center = Center { adviser, questions: family_questions }
   for id, question in family_questions { expect center.put_question(id, question) is 200 | 201 }
-  for id in ["p0", "p1"] { center.put_program(id, dice.program()) }
+  for id in ["p0", "p1"] {
+    while not center.programs.has(id) { center.put_program(id, dice.program()) }
+  }
+
   for name in ["ann", "bo"] { center.visits.push(Visit.begin(name, edit dice)) }
 
   for _ in 0..50 {
@@ -252,6 +255,11 @@ fn Center.put_question(self, id: Str, question: Question) -> Int {
 
 fn Center.put_program(edit self, id: Str, program: Program) {
   status = @adviser.put("/programs/{id}", json.encode_deep(program)).status()
+  if has_unlimited_count(program) {
+    expect status == 400
+    return
+  }
+
   expect status == if @programs.has(id) { 200 } else { 201 }
   @programs[id] = program
 }
