@@ -65,7 +65,7 @@
 - An answer that's sent without a `revision` is taken to be to the question as it is now. One with a
   stale `revision` gets 409, even if the question has since been deleted, or no longer takes it.
 - A program is refused if it would be ruled out with no answers, or if one of its checks accepts
-  every answer. For `people`, that's every home of 1 to 30.
+  every answer. For `people`, that's every home of 1 to 30. One that's already saved goes on working.
 - The reason for a total shows the smallest and the largest that the household may be, and a size
   between them if only that explains why it's open.
 - Documents are the same if their names differ only in case or in the spaces around them.

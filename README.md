@@ -166,6 +166,9 @@ its tests:
 | `{"members": {"who": RULE, "min", "max"}}` | That many members meet the rule |
 | `{"total": {"of": [SOURCE], "at_most": [LIMIT], "each_extra"}}` | The members' money is at most the limit for 1, 2, … members. Each member beyond the list adds `each_extra` |
 
+A count's `min` defaults to 0, and its `max` to 30. One that accepts all of 0 to 30 would match everyone,
+so its program gets 400 `invalid_program`.
+
 A source is a money `question` about each person. It counts for the members who meet its `who`, as
 (answer × `times` − `disregard`) × `percent`, and never below 0. Those four are optional.
 
@@ -284,8 +287,8 @@ document is listed, that `may_be_for_more` is never true needlessly, and the ord
   is only tested.
 
 The limits of 500 questions and 200 programs aren't proved, but are checked on every change. Only
-tested: that a program fits its questions, that a question which it reads can't be deleted, and that
-only the text of `people` can change.
+tested: that a program fits its questions, that a count with no limits is refused, that a question which
+a program reads can't be deleted, and that only the text of `people` can change.
 
 **The tests** that go beyond examples compare the service with a plain model, src/families.tests:
 

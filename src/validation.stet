@@ -14,6 +14,7 @@ pub type Flaw =
   | no_such_option(Id)
   | not_whole(Id)
   | always_met(Id)
+  | unlimited_count
   | not_personal_money(Id)
   | never_met
   | too_large
@@ -25,6 +26,7 @@ pub fn Flaw.message(self) -> LogLine {
     :no_such_option(id) => "a rule names an option that {id} doesn't have"
     :not_whole(id) => "the limits on {id} must be whole numbers"
     :always_met(id) => "a rule accepts every answer to {id}"
+    :unlimited_count => "a count accepts any number of members, so it needs a min or a max"
     :not_personal_money(id) => "a total needs {id} to be money, asked about each person"
     :never_met => "nobody could meet the conditions"
     :too_large => "a program may have {max_parts} tests and rules, nested {max_nesting} deep"
@@ -76,7 +78,12 @@ fn Checker.check_test(edit self, way: Test) {
   @count_part()
   match way {
     :applicant(rule) => @check_rule(rule)
-    :members(count) => @check_rule(count.who)
+    :members(count) => {
+      @check_rule(count.who)
+
+      // No change to a question causes this, so a saved program isn't checked for it.
+      if @only is none and count.min == 0 and count.max == max_people { fail Flaw.unlimited_count }
+    }
     :total(total) => for source in total.of {
       @check_amount(source.question)
       @check_rule(source.who)
