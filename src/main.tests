@@ -1026,6 +1026,52 @@ test "a document isn't for more people if what's said of the others shows that i
   })
 }
 
+// Wages count if they rent, and benefits if they own. In Ann's home of two, she has just wages of
+// 700 to 800, and her partner has just benefits of 700 to 800.
+fn with_rent_or_own(limit: Number, scenario: fn(Visitor)) {
+  with_server(() => {
+    home = `{"text":"Home?","about":"household","kind":{"choice":["rent","own"]}}`
+    expect adviser().put("/questions/home", home).status() == 201
+    for id in ["wages", "benefits"] {
+      expect adviser().put("/questions/{id}", monthly_wages).status() == 201
+    }
+
+    wages = Source { question: "wages", who: is_among("home", ["rent"]) }
+    benefits = Source { question: "benefits", who: is_among("home", ["own"]) }
+    program = needing([:total(Total { of: [wages, benefits], at_most: [limit] })])
+    expect adviser().put("/programs/aid", json.encode_deep(program)).status() == 201
+
+    ann = arrive_with(`{"exactly":2}`)
+    (rough, nothing) = (`{"range":{"min":700,"max":800}}`, `{"exactly":0}`)
+    expect ann.say("wages", rough, 1) == 204 and ann.say("benefits", nothing, 1) == 204
+    expect ann.say("wages", nothing, 2) == 204 and ann.say("benefits", rough, 2) == 204
+    scenario(ann)
+  })
+}
+
+test "a household doesn't rent for one member and own for another" {
+  (limit, status): (Number, Str) = each((1000, "likely"), (1500, "likely"), (600, "ruled_out"))
+  with_rent_or_own(limit, ann => {
+    ann.ends_as(status, "700 to 800")
+    expect ann.say("home", `"dont_know"`) == 204
+    ann.ends_as(status, "700 to 800")
+  })
+}
+
+test "amounts are narrowed if they straddle the limit for some answer about the household" {
+  with_rent_or_own(750, ann => {
+    expect ann.report().contains("the total is 700 to 800 and")
+    expect ann.programs("undecided") == ["aid"]
+    _ = ann.is_asked("home", `"dont_know"`)
+    expect ann.report().contains("the total is 700 to 800 and")
+    expect ann.programs("undecided") == ["aid"]
+
+    _ = ann.is_asked("wages", `{"range":{"max":720}}`, 1)
+    _ = ann.is_asked("benefits", `{"range":{"max":740}}`, 2)
+    ann.ends_as("likely", "700 to 740")
+  })
+}
+
 test "an answer about someone can't slip past their removal" {
   with_server(() => {
     enter_catalog()
