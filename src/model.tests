@@ -7,6 +7,7 @@ import ./doubts
 import ./interviewer { Choice }
 import ./programs { Program }
 import ./replies { Reply }
+import ./samples { needing }
 
 // Replies truthfully, and roughly at first. A vague visitor sometimes can't say, or can't say more.
 fn Dice.reply(edit self, family: Family, topic: Topic, is_repeat: Bool, is_vague: Bool) -> Reply {
@@ -121,6 +122,24 @@ test "narrowing a range by one end never loses a likely match, or any other verd
   var dice = Dice(seed)
   (family, programs) = (dice.family(), List.filled_by(6, _ => dice.program()))
   dice.keep_narrowing(programs, dice.rough_answers(family))
+}
+
+// Narrowing may close a source, and so change which answers leave the total open.
+test "narrowing loses no verdict where a household's answer says which sources count" (seed: u64) {
+  var dice = Dice(seed)
+  for deciding in ["home", "people"] {
+    programs = List.filled_by(6, _ => {
+      var total = dice.total()
+      for edit source in total.of {
+        if not dice.one_in(4) { source.who = dice.rule_on(deciding) }
+      }
+
+      household = if dice.one_in(2) { dice.who() } else { dice.rule_on(deciding) }
+      Program { ..needing([:total(total)]), household }
+    })
+
+    dice.keep_narrowing(programs, dice.rough_answers(dice.family()))
+  }
 }
 
 // The joined prompt as README.md words it, worked out afresh for each single one.

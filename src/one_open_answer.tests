@@ -7,7 +7,7 @@ import ./households { Household }
 import ./questions { Id }
 import ./reasons
 import ./totals { Source, Span, Total }
-import ./rules
+import ./rules { Rule }
 
 // No limit that's drawn is over 5 years or cents, so this stands for all the numbers above that.
 const beyond = 6
@@ -84,4 +84,79 @@ test "a person adds from the least to the most that they really could" (seed: u6
     is_unbounded = truly.high > Range {}.max.units
     expect reasons.explain(:total(total), household, answers).contains("at least") == is_unbounded
   }
+}
+
+// The least and the most that the whole family could have, if it has this many people.
+fn span_at(
+  size: Int,
+  take family: Family,
+  total: Total,
+  deciding: (Topic, List<Int>),
+  answers: Answers,
+) -> Span {
+  var sums = List<Int>()
+  for fact in deciding.1 {
+    family.set(deciding.0, fact)
+    if deciding.0.question == "people" and family.size() != size { continue }
+
+    // An amount adds the least at the bottom of its range, and the most at the top.
+    for is_top in [false, true] {
+      for at in 0..size {
+        for question in ["wages", "pension"] {
+          range = answers.range(answers.topic(question, at + 1))
+          family.people[at][question] = if is_top { range.max.units } else { range.min.units }
+        }
+      }
+
+      sums.push(family.sum(total, List.filled_by(size, at => at + 1)))
+    }
+  }
+
+  sums.sort()
+  Span { low: sums[0], high: sums[sums.size - 1] }
+}
+
+test "a household's total is from the least to the most that it really could be" (seed: u64) {
+  var dice = Dice(seed)
+  for deciding in ["home", "resident", "people"] {
+    family = dice.family()
+    most = family.size()
+    fewest = dice.roll(1, most)
+
+    // Ages are exact, so they only make each person's sources depend on it in their own way.
+    sources = List.filled_by(dice.roll(1, 4), _ => {
+      source = dice.source_by(deciding)
+      parts = [source.who, dice.rule_on("age")]
+      Source { ..source, who: dice.pick<Rule>([source.who, :all_of(parts), :any_of(parts)]) }
+    })
+
+    var answers = exact_answers(family)
+    for person in 1..=most {
+      for question in ["wages", "pension"] {
+        _ = dice.leave_open(edit answers, answers.topic(question, person))
+      }
+    }
+
+    topic = Topic { question: deciding }
+    facts = if deciding == "people" {
+      List.filled_by(most - fewest + 1, at => 100 * (fewest + at))
+    } else {
+      dice.leave_open(edit answers, topic)
+    }
+
+    people = Range { min: number(100 * fewest), max: number(100 * most) }
+    answers.given[Topic { question: "people" }].value = :number(people)
+
+    total = Total { of: sources, at_most: [0] }
+    text = reasons.explain(:total(total), Household.of(rules.everyone, answers), answers)
+    for size in [fewest, most] {
+      truly = span_at(size, family, total, (topic, facts), answers)
+      expect text.contains("For a household of {size}, the total is {in_words(truly)} and")
+    }
+  }
+}
+
+fn in_words(span: Span) -> Text {
+  (low, high) = (F64(span.low) / 10_000, F64(span.high) / 10_000)
+  if high > 1e7 { "at least {low}" } else if low == high { "{low}" } else { "{low} to {high}" }
 }

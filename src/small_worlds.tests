@@ -56,8 +56,7 @@ fn Dice.small_test(edit self) -> (Test, List<Text>) {
 }
 
 // No amount counts twice, so that a dollar more never takes the total past a whole dollar.
-fn Dice.split_test(edit self) -> (Test, List<Text>) {
-  deciding = @pick<Id>(["age", "relation"])
+fn Dice.split_test(edit self, deciding: Id) -> (Test, List<Text>) {
   who = @rule_on(deciding)
   others = Source { question: "wages", who: :none_of([who]), disregard: @whole(0, 1) }
   pension = Source { question: "pension", who: @rule_on(deciding) }
@@ -111,9 +110,10 @@ fn Dice.blur(edit self, family: Family, topic: Topic) -> (Value, List<Int>) {
 }
 
 // Everyone who might live in the home has answers, as they do after a visitor corrects "4 people"
-// to "2 to 4".
-fn Dice.world(edit self, is_split: Bool) -> World {
-  (way, questions) = if is_split { @split_test() } else { @small_test() }
+// to "2 to 4". `deciding` is the question that says which sources count, if it's to be such a
+// total.
+fn Dice.world(edit self, deciding: Id?) -> World {
+  (way, questions) = if deciding is some(question) { @split_test(question) } else { @small_test() }
   family = @small_family()
   household = if @one_in(3) { rules.everyone } else { is_among("shares_meals", ["yes"]) }
   program = Program { ..needing([way]), household }
@@ -191,7 +191,11 @@ fn World.figures_could_decide(self) -> Bool {
 
 fn in_worlds(seed: u64, look: fn(World)) {
   var dice = Dice(seed)
-  for at in 0..20 { look(dice.world(is_split: at >= 10)) }
+  for _ in 0..10 {
+    look(dice.world(none))
+    look(dice.world(dice.pick<Id>(["age", "relation"])))
+    look(dice.world(dice.pick<Id>(["home", "home", people_question])))
+  }
 }
 
 test "a program is undecided just when the families that fit the answers differ" (seed: u64) {
@@ -231,9 +235,11 @@ test "an amount is narrowed just when it can tip a total that exact figures coul
 
 // If it isn't known whose money counts, a total may skip some of the amounts between its least and
 // its most. The service takes them all as possible (NOTES.md), so there the number of people need
-// only move the total or its limit.
+// only move the total or its limit. If a source reads it, it's in doubt as any open check's answer
+// is.
 test "the number of people is in doubt only if it can tip the result" (seed: u64) {
   in_worlds(seed, world => {
+    if world.program.reads(people_question) { return }
     in_doubt = doubts.of_program(world.program, world.answers)
     may_skip = world.gaps.any(gap => gap.topic.question is "age" | "relation" | "shares_meals")
     for at, Gap { topic, .. } in world.gaps {
