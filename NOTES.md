@@ -44,7 +44,8 @@
 - A household's answer, or an amount itself, can be the one answer that says which sources count. A
   source that can only add 0 leaves nothing open. That answer doesn't bear on the total if the same
   amounts count on the same terms, whatever it is.
-- The number of people bears on a total only if one more person could take it across its limit.
+- The number of people bears on a total only if one more person could take it across its limit, or if
+  it leaves open who belongs or which sources count.
 - A question isn't asked again after "dont_know" or "cant_narrow", so an interview can end with
   programs undecided. Any question can still be answered later, whether or not it was asked.
 - After "dont_know", a shared answer is that person's own, even if it was "dont_know" too. Taking back

@@ -186,11 +186,20 @@ in full from 18 and by half up to 17. That person then adds from the least to th
 really could, so wages of 600 to 900 add 300 to 900. Whole numbers have nothing between them. The
 verdict, the reason's figures and what's asked all go by this.
 
+Where one answer about the household is all that leaves open which sources count, it's the same answer
+for everyone. Say that wages count if they rent and benefits if they own, and that one member has just
+wages of 700 to 800, and the other just benefits of 700 to 800. The total is then 700 to 800. If that
+answer is `people`, it's also the number of those whose money may count.
+
 A range is narrowed only when it straddles a limit, with these exceptions. Each can cost a needless
 question or leave a program undecided, but none gives a wrong verdict.
 - Where two or more answers leave open which sources count for one person, their sources are judged
   one by one. The same wages may then be counted twice at the top, and not at all at the bottom.
-- Who belongs to the household is judged separately from which sources count.
+- Where an answer about the household is open, and so is another that says which of anyone's sources
+  count, each person is judged separately. The household may then be taken to rent for one member and to
+  own for the next. That includes the unknown answers of someone who only may live in the home.
+- Who belongs to the household is judged for each person separately, and separately from which sources
+  count, even if one answer about the household decides both.
 - Other checks are judged one by one. So a condition of "under 18, or 18 and over" stays open until
   the age is on one side.
 - A total is taken to be any amount from its least to its most.
@@ -212,7 +221,8 @@ That the right things are passed between the proved parts, and the JSON in and o
 
 Only tested: that rough answers decide a count or a total in other cases too, apart from the exceptions
 under "Rough answers". So is that, where one answer leaves open which sources count, a person could
-really add the least and the most that are shown.
+really add the least and the most that are shown, and that the whole household could if that answer is
+about the household.
 
 **Questions.** Proved:
 - What's asked is needed by an undecided program, for a condition and a test that are still open. It's
@@ -230,8 +240,9 @@ really add the least and the most that are shown.
 
 Only tested: that an amount in a total is narrowed when that could decide the total. So is that an amount
 or the number of people isn't narrowed needlessly, which is tried for programs that read no answer
-twice, and for totals where one answer leaves open which sources count. The order in a tie, the order of
-a prompt's lists, and that a joined prompt for one person has `people`, are only tested too.
+twice, and for totals where one answer leaves open which sources count. For the number of people, that
+answer has to be another. The order in a tie, the order of a prompt's lists, and that a joined prompt for
+one person has `people`, are only tested too.
 
 **Answers.** Proved:
 - A reply is saved as it was meant, with nothing added or left out.
@@ -296,7 +307,7 @@ a program reads can't be deleted, and that only the text of `people` can change.
 |-|-|
 | src/model.tests | Whole interviews of random families of up to 30, which exact answers always decide, with single and with joined prompts, "don't know" to each request for precision, and ranges narrowed by one end |
 | src/small_worlds.tests | Every family that fits some rough answers, for programs of one test and homes of up to 4, to see which answers matter |
-| src/one_open_answer.tests | Every value that a person's answers allow, for the least and the most that they add to a total |
+| src/one_open_answer.tests | Every value that a person's answers allow, for the least and the most that they add to a total, and the same for a household's answer and its whole total |
 | src/clear_answers.tests | Answers widened as far as no limit is straddled, after which nothing may be asked |
 | src/reports.tests | The report's lists, members, figures and documents |
 | src/visits.tests | Visits to the running server, with shared answers, corrections, withdrawals, homes that shrink, questions that change and crashes |

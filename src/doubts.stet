@@ -211,13 +211,14 @@ fn of_total(total: Total, household: Household, answers: Answers) -> List<Topic>
   }
 
   outlooks = total.outlooks(household, answers)
-  shares = totals.shares_in(outlooks)
+  shares = totals.shares_in(outlooks.each)
   prove every truth: truth.Truth {
     if truth.fits(answers) { total.are_shares(shares, household, truth) }
   }
 
-  homes = total.by_home(household, shares)
-  people_can_tip = narrowing.people_can_tip(total, household, shares, homes)
+  branches = total.branches(household, outlooks)
+  people_can_tip =
+    branches.any(branch => narrowing.people_can_tip(total, household, branch.shares, branch.homes))
   size_matters = total.depends_on_size()
 
   var topics = List<Topic>(), rough = List<RoughShare>()
@@ -245,7 +246,7 @@ fn of_total(total: Total, household: Household, answers: Answers) -> List<Topic>
       topics.push(answers.topic(people_question, applicant))
     }
 
-    outlook = outlooks[at] else continue
+    outlook = outlooks.each[at] else continue
     if size_matters or share.high > 0 { topics += of_membership(household, answers, at + 1) }
 
     var amounts = List<RoughAmount>()
@@ -263,7 +264,7 @@ fn of_total(total: Total, household: Household, answers: Answers) -> List<Topic>
     totals.holds_alike(total, household, twins.one, twins.other)
   }
 
-  topics + narrowing.worth_narrowing(rough, total, household, shares, homes)
+  topics + narrowing.worth_narrowing(rough, total, household, branches)
 }
 
 // The doubts about what one person adds to a total. Amounts that they could be asked to narrow go

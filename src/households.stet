@@ -77,7 +77,7 @@ pub fn Household.of(rule: Rule, answers: Answers) -> Household {
   Household { rule, known: headcount(people.min), belongs }
 }
 
-fn headcount(people: Number) -> Int { (people.units / 100).clamp(1, max_people) }
+pub fn headcount(people: Number) -> Int { (people.units / 100).clamp(1, max_people) }
 
 pub fn Household.has(self, person: Int) -> Verdict {
   require 1 <= person <= max_people

@@ -3,7 +3,7 @@
 import ./answers { Topic }
 import ./households { Household, home_size, max_people }
 import ./rules { Rule }
-import ./totals { BySize, Case, Outlook, Span, Total }
+import ./totals { Branch, BySize, Case, Outlook, Span, Total }
 import ./truth { Truth }
 
 // An amount that was given as a range, and could be narrowed. `source` is its position in the
@@ -18,8 +18,7 @@ pub fn worth_narrowing(
   rough: [RoughShare],
   total: Total,
   household: Household,
-  shares: [Span],
-  homes: [BySize],
+  branches: [Branch],
 ) -> List<Topic> {
   claim every topic in result {
     any share in rough {
@@ -27,36 +26,50 @@ pub fn worth_narrowing(
     }
   }
 
-  if not could_settle(rough, total, household, shares) { return [] }
+  if not could_settle(rough, total, household, branches) { return [] }
   rough
-    .flat_map(
-      share => share.amounts.filter(amount => share.can_tip(amount, total, household, homes))
-    )
+    .flat_map(share => share.amounts.filter(amount => {
+      branches.any(branch => share.can_tip(amount, total, household, branch))
+    }))
     .sorted_by(amount => -amount.width)
     .map(amount => amount.topic)
 }
 
 // Whether exact figures for the rough amounts could decide the total. If not, it's open for some
 // other reason, such as an income that nobody knows, and precision would be wasted.
-fn could_settle(rough: [RoughShare], total: Total, household: Household, shares: [Span]) -> Bool {
+fn could_settle(
+  rough: [RoughShare],
+  total: Total,
+  household: Household,
+  branches: [Branch],
+) -> Bool {
   if rough.is_empty() { return false }
 
-  var lowest = copy shares, highest = copy shares
-  for share in rough {
-    (lowest[share.person - 1].high, highest[share.person - 1].low) = share.with_exact_figures(total)
+  var could_pass = true, could_fail = true
+  for branch in branches {
+    var lowest = copy branch.shares, highest = copy branch.shares
+    for share in rough {
+      (lowest[share.person - 1].high, highest[share.person - 1].low) =
+        share.with_exact_figures(total, branch)
+    }
+
+    could_pass =
+      could_pass and total.compare(branch.possible(total.by_home(household, lowest))) is :yes
+    could_fail =
+      could_fail and total.compare(branch.possible(total.by_home(household, highest))) is :no
   }
 
-  total.compare(total.by_home(household, lowest)) is :yes
-    or total.compare(total.by_home(household, highest)) is :no
+  could_pass or could_fail
 }
 
 // How far down exact figures could bring the top of this share, and how far up its bottom.
-fn RoughShare.with_exact_figures(self, total: Total) -> (Int, Int) {
+fn RoughShare.with_exact_figures(self, total: Total, branch: Branch) -> (Int, Int) {
   // Any case may still be the true one, unless it's one of those figures that says which.
   picks_case = @amounts.any(amount => @outlook.deciding == amount.topic.question)
 
-  var (top, bottom) = @ends_in(@outlook.cases[0], total)
-  for case in @outlook.cases[1..] {
+  cases = branch.cases_in(@outlook)
+  var (top, bottom) = @ends_in(cases[0], total)
+  for case in cases[1..] {
     (high, low) = @ends_in(case, total)
     top = if picks_case { min(top, high) } else { max(top, high) }
     bottom = if picks_case { max(bottom, low) } else { min(bottom, low) }
@@ -85,11 +98,11 @@ fn RoughShare.can_tip(
   amount: RoughAmount,
   total: Total,
   household: Household,
-  homes: [BySize],
+  branch: Branch,
 ) -> Bool {
-  (source, share) = (total.of[amount.source], @outlook.share())
-  belongs = household.belongs[@person - 1]
-  @outlook.cases.any(case => {
+  (source, share) = (total.of[amount.source], branch.shares[@person - 1])
+  (belongs, homes) = (household.belongs[@person - 1], branch.possible(branch.homes))
+  branch.cases_in(@outlook).any(case => {
     entry = case.entries[amount.source]
     if entry.counts is :no or source.width(entry.range) == 0 { return false }
 

@@ -3,7 +3,7 @@ import ./answers { Answers, Number, Range, applicant }
 import ./households { Household, MemberCount, max_people }
 import ./programs { Test }
 import ./rules { Rule }
-import ./totals { BySize, Outlook, Span, Total }
+import ./totals { Branch, Outlook, Span, Total }
 import ./verdicts { Verdict }
 
 pub fn explain(way: Test, household: Household, answers: Answers) -> Text {
@@ -64,10 +64,20 @@ fn explain_count(count: MemberCount, household: Household, answers: Answers) -> 
 
 fn explain_total(total: Total, household: Household, answers: Answers) -> Text {
   outlooks = total.outlooks(household, answers)
-  homes = total.by_home(household, totals.shares_in(outlooks))
-  open_ends = total.by_home(household, outlooks.map(outlook => count_open_ends(total, outlook)))
+  branches = total.branches(household, outlooks)
+  open_ends = branches.map(branch => {
+    shares = outlooks.each.map(outlook => count_open_ends(total, branch, outlook))
+    Branch {
+      case: branch.case,
+      homes: total.by_home(household, shares),
+      shares,
+      from: branch.from,
+      to: branch.to,
+    }
+  })
+
   var cases = List<Text>()
-  for AtSize { size, span } in worth_showing(total, homes) {
+  for AtSize { size, span } in worth_showing(total, branches) {
     is_unbounded = totals.at_size(open_ends, size) is some(count) and count.high > 0
     counted = if is_unbounded {
       "at least {money(span.low)}"
@@ -88,10 +98,10 @@ data AtSize { size: Int, span: Span }
 
 // The smallest and the largest that the household may be. If those are both within their limits, or
 // both over, this adds any one size between them that may not be, since it keeps the total open.
-fn worth_showing(total: Total, homes: [BySize]) -> List<AtSize> {
+fn worth_showing(total: Total, branches: [Branch]) -> List<AtSize> {
   var possible = List<AtSize>()
   for size in 1..=max_people {
-    if totals.at_size(homes, size) is some(span) { possible.push(AtSize { size, span }) }
+    if totals.at_size(branches, size) is some(span) { possible.push(AtSize { size, span }) }
   }
 
   if possible.size <= 2 { return possible }
@@ -110,11 +120,11 @@ fn AtSize.verdict(self, total: Total) -> Verdict {
 
 // An amount with no upper end goes up to the largest Number, which would look like a real figure.
 // This says how many of those a person may add to the total.
-fn count_open_ends(total: Total, outlook: Outlook?) -> Span {
+fn count_open_ends(total: Total, branch: Branch, outlook: Outlook?) -> Span {
   member = outlook else return Span {}
   var count = 0
   for at, source in total.of {
-    is_open_ended = member.cases.any(case => {
+    is_open_ended = branch.cases_in(member).any(case => {
       case.entries[at].range.is_open_ended() and source.span(case.entries[at]).high > 0
     })
 

@@ -14,6 +14,8 @@ pub type OpenChecks {
 
 pub fn OpenChecks.new() -> OpenChecks { OpenChecks {} }
 
+pub spec fn OpenChecks.is_empty(self) -> Bool { @question is none }
+
 // The rule has to be open.
 pub fn OpenChecks.add(edit self, rule: Rule, answers: Answers, person: Int) {
   from rule
@@ -35,6 +37,11 @@ fn OpenChecks.note(edit self, question: Str) {
 
   if @question is some(earlier) and earlier != question { @reads_several = true }
   @question = question
+}
+
+// Whether the checks read nothing but one answer about the household, if they read any.
+pub fn OpenChecks.may_be_shared(self, answers: Answers) -> Bool {
+  not @reads_several and not (@question is some(question) and answers.personal.has(question))
 }
 
 pub data Split { question: Text, pieces: List<Value> }

@@ -1,9 +1,11 @@
 // Means tests, which compare what a household's members have with a limit for its size.
-part formulas, totals_proof
+part branches, formulas, totals_proof
 
 import json { Json }
-import ./answers { Answers, Number, Range, Value }
-import ./households { Household, home_size, is_clear_for_all, is_member, max_people }
+import ./answers { Answers, Number, Range, Value, applicant }
+import ./households {
+  Household, headcount, home_size, is_clear_for_all, is_member, max_people, people_question,
+}
 import ./questions { Id }
 import ./relevance { Twins }
 import ./rules { Rule }
@@ -116,13 +118,9 @@ pub fn Total.verdict(self, household: Household, answers: Answers) -> Verdict {
 
   claim if household.is_for(answers) and @is_clear(household.rule, answers) { result is not :open }
 
-  prove every truth: Truth { @ends_with_home(household.rule, truth, max_people) } by {
-    nobody_else_counts(self, max_people, household.rule, truth)
-  }
-
-  shares = @shares(household, answers)
-  homes = @by_home(household, shares)
-  verdict = @compare(homes)
+  branches = @branches(household, @outlooks(household, answers))
+  found = branches.map(branch => @verdict_in(branch))
+  verdict = Verdict.of(found.all(one => one is :yes), found.any(one => one is not :no))
   prove every truth: Truth {
     every end: End {
       if household.is_for(answers)
@@ -133,24 +131,25 @@ pub fn Total.verdict(self, household: Household, answers: Answers) -> Verdict {
     }
   } by {
     prove household.allows(truth) and household.is_settled()
-    prove homes.size == 1 and household.known == home_size(truth)
-    prove @is_only(homes[0], end, household.known, household.rule, truth)
-    nobody_else_counts(self, max_people, household.rule, truth)
-    spec size = size_among_first(max_people, household.rule, truth)
-    spec sum = @among_first(max_people, household.rule, truth)
-    prove @holds(household.rule, truth) == (sum <= @limit(size))
-    prove every at, possible in homes[0] {
-      if possible is some(span) { at == size and span.at(end) == sum }
-    }
-
-    prove if end is :top { not @may_fail(homes[0]) }
-    prove if end is :bottom { not @may_pass(homes[0]) }
+    prove branches.size == 1 and household.known == home_size(truth)
+    prove @is_exact_at(end, branches[0], household, truth)
+    prove found[0] is not :open
   }
 
   verdict
 }
 
 pub fn Total.compare(self, homes: [BySize]) -> Verdict {
+  claim every truth: Truth {
+    every household: Rule {
+      every home in homes {
+        if @covers(home, home_size(truth), household, truth) {
+          result.allows(@is_within(home_size(truth), household, truth))
+        }
+      }
+    }
+  }
+
   may_fail = homes.any(by_size => @may_fail(by_size))
   Verdict.of(not may_fail, homes.any(by_size => @may_pass(by_size)))
 }
@@ -239,16 +238,6 @@ pub fn Total.by_home(self, household: Household, shares: [Span]) -> List<BySize>
   homes
 }
 
-// The total if the household has this size, however many people the home has.
-pub fn at_size(homes: [BySize], size: Int) -> Span? {
-  var found: Span? = none
-  for by_size in homes {
-    if size < by_size.size { found = either(found, by_size[size]) }
-  }
-
-  found
-}
-
 fn with_person(by_size: [Span?], share: Span, may_stay_out: Bool) -> List<Span?> {
   List.filled_by(by_size.size + 1, size => {
     joined = if size > 0 and by_size[size - 1] is some(span) {
@@ -262,24 +251,6 @@ fn with_person(by_size: [Span?], share: Span, may_stay_out: Bool) -> List<Span?>
 }
 
 // What each person adds to the total, if they're a member.
-pub fn Total.shares(self, household: Household, answers: Answers) -> List<Span> {
-  claim every truth: Truth {
-    if truth.fits(answers) { @are_shares(result, household, truth) }
-  }
-
-  claim every truth: Truth {
-    every end: End {
-      if household.is_for(answers)
-          and @knows_what_counts(household.rule, answers)
-          and @is_at(end, truth, answers) {
-        @are_ends(result, end, household, truth)
-      }
-    }
-  }
-
-  shares_in(@outlooks(household, answers))
-}
-
 pub fn shares_in(outlooks: [Outlook?]) -> List<Span> {
   claim result.size == outlooks.size
   claim every at, found in outlooks {
@@ -289,22 +260,66 @@ pub fn shares_in(outlooks: [Outlook?]) -> List<Span> {
   outlooks.map(outlook => outlook?.share() else Span {})
 }
 
-// There's none for someone who doesn't belong.
-pub fn Total.outlooks(self, household: Household, answers: Answers) -> List<Outlook?> {
-  claim result.size == household.belongs.size
-  claim every at, found in result {
+// `each` has none for someone who doesn't belong. `split` is the answer about the household that's
+// all that leaves open which sources count, if there is one. Everyone then has a case for each of
+// its pieces.
+pub data Outlooks { each: List<Outlook?>, split: Split? }
+
+pub fn Total.outlooks(self, household: Household, answers: Answers) -> Outlooks {
+  claim result.each.size == household.belongs.size
+  claim every at, found in result.each {
     if found is some(outlook) {
-      @is_outlook(outlook, answers, at + 1) and @has_ends(outlook, answers, at + 1)
+      @is_outlook(outlook, answers, at + 1)
     } else {
       household.belongs[at] is :no
     }
   }
 
-  List.filled_by(household.belongs.size, at => if household.belongs[at] is :no {
-    none
-  } else {
-    some(@outlook(answers, at + 1))
+  claim every truth: Truth {
+    if truth.fits(answers) { @are_outlooks(result, household, truth) }
+  }
+
+  claim every truth: Truth {
+    every end: End {
+      if household.is_for(answers)
+          and @knows_what_counts(household.rule, answers)
+          and @is_at(end, truth, answers) {
+        @are_at(end, result, truth)
+      }
+    }
+  }
+
+  everyone = List.filled_by(household.belongs.size, at => {
+    if household.belongs[at] is :no { none } else { some(@entries(answers, at + 1)) }
   })
+
+  split = @household_split(everyone, answers)
+  var each = List<Outlook?>()
+  for at, found in take everyone {
+    invariant each.size == at
+    invariant every done, made in each {
+      if made is some(outlook) {
+        @is_outlook(outlook, answers, done + 1)
+          and if split is some(shared) {
+            @follows(outlook, shared, answers, done + 1)
+          } else {
+            @has_ends(outlook, answers, done + 1)
+          }
+      } else {
+        household.belongs[done] is :no
+      }
+    }
+
+    each.push(
+      if take found is some(entries) {
+        some(@outlook(entries, split, answers, at + 1))
+      } else {
+        none
+      }
+    )
+  }
+
+  Outlooks { each, split }
 }
 
 // Whether a source counts for someone, and the range of their answer to it.
@@ -317,21 +332,42 @@ pub data Case { entries: List<Entry>, share: Span }
 // case for each piece of it. Otherwise there's one case, whose sources are judged one by one.
 pub data Outlook { deciding: Text?, cases: List<Case> }
 
-fn Total.outlook(self, answers: Answers, person: Int) -> Outlook {
-  claim @is_outlook(result, answers, person)
-  claim @has_ends(result, answers, person)
+fn Total.entries(self, answers: Answers, person: Int) -> List<Entry> {
+  claim @are_entries(result, answers, person)
 
-  entries = @of.map(source => Entry {
+  @of.map(source => Entry {
     counts: source.who.verdict(answers, person),
     range: answers.range(answers.topic(source.question, person)),
   })
+}
 
-  prove every truth: Truth {
-    if truth.fits(answers) { @has_entries(entries, truth, person) }
+// `shared` is the split that everyone has, if there is one.
+fn Total.outlook(
+  self,
+  take entries: List<Entry>,
+  shared: Split?,
+  answers: Answers,
+  person: Int,
+) -> Outlook {
+  proved require @are_entries(entries, answers, person)
+  proved require if shared is some(split) { split.covers(answers, person) }
+  claim @is_outlook(result, answers, person)
+  claim if shared is some(split) {
+    @follows(result, split, answers, person)
+  } else {
+    @has_ends(result, answers, person)
   }
 
+  if shared is some(split) { return @by_piece(split, entries, answers, person) }
   split = @split(entries, answers, person)
     else return Outlook { deciding: none, cases: [@case(entries)] }
+  @by_piece(split, entries, answers, person)
+}
+
+fn Total.by_piece(self, split: Split, entries: [Entry], answers: Answers, person: Int) -> Outlook {
+  proved require @are_entries(entries, answers, person)
+  claim @follows(result, split, answers, person)
+
   cases = split.pieces.map(piece => @case_if(split.question, piece, entries, answers, person))
   Outlook { deciding: split.question, cases }
 }
@@ -345,13 +381,25 @@ fn Total.split(self, entries: [Entry], answers: Answers, person: Int) -> Split? 
   if entries.all(entry => entry.counts is not :open) { return none }
 
   var open = OpenChecks()
+  @add_open_checks(edit open, entries, answers, person)
+  open.split(answers, person)
+}
+
+fn Total.add_open_checks(
+  self,
+  edit open: OpenChecks,
+  entries: [Entry],
+  answers: Answers,
+  person: Int,
+) {
+  from self
+  claim open.is_empty() == (old open).is_empty() or any entry in entries { entry.counts is :open }
+
   for at, source in @of {
     if entries[at].counts is :open and source.span(entries[at]).high > 0 {
       open.add(source.who, answers, person)
     }
   }
-
-  open.split(answers, person)
 }
 
 // What becomes of these entries if the answer to a question is `piece`.

@@ -11,6 +11,18 @@ spec fn Total.has_entries(self, entries: [Entry], truth: Truth, person: Int) -> 
     and every at, source in @of { source.has_entry(entries[at], truth, person) }
 }
 
+// Whether these are true whatever lies behind the answers, and are no looser than the answers are.
+spec fn Total.are_entries(self, entries: [Entry], answers: Answers, person: Int) -> Bool {
+  entries.size == @of.size
+    and (every at, source in @of {
+      entries[at].range == answers.range(answers.topic(source.question, person))
+        and (entries[at].counts is not :open or not source.who.is_clear(answers, person))
+    })
+    and every truth: Truth {
+      if truth.fits(answers) { @has_entries(entries, truth, person) }
+    }
+}
+
 // Whether this is the case that's true of the person.
 pub spec fn Total.describes(self, case: Case, truth: Truth, person: Int) -> Bool {
   @has_entries(case.entries, truth, person)
@@ -46,6 +58,79 @@ spec fn Total.has_ends(self, outlook: Outlook, answers: Answers, person: Int) ->
       }
     }
   }
+}
+
+// Whether the outlook has a case for each piece, which is the true one if the answer is in that
+// piece.
+spec fn Total.follows(self, outlook: Outlook, split: Split, answers: Answers, person: Int) -> Bool {
+  outlook.cases.size == split.pieces.size and every truth: Truth {
+    every at, piece in split.pieces {
+      if truth.fits(answers) and truth.bears_out(truth.topic(split.question, person), piece) {
+        @describes(outlook.cases[at], truth, person)
+      }
+    }
+  }
+}
+
+// Whether the true case is among each person's, and is at the same position for all if there's a
+// split.
+pub spec fn Total.are_outlooks(
+  self,
+  outlooks: Outlooks,
+  household: Household,
+  truth: Truth,
+) -> Bool {
+  outlooks.each.size == household.belongs.size
+    and (every at, found in outlooks.each {
+      if found is some(outlook) {
+        any case in outlook.cases { @describes(case, truth, at + 1) }
+      } else {
+        household.belongs[at] is :no
+      }
+    })
+    and if outlooks.split is some(split) {
+      any at, piece in split.pieces {
+        truth.bears_out(truth.topic(split.question, applicant), piece)
+          and @all_are_in(at, outlooks.each, truth)
+      }
+    } else {
+      true
+    }
+}
+
+spec fn Total.all_are_in(self, case: Int, outlooks: [Outlook?], truth: Truth) -> Bool {
+  every at, found in outlooks {
+    if found is some(outlook) {
+      outlook.cases.get(case) is some(own) and @describes(own, truth, at + 1)
+    }
+  }
+}
+
+// Whether there's no split, and what each person truly adds is at this end of each of their cases.
+spec fn Total.are_at(self, end: End, outlooks: Outlooks, truth: Truth) -> Bool {
+  outlooks.split is none and every at, found in outlooks.each {
+    if found is some(outlook) {
+      every case in outlook.cases { case.share.at(end) == @amount_of(@of.size, truth, at + 1) }
+    }
+  }
+}
+
+// Whether this is the branch that's true of the household.
+pub spec fn Total.is_branch(self, branch: Branch, household: Household, truth: Truth) -> Bool {
+  @are_shares(branch.shares, household, truth)
+    and @are_homes(branch.homes, home_size(truth), household, truth)
+    and branch.from <= home_size(truth) - household.known < branch.to
+}
+
+// Whether the branch has just the true home, whose true total is at this end of its span.
+spec fn Total.is_exact_at(
+  self,
+  end: End,
+  branch: Branch,
+  household: Household,
+  truth: Truth,
+) -> Bool {
+  branch.homes.size == 1 and @is_only(branch.homes[0], end, home_size(truth), household.rule, truth)
 }
 
 // Whether this is the smallest span that has every case's share in it.

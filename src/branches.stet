@@ -1,0 +1,148 @@
+// If one answer about the household is all that leaves open which sources count, it's the same for
+// everyone. The total is then worked out for each piece of that answer, in a branch of its own.
+// Any other total has one branch.
+part of totals
+
+// `case` is the position of the case that everyone is in, or none if each may be in any of theirs.
+// `homes` is for every number of people, but a piece of that very number allows only some of them,
+// from position `from` up to `to`.
+pub data Branch { case: Int?, shares: List<Span>, homes: List<BySize>, from: Int, to: Int }
+
+pub fn Branch.cases_in(self, outlook: Outlook) -> [Case] {
+  if @case is some(at) { outlook.cases[at..at + 1] } else { outlook.cases }
+}
+
+// `homes` is its own, or any other list that `by_home` made for the same household.
+pub fn Branch.possible(self, homes: [BySize]) -> [BySize] { homes[@from..@to] }
+
+// Returns none unless one answer about the household is all that leaves open which sources count.
+fn Total.household_split(self, everyone: [List<Entry>?], answers: Answers) -> Split? {
+  claim if result is some(split) {
+    split.covers(answers, applicant)
+      and not answers.personal.has(split.question)
+      and any found in everyone {
+        found is some(entries) and any entry in entries { entry.counts is :open }
+      }
+  }
+
+  var open = OpenChecks()
+  for at, found in everyone {
+    invariant open.is_empty() or any earlier in everyone {
+      earlier is some(entries) and any entry in entries { entry.counts is :open }
+    }
+
+    @add_open_checks(edit open, found else continue, answers, at + 1)
+    if not open.may_be_shared(answers) { return none }
+  }
+
+  open.split(answers, applicant)
+}
+
+pub fn Total.branches(self, household: Household, outlooks: Outlooks) -> List<Branch> {
+  claim every truth: Truth {
+    if household.allows(truth) and @are_outlooks(outlooks, household, truth) {
+      any branch in result { @is_branch(branch, household, truth) }
+    }
+  }
+
+  claim every truth: Truth {
+    every end: End {
+      if household.allows(truth)
+          and household.is_settled()
+          and @are_outlooks(outlooks, household, truth)
+          and @are_at(end, outlooks, truth) {
+        result.size == 1 and @is_exact_at(end, result[0], household, truth)
+      }
+    }
+  }
+
+  split = outlooks.split else {
+    shares = shares_in(outlooks.each)
+    homes = @by_home(household, shares)
+    return [Branch { case: none, shares, from: 0, to: homes.size, homes }]
+  }
+
+  List.filled_by(split.pieces.size, at => {
+    shares = outlooks.each.map(outlook => outlook?.cases[at].share else Span {})
+    homes = @by_home(household, shares)
+    (from, to) = if split.question == people_question and split.pieces[at] is :number(people) {
+      (headcount(people.min) - household.known, headcount(people.max) - household.known + 1)
+    } else {
+      (0, homes.size)
+    }
+
+    Branch { case: at, shares, homes, from, to }
+  })
+}
+
+fn Total.verdict_in(self, branch: Branch) -> Verdict {
+  claim every truth: Truth {
+    every household: Household {
+      if household.allows(truth) and @is_branch(branch, household, truth) {
+        result.allows(@holds(household.rule, truth))
+      }
+    }
+  }
+
+  claim every truth: Truth {
+    every household: Household {
+      every end: End {
+        if @is_exact_at(end, branch, household, truth)
+            and (end is :top) == @holds(household.rule, truth) {
+          result is not :open
+        }
+      }
+    }
+  }
+
+  homes = branch.possible(branch.homes)
+  verdict = @compare(homes)
+  prove every truth: Truth {
+    every household: Household {
+      if household.allows(truth) and @is_branch(branch, household, truth) {
+        verdict.allows(@holds(household.rule, truth))
+      }
+    }
+  } by {
+    nobody_else_counts(self, max_people, household.rule, truth)
+    spec home = homes[home_size(truth) - household.known - branch.from]
+    prove @covers(home, home_size(truth), household.rule, truth)
+    prove verdict.allows(@is_within(home_size(truth), household.rule, truth))
+  }
+
+  prove every truth: Truth {
+    every household: Household {
+      every end: End {
+        if @is_exact_at(end, branch, household, truth)
+            and (end is :top) == @holds(household.rule, truth) {
+          verdict is not :open
+        }
+      }
+    }
+  } by {
+    nobody_else_counts(self, max_people, household.rule, truth)
+    spec size = size_among_first(max_people, household.rule, truth)
+    spec sum = @among_first(max_people, household.rule, truth)
+    prove @holds(household.rule, truth) == (sum <= @limit(size))
+    prove every at, possible in branch.homes[0] {
+      if possible is some(span) { at == size and span.at(end) == sum }
+    }
+
+    prove if end is :top { not @may_fail(branch.homes[0]) }
+    prove if end is :bottom { not @may_pass(branch.homes[0]) }
+  }
+
+  verdict
+}
+
+// The total if the household has this size, in any branch and with any number of people.
+pub fn at_size(branches: [Branch], size: Int) -> Span? {
+  var found: Span? = none
+  for branch in branches {
+    for by_size in branch.possible(branch.homes) {
+      if size < by_size.size { found = either(found, by_size[size]) }
+    }
+  }
+
+  found
+}
