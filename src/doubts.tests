@@ -144,6 +144,39 @@ test "an age is in doubt only if someone's money counts differently on its two s
   ])
 }
 
+// The applicant's wages count for residents, and the partner's pension for everyone else. Her own
+// pension always counts.
+test "a household's answer is in doubt only if the members' money adds up differently by it" {
+  (partner, shares_meals, expected): (Value, Value, Str) = each(
+    (exactly(700), option("yes"), "pension 1"),
+    (exactly(701), option("yes"), "resident, pension 1"),
+    (between(700, 701), option("yes"), "resident, pension 1, pension 2"),
+    (exactly(700), :unknown, "resident, shares_meals 2, pension 1"),
+  )
+  total = Total {
+    of: [
+      Source { question: "wages", who: is_among("resident", ["yes"]) },
+      Source {
+        question: "pension",
+        who: :any_of([at_most("age", 59), is_among("resident", ["no"])]),
+      },
+    ],
+    at_most: [1000],
+  }
+
+  program = Program { ..needing([:total(total)]), household: at_table.household }
+  expect expected == doubts(program, [
+    ("people", 1, exactly(2)),
+    ("age", 1, exactly(50)),
+    ("wages", 1, exactly(700)),
+    ("pension", 1, between(200, 400)),
+    ("shares_meals", 2, shares_meals),
+    ("age", 2, exactly(70)),
+    ("wages", 2, exactly(0)),
+    ("pension", 2, partner),
+  ])
+}
+
 const wages_from_500 = Total {
   of: [Source { question: "wages", who: at_least("wages", 500) }, Source { question: "pension" }],
   at_most: [450],
