@@ -43,7 +43,8 @@
   count is narrowed only if the total would still be open if it did.
 - A household's answer, or an amount itself, can be the one answer that says which sources count. A
   source that can only add 0 leaves nothing open. That answer doesn't bear on the total if the same
-  amounts count on the same terms, whatever it is.
+  amounts count on the same terms, whatever it is. For a household's answer other than `people`, one
+  sure member's exact amount may stand in for another's.
 - The number of people bears on a total only if one more person could take it across its limit, or if
   it leaves open who belongs or which sources count.
 - A question isn't asked again after "dont_know" or "cant_narrow", so an interview can end with

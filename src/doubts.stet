@@ -1,12 +1,12 @@
 // Finds the topics that keep a program undecided. These are the ones that bear on it. A part that
 // is already decided has no doubts, however little is known about the questions inside it.
 import ./answers { Answers, Topic, applicant }
-import ./households { Household, MemberCount, max_people, people_question, presence }
+import ./households { Household, MemberCount, is_member, max_people, people_question, presence }
 import ./narrowing { RoughAmount, RoughShare }
 import ./programs { Condition, Program, Status, Test }
 import ./relevance { Twins, can_be_asked, may_wait, moves, moves_source, straddles }
 import ./rules { Rule }
-import ./totals { Outlook, Span, Total }
+import ./totals { Outlook, Outlooks, Span, Total }
 import ./verdicts { Verdict }
 import ./truth
 
@@ -264,7 +264,62 @@ fn of_total(total: Total, household: Household, answers: Answers) -> List<Topic>
     totals.holds_alike(total, household, twins.one, twins.other)
   }
 
+  if idle_answer(total, household, outlooks, answers) is some(idle) {
+    topics.retain(topic => topic != idle)
+  }
+
   topics + narrowing.worth_narrowing(rough, total, household, branches)
+}
+
+// The household's answer that says which sources count, if the total is the same whatever it is.
+fn idle_answer(total: Total, household: Household, outlooks: Outlooks, answers: Answers) -> Topic? {
+  proved require household.is_for(answers)
+  proved require every truth: truth.Truth {
+    if truth.fits(answers) { total.are_outlooks(outlooks, household, truth) }
+  }
+
+  claim every twins: Twins {
+    if twins.fit(answers) and result == twins.topic {
+      total.holds(household.rule, twins.one) == total.holds(household.rule, twins.other)
+    }
+  }
+
+  split = try outlooks.split
+  topic = Topic { question: split.question }
+  if topic.is_headcount() or not total.adds_up_despite(split, household, outlooks.each) {
+    return none
+  }
+
+  for at in 0..household.belongs.size {
+    invariant every twins: Twins {
+      if twins.fit(answers) and twins.topic == topic {
+        every person in 1..=at {
+          is_member(household.rule, twins.one, person)
+            == is_member(household.rule, twins.other, person)
+        }
+      }
+    }
+
+    if of_membership(household, answers, at + 1).has(topic) { return none }
+  }
+
+  prove every twins: Twins {
+    if twins.fit(answers) and twins.topic == topic {
+      total.holds(household.rule, twins.one) == total.holds(household.rule, twins.other)
+    }
+  } by {
+    prove household.allows(twins.one) and household.allows(twins.other)
+    prove every person: Int { twins.differ_only_in(split.question, person) }
+    prove any one in 0..split.pieces.size {
+      any other in 0..split.pieces.size {
+        total.are_apart_by(split.question, twins, one, other, household, outlooks.each)
+      }
+    }
+
+    totals.holds_with_same_sum(total, household, twins.one, twins.other)
+  }
+
+  topic
 }
 
 // The doubts about what one person adds to a total. Amounts that they could be asked to narrow go

@@ -286,3 +286,52 @@ proof fn stays_within(total: Total, household: Household, truth: Truth, people: 
 
   if people < home_size(truth) { stays_within(total, household, truth, people + 1) }
 }
+
+// Whether the twins have the same members, and differ only in this question. Everyone is in the
+// case at position `one` in the first, and in that at `other` in the second.
+pub spec fn Total.are_apart_by(
+  self,
+  question: Str,
+  twins: Twins,
+  one: Int,
+  other: Int,
+  household: Household,
+  outlooks: [Outlook?],
+) -> Bool {
+  household.allows(twins.one)
+    and @all_are_in(one, outlooks, twins.one)
+    and @all_are_in(other, outlooks, twins.other)
+    and every at, found in outlooks {
+      belongs = is_member(household.rule, twins.one, at + 1)
+      twins.differ_only_in(question, at + 1)
+        and belongs == is_member(household.rule, twins.other, at + 1)
+        and (found is not none or not belongs)
+    }
+}
+
+pub proof fn holds_with_same_sum(total: Total, household: Household, one: Truth, other: Truth) {
+  require household.allows(one) and household.allows(other)
+  require every person in 1..=household.belongs.size {
+    is_member(household.rule, one, person) == is_member(household.rule, other, person)
+  }
+
+  require total.among_first(household.belongs.size, household.rule, one)
+    == total.among_first(household.belongs.size, household.rule, other)
+  claim total.holds(household.rule, one) == total.holds(household.rule, other)
+
+  sizes_alike(household.rule, one, other, household.belongs.size)
+  nobody_else_counts(total, max_people, household.rule, one)
+  nobody_else_counts(total, max_people, household.rule, other)
+  nobody_else_counts(total, household.belongs.size, household.rule, one)
+  nobody_else_counts(total, household.belongs.size, household.rule, other)
+}
+
+proof fn sizes_alike(household: Rule, one: Truth, other: Truth, people: Int) {
+  require every person in 1..=people {
+    is_member(household, one, person) == is_member(household, other, person)
+  }
+
+  claim size_among_first(people, household, one) == size_among_first(people, household, other)
+
+  if people > 0 { sizes_alike(household, one, other, people - 1) }
+}
