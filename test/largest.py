@@ -65,6 +65,37 @@ def answer_everything(path, token, person):
         call("POST", f"{path}/answers", rough, token)
 
 
+def narrow_by_one_end(path, token):
+    """Everyone's range for q1 keeps its upper end."""
+    at_least = {"range": {"min": 50}}
+    own = [{"person": person, "answer": at_least} for person in range(1, PEOPLE + 1)]
+    timed("POST", f"{path}/answers/q1", {"each": own}, token)
+    answers = call("GET", f"{path}/answers", None, token)["answers"]
+    narrowed = [answer["answer"] for answer in answers if answer["question"] == "q1"]
+    assert narrowed == [{"range": {"min": 50, "max": 200}}] * PEOPLE
+
+
+def judge_every_home(path, token):
+    """The number of people says which of 50 sources count, and it's only known to be 2 or more."""
+    def source(at):
+        size = at % PEOPLE + 1
+        who = {"number": {"question": "people", "min": size, "max": size}}
+        return {"question": f"q{at + 2}", "who": who}
+
+    total = {"of": [source(at) for at in range(50)], "at_most": [400], "each_extra": 400}
+    call("PUT", "/programs/p0", {
+        "name": "By size",
+        "conditions": [{"text": "Low income", "any_of": [{"total": total}]}],
+        "documents": [{"name": "Photo ID", "for_each": {"all_of": []}}],
+    })
+    call("POST", f"{path}/answers", {"question": "people", "answer": {"range": {"min": 2}}}, token)
+    timed("GET", f"{path}/next", None, token)
+    report = timed("GET", f"{path}/report")
+    assert [found["id"] for found in report["likely"]] == ["p0"]
+    assert report["documents"][0]["people"] == [1, 2] and report["documents"][0]["may_be_for_more"]
+    call("PUT", "/programs/p0", program(0))
+
+
 def give_up_narrowing(path, token):
     """Everyone keeps their range for q0, but the home's exact size is taken back."""
     before = call("GET", f"{path}/answers", None, token)["answers"]
@@ -122,7 +153,9 @@ try:
     assert timed("GET", f"{path}/next?together=true", None, token)["ask"] == ask
     report = timed("GET", f"{path}/report")
     assert len(report["undecided"]) == PROGRAMS and len(report["documents"]) == 1
+    narrow_by_one_end(path, token)
     give_up_narrowing(path, token)
+    judge_every_home(path, token)
     timed("PUT", "/questions/q0", income("a week"), ADVISER, 409)
     timed("DELETE", path, None, token)
     interview_together()
