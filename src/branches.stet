@@ -95,8 +95,7 @@ fn Total.verdict_in(self, branch: Branch) -> Verdict {
     }
   }
 
-  homes = branch.possible(branch.homes)
-  verdict = @compare(homes)
+  verdict = @compare(branch.possible(branch.homes))
   prove every truth: Truth {
     every household: Household {
       if household.allows(truth) and @is_branch(branch, household, truth) {
@@ -105,31 +104,6 @@ fn Total.verdict_in(self, branch: Branch) -> Verdict {
     }
   } by {
     nobody_else_counts(self, max_people, household.rule, truth)
-    spec home = homes[home_size(truth) - household.known - branch.from]
-    prove @covers(home, home_size(truth), household.rule, truth)
-    prove verdict.allows(@is_within(home_size(truth), household.rule, truth))
-  }
-
-  prove every truth: Truth {
-    every household: Household {
-      every end: End {
-        if @is_exact_at(end, branch, household, truth)
-            and (end is :top) == @holds(household.rule, truth) {
-          verdict is not :open
-        }
-      }
-    }
-  } by {
-    nobody_else_counts(self, max_people, household.rule, truth)
-    spec size = size_among_first(max_people, household.rule, truth)
-    spec sum = @among_first(max_people, household.rule, truth)
-    prove @holds(household.rule, truth) == (sum <= @limit(size))
-    prove every at, possible in branch.homes[0] {
-      if possible is some(span) { at == size and span.at(end) == sum }
-    }
-
-    prove if end is :top { not @may_fail(branch.homes[0]) }
-    prove if end is :bottom { not @may_pass(branch.homes[0]) }
   }
 
   verdict

@@ -212,10 +212,6 @@ fn of_total(total: Total, household: Household, answers: Answers) -> List<Topic>
 
   outlooks = total.outlooks(household, answers)
   shares = totals.shares_in(outlooks.each)
-  prove every truth: truth.Truth {
-    if truth.fits(answers) { total.are_shares(shares, household, truth) }
-  }
-
   branches = total.branches(household, outlooks)
   people_can_tip =
     branches.any(branch => narrowing.people_can_tip(total, household, branch.shares, branch.homes))

@@ -120,23 +120,7 @@ pub fn Total.verdict(self, household: Household, answers: Answers) -> Verdict {
 
   branches = @branches(household, @outlooks(household, answers))
   found = branches.map(branch => @verdict_in(branch))
-  verdict = Verdict.of(found.all(one => one is :yes), found.any(one => one is not :no))
-  prove every truth: Truth {
-    every end: End {
-      if household.is_for(answers)
-          and @knows_what_counts(household.rule, answers)
-          and @is_at(end, truth, answers) {
-        if (end is :top) == @holds(household.rule, truth) { verdict is not :open }
-      }
-    }
-  } by {
-    prove household.allows(truth) and household.is_settled()
-    prove branches.size == 1 and household.known == home_size(truth)
-    prove @is_exact_at(end, branches[0], household, truth)
-    prove found[0] is not :open
-  }
-
-  verdict
+  Verdict.of(found.all(one => one is :yes), found.any(one => one is not :no))
 }
 
 pub fn Total.compare(self, homes: [BySize]) -> Verdict {

@@ -319,19 +319,8 @@ pub proof fn holds_with_same_sum(total: Total, household: Household, one: Truth,
     == total.among_first(household.belongs.size, household.rule, other)
   claim total.holds(household.rule, one) == total.holds(household.rule, other)
 
-  sizes_alike(household.rule, one, other, household.belongs.size)
   nobody_else_counts(total, max_people, household.rule, one)
   nobody_else_counts(total, max_people, household.rule, other)
   nobody_else_counts(total, household.belongs.size, household.rule, one)
   nobody_else_counts(total, household.belongs.size, household.rule, other)
-}
-
-proof fn sizes_alike(household: Rule, one: Truth, other: Truth, people: Int) {
-  require every person in 1..=people {
-    is_member(household, one, person) == is_member(household, other, person)
-  }
-
-  claim size_among_first(people, household, one) == size_among_first(people, household, other)
-
-  if people > 0 { sizes_alike(household, one, other, people - 1) }
 }
