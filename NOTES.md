@@ -1,5 +1,12 @@
 # Notes
 
+## Open questions for the owner
+- Should `"others": "dont_know"` take back an exact answer that was shared earlier? It doesn't, since by
+  rule 9 it reaches only people who have no answer, and `shared_with` shows whom. To take a shared 0
+  back, say "dont_know" for each of them, or withdraw it first.
+- An exact answer that "dont_know" kept under the earlier rule still stands, since it was saved just as
+  one that "cant_narrow" keeps. Saying "dont_know" again replaces it. Should advisers go over those?
+
 ## Rules that must always hold
 1. What I don't know, or haven't been asked, is never taken as zero or no.
 2. I'm ruled out of a program only if my answers contradict its conditions, and a likely match only

@@ -251,10 +251,12 @@ one person has `people`, are only tested too.
 - A reply that suits its question is accepted, if it's about the household or someone who may live in
   the home. A number of people must also fit a home of 1 to 30. Refusing a figure or an upper end over
   30 is proved, but refusing 0 or "at least 31" isn't.
-- "Don't know" never leaves a zero or a no. Alone or in `each`, it keeps a rough answer as it was. After
-  an exact one, or none, it's saved as unknown. Either way the answer is then final and the person's
-  own, so it isn't asked again. It's never refused because of the earlier answer, and loses no other
-  answer about the household or anyone who may live in it.
+- "Don't know" never leaves a zero or a no, whether it's sent alone or in `each`, or for those whom
+  `others` reaches.
+- Alone or in `each`, it keeps a rough answer as it was. After an exact one, or none, it's saved as
+  unknown. Either way the answer is then final and the person's own, so it isn't asked again. It's never
+  refused because of the earlier answer, and loses no other answer about the household or anyone who
+  may live in it.
 - Saving or withdrawing an answer changes no other, except that a home which shrinks loses the answers
   about those beyond it.
 - Answers that are sent together are refused for just the reasons under "The whole home at once".
@@ -279,7 +281,8 @@ range by one end loses no likely match.
 
 Only tested: that nobody else is listed as a member, and that exact answers leave no possible
 members. So are each condition's `met`, the reasons with their figures, `is_certain`, that no needless
-document is listed, that `may_be_for_more` is never true needlessly, and the order of each list.
+document is listed, and the order of each list. So is that `may_be_for_more` isn't true needlessly, which
+is tried with exact answers about everyone who may live in the home.
 
 **Access.** Proved:
 - Only its visitor or an adviser is given the right to read an interview's answers. Working out who a
