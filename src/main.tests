@@ -8,7 +8,6 @@ import server/two_worlds
 import ./answers { Answer, Number, Range }
 import ./families { family_questions }
 import ./households { MemberCount }
-import ./interviews { GivenAnswers }
 import ./programs { Document, Program }
 import ./replies { Ends, OwnReply }
 import ./rules { NumberCheck, Rule }
@@ -16,30 +15,25 @@ import ./samples {
   at_least, at_most, between, exactly, food_aid, is_among, needing, sample_questions, split_total,
 }
 import ./totals { Source, Total }
-import ./visits { Together, Visitor, arrive }
+import ./scenes/center {
+  add_program, add_question, adviser, age_in_years, crash_and_restart, food_and_heat, means_test,
+  monthly_wages, pay_slips, put_program, put_question, remove_program, rent_or_own, with_catalog,
+  with_program, with_programs, with_server,
+}
+import ./scenes/visitors {
+  Together, Visitor, arrive, arrive_alone, arrive_with, earning, rough_wages,
+}
+import ./scenes/visits
 
 with scenarios
 
-const adviser_token = "a-token-for-tests-only"
-
-fn with_server(scenario: fn()) {
-  scenarios.run(main, settings: ["ADVISER_TOKENS=ada:{adviser_token}"], scenario)
-}
-
-fn adviser() -> TestClient {
-  as_user("ada").with_header("authorization", "Bearer {adviser_token}")
-}
-
-const age = `{"text":"How old?","about":"person","kind":"whole_number","unit":"years"}`
-
 test "an adviser enters a question, and it survives a crash" {
   with_server(() => {
-    expect anonymous().put("/questions/age", age).status() == 401
-    expect adviser().put("/questions/age", age).status() == 201
+    expect anonymous().put("/questions/age", age_in_years).status() == 401
+    add_question("age", age_in_years)
 
-    kill()
-    start([])
-    expect adviser().put("/questions/age", age).status() == 200
+    crash_and_restart()
+    expect put_question("age", age_in_years).status() == 200
   })
 }
 
@@ -50,28 +44,18 @@ test "a malformed question is refused" {
       `{"text":"Home?","about":"household","kind":{"choice":[]}}`,
       `{"text":"Home?","about":"household","kind":{"choice":["rent","rent"]}}`,
     ] {
-      expect adviser().put("/questions/home", body).status() == 400
+      expect put_question("home", body).status() == 400
     }
   })
 }
 
-fn enter_catalog() {
-  for id, question in sample_questions() {
-    expect adviser().put("/questions/{id}", json.encode(question)).status() == 201
-  }
-
-  expect adviser().put("/programs/food", json.encode_deep(food_aid())).status() == 201
-}
-
 test "a program reads back as it was entered, until it's deleted" {
-  with_server(() => {
-    enter_catalog()
-    kill()
-    start([])
+  with_catalog(() => {
+    crash_and_restart()
     expect json.decode<Program>(adviser().get("/programs/food").body) == food_aid()
     expect adviser().get("/programs").text_at("food.name") == "Food aid"
 
-    expect adviser().delete("/programs/food").status() == 204
+    remove_program("food")
     expect adviser().get("/programs/food").status() == 404
     expect adviser().delete("/questions/age").status() == 204
   })
@@ -79,7 +63,7 @@ test "a program reads back as it was entered, until it's deleted" {
 
 test "a program can't use a question that the center doesn't have" {
   with_server(() => {
-    reply = adviser().put("/programs/food", json.encode_deep(food_aid()))
+    reply = put_program("food", food_aid())
     expect reply.status() == 400 and reply.text_at("message") == "there is no question shares_meals"
   })
 }
@@ -94,7 +78,7 @@ test "a count that every home meets is refused, whether its limits are given or 
     (`,"max":0`, false),
   )
   with_server(() => {
-    expect adviser().put("/questions/age", age).status() == 201
+    add_question("age", age_in_years)
     count = `{"members":{"who":{"number":{"question":"age","min":60}}` + limits + "}}"
     program = `{"name":"Aid","conditions":[{"text":"A senior","any_of":[` + count + "]}]}"
     reply = adviser().put("/programs/aid", program)
@@ -105,18 +89,17 @@ test "a count that every home meets is refused, whether its limits are given or 
 }
 
 test "a question can be reworded, but not changed under a program that relies on it" {
-  with_server(() => {
-    enter_catalog()
+  with_catalog(() => {
     reworded = `{"text":"Age?","about":"person","kind":"whole_number"}`
-    expect adviser().put("/questions/age", reworded).status() == 200
-    expect adviser().put("/questions/age", age).status() == 409
+    expect put_question("age", reworded).status() == 200
+    expect put_question("age", age_in_years).status() == 409
     for id in ["resident", "people"] {
-      expect adviser().put("/questions/{id}", age).status() == 409
+      expect put_question(id, age_in_years).status() == 409
       expect adviser().delete("/questions/{id}").status() == 409
     }
 
     people = `{"text":"How many?","about":"household","kind":"whole_number"}`
-    expect adviser().put("/questions/people", people).status() == 200
+    expect put_question("people", people).status() == 200
     listed = adviser().get("/questions")
     expect listed.text_at("people.text") == "How many?"
       and listed.text_at("resident.kind") == "yes_no"
@@ -146,18 +129,8 @@ test "a visitor deletes only their own interview, which ends their token" {
   })
 }
 
-// Returns the status. `reply` is JSON.
-fn Visitor.say(self, question: Str, reply: Str, person: Int? = none) -> Int {
-  about = if person is some(number) { `"person":` + "{number}," } else { "" }
-  body = "\{{about}\"question\":\"{question}\",\"answer\":{reply}}"
-  @client.post("{@path}/answers", body).status()
-}
-
-fn Visitor.answers(self) -> Reply { @client.get("{@path}/answers") }
-
 test "an answer is saved, corrected and withdrawn" {
-  with_server(() => {
-    enter_catalog()
+  with_catalog(() => {
     ann = arrive("ann")
     expect ann.say("age", `"dont_know"`, 1) == 204
     expect ann.answers().json_at("answers")
@@ -165,19 +138,17 @@ test "an answer is saved, corrected and withdrawn" {
     expect ann.say("age", `{"exactly":40}`, 1) == 204
     expect ann.say("age", `"cant_narrow"`, 1) == 204
 
-    kill()
-    start([])
+    crash_and_restart()
     expect ann.answers().json_at("answers")
       == `[{"question":"age","person":1,"answer":{"range":{"min":40.00,"max":40.00}},`
         + `"is_final":true,"is_shared":false}]`
-    expect ann.client.delete("{ann.path}/answers/age?person=1").status() == 204
-    expect ann.answers().int_at("answers.size") == 0
+    expect ann.withdraw("age?person=1") == 204
+    expect ann.answer_count() == 0
   })
 }
 
 test "an answer that doesn't fit is refused" {
-  with_server(() => {
-    enter_catalog()
+  with_catalog(() => {
     ann = arrive("ann")
     expect ann.say("height", `"dont_know"`) == 400
     expect ann.say("age", `{"exactly":40}`) == 400
@@ -195,14 +166,13 @@ test "an answer that doesn't fit is refused" {
       expect ann.say("wages", reply, 1) == 400
     }
 
-    expect ann.answers().int_at("answers.size") == 0
+    expect ann.answer_count() == 0
   })
 }
 
 test "a range of people can't go past 30, unless it has no upper end" {
   with_server(() => {
-    ann = arrive("ann")
-    expect ann.say("people", `{"exactly":4}`) == 204
+    ann = arrive_with(`{"exactly":4}`)
     for range in [`{"min":25,"max":40}`, `{"max":31}`, `{"min":25,"max":999999999}`] {
       expect ann.say("people", `{"range":` + range + "}") == 400
     }
@@ -217,36 +187,33 @@ test "a range of people can't go past 30, unless it has no upper end" {
 test "a home of at least 25 is taken for one of 25 to 30" {
   with_server(() => {
     large = needing([:applicant(:number(NumberCheck { question: "people", min: 20, max: 30 }))])
-    expect adviser().put("/programs/house", json.encode_deep(large)).status() == 201
-    ann = arrive("ann")
-    expect ann.say("people", `{"range":{"min":25}}`) == 204
-    expect ann.client.get("{ann.path}/next").body == `{"done":true}`
+    add_program("house", large)
+    ann = arrive_with(`{"range":{"min":25}}`)
+    expect ann.is_done()
     expect ann.report().text_at("likely.0.id") == "house"
   })
 }
 
 test "a person who is taken out of the home takes their answers along" {
-  with_server(() => {
-    enter_catalog()
+  with_catalog(() => {
     ann = arrive("ann")
     for person in 1..=3 { expect ann.say("age", `{"exactly":40}`, person) == 204 }
     expect ann.say("people", `{"range":{"max":2}}`) == 204
     expect ann.say("age", `{"exactly":40}`, 3) == 400
-    expect ann.answers().int_at("answers.size") == 3 and not ann.answers().contains(`"person":3`)
+    expect ann.answer_count() == 3 and not ann.answers().contains(`"person":3`)
   })
 }
 
 test "an answer outlasts a new wording of its question, but not a new unit" {
-  with_server(() => {
-    enter_catalog()
+  with_catalog(() => {
     ann = arrive("ann")
     expect ann.say("wages", `{"exactly":900}`, 1) == 204
     monthly = `{"text":"Pay?","about":"person","kind":"money","unit":"a month"}`
-    expect adviser().put("/questions/wages", monthly).status() == 200
-    expect ann.answers().int_at("answers.size") == 1
-    expect adviser().delete("/programs/food").status() == 204
-    expect adviser().put("/questions/wages", monthly.replace("month", "week")).status() == 200
-    expect ann.answers().int_at("answers.size") == 0
+    expect put_question("wages", monthly).status() == 200
+    expect ann.answer_count() == 1
+    remove_program("food")
+    expect put_question("wages", monthly.replace("month", "week")).status() == 200
+    expect ann.answer_count() == 0
   })
 }
 
@@ -254,45 +221,27 @@ test "a month's wages aren't saved as a week's, if the unit changes while they'r
   with_catalog(() => {
     ann = arrive("ann")
     expect ann.say("resident", `"yes"`) == 204
-    prompt = ann.client.get("{ann.path}/next")
+    prompt = ann.prompt()
     expect prompt.text_at("ask.question") == "wages" and prompt.text_at("ask.unit") == "a month"
 
     weekly = `{"text":"Pay?","about":"person","kind":"money","unit":"a week"}`
-    expect adviser().delete("/programs/food").status() == 204
-    expect adviser().put("/questions/wages", weekly).status() == 200
+    remove_program("food")
+    expect put_question("wages", weekly).status() == 200
     _ = ann.reply_to(prompt, `{"exactly":900}`)
     expect not ann.answers().contains("wages")
   })
 }
 
-const monthly_wages = `{"text":"Pay?","about":"person","kind":"money","unit":"dollars a month"}`
-
-// The center asks about ages and wages, and this is its only program.
-fn with_program(program: Program, scenario: fn()) {
-  with_server(() => {
-    expect adviser().put("/questions/age", age).status() == 201
-    expect adviser().put("/questions/wages", monthly_wages).status() == 201
-    expect adviser().put("/programs/aid", json.encode_deep(program)).status() == 201
-    scenario()
-  })
-}
-
-fn Visitor.report(self) -> Reply { adviser().get("{@path}/report") }
-
-const low_wages = Total { of: [Source { question: "wages" }], at_most: [1000] }
-
 test "a unit can't change under a program's limit, though the text can" {
-  with_program(needing([:total(low_wages)]), () => {
-    ann = arrive("ann")
-    expect ann.say("people", `{"exactly":1}`) == 204
-    expect ann.say("wages", `{"exactly":800}`, 1) == 204
+  with_program(means_test(1000), () => {
+    ann = arrive_alone(`{"exactly":800}`)
     (questions, answers) = (adviser().get("/questions").body, ann.answers().body)
 
     for changed in [
       monthly_wages.replace("month", "year"),
       monthly_wages.replace(`,"unit":"dollars a month"`, ""),
     ] {
-      refusal = adviser().put("/questions/wages", changed)
+      refusal = put_question("wages", changed)
       expect refusal.status() == 409 and refusal.text_at("error") == "in_use"
       expect refusal.text_at("message").contains("aid")
     }
@@ -300,36 +249,25 @@ test "a unit can't change under a program's limit, though the text can" {
     expect adviser().get("/questions").body == questions and ann.answers().body == answers
     expect ann.report().text_at("likely.0.id") == "aid"
     expect arrive("bo").is_asked("wages", `"dont_know"`, 1).int_at("ask.revision") == 0
-    expect adviser().put("/questions/wages", monthly_wages.replace("Pay", "Wages")).status() == 200
+    expect put_question("wages", monthly_wages.replace("Pay", "Wages")).status() == 200
   })
 }
 
 test "a unit that only a document reads is fixed until its program is deleted" {
-  pay_slips = Document { name: "Pay slips", for_each: at_least("wages", 0.01) }
-  with_program(Program { ..needing([]), documents: [pay_slips] }, () => {
+  with_program(Program { ..needing([]), documents: [pay_slips()] }, () => {
     ann = arrive("ann")
     expect ann.say("wages", `{"exactly":800}`, 1) == 204
     yearly = monthly_wages.replace("month", "year")
-    expect adviser().put("/questions/wages", yearly).status() == 409
+    expect put_question("wages", yearly).status() == 409
 
-    expect adviser().delete("/programs/aid").status() == 204
-    expect adviser().put("/questions/wages", yearly).status() == 200
-    expect ann.answers().int_at("answers.size") == 0
+    remove_program("aid")
+    expect put_question("wages", yearly).status() == 200
+    expect ann.answer_count() == 0
   })
 }
 
-// Expects to be asked this next, replies, and returns the prompt.
-fn Visitor.is_asked(self, question: Str, reply: Str, person: Int? = none) -> Reply {
-  prompt = @client.get("{@path}/next")
-  expect prompt.text_at("ask.question") == question
-  if person is some(number) { expect prompt.int_at("ask.person") == number }
-  expect @say(question, reply, person) == 204
-  prompt
-}
-
 test "an interview asks only what it needs, and for precision only at a limit" {
-  with_server(() => {
-    enter_catalog()
+  with_catalog(() => {
     ann = arrive("ann")
     expect ann.is_asked("resident", `"yes"`).json_at("ask.bears_on") == `["food"]`
     _ = ann.is_asked("wages", `{"range":{"min":700,"max":950}}`, 1)
@@ -340,26 +278,18 @@ test "an interview asks only what it needs, and for precision only at a limit" {
 
     again = ann.is_asked("wages", `{"range":{"min":700,"max":900}}`, 1)
     expect again.json_at("ask.narrow") == `{"range":{"min":700.00,"max":950.00}}`
-    expect ann.client.get("{ann.path}/next").body == `{"done":true}`
+    expect ann.is_done()
   })
 }
 
 // Each person in their home earns 600 to 900.
 fn arrive_earning(people: Int) -> Visitor {
-  ann = arrive("ann")
-  expect ann.say("people", json.object().put("exactly", people).finish()) == 204
+  ann = arrive_with(json.object().put("exactly", people).finish())
   for person in 1..=people {
     expect ann.say("wages", `{"range":{"min":600,"max":900}}`, person) == 204
   }
 
   ann
-}
-
-// Expects the only program to be on this list with this total, and nothing to be left to ask.
-fn Visitor.ends_as(self, status: Str, total: Str) {
-  reason = @report().text_at("{status}.0.conditions.0.reasons.0.text")
-  expect reason.contains("the total is {total} and")
-  expect @client.get("{@path}/next").body == `{"done":true}`
 }
 
 test "wages that count in full or by half aren't counted both ways, or neither" {
@@ -401,38 +331,35 @@ test "two people of unknown ages each add from their least to their most" {
 test "a home of at most two isn't taken for one that may be empty" {
   with_server(() => {
     small_home = needing([:applicant(:number(NumberCheck { question: "people", min: 1, max: 2 }))])
-    expect adviser().put("/programs/flat", json.encode_deep(small_home)).status() == 201
+    add_program("flat", small_home)
     ann = arrive("ann")
     _ = ann.is_asked("people", `{"range":{"max":2}}`)
-    expect ann.client.get("{ann.path}/next").body == `{"done":true}`
-    expect adviser().get("{ann.path}/report").text_at("likely.0.id") == "flat"
+    expect ann.is_done()
+    expect ann.report().text_at("likely.0.id") == "flat"
   })
 }
 
 test "the report follows the answers, and any change to a program" {
-  with_server(() => {
-    enter_catalog()
+  with_catalog(() => {
     ann = arrive("ann")
     expect ann.say("resident", `"yes"`) == 204 and ann.say("people", `{"exactly":1}`) == 204
     expect ann.say("age", `{"exactly":40}`, 1) == 204
       and ann.say("wages", `{"exactly":900}`, 1) == 204
     expect ann.say("pension", `"dont_know"`, 1) == 204
-    expect ann.client.get("{ann.path}/next").body == `{"done":true}`
+    expect ann.is_done()
 
-    path = "{ann.path}/report"
-    expect ann.client.get(path).status() == 403
-    expect adviser().get(path).json_at("undecided.0.to_find_out")
-      == `[{"question":"pension","person":1}]`
+    expect ann.client.get("{ann.path}/report").status() == 403
+    expect ann.report().json_at("undecided.0.to_find_out") == `[{"question":"pension","person":1}]`
 
     expect ann.say("pension", `{"range":{"max":100}}`, 1) == 204
     with_id = Program { ..food_aid(), documents: [Document { name: "Photo ID" }] }
-    expect adviser().put("/programs/food", json.encode_deep(with_id)).status() == 200
-    matched = adviser().get(path)
+    expect put_program("food", with_id).status() == 200
+    matched = ann.report()
     expect matched.text_at("likely.0.id") == "food" and matched.json_at("likely.0.members") == "[1]"
     expect matched.text_at("documents.0.name") == "Photo ID"
 
     expect ann.say("pension", `{"exactly":100.01}`, 1) == 204
-    refused = adviser().get(path)
+    refused = ann.report()
     expect refused.text_at("ruled_out.0.conditions.1.met") == "no"
     expect refused.contains("the total is 1000.01 and the limit is 1000.")
     expect refused.int_at("likely.size") == 0 and refused.int_at("documents.size") == 0
@@ -440,46 +367,29 @@ test "the report follows the answers, and any change to a program" {
 }
 
 test "undecided programs come with the nearest first" {
-  with_server(() => {
-    enter_catalog()
+  with_catalog(() => {
     transit = needing([:applicant(at_least("age", 65))])
-    expect adviser().put("/programs/transit", json.encode_deep(transit)).status() == 201
-    report = adviser().get("{arrive("ann").path}/report")
+    add_program("transit", transit)
+    report = arrive("ann").report()
     expect report.text_at("undecided.0.id") == "transit"
       and report.text_at("undecided.1.id") == "food"
   })
 }
 
-fn Visitor.joined_prompt(self) -> Reply { @client.get("{@path}/next?together=true") }
-
-// Expects the next joined prompt to be this question, for these people.
-fn Visitor.is_asked_together(self, question: Str, people: [Int]) {
-  prompt = @joined_prompt()
-  expect prompt.text_at("ask.question") == question and not prompt.contains(`"person"`)
-  expect json.decode<List<Int>>(prompt.json_at("ask.people")) == people
-}
-
 test "a joined prompt bears on each program that any of its answers does" {
   with_server(() => {
-    for id in ["age", "home"] {
-      expect adviser().put("/questions/{id}", json.encode(family_questions[id])).status() == 201
-    }
+    for id in ["age", "home"] { add_question(id, json.encode(family_questions[id])) }
 
     two_members = needing([:members(MemberCount { min: 2 })])
-    for id, program in Map.of_pairs([
-      ("a", needing([:applicant(is_among("home", ["rent"]))])),
-      ("b", needing([:applicant(at_least("age", 65))])),
-      ("c", Program { ..two_members, household: at_most("age", 17) }),
-    ]) {
-      expect adviser().put("/programs/{id}", json.encode_deep(program)).status() == 201
-    }
+    add_program("a", needing([:applicant(is_among("home", ["rent"]))]))
+    add_program("b", needing([:applicant(at_least("age", 65))]))
+    add_program("c", Program { ..two_members, household: at_most("age", 17) })
 
-    ann = arrive("ann")
-    expect ann.say("people", `{"exactly":3}`) == 204
+    ann = arrive_with(`{"exactly":3}`)
     ann.is_asked_together("age", [1, 2, 3])
     expect ann.joined_prompt().json_at("ask.bears_on") == `["b","c"]`
 
-    single = ann.client.get("{ann.path}/next")
+    single = ann.prompt()
     expect single.text_at("ask.question") == "home" and single.json_at("ask.bears_on") == `["a"]`
     expect ann.client.get("{ann.path}/next?together=false").body == single.body
     expect ann.client.get("{ann.path}/next?together=maybe").status() == 400
@@ -489,35 +399,11 @@ test "a joined prompt bears on each program that any of its answers does" {
   })
 }
 
-// Everyone's wages count, up to 1,000 and 500 for each extra member. Earners bring pay slips.
-fn with_means_test(scenario: fn()) {
-  pay_slips = Document { name: "Pay slips", for_each: at_least("wages", 0.01) }
-  means_test = needing([:total(Total { ..low_wages, each_extra: 500 })])
-  with_program(Program { ..means_test, documents: [pay_slips] }, scenario)
-}
-
-// `people` is their reply to that question.
-fn arrive_with(people: Str) -> Visitor {
-  ann = arrive("ann")
-  expect ann.say("people", people) == 204
-  ann
-}
-
-// A body in which each of these people earns exactly this much.
-fn earning(wages: [(Int, Number)], others: replies.Reply? = none) -> Text {
-  own = wages.map(((person, amount)) => OwnReply { person, answer: :exactly(amount) })
-  json.encode(Together { each: own, others })
-}
-
-fn Visitor.send(self, body: Str, question: Str = "wages") -> Reply {
-  @client.post("{@path}/answers/{question}", body)
-}
-
 test "answers that are sent together are each that person's own" {
-  with_means_test(() => {
+  with_program(means_test(1000), () => {
     ann = arrive_with(`{"exactly":3}`)
     expect ann.say("wages", `{"range":{"max":100}}`, 3) == 204
-    reply = ann.send(earning([(2, 600), (1, 900)]))
+    reply = ann.answer_together("wages", earning([(2, 600), (1, 900)]))
     expect reply.status() == 200 and reply.body == `{"shared_with":[]}`
     ann.ends_as("likely", "1500 to 1600")
 
@@ -528,7 +414,7 @@ test "answers that are sent together are each that person's own" {
 }
 
 test "if one of the answers that are sent together is refused, none is saved" {
-  with_means_test(() => {
+  with_program(means_test(1000), () => {
     ann = arrive_with(`{"exactly":2}`)
     first = `"each":[{"person":1,"answer":{"exactly":500}}`
     for rest in [
@@ -541,46 +427,30 @@ test "if one of the answers that are sent together is refused, none is saved" {
       `,{"person":2,"answer":{"exactly":0}}],"others":"yes"`,
       `],"others":"cant_narrow"`,
     ] {
-      expect ann.send("\{{first}{rest}}").status() == 400
+      expect ann.answer_together("wages", "\{{first}{rest}}").status() == 400
     }
 
-    stale = ann.send("\{{first}],\"revision\":1}")
+    stale = ann.answer_together("wages", "\{{first}],\"revision\":1}")
     expect stale.status() == 409 and stale.text_at("error") == "question_changed"
     expect arrive("bo").client.post("{ann.path}/answers/wages", "\{{first}]}").status() == 404
-    expect ann.answers().int_at("answers.size") == 1
+    expect ann.answer_count() == 1
   })
 }
 
 test "answering together takes an answer, and a question about each person" {
-  with_means_test(() => {
+  with_program(means_test(1000), () => {
     ann = arrive("ann")
-    for body in [`{}`, `{"revision":0,"each":[]}`] { expect ann.send(body).status() == 400 }
-    for question in ["people", "height", "Not%20an%20id", "q".repeat(4_000)[..]] {
-      expect ann.send(earning([(1, 2)]), question).status() == 400
-      expect ann.send(earning([], :exactly(2)), question).status() == 400
+    for body in [`{}`, `{"revision":0,"each":[]}`] {
+      expect ann.answer_together("wages", body).status() == 400
     }
 
-    expect ann.answers().int_at("answers.size") == 0
+    for question in ["people", "height", "Not%20an%20id", "q".repeat(4_000)[..]] {
+      expect ann.answer_together(question, earning([(1, 2)])).status() == 400
+      expect ann.answer_together(question, earning([], :exactly(2))).status() == 400
+    }
+
+    expect ann.answer_count() == 0
   })
-}
-
-// Sends answers about wages, and returns the people whom `others` reached.
-fn Visitor.share(self, body: Str) -> List<Int> {
-  reply = @send(body)
-  expect reply.status() == 200
-  json.decode<List<Int>>(reply.json_at("shared_with"))
-}
-
-// Whose listed answers are shared, or whose are their own. The household's are left out.
-fn Visitor.listed(self, is_shared: Bool) -> List<Int> {
-  given = json.decode<GivenAnswers>(@answers().body).answers
-  given.filter(answer => answer.is_shared == is_shared).filter_map(answer => answer.person)
-}
-
-fn Visitor.is_matched(self, total: Str, pay_slips: Str) {
-  @ends_as("likely", total)
-  expect @joined_prompt().body == `{"done":true}`
-  expect @report().json_at("documents.0.people") == pay_slips
 }
 
 // Two of their four earn something.
@@ -594,25 +464,19 @@ fn arrive_with_two_earners() -> Visitor {
 }
 
 test "one prompt settles who earns what, and the list says which answers are shared" {
-  with_means_test(() => {
+  with_program(means_test(1000), () => {
     ann = arrive_with_two_earners()
     ann.is_matched("1500 to 2000", pay_slips: "[1,2]")
     expect ann.listed(is_shared: true) == [3, 4]
 
-    kill()
-    start([])
+    crash_and_restart()
     expect ann.listed(is_shared: true) == [3, 4] and ann.listed(is_shared: false) == [1, 2]
     expect ann.answers().json_at("answers.0.is_shared") == "false"
   })
 }
 
-// Returns the status.
-fn Visitor.withdraw_wages(self, query: Str) -> Int {
-  @client.delete("{@path}/answers/wages?{query}").status()
-}
-
 test "a newcomer is asked, and a shared answer that's replaced or withdrawn doesn't come back" {
-  with_means_test(() => {
+  with_program(means_test(1000), () => {
     ann = arrive_with_two_earners()
     expect ann.say("people", `{"exactly":5}`) == 204
     expect ann.report().text_at("undecided.0.id") == "aid"
@@ -620,21 +484,21 @@ test "a newcomer is asked, and a shared answer that's replaced or withdrawn does
     expect ann.share(earning([], :exactly(100))) == [5]
     ann.is_matched("1600 to 2100", pay_slips: "[1,2,5]")
 
-    expect ann.say("wages", `{"exactly":50}`, 3) == 204 and ann.withdraw_wages("person=3") == 204
+    expect ann.say("wages", `{"exactly":50}`, 3) == 204 and ann.withdraw("wages?person=3") == 204
     ann.is_asked_together("wages", [3])
 
-    expect ann.withdraw_wages("others=true") == 204 and ann.listed(is_shared: false) == [1, 2]
+    expect ann.withdraw("wages?others=true") == 204 and ann.listed(is_shared: false) == [1, 2]
     ann.is_asked_together("wages", [3, 4, 5])
-    expect ann.withdraw_wages("others=true") == 404
+    expect ann.withdraw("wages?others=true") == 404
   })
 }
 
 test "shared answers are withdrawn for just one question, and not by a request that's refused" {
-  with_means_test(() => {
+  with_program(means_test(1000), () => {
     ann = arrive_with_two_earners()
-    expect ann.send(`{"others":"dont_know"}`, "age").status() == 200
-    expect ann.withdraw_wages("others=true&person=3") == 400
-    expect ann.withdraw_wages("others=maybe") == 400 and ann.withdraw_wages("others=false") == 404
+    expect ann.answer_together("age", `{"others":"dont_know"}`).status() == 200
+    expect ann.withdraw("wages?others=true&person=3") == 400
+    expect ann.withdraw("wages?others=maybe") == 400 and ann.withdraw("wages?others=false") == 404
     path = "{ann.path}/answers/age?others=true"
     expect arrive("bo").client.delete(path).status() == 404
     expect adviser().delete(path).status() == 204 and ann.listed(is_shared: true) == [3, 4]
@@ -642,17 +506,17 @@ test "shared answers are withdrawn for just one question, and not by a request t
 }
 
 test "a shared answer can decide a program with no exact number of people" {
-  with_means_test(() => {
+  with_program(means_test(1000), () => {
     ann = arrive_with(`{"range":{"min":2,"max":4}}`)
     expect ann.share(earning([(1, 1100)], :range(Ends { max: 100 }))) == [2, 3, 4]
     expect ann.report().text_at("likely.0.id") == "aid"
-    expect ann.joined_prompt().body == `{"done":true}`
+    expect ann.is_done_together()
     expect ann.report().json_at("documents.0.people") == "[1,2]"
   })
 }
 
 test "a shared answer reaches up to 30 people, but nobody who is added after the home shrinks" {
-  with_means_test(() => {
+  with_program(means_test(1000), () => {
     ann = arrive_with(`"dont_know"`)
     expect ann.share(earning([(1, 900)], :exactly(0))) == List.filled_by(29, at => at + 2)
     expect ann.report().text_at("likely.0.id") == "aid"
@@ -664,20 +528,20 @@ test "a shared answer reaches up to 30 people, but nobody who is added after the
 }
 
 test "a shared answer reaches neither the applicant nor someone whose answer isn't known" {
-  with_means_test(() => {
+  with_program(means_test(1000), () => {
     ann = arrive_with(`{"exactly":3}`)
     expect ann.say("wages", `"dont_know"`, 2) == 204
     expect ann.share(`{"others":{"exactly":0}}`) == [3]
     ann.is_asked_together("wages", [1])
 
     expect ann.share(earning([(1, 500)], :exactly(7))).is_empty()
-    expect ann.joined_prompt().body == `{"done":true}`
+    expect ann.is_done_together()
     expect ann.report().text_at("undecided.0.id") == "aid"
   })
 }
 
 test "a shared range is narrowed for one person at a time, whose answer is then their own" {
-  with_means_test(() => {
+  with_program(means_test(1000), () => {
     ann = arrive_with(`{"exactly":3}`)
     expect ann.share(earning([(1, 1000)], :range(Ends { max: 600 }))) == [2, 3]
     prompt = ann.joined_prompt()
@@ -692,54 +556,18 @@ test "a shared range is narrowed for one person at a time, whose answer is then 
 }
 
 test "a shared answer is voided with its question, and takes the place of a void one" {
-  with_means_test(() => {
+  with_program(means_test(1000), () => {
     ann = arrive_with_two_earners()
-    expect adviser().delete("/programs/aid").status() == 204
-    expect adviser().put("/questions/wages", monthly_wages.replace("month", "week")).status() == 200
-    expect ann.answers().int_at("answers.size") == 1 and ann.withdraw_wages("others=true") == 404
-    expect ann.send(`{"revision":0,"others":"dont_know"}`).status() == 409
+    remove_program("aid")
+    expect put_question("wages", monthly_wages.replace("month", "week")).status() == 200
+    expect ann.answer_count() == 1 and ann.withdraw("wages?others=true") == 404
+    expect ann.answer_together("wages", `{"revision":0,"others":"dont_know"}`).status() == 409
     expect ann.share(`{"revision":1,"others":"dont_know"}`) == [2, 3, 4]
   })
 }
 
-// Everyone's wages count, up to 1,000 for food and 2,000 for heat, and 500 for each extra member.
-fn with_food_and_heat(scenario: fn()) {
-  with_server(() => {
-    expect adviser().put("/questions/wages", monthly_wages).status() == 201
-    for id, limit in Map<Text, Number>.of_pairs([("food", 1000), ("heat", 2000)]) {
-      program = needing([:total(Total { ..low_wages, at_most: [limit], each_extra: 500 })])
-      expect adviser().put("/programs/{id}", json.encode_deep(program)).status() == 201
-    }
-
-    scenario()
-  })
-}
-
-// They live alone. `wages` is their reply to that question.
-fn arrive_alone(wages: Str) -> Visitor {
-  ann = arrive_with(`{"exactly":1}`)
-  expect ann.say("wages", wages, 1) == 204
-  ann
-}
-
-fn Visitor.answer_to(self, question: Str, person: Int? = none) -> Answer? {
-  given = json.decode<GivenAnswers>(@answers().body).answers
-  found = try given.first_where(answer => answer.question == question and answer.person == person)
-  Answer { value: found.answer, is_final: found.is_final, is_shared: found.is_shared }
-}
-
-// The ids of the programs on one of the report's lists.
-fn Visitor.programs(self, status: Str) -> List<Text> {
-  report = @report()
-  List.filled_by(report.int_at("{status}.size"), at => report.text_at("{status}.{at}.id"))
-}
-
-fn Visitor.is_done(self) -> Bool { @client.get("{@path}/next").body == `{"done":true}` }
-
-const rough_wages = `{"range":{"min":900,"max":1400}}`
-
 test "not knowing more keeps a range and its match, until another answer replaces it" {
-  with_food_and_heat(() => {
+  with_programs(food_and_heat(), () => {
     ann = arrive_alone(rough_wages)
     expect ann.is_asked("wages", `"dont_know"`, 1).contains(`"narrow"`)
     expect ann.answer_to("wages", 1) == Answer { value: between(900, 1400), is_final: true }
@@ -747,8 +575,7 @@ test "not knowing more keeps a range and its match, until another answer replace
     expect ann.is_done()
 
     kept = (ann.answers().body, ann.report().body)
-    kill()
-    start([])
+    crash_and_restart()
     expect (ann.answers().body, ann.report().body) == kept and ann.is_done()
     expect ann.say("wages", `"dont_know"`, 1) == 204
     expect (ann.answers().body, ann.report().body) == kept and ann.is_done()
@@ -761,7 +588,7 @@ test "not knowing more keeps a range and its match, until another answer replace
 
 test "not knowing more leaves a program ruled out, whether the visitor or an adviser says it" {
   is_adviser = each(false, true)
-  with_food_and_heat(() => {
+  with_programs(food_and_heat(), () => {
     ann = arrive_alone(`{"range":{"min":1200,"max":2500}}`)
     speaker = if is_adviser { Visitor { ..ann, client: adviser() } } else { ann }
     expect speaker.say("wages", `"dont_know"`, 1) == 204
@@ -771,7 +598,7 @@ test "not knowing more leaves a program ruled out, whether the visitor or an adv
 }
 
 test "not knowing more makes a shared range that person's own, and nobody else's" {
-  with_food_and_heat(() => {
+  with_programs(food_and_heat(), () => {
     ann = arrive_with(`{"exactly":3}`)
     expect ann.share(earning([(1, 1000)], :range(Ends { max: 600 }))) == [2, 3]
     expect ann.share(`{"each":[{"person":2,"answer":"dont_know"}]}`).is_empty()
@@ -779,14 +606,14 @@ test "not knowing more makes a shared range that person's own, and nobody else's
     expect ann.answer_to("wages", 3) == Answer { value: between(0, 600), is_shared: true }
     expect ann.programs("likely") == ["heat"]
 
-    prompt = ann.client.get("{ann.path}/next")
+    prompt = ann.prompt()
     expect prompt.text_at("ask.question") == "wages" and prompt.int_at("ask.person") == 3
     expect prompt.contains(`"narrow"`)
   })
 }
 
 test "not knowing more keeps a range of people" {
-  with_food_and_heat(() => {
+  with_programs(food_and_heat(), () => {
     ann = arrive_with(`{"range":{"min":2,"max":4}}`)
     expect ann.say("people", `"dont_know"`) == 204
     expect ann.answer_to("people") == Answer { value: between(2, 4), is_final: true }
@@ -795,19 +622,19 @@ test "not knowing more keeps a range of people" {
 }
 
 test "not knowing doesn't bring back a withdrawn answer" {
-  with_food_and_heat(() => {
+  with_programs(food_and_heat(), () => {
     ann = arrive_alone(rough_wages)
-    expect ann.withdraw_wages("person=1") == 204 and ann.say("wages", `"dont_know"`, 1) == 204
+    expect ann.withdraw("wages?person=1") == 204 and ann.say("wages", `"dont_know"`, 1) == 204
     expect ann.answer_to("wages", 1) == Answer { value: :unknown, is_final: true }
     expect ann.programs("undecided") == ["food", "heat"] and ann.is_done()
   })
 }
 
 test "not knowing doesn't bring back a void answer" {
-  with_food_and_heat(() => {
+  with_programs(food_and_heat(), () => {
     ann = arrive_alone(rough_wages)
-    for id in ["food", "heat"] { expect adviser().delete("/programs/{id}").status() == 204 }
-    expect adviser().put("/questions/wages", monthly_wages.replace("month", "week")).status() == 200
+    for id in ["food", "heat"] { remove_program(id) }
+    expect put_question("wages", monthly_wages.replace("month", "week")).status() == 200
     expect ann.say("wages", `"dont_know"`, 1) == 204
     expect ann.answer_to("wages", 1) == Answer { value: :unknown, is_final: true }
   })
@@ -816,13 +643,9 @@ test "not knowing doesn't bring back a void answer" {
 test "not knowing more keeps a list of options" {
   with_server(() => {
     home = `{"text":"Home?","about":"household","kind":{"choice":["rent","own","none"]}}`
-    expect adviser().put("/questions/home", home).status() == 201
-    for id, program in Map.of_pairs([
-      ("rent", needing([:applicant(is_among("home", ["rent"]))])),
-      ("repair", needing([:applicant(is_among("home", ["rent", "own"]))])),
-    ]) {
-      expect adviser().put("/programs/{id}", json.encode_deep(program)).status() == 201
-    }
+    add_question("home", home)
+    add_program("rent", needing([:applicant(is_among("home", ["rent"]))]))
+    add_program("repair", needing([:applicant(is_among("home", ["rent", "own"]))]))
 
     ann = arrive("ann")
     expect ann.say("home", `{"one_of":["rent","own"]}`) == 204
@@ -834,15 +657,14 @@ test "not knowing more keeps a list of options" {
 
 test "not knowing takes back an exact figure" {
   wages = each(`{"exactly":0}`, `{"range":{"min":0,"max":0}}`, `{"exactly":3000}`)
-  with_food_and_heat(() => {
+  with_programs(food_and_heat(), () => {
     ann = arrive_alone(wages)
     expect ann.say("wages", `"dont_know"`, 1) == 204
     expect ann.answer_to("wages", 1) == Answer { value: :unknown, is_final: true }
     expect ann.programs("undecided") == ["food", "heat"] and ann.is_done()
 
     saved = (ann.answers().body, ann.report().body)
-    kill()
-    start([])
+    crash_and_restart()
     expect (ann.answers().body, ann.report().body) == saved and ann.is_done()
   })
 }
@@ -852,7 +674,7 @@ test "not knowing keeps a range from 0, and not narrowing keeps an exact 0" {
     (`{"range":{"min":0,"max":600}}`, `"dont_know"`, between(0, 600)),
     (`{"exactly":0}`, `"cant_narrow"`, exactly(0)),
   )
-  with_food_and_heat(() => {
+  with_programs(food_and_heat(), () => {
     ann = arrive_alone(wages)
     expect ann.say("wages", reply, 1) == 204
     expect ann.answer_to("wages", 1) == Answer { value: kept, is_final: true }
@@ -861,12 +683,7 @@ test "not knowing keeps a range from 0, and not narrowing keeps an exact 0" {
 }
 
 test "not knowing takes back a shared 0 for that person alone, who then needs pay slips" {
-  with_food_and_heat(() => {
-    food = json.decode<Program>(adviser().get("/programs/food").body)
-    pay_slips = Document { name: "Pay slips", for_each: at_least("wages", 0.01) }
-    with_slips = json.encode_deep(Program { ..food, documents: [pay_slips] })
-    expect adviser().put("/programs/food", with_slips).status() == 200
-
+  with_programs(food_and_heat(), () => {
     ann = arrive_with(`{"exactly":3}`)
     expect ann.share(earning([(1, 900)], :exactly(0))) == [2, 3]
     expect ann.share(`{"each":[{"person":2,"answer":"dont_know"}]}`).is_empty()
@@ -881,9 +698,9 @@ test "not knowing takes back a no or a yes" {
   (reply, status) = each((`"no"`, "ruled_out"), (`"yes"`, "likely"))
   with_server(() => {
     disabled = `{"text":"Disabled?","about":"person","kind":"yes_no"}`
-    expect adviser().put("/questions/disabled", disabled).status() == 201
+    add_question("disabled", disabled)
     program = needing([:applicant(is_among("disabled", ["yes"]))])
-    expect adviser().put("/programs/aid", json.encode_deep(program)).status() == 201
+    add_program("aid", program)
 
     ann = arrive("ann")
     expect ann.say("disabled", reply, 1) == 204 and ann.programs(status) == ["aid"]
@@ -893,7 +710,7 @@ test "not knowing takes back a no or a yes" {
 }
 
 test "not knowing takes back an exact number of people, and no answer about them" {
-  with_food_and_heat(() => {
+  with_programs(food_and_heat(), () => {
     ann = arrive_with(`{"exactly":2}`)
     expect ann.share(earning([(1, 900)], :exactly(0))) == [2]
     expect ann.say("people", `"dont_know"`) == 204
@@ -910,7 +727,7 @@ test "a range with just one end, inside the earlier one, keeps the other end" {
     (`{"range":{"min":1200}}`, `{"range":{"max":1900}}`, between(1200, 1900)),
   )
   is_final = each(false, true)
-  with_food_and_heat(() => {
+  with_programs(food_and_heat(), () => {
     ann = arrive_alone(earlier)
     if is_final { expect ann.say("wages", `"cant_narrow"`, 1) == 204 }
     expect ann.say("wages", reply, 1) == 204
@@ -921,7 +738,7 @@ test "a range with just one end, inside the earlier one, keeps the other end" {
 }
 
 test "one end narrows a number of people, or a shared range for one person" {
-  with_food_and_heat(() => {
+  with_programs(food_and_heat(), () => {
     ann = arrive_with(`{"range":{"min":2,"max":4}}`)
     expect ann.say("people", `{"range":{"min":3}}`) == 204
     expect ann.answer_to("people") == Answer { value: between(3, 4) }
@@ -951,7 +768,7 @@ test "any other range is saved just as it was sent" {
     (rough_wages, `{}`, between(0, 1_000_000_000)),
     (`{"exactly":0}`, `{"min":0}`, between(0, 1_000_000_000)),
   )
-  with_food_and_heat(() => {
+  with_programs(food_and_heat(), () => {
     ann = arrive_alone(earlier)
     expect ann.say("wages", `{"range":` + reply + "}", 1) == 204
     expect ann.answer_to("wages", 1) == Answer { value: saved }
@@ -959,9 +776,9 @@ test "any other range is saved just as it was sent" {
 }
 
 test "a withdrawn range lends no end" {
-  with_food_and_heat(() => {
+  with_programs(food_and_heat(), () => {
     ann = arrive_alone(rough_wages)
-    expect ann.withdraw_wages("person=1") == 204
+    expect ann.withdraw("wages?person=1") == 204
     expect ann.say("wages", `{"range":{"min":1100}}`, 1) == 204
     expect ann.answer_to("wages", 1) == Answer { value: between(1100, 1_000_000_000) }
   })
@@ -984,15 +801,6 @@ fn arrive_at_70() -> Visitor {
   _ = ann.is_asked("age", `{"exactly":70}`, 1)
   expect ann.is_done()
   ann
-}
-
-// Whom each document in the report is for, and whether it may be for more.
-fn Visitor.documents(self) -> List<Text> {
-  report = @report()
-  List.filled_by(report.int_at("documents.size"), at => {
-    fields = ["name", "people", "may_be_for_more"]
-    fields.map(field => report.json_at("documents.{at}.{field}")).join(" ")
-  })
 }
 
 test "a document may be for more people until it's known who lives in the home" {
@@ -1021,7 +829,7 @@ test "a document isn't for more people if what's said of the others shows that i
     ann = arrive_at_70()
     adults = `{"each":[{"person":2,"answer":{"exactly":9}}],"others":{"range":{"min":18}}}`
     expect ann.say("people", `{"range":{"min":2,"max":4}}`) == 204
-    expect ann.send(adults, "age").status() == 200
+    expect ann.answer_together("age", adults).status() == 200
     expect ann.documents()[1..] == [`"Photo ID" [1,2] true`, `"Birth certificate" [2] false`]
   })
 }
@@ -1030,16 +838,12 @@ test "a document isn't for more people if what's said of the others shows that i
 // 700 to 800, and her partner has just benefits of 700 to 800.
 fn with_rent_or_own(limit: Number, scenario: fn(Visitor)) {
   with_server(() => {
-    home = `{"text":"Home?","about":"household","kind":{"choice":["rent","own"]}}`
-    expect adviser().put("/questions/home", home).status() == 201
-    for id in ["wages", "benefits"] {
-      expect adviser().put("/questions/{id}", monthly_wages).status() == 201
-    }
+    add_question("home", rent_or_own)
+    for id in ["wages", "benefits"] { add_question(id, monthly_wages) }
 
     wages = Source { question: "wages", who: is_among("home", ["rent"]) }
     benefits = Source { question: "benefits", who: is_among("home", ["own"]) }
-    program = needing([:total(Total { of: [wages, benefits], at_most: [limit] })])
-    expect adviser().put("/programs/aid", json.encode_deep(program)).status() == 201
+    add_program("aid", needing([:total(Total { of: [wages, benefits], at_most: [limit] })]))
 
     ann = arrive_with(`{"exactly":2}`)
     (rough, nothing) = (`{"range":{"min":700,"max":800}}`, `{"exactly":0}`)
@@ -1073,19 +877,18 @@ test "amounts are narrowed if they straddle the limit for some answer about the 
 }
 
 test "an answer about someone can't slip past their removal" {
-  with_server(() => {
-    enter_catalog()
+  with_catalog(() => {
     ann = arrive("ann")
     statuses = simulate(only: [], () => tasks.map_index(2, i => {
       if i == 0 { ann.say("people", `{"exactly":1}`) } else { ann.say("age", `{"exactly":9}`, 2) }
     }))
 
-    expect statuses[0] == 204 and ann.answers().int_at("answers.size") == 1
+    expect statuses[0] == 204 and ann.answer_count() == 1
   })
 }
 
 test "a shared answer neither replaces one that races with it, nor outlasts a home that shrinks" {
-  with_means_test(() => {
+  with_program(means_test(1000), () => {
     ann = arrive_with(`{"exactly":5}`)
     reached = simulate(only: [], () => tasks.map_index(4, i => {
       if i == 0 { expect ann.say("people", `{"exactly":4}`) == 204 }
@@ -1100,13 +903,13 @@ test "a shared answer neither replaces one that races with it, nor outlasts a ho
 
 test "not knowing neither undoes a correction that races with it, nor a withdrawal" {
   is_withdrawn = each(false, true)
-  with_food_and_heat(() => {
+  with_programs(food_and_heat(), () => {
     ann = arrive_alone(rough_wages)
     helper = Visitor { ..ann, client: adviser() }
     statuses = simulate(only: [], () => tasks.map_index(2, i => {
       if i == 0 { return ann.say("wages", `"dont_know"`, 1) }
       if is_withdrawn {
-        helper.withdraw_wages("person=1")
+        helper.withdraw("wages?person=1")
       } else {
         helper.say("wages", `{"range":{"min":900,"max":950}}`, 1)
       }
@@ -1119,12 +922,12 @@ test "not knowing neither undoes a correction that races with it, nor a withdraw
 }
 
 test "whatever fails, answers that are sent together are all saved, or none is" {
-  with_means_test(() => {
+  with_program(means_test(1000), () => {
     ann = arrive_with(`{"exactly":4}`)
     body = earning([(1, 900), (2, 600)], :exactly(0))
-    reply = simulate(() => ann.send(body))
+    reply = simulate(() => ann.answer_together("wages", body))
 
-    saved = ann.answers().int_at("answers.size")
+    saved = ann.answer_count()
     expect saved == 5 or (saved == 1 and reply.end is not :status(200))
     expect ann.share(body).is_empty() == (saved == 5)
     expect ann.listed(is_shared: false) == [1, 2] and ann.listed(is_shared: true) == [3, 4]
@@ -1133,13 +936,13 @@ test "whatever fails, answers that are sent together are all saved, or none is" 
 
 test "when one adviser deletes a question as another uses it, only one succeeds" {
   with_server(() => {
-    expect adviser().put("/questions/age", age).status() == 201
-    transit = json.encode_deep(needing([:applicant(at_least("age", 65))]))
+    add_question("age", age_in_years)
+    transit = needing([:applicant(at_least("age", 65))])
     statuses = simulate(only: [], () => tasks.map_index(2, i => {
       reply = if i == 0 {
         adviser().delete("/questions/age")
       } else {
-        adviser().put("/programs/transit", transit)
+        put_program("transit", transit)
       }
 
       reply.status()
@@ -1151,14 +954,13 @@ test "when one adviser deletes a question as another uses it, only one succeeds"
 
 test "when one adviser changes a unit as another uses it, it changes first or not at all" {
   with_server(() => {
-    expect adviser().put("/questions/wages", monthly_wages).status() == 201
-    aid = json.encode_deep(needing([:total(low_wages)]))
+    add_question("wages", monthly_wages)
     seen = simulate(only: [], () => tasks.map_index(2, i => {
       if i == 0 {
-        expect adviser().put("/programs/aid", aid).status() == 201
+        add_program("aid", means_test(1000))
       } else {
         yearly = monthly_wages.replace("month", "year")
-        expect adviser().put("/questions/wages", yearly).status() is 200 | 409
+        expect put_question("wages", yearly).status() is 200 | 409
       }
 
       adviser().get("/questions").text_at("wages.unit")
@@ -1169,8 +971,7 @@ test "when one adviser changes a unit as another uses it, it changes first or no
 }
 
 test "whatever fails, an acknowledged answer is kept and a retry doesn't save it twice" {
-  with_server(() => {
-    enter_catalog()
+  with_catalog(() => {
     ann = arrive("ann")
     bodies = [
       `{"question":"resident","answer":"yes"}`,
@@ -1185,26 +986,19 @@ test "whatever fails, an acknowledged answer is kept and a retry doesn't save it
       expect ann.client.post("{ann.path}/answers", bodies[i]).status() == 204
     }
 
-    expect ann.answers().int_at("answers.size") == 2
+    expect ann.answer_count() == 2
   })
 }
 
 test "a random visit leaves just the answers that stand, and the verdicts that follow" (seed: u64) {
   set_time_limit(2m)
-  with_server(() => visits.play(seed, adviser()))
-}
-
-fn with_catalog(scenario: fn()) {
-  with_server(() => {
-    enter_catalog()
-    scenario()
-  })
+  with_server(() => visits.play(seed))
 }
 
 // The searches below copy their requests from the set-up, so this sends every shape of body.
 fn enter_every_shape() {
   for id in ["resident", "age", "wages", "home"] {
-    expect adviser().put("/questions/{id}", json.encode(family_questions[id])).status() is 200 | 201
+    expect put_question(id, json.encode(family_questions[id])).status() is 200 | 201
   }
 
   rule = Rule.any_of([:none_of([is_among("home", ["own"])]), :all_of([at_least("age", 60)])])
@@ -1213,29 +1007,27 @@ fn enter_every_shape() {
     documents: [Document { name: "ID", when: rule, for_each: rule }],
   }
 
-  expect adviser().put("/programs/food", json.encode_deep(program)).status() == 200
+  expect put_program("food", program).status() == 200
 }
 
 // A leak is known by a name, so each visitor's answers lead to a question that has theirs in it.
 fn lead_to_own_question(visitor: Visitor, name: Str) {
   district: Number = if name == access_test.names[0] { 1 } else { 2 }
   question = `{"text":"Which?","about":"household","kind":"whole_number"}`
-  for id in ["district", name] {
-    expect adviser().put("/questions/{id}", question).status() is 200 | 201
-  }
+  for id in ["district", name] { expect put_question(id, question).status() is 200 | 201 }
 
   in_district = NumberCheck { question: "district", min: district, max: district }
   local = needing([:applicant(:number(in_district)), :applicant(at_least(name, 1))])
-  expect adviser().put("/programs/{name}", json.encode_deep(local)).status() == 201
+  add_program(name, local)
   expect visitor.say("district", json.object().put("exactly", district).finish()) == 204
-  expect visitor.client.get("{visitor.path}/next").text_at("ask.question") == name
+  expect visitor.prompt().text_at("ask.question") == name
 }
 
 fn set_up_visitor(name: Str) -> Customer {
   enter_every_shape()
   visitor = arrive(name)
   expect visitor.say("age", `{"exactly":40}`, 1) == 204
-  expect visitor.client.delete("{visitor.path}/answers/age?person=1").status() == 204
+  expect visitor.withdraw("age?person=1") == 204
   for reply in [
     `"dont_know"`,
     `{"one_of":["yes","no"]}`,
@@ -1247,9 +1039,11 @@ fn set_up_visitor(name: Str) -> Customer {
     expect visitor.say("resident", reply) == 204
   }
 
-  expect visitor.send(earning([(1, 900), (2, 0)], :exactly(0))).status() == 200
-  expect visitor.withdraw_wages("others=true") == 204
-  expect visitor.send(`{"revision":0,"others":{"range":{"min":0,"max":9}}}`).status() == 200
+  expect visitor.answer_together("wages", earning([(1, 900), (2, 0)], :exactly(0))).status() == 200
+  expect visitor.withdraw("wages?others=true") == 204
+  expect visitor.answer_together("wages", `{"revision":0,"others":{"range":{"min":0,"max":9}}}`)
+      .status()
+    == 200
   expect visitor.say("wages", `{"range":{"min":800,"max":1200}}`, 1) == 204
   lead_to_own_question(visitor, name)
   Customer {
@@ -1302,7 +1096,11 @@ test "nobody else can tell what a visitor said about the others" {
   two_worlds.run(with_catalog, worlds => {
     (ann, bo) = (arrive_with(`{"exactly":3}`), arrive("bo"))
     outsiders = [bo.client, anonymous()]
-    _ = worlds.secretly(owner: ann.client, outsiders, () => ann.send(earning([], :exactly(987))))
+    _ = worlds.secretly(
+      owner: ann.client,
+      outsiders,
+      () => ann.answer_together("wages", earning([], :exactly(987))),
+    )
     for outsider in outsiders {
       _ = outsider.post(
         "{ann.path}/answers",
@@ -1313,7 +1111,7 @@ test "nobody else can tell what a visitor said about the others" {
     }
 
     // These would go otherwise if Ann's answers counted as Bo's.
-    expect bo.withdraw_wages("others=true") == 404
+    expect bo.withdraw("wages?others=true") == 404
     expect bo.share(earning([], :exactly(0))).size == 29
   })
 }

@@ -2,55 +2,38 @@
 // homes grow and shrink, and an adviser changes the catalog. After each step, what the server says
 // is compared with a plain sheet of the answers that should stand, and with the truth.
 import json { Json }
-import server/scenarios { TestClient, anonymous, as_user, kill, start }
-import ./answers { Answer, Answers, Range, Topic, Value }
-import ./dice { Dice, exact_reply }
-import ./families { Family, family_questions, has_unlimited_count, nothing_said, number }
-import ./interviewer { Choice }
-import ./programs { Program }
-import ./questions { Question }
-import ./replies { Ends, OwnReply, Reply }
-import ./reports { Report }
+import server/scenarios
+import ../answers { Answer, Answers, Range, Topic, Value }
+import ../dice { Dice, exact_reply }
+import ../families { Family, family_questions, has_unlimited_count, nothing_said, number }
+import ../interviewer { Choice }
+import ../programs { Program }
+import ../questions { Question }
+import ../replies { Ends, OwnReply, Reply }
+import ../reports { Report }
+import ./center {
+  add_program, adviser, crash_and_restart, put_program, put_question, remove_program,
+}
+import ./visitors { Together, Visitor, arrive }
 
 // Homes have up to 6 people, but a shared answer reaches all 30 while that isn't known.
 const most_people = 6
 const everyone: List<Int> = List.filled_by(30, at => at + 1)
 
-pub data Visitor { client: TestClient, path: Text }
-
-pub fn arrive(name: Str) -> Visitor {
-  reply = anonymous().post("/interviews", "")
-  expect reply.status() == 201
-  Visitor { client: as_user(name).with_login(reply), path: "/interviews/{reply.text_at("id")}" }
-}
-
-// The body for answering together.
-pub data Together { each: List<OwnReply> = [], others: Reply? = none }
-pub Together is Json
-
-// Replies as a client does, by sending back the fields that say what was asked. Returns the status.
-pub fn Visitor.reply_to(self, prompt: scenarios.Reply, reply: Str) -> Int {
-  echoed = ["question", "person", "revision"]
-    .filter(name => prompt.contains("\"{name}\":"))
-    .map(name => "\"{name}\":{prompt.json_at("ask.{name}")}")
-  @client.post("{@path}/answers", "\{{echoed.join(",")},\"answer\":{reply}}").status()
-}
-
 // All that's on the sheet is true of the family.
 type Visit { visitor: Visitor, family: Family, sheet: Answers }
 
 type Center {
-  adviser: TestClient,
   questions: Map<Text, Question>,
   programs: Map<Text, Program> = Map(),
   visits: List<Visit> = [],
 }
 
-pub fn play(seed: u64, adviser: TestClient) {
-  var dice = Dice(seed), center = Center { adviser, questions: family_questions }
-  for id, question in family_questions { expect center.put_question(id, question) is 200 | 201 }
+pub fn play(seed: u64) {
+  var dice = Dice(seed), center = Center { questions: family_questions }
+  for id, question in family_questions { expect save_question(id, question) is 200 | 201 }
   for id in ["p0", "p1"] {
-    while not center.programs.has(id) { center.put_program(id, dice.program()) }
+    while not center.programs.has(id) { center.save_program(id, dice.program()) }
   }
 
   for name in ["ann", "bo"] { center.visits.push(Visit.begin(name, edit dice)) }
@@ -60,14 +43,11 @@ pub fn play(seed: u64, adviser: TestClient) {
     match dice.roll(0, 27) {
       0..=15 => center.visits[at].take_step(center.programs, edit dice)
       16 | 17 => _ = center.change_question(dice.pick(family_questions.keys()), edit dice)
-      18 => center.put_program(dice.pick(["p0", "p1"]), dice.program())
+      18 => center.save_program(dice.pick(["p0", "p1"]), dice.program())
       19 | 20 => center.change_while_asking(at, edit dice)
       21..=24 => center.visits[at].say_together(edit dice)
       25 | 26 => center.visits[at].withdraw_shared(edit dice)
-      else => {
-        kill()
-        start([])
-      }
+      else => crash_and_restart()
     }
 
     center.compare(center.visits[at])
@@ -126,13 +106,13 @@ fn Visit.take_step(edit self, programs: Map<Text, Program>, edit dice: Dice) {
 
 fn Visit.withdraw(edit self, topic: Topic) {
   about = if topic.person is some(person) { "?person={person}" } else { "" }
-  status = @visitor.client.delete("{@visitor.path}/answers/{topic.question}{about}").status()
+  status = @visitor.withdraw("{topic.question}{about}")
   expect status == if @sheet.given.swap_remove(topic) is none { 404 } else { 204 }
 }
 
 fn Visit.withdraw_shared(edit self, edit dice: Dice) {
   question = dice.pick(@sheet.given.keys().map(topic => topic.question) + ["wages"])
-  status = @visitor.client.delete("{@visitor.path}/answers/{question}?others=true").status()
+  status = @visitor.withdraw("{question}?others=true")
   earlier = @sheet.given.size
   @sheet.given.retain((topic, answer) => topic.question != question or not answer.is_shared)
   expect status == if @sheet.given.size == earlier { 404 } else { 204 }
@@ -160,7 +140,7 @@ fn Visit.say_together(edit self, edit dice: Dice) {
   others = if dice.one_in(4) { none } else { some(any_reply(@family, about[1], edit dice)) }
 
   body = json.encode(Together { each: own, others })
-  sent = @visitor.client.post("{@visitor.path}/answers/{question}", body)
+  sent = @visitor.answer_together(question, body)
   is_refused = (own.is_empty() and others is none)
     or family_questions[question].about is :household
     or people.any(person => people.count(other => other == person) > 1)
@@ -190,11 +170,8 @@ fn Visit.refuses(self, topic: Topic, reply: Reply) -> Bool {
   @is_beyond_home(topic) or (reply is :cant_narrow and not @sheet.given.has(topic))
 }
 
-data Sent is Json { question: Text, person: Int?, answer: Reply }
-
 fn Visit.say(edit self, topic: Topic, reply: Reply, edit dice: Dice) {
-  sent = json.encode(Sent { question: topic.question, person: topic.person, answer: reply })
-  status = @visitor.client.post("{@visitor.path}/answers", sent).status()
+  status = @visitor.say(topic.question, json.encode(reply), topic.person)
   if @refuses(topic, reply) {
     expect status == 400
     return
@@ -249,12 +226,12 @@ fn Visit.most_people(self) -> Int { @sheet.range(Topic { question: "people" }).m
 
 fn Visit.is_beyond_home(self, topic: Topic) -> Bool { (topic.person else 1) > @most_people() }
 
-fn Center.put_question(self, id: Str, question: Question) -> Int {
-  @adviser.put("/questions/{id}", json.encode(question)).status()
+fn save_question(id: Str, question: Question) -> Int {
+  put_question(id, json.encode(question)).status()
 }
 
-fn Center.put_program(edit self, id: Str, program: Program) {
-  status = @adviser.put("/programs/{id}", json.encode_deep(program)).status()
+fn Center.save_program(edit self, id: Str, program: Program) {
+  status = put_program(id, program).status()
   if has_unlimited_count(program) {
     expect status == 400
     return
@@ -265,12 +242,10 @@ fn Center.put_program(edit self, id: Str, program: Program) {
 }
 
 // The programs are taken away while the question changes, and then put back.
-fn Center.put_without_programs(self, id: Str, question: Question) {
-  for name, _ in @programs { expect @adviser.delete("/programs/{name}").status() == 204 }
-  expect @put_question(id, question) == 200
-  for name, program in @programs {
-    expect @adviser.put("/programs/{name}", json.encode_deep(program)).status() == 201
-  }
+fn Center.save_without_programs(self, id: Str, question: Question) {
+  for name, _ in @programs { remove_program(name) }
+  expect save_question(id, question) == 200
+  for name, program in @programs { add_program(name, program) }
 }
 
 // Only a new wording keeps the answers. They don't come back if a change is undone. Returns whether
@@ -284,24 +259,24 @@ fn Center.change_question(edit self, id: Str, edit dice: Dice) -> Bool {
   match dice.roll(0, 3) {
     0 => {
       @questions[id].text = "Wording {dice.roll(0, 99)}"
-      expect @put_question(id, @questions[id]) == 200
+      expect save_question(id, @questions[id]) == 200
     }
     1 => {
       changed = Question { ..earlier, unit: if earlier.unit is none { "a month" } else { none } }
-      expect @put_question(id, changed) == if is_used { 409 } else { 200 }
-      if is_used and not is_built_in { @put_without_programs(id, changed) }
+      expect save_question(id, changed) == if is_used { 409 } else { 200 }
+      if is_used and not is_built_in { @save_without_programs(id, changed) }
       is_voided = not is_built_in
       if is_voided { @questions[id] = changed }
     }
     2 => {
       changed = Question { ..earlier, kind: :choice(["something", "else"]) }
-      expect @put_question(id, changed) == if is_used { 409 } else { 200 }
-      expect @put_question(id, earlier) == 200
+      expect save_question(id, changed) == if is_used { 409 } else { 200 }
+      expect save_question(id, earlier) == 200
       is_voided = not is_used
     }
     else => {
-      expect @adviser.delete("/questions/{id}").status() == if is_used { 409 } else { 204 }
-      expect @put_question(id, earlier) == if is_used { 200 } else { 201 }
+      expect adviser().delete("/questions/{id}").status() == if is_used { 409 } else { 204 }
+      expect save_question(id, earlier) == if is_used { 200 } else { 201 }
       is_voided = not is_used
     }
   }
@@ -318,7 +293,7 @@ fn Center.change_question(edit self, id: Str, edit dice: Dice) -> Bool {
 fn Center.change_while_asking(edit self, at: Int, edit dice: Dice) {
   topic = interviewer.choose(@programs.values(), @visits[at].sheet)?.topic else return
   visitor = copy @visits[at].visitor
-  prompt = visitor.client.get("{visitor.path}/next")
+  prompt = visitor.prompt()
   reply = exact_reply(@visits[at].family, topic)
 
   id = if dice.one_in(4) { dice.pick(family_questions.keys()) } else { topic.question }
@@ -339,8 +314,7 @@ data Asked is Json {
 }
 
 fn Center.compare(self, visit: Visit) {
-  Visitor { client, path } = visit.visitor
-  listed = json.decode<List<Listed>>(client.get("{path}/answers").json_at("answers"))
+  listed = json.decode<List<Listed>>(visit.visitor.answers().json_at("answers"))
   expect listed.size == visit.sheet.given.size
   for Listed { question, person, answer, is_final, is_shared } in listed {
     expect visit.sheet.given.get(Topic { question, person })
@@ -352,11 +326,11 @@ fn Center.compare(self, visit: Visit) {
   for topic in sheet.given.keys() { sheet.given[topic].is_shared = false }
 
   programs = @programs.values()
-  @compare_prompt(client.get("{path}/next"), interviewer.choose(programs, sheet), sheet)
+  @compare_prompt(visit.visitor.prompt(), interviewer.choose(programs, sheet), sheet)
   joined = interviewer.choose_together(programs, sheet)
-  @compare_prompt(client.get("{path}/next?together=true"), joined, sheet)
+  @compare_prompt(visit.visitor.joined_prompt(), joined, sheet)
 
-  report = json.decode<Report>(@adviser.get("{path}/report").body)
+  report = json.decode<Report>(visit.visitor.report().body)
   expect report == Report.of(@programs, sheet)
   expect report.likely.all(found => visit.family.status(@programs[found.id]) == :likely)
   expect report.ruled_out.all(found => visit.family.status(@programs[found.id]) == :ruled_out)
