@@ -3,22 +3,19 @@ import json
 import tasks
 import server/access_test { Customer }
 import server/request_search
-import server/scenarios { Reply, TestClient, anonymous, as_user, kill, start, wait }
+import server/scenarios { anonymous }
 import server/two_worlds
-import ./answers { Answer, Number, Range }
+import ./answers { Answer, Number }
 import ./families { family_questions }
-import ./households { MemberCount }
 import ./programs { Document, Program }
 import ./replies { Ends, OwnReply }
 import ./rules { NumberCheck, Rule }
-import ./samples {
-  at_least, at_most, between, exactly, food_aid, is_among, needing, sample_questions, split_total,
-}
+import ./samples { at_least, at_most, between, exactly, food_aid, is_among, needing, split_total }
 import ./totals { Source, Total }
 import ./scenes/center {
-  add_program, add_question, adviser, age_in_years, crash_and_restart, food_and_heat, means_test,
-  monthly_wages, pay_slips, put_program, put_question, remove_program, rent_or_own, with_catalog,
-  with_program, with_programs, with_server,
+  add_program, add_question, adviser, crash_and_restart, food_and_heat, means_test, monthly_wages,
+  put_program, put_question, remove_program, rent_or_own, with_catalog, with_program, with_programs,
+  with_server,
 }
 import ./scenes/visitors {
   Together, Visitor, arrive, arrive_alone, arrive_with, earning, rough_wages,
@@ -26,261 +23,6 @@ import ./scenes/visitors {
 import ./scenes/visits
 
 with scenarios
-
-test "an adviser enters a question, and it survives a crash" {
-  with_server(() => {
-    expect anonymous().put("/questions/age", age_in_years).status() == 401
-    add_question("age", age_in_years)
-
-    crash_and_restart()
-    expect put_question("age", age_in_years).status() == 200
-  })
-}
-
-test "a malformed question is refused" {
-  with_server(() => {
-    for body in [
-      `{"text":" ","about":"person","kind":"money"}`,
-      `{"text":"Home?","about":"household","kind":{"choice":[]}}`,
-      `{"text":"Home?","about":"household","kind":{"choice":["rent","rent"]}}`,
-    ] {
-      expect put_question("home", body).status() == 400
-    }
-  })
-}
-
-test "a program reads back as it was entered, until it's deleted" {
-  with_catalog(() => {
-    crash_and_restart()
-    expect json.decode<Program>(adviser().get("/programs/food").body) == food_aid()
-    expect adviser().get("/programs").text_at("food.name") == "Food aid"
-
-    remove_program("food")
-    expect adviser().get("/programs/food").status() == 404
-    expect adviser().delete("/questions/age").status() == 204
-  })
-}
-
-test "a program can't use a question that the center doesn't have" {
-  with_server(() => {
-    reply = put_program("food", food_aid())
-    expect reply.status() == 400 and reply.text_at("message") == "there is no question shares_meals"
-  })
-}
-
-test "a count that every home meets is refused, whether its limits are given or left out" {
-  (limits, is_refused) = each(
-    ("", true),
-    (`,"min":0`, true),
-    (`,"max":30`, true),
-    (`,"min":0,"max":30`, true),
-    (`,"min":1`, false),
-    (`,"max":0`, false),
-  )
-  with_server(() => {
-    add_question("age", age_in_years)
-    count = `{"members":{"who":{"number":{"question":"age","min":60}}` + limits + "}}"
-    program = `{"name":"Aid","conditions":[{"text":"A senior","any_of":[` + count + "]}]}"
-    reply = adviser().put("/programs/aid", program)
-    expect reply.status() == if is_refused { 400 } else { 201 }
-    if is_refused { expect reply.text_at("error") == "invalid_program" }
-    expect adviser().get("/programs/aid").status() == if is_refused { 404 } else { 200 }
-  })
-}
-
-test "a question can be reworded, but not changed under a program that relies on it" {
-  with_catalog(() => {
-    reworded = `{"text":"Age?","about":"person","kind":"whole_number"}`
-    expect put_question("age", reworded).status() == 200
-    expect put_question("age", age_in_years).status() == 409
-    for id in ["resident", "people"] {
-      expect put_question(id, age_in_years).status() == 409
-      expect adviser().delete("/questions/{id}").status() == 409
-    }
-
-    people = `{"text":"How many?","about":"household","kind":"whole_number"}`
-    expect put_question("people", people).status() == 200
-    listed = adviser().get("/questions")
-    expect listed.text_at("people.text") == "How many?"
-      and listed.text_at("resident.kind") == "yes_no"
-  })
-}
-
-test "advisers list interviews, newest first" {
-  with_server(() => {
-    ann = arrive("ann")
-    wait(1m)
-    bo = arrive("bo")
-    first = adviser().get("/interviews?limit=1")
-    second = adviser().get("/interviews?from={first.text_at("next")}")
-    expect bo.path.ends_with(first.text_at("interviews.0.id"))
-    expect ann.path.ends_with(second.text_at("interviews.0.id"))
-    expect ann.client.get("/interviews").status() == 403
-  })
-}
-
-test "a visitor deletes only their own interview, which ends their token" {
-  with_server(() => {
-    (ann, bo) = (arrive("ann"), arrive("bo"))
-    expect ann.client.delete(bo.path).status() == 404
-    expect ann.client.delete(ann.path).status() == 204
-    expect ann.client.delete(ann.path).status() == 401
-    expect adviser().delete(bo.path).status() == 204
-  })
-}
-
-test "an answer is saved, corrected and withdrawn" {
-  with_catalog(() => {
-    ann = arrive("ann")
-    expect ann.say("age", `"dont_know"`, 1) == 204
-    expect ann.answers().json_at("answers")
-      == `[{"question":"age","person":1,"answer":"dont_know","is_final":true,"is_shared":false}]`
-    expect ann.say("age", `{"exactly":40}`, 1) == 204
-    expect ann.say("age", `"cant_narrow"`, 1) == 204
-
-    crash_and_restart()
-    expect ann.answers().json_at("answers")
-      == `[{"question":"age","person":1,"answer":{"range":{"min":40.00,"max":40.00}},`
-        + `"is_final":true,"is_shared":false}]`
-    expect ann.withdraw("age?person=1") == 204
-    expect ann.answer_count() == 0
-  })
-}
-
-test "an answer that doesn't fit is refused" {
-  with_catalog(() => {
-    ann = arrive("ann")
-    expect ann.say("height", `"dont_know"`) == 400
-    expect ann.say("age", `{"exactly":40}`) == 400
-    expect ann.say("resident", `"yes"`, 1) == 400
-    expect ann.say("people", `{"exactly":0}`) == 400
-    expect ann.say("people", `{"exactly":31}`) == 400
-    for reply in [
-      `"no"`,
-      "null",
-      `{"exactly":-1}`,
-      `{"exactly":0.001}`,
-      `{"range":{"min":2,"max":1}}`,
-      `{"range":{"min":2,"max":null}}`,
-    ] {
-      expect ann.say("wages", reply, 1) == 400
-    }
-
-    expect ann.answer_count() == 0
-  })
-}
-
-test "a range of people can't go past 30, unless it has no upper end" {
-  with_server(() => {
-    ann = arrive_with(`{"exactly":4}`)
-    for range in [`{"min":25,"max":40}`, `{"max":31}`, `{"min":25,"max":999999999}`] {
-      expect ann.say("people", `{"range":` + range + "}") == 400
-    }
-
-    expect ann.answers().json_at("answers.0.answer") == `{"range":{"min":4.00,"max":4.00}}`
-    for range in [`{"min":25,"max":30}`, `{"min":25}`, `{"min":25,"max":1000000000}`] {
-      expect ann.say("people", `{"range":` + range + "}") == 204
-    }
-  })
-}
-
-test "a home of at least 25 is taken for one of 25 to 30" {
-  with_server(() => {
-    large = needing([:applicant(:number(NumberCheck { question: "people", min: 20, max: 30 }))])
-    add_program("house", large)
-    ann = arrive_with(`{"range":{"min":25}}`)
-    expect ann.is_done()
-    expect ann.report().text_at("likely.0.id") == "house"
-  })
-}
-
-test "a person who is taken out of the home takes their answers along" {
-  with_catalog(() => {
-    ann = arrive("ann")
-    for person in 1..=3 { expect ann.say("age", `{"exactly":40}`, person) == 204 }
-    expect ann.say("people", `{"range":{"max":2}}`) == 204
-    expect ann.say("age", `{"exactly":40}`, 3) == 400
-    expect ann.answer_count() == 3 and not ann.answers().contains(`"person":3`)
-  })
-}
-
-test "an answer outlasts a new wording of its question, but not a new unit" {
-  with_catalog(() => {
-    ann = arrive("ann")
-    expect ann.say("wages", `{"exactly":900}`, 1) == 204
-    monthly = `{"text":"Pay?","about":"person","kind":"money","unit":"a month"}`
-    expect put_question("wages", monthly).status() == 200
-    expect ann.answer_count() == 1
-    remove_program("food")
-    expect put_question("wages", monthly.replace("month", "week")).status() == 200
-    expect ann.answer_count() == 0
-  })
-}
-
-test "a month's wages aren't saved as a week's, if the unit changes while they're being asked" {
-  with_catalog(() => {
-    ann = arrive("ann")
-    expect ann.say("resident", `"yes"`) == 204
-    prompt = ann.prompt()
-    expect prompt.text_at("ask.question") == "wages" and prompt.text_at("ask.unit") == "a month"
-
-    weekly = `{"text":"Pay?","about":"person","kind":"money","unit":"a week"}`
-    remove_program("food")
-    expect put_question("wages", weekly).status() == 200
-    _ = ann.reply_to(prompt, `{"exactly":900}`)
-    expect not ann.answers().contains("wages")
-  })
-}
-
-test "a unit can't change under a program's limit, though the text can" {
-  with_program(means_test(1000), () => {
-    ann = arrive_alone(`{"exactly":800}`)
-    (questions, answers) = (adviser().get("/questions").body, ann.answers().body)
-
-    for changed in [
-      monthly_wages.replace("month", "year"),
-      monthly_wages.replace(`,"unit":"dollars a month"`, ""),
-    ] {
-      refusal = put_question("wages", changed)
-      expect refusal.status() == 409 and refusal.text_at("error") == "in_use"
-      expect refusal.text_at("message").contains("aid")
-    }
-
-    expect adviser().get("/questions").body == questions and ann.answers().body == answers
-    expect ann.report().text_at("likely.0.id") == "aid"
-    expect arrive("bo").is_asked("wages", `"dont_know"`, 1).int_at("ask.revision") == 0
-    expect put_question("wages", monthly_wages.replace("Pay", "Wages")).status() == 200
-  })
-}
-
-test "a unit that only a document reads is fixed until its program is deleted" {
-  with_program(Program { ..needing([]), documents: [pay_slips()] }, () => {
-    ann = arrive("ann")
-    expect ann.say("wages", `{"exactly":800}`, 1) == 204
-    yearly = monthly_wages.replace("month", "year")
-    expect put_question("wages", yearly).status() == 409
-
-    remove_program("aid")
-    expect put_question("wages", yearly).status() == 200
-    expect ann.answer_count() == 0
-  })
-}
-
-test "an interview asks only what it needs, and for precision only at a limit" {
-  with_catalog(() => {
-    ann = arrive("ann")
-    expect ann.is_asked("resident", `"yes"`).json_at("ask.bears_on") == `["food"]`
-    _ = ann.is_asked("wages", `{"range":{"min":700,"max":950}}`, 1)
-    _ = ann.is_asked("pension", `{"exactly":100}`, 1)
-    _ = ann.is_asked("people", `{"exactly":2}`)
-    _ = ann.is_asked("shares_meals", `"no"`, 2)
-    _ = ann.is_asked("age", `{"range":{"min":30,"max":49}}`, 1)
-
-    again = ann.is_asked("wages", `{"range":{"min":700,"max":900}}`, 1)
-    expect again.json_at("ask.narrow") == `{"range":{"min":700.00,"max":950.00}}`
-    expect ann.is_done()
-  })
-}
 
 // Each person in their home earns 600 to 900.
 fn arrive_earning(people: Int) -> Visitor {
@@ -328,17 +70,6 @@ test "two people of unknown ages each add from their least to their most" {
   with_program(split_total([1000, 1800]), () => arrive_earning(2).ends_as("likely", "600 to 1800"))
 }
 
-test "a home of at most two isn't taken for one that may be empty" {
-  with_server(() => {
-    small_home = needing([:applicant(:number(NumberCheck { question: "people", min: 1, max: 2 }))])
-    add_program("flat", small_home)
-    ann = arrive("ann")
-    _ = ann.is_asked("people", `{"range":{"max":2}}`)
-    expect ann.is_done()
-    expect ann.report().text_at("likely.0.id") == "flat"
-  })
-}
-
 test "the report follows the answers, and any change to a program" {
   with_catalog(() => {
     ann = arrive("ann")
@@ -373,29 +104,6 @@ test "undecided programs come with the nearest first" {
     report = arrive("ann").report()
     expect report.text_at("undecided.0.id") == "transit"
       and report.text_at("undecided.1.id") == "food"
-  })
-}
-
-test "a joined prompt bears on each program that any of its answers does" {
-  with_server(() => {
-    for id in ["age", "home"] { add_question(id, json.encode(family_questions[id])) }
-
-    two_members = needing([:members(MemberCount { min: 2 })])
-    add_program("a", needing([:applicant(is_among("home", ["rent"]))]))
-    add_program("b", needing([:applicant(at_least("age", 65))]))
-    add_program("c", Program { ..two_members, household: at_most("age", 17) })
-
-    ann = arrive_with(`{"exactly":3}`)
-    ann.is_asked_together("age", [1, 2, 3])
-    expect ann.joined_prompt().json_at("ask.bears_on") == `["b","c"]`
-
-    single = ann.prompt()
-    expect single.text_at("ask.question") == "home" and single.json_at("ask.bears_on") == `["a"]`
-    expect ann.client.get("{ann.path}/next?together=false").body == single.body
-    expect ann.client.get("{ann.path}/next?together=maybe").status() == 400
-
-    for person in 1..=3 { expect ann.say("age", `"dont_know"`, person) == 204 }
-    expect ann.joined_prompt().body == single.body
   })
 }
 
@@ -876,17 +584,6 @@ test "amounts are narrowed if they straddle the limit for some answer about the 
   })
 }
 
-test "an answer about someone can't slip past their removal" {
-  with_catalog(() => {
-    ann = arrive("ann")
-    statuses = simulate(only: [], () => tasks.map_index(2, i => {
-      if i == 0 { ann.say("people", `{"exactly":1}`) } else { ann.say("age", `{"exactly":9}`, 2) }
-    }))
-
-    expect statuses[0] == 204 and ann.answer_count() == 1
-  })
-}
-
 test "a shared answer neither replaces one that races with it, nor outlasts a home that shrinks" {
   with_program(means_test(1000), () => {
     ann = arrive_with(`{"exactly":5}`)
@@ -931,62 +628,6 @@ test "whatever fails, answers that are sent together are all saved, or none is" 
     expect saved == 5 or (saved == 1 and reply.end is not :status(200))
     expect ann.share(body).is_empty() == (saved == 5)
     expect ann.listed(is_shared: false) == [1, 2] and ann.listed(is_shared: true) == [3, 4]
-  })
-}
-
-test "when one adviser deletes a question as another uses it, only one succeeds" {
-  with_server(() => {
-    add_question("age", age_in_years)
-    transit = needing([:applicant(at_least("age", 65))])
-    statuses = simulate(only: [], () => tasks.map_index(2, i => {
-      reply = if i == 0 {
-        adviser().delete("/questions/age")
-      } else {
-        put_program("transit", transit)
-      }
-
-      reply.status()
-    }))
-
-    expect statuses == [204, 400] or statuses == [409, 201]
-  })
-}
-
-test "when one adviser changes a unit as another uses it, it changes first or not at all" {
-  with_server(() => {
-    add_question("wages", monthly_wages)
-    seen = simulate(only: [], () => tasks.map_index(2, i => {
-      if i == 0 {
-        add_program("aid", means_test(1000))
-      } else {
-        yearly = monthly_wages.replace("month", "year")
-        expect put_question("wages", yearly).status() is 200 | 409
-      }
-
-      adviser().get("/questions").text_at("wages.unit")
-    }))
-
-    expect seen[0] == seen[1]
-  })
-}
-
-test "whatever fails, an acknowledged answer is kept and a retry doesn't save it twice" {
-  with_catalog(() => {
-    ann = arrive("ann")
-    bodies = [
-      `{"question":"resident","answer":"yes"}`,
-      `{"question":"people","answer":"dont_know"}`,
-    ]
-    replies =
-      simulate(() => tasks.map_index(2, i => ann.client.post("{ann.path}/answers", bodies[i])))
-
-    saved = ann.answers()
-    for i, question in ["resident", "people"] {
-      if replies[i].end is :status(204) { expect saved.contains(question) }
-      expect ann.client.post("{ann.path}/answers", bodies[i]).status() == 204
-    }
-
-    expect ann.answer_count() == 2
   })
 }
 

@@ -1,0 +1,65 @@
+// The number of people in the home.
+import tasks
+import server/scenarios
+import ../rules { NumberCheck }
+import ../samples { needing }
+import ./center { add_program, with_catalog, with_server }
+import ./visitors { arrive, arrive_with }
+
+with scenarios
+
+test "a range of people can't go past 30, unless it has no upper end" {
+  with_server(() => {
+    ann = arrive_with(`{"exactly":4}`)
+    for range in [`{"min":25,"max":40}`, `{"max":31}`, `{"min":25,"max":999999999}`] {
+      expect ann.say("people", `{"range":` + range + "}") == 400
+    }
+
+    expect ann.answers().json_at("answers.0.answer") == `{"range":{"min":4.00,"max":4.00}}`
+    for range in [`{"min":25,"max":30}`, `{"min":25}`, `{"min":25,"max":1000000000}`] {
+      expect ann.say("people", `{"range":` + range + "}") == 204
+    }
+  })
+}
+
+test "a home of at least 25 is taken for one of 25 to 30" {
+  with_server(() => {
+    large = needing([:applicant(:number(NumberCheck { question: "people", min: 20, max: 30 }))])
+    add_program("house", large)
+    ann = arrive_with(`{"range":{"min":25}}`)
+    expect ann.is_done()
+    expect ann.report().text_at("likely.0.id") == "house"
+  })
+}
+
+test "a home of at most two isn't taken for one that may be empty" {
+  with_server(() => {
+    small_home = needing([:applicant(:number(NumberCheck { question: "people", min: 1, max: 2 }))])
+    add_program("flat", small_home)
+    ann = arrive("ann")
+    _ = ann.is_asked("people", `{"range":{"max":2}}`)
+    expect ann.is_done()
+    expect ann.report().text_at("likely.0.id") == "flat"
+  })
+}
+
+test "a person who is taken out of the home takes their answers along" {
+  with_catalog(() => {
+    ann = arrive("ann")
+    for person in 1..=3 { expect ann.say("age", `{"exactly":40}`, person) == 204 }
+    expect ann.say("people", `{"range":{"max":2}}`) == 204
+    expect ann.say("age", `{"exactly":40}`, 3) == 400
+    expect ann.answer_count() == 3 and not ann.answers().contains(`"person":3`)
+  })
+}
+
+test "an answer about someone can't slip past their removal" {
+  with_catalog(() => {
+    ann = arrive("ann")
+    statuses = simulate(only: [], () => tasks.map_index(2, i => {
+      if i == 0 { ann.say("people", `{"exactly":1}`) } else { ann.say("age", `{"exactly":9}`, 2) }
+    }))
+
+    expect statuses[0] == 204 and ann.answer_count() == 1
+  })
+}
