@@ -12,9 +12,11 @@ import ../questions { Question }
 import ../replies { Ends, OwnReply, Reply }
 import ../reports { Report }
 import ./center {
-  add_program, adviser, crash_and_restart, put_program, put_question, remove_program,
+  add_program, adviser, crash_and_restart, put_program, put_question, remove_program, with_server,
 }
 import ./visitors { Together, Visitor, arrive }
+
+with scenarios
 
 // Homes have up to 6 people, but a shared answer reaches all 30 while that isn't known.
 const most_people = 6
@@ -29,7 +31,12 @@ type Center {
   visits: List<Visit> = [],
 }
 
-pub fn play(seed: u64) {
+test "a random visit leaves just the answers that stand, and the verdicts that follow" (seed: u64) {
+  set_time_limit(2m)
+  with_server(() => play(seed))
+}
+
+fn play(seed: u64) {
   var dice = Dice(seed), center = Center { questions: family_questions }
   for id, question in family_questions { expect save_question(id, question) is 200 | 201 }
   for id in ["p0", "p1"] {
