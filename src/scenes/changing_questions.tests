@@ -11,6 +11,9 @@ import ./visitors { arrive, arrive_alone }
 
 with scenarios
 
+// Only its total reads the wages.
+fn limit_on_wages() -> Program { Program { ..means_test(1000), documents: [] } }
+
 test "a question can be reworded, but not changed under a program that relies on it" {
   with_catalog(() => {
     reworded = `{"text":"Age?","about":"person","kind":"whole_number"}`
@@ -58,7 +61,7 @@ test "a month's wages aren't saved as a week's, if the unit changes while they'r
 }
 
 test "a unit can't change under a program's limit, though the text can" {
-  with_program(means_test(1000), () => {
+  with_program(limit_on_wages(), () => {
     ann = arrive_alone(`{"exactly":800}`)
     (questions, answers) = (adviser().get("/questions").body, ann.answers().body)
 
@@ -114,7 +117,7 @@ test "when one adviser changes a unit as another uses it, it changes first or no
     add_question("wages", monthly_wages)
     seen = simulate(only: [], () => tasks.map_index(2, i => {
       if i == 0 {
-        add_program("aid", means_test(1000))
+        add_program("aid", limit_on_wages())
       } else {
         yearly = monthly_wages.replace("month", "year")
         expect put_question("wages", yearly).status() is 200 | 409
