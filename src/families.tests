@@ -37,6 +37,13 @@ pub fn options_of(question: Str) -> Options? { family_questions[question].kind.o
 
 pub fn number(hundredths: Int) -> Number { Hundredths.units(hundredths) }
 
+// How a reason should word these two ends. No figure that's drawn is large, unless it comes from an
+// answer with no upper end.
+pub fn in_words(from: Int, to: Int, per_unit: F64 = 100) -> Text {
+  (low, high) = (F64(from) / per_unit, F64(to) / per_unit)
+  if high > 1e7 { "at least {low}" } else if low == high { "{low}" } else { "{low} to {high}" }
+}
+
 pub fn Family.fact(self, topic: Topic) -> Int { @people[(topic.person else 1) - 1][topic.question] }
 
 pub fn Family.set(edit self, topic: Topic, fact: Int) {

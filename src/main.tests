@@ -61,9 +61,8 @@ fn set_up_visitor(name: Str) -> Customer {
 
   expect visitor.answer_together("wages", earning([(1, 900), (2, 0)], :exactly(0))).status() == 200
   expect visitor.withdraw("wages?others=true") == 204
-  expect visitor.answer_together("wages", `{"revision":0,"others":{"range":{"min":0,"max":9}}}`)
-      .status()
-    == 200
+  at_most_9 = `{"revision":0,"others":{"range":{"min":0,"max":9}}}`
+  expect visitor.answer_together("wages", at_most_9).status() == 200
   expect visitor.say("wages", `{"range":{"min":800,"max":1200}}`, 1) == 204
   lead_to_own_question(visitor, name)
   Customer {
@@ -116,11 +115,8 @@ test "nobody else can tell what a visitor said about the others" {
   two_worlds.run(with_catalog, worlds => {
     (ann, bo) = (arrive_with(`{"exactly":3}`), arrive("bo"))
     outsiders = [bo.client, anonymous()]
-    _ = worlds.secretly(
-      owner: ann.client,
-      outsiders,
-      () => ann.answer_together("wages", earning([], :exactly(987))),
-    )
+    secret = earning([], :exactly(987))
+    _ = worlds.secretly(owner: ann.client, outsiders, () => ann.answer_together("wages", secret))
     for outsider in outsiders {
       _ = outsider.post(
         "{ann.path}/answers",

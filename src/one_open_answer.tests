@@ -2,7 +2,7 @@
 // answers allow, to find the least and the most that they could really add.
 import ./answers { Answer, Answers, Range, Topic }
 import ./dice { Dice, exact_answers }
-import ./families { Family, family_questions, number, options_of }
+import ./families { Family, family_questions, in_words, number, options_of }
 import ./households { Household }
 import ./questions { Id }
 import ./reasons
@@ -151,12 +151,8 @@ test "a household's total is from the least to the most that it really could be"
     text = reasons.explain(:total(total), Household.of(rules.everyone, answers), answers)
     for size in [fewest, most] {
       truly = span_at(size, family, total, (topic, facts), answers)
-      expect text.contains("For a household of {size}, the total is {in_words(truly)} and")
+      figures = in_words(truly.low, truly.high, per_unit: 10_000)
+      expect text.contains("For a household of {size}, the total is {figures} and")
     }
   }
-}
-
-fn in_words(span: Span) -> Text {
-  (low, high) = (F64(span.low) / 10_000, F64(span.high) / 10_000)
-  if high > 1e7 { "at least {low}" } else if low == high { "{low}" } else { "{low} to {high}" }
 }

@@ -1,7 +1,7 @@
 // Reports on random families and programs, against the plain model.
 import ./answers { Range }
 import ./dice { Dice, exact_answers, hear }
-import ./families { Family, checks_in, limit_for, meets, number }
+import ./families { Family, checks_in, in_words, limit_for, meets, number }
 import ./programs { Document, Test }
 import ./rules { Rule }
 import ./samples { food_aid, needing }
@@ -154,7 +154,7 @@ fn Case.check_rule(self, text: Str, rule: Rule) {
   sentences = "{text} ".split_text(". The answer to ").map(part => part.trim_suffix(". "))
   for part in checks_in(rule) {
     expect sentences[0].contains(match part {
-      :number(check) => "{check.question} {in_words(Range { min: check.min, max: check.max })}"
+      :number(check) => "{check.question} {in_words(check.min.units, check.max.units)}"
       :choice(check) => "{check.question} {check.one_of.join(" or ")}"
       else => panic("a check has no parts")
     })
@@ -167,7 +167,7 @@ fn Case.check_rule(self, text: Str, rule: Rule) {
     expect quoted == match @answers.given.get(@answers.topic(question, 1))?.value {
       none => "not given yet"
       some(:unknown) => "not known"
-      some(:number(range)) => in_words(range)
+      some(:number(range)) => in_words(range.min.units, range.max.units)
       some(:one_of(options)) => options.join(" or ")
     }
   }
@@ -228,11 +228,6 @@ fn read_span(text: Str) -> Figures {
 fn read_figure(text: Str) -> Int {
   (whole, places) = text.cut('.')
   "{whole}{(places else "").pad_end(4, '0')}".to_int() else panic("a figure is a number")
-}
-
-fn in_words(range: Range) -> Text {
-  (low, high) = (F64(range.min.units) / 100, F64(range.max.units) / 100)
-  if high == 1e9 { "at least {low}" } else if low == high { "{low}" } else { "{low} to {high}" }
 }
 
 // Returns none if the family doesn't need the document, or else whom it's for, if it's personal.
