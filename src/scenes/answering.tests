@@ -1,8 +1,8 @@
 // Giving, correcting and withdrawing one answer at a time.
 import tasks
 import server/scenarios
-import ./center { crash_and_restart, with_catalog }
-import ./visitors { arrive }
+import ./center { crash_and_restart, means_test, with_catalog, with_program }
+import ./visitors { arrive, arrive_with }
 
 with scenarios
 
@@ -44,6 +44,16 @@ test "an answer that doesn't fit is refused" {
     }
 
     expect ann.answer_count() == 0
+  })
+}
+
+test "a refusal names the question first, then the person and then the answer" {
+  with_program(means_test(1000), () => {
+    ann = arrive_with(`{"exactly":2}`)
+    expect ann.refusal("height", `"yes"`, 3) == "there is no such question"
+    expect ann.refusal("wages", `"yes"`, 3) == "the home has no such person"
+    expect ann.refusal("wages", `"yes"`) == "this question needs a person"
+    expect ann.refusal("wages", `"yes"`, 2) == "this question takes another kind of answer"
   })
 }
 

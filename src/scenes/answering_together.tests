@@ -164,6 +164,36 @@ test "a shared answer reaches neither the applicant nor someone whose answer isn
   })
 }
 
+test "not knowing about the others takes back a shared answer only once that's withdrawn" {
+  with_program(means_test(1000), () => {
+    ann = arrive_with(`{"exactly":3}`)
+    expect ann.share(earning([(1, 900)], :exactly(0))) == [2, 3]
+    before = ann.answers().body
+    expect ann.share(`{"others":"dont_know"}`).is_empty()
+    expect ann.answers().body == before and ann.programs("likely") == ["aid"]
+
+    expect ann.withdraw("wages?others=true") == 204
+    expect ann.share(`{"others":"dont_know"}`) == [2, 3]
+    expect ann.programs("undecided") == ["aid"]
+  })
+}
+
+test "a query takes other spellings of true and false" {
+  with_program(means_test(1000), () => {
+    ann = arrive_with(`{"exactly":3}`)
+    (joined, single) = (ann.joined_prompt().body, ann.prompt().body)
+    expect joined != single
+    for spelling in ["yes", "1"] { expect ann.prompt("?together={spelling}").body == joined }
+    for spelling in ["false", "no", "0"] {
+      expect ann.prompt("?together={spelling}").body == single
+    }
+
+    expect ann.share(earning([], :exactly(0))) == [2, 3]
+    expect ann.withdraw("wages?others=1") == 204
+    expect ann.answer_count() == 1 and ann.answer_to("people") is not none
+  })
+}
+
 test "a shared range is narrowed for one person at a time, whose answer is then their own" {
   with_program(means_test(1000), () => {
     ann = arrive_with(`{"exactly":3}`)

@@ -2,10 +2,10 @@
 import tasks
 import server/scenarios
 import ../programs { Program }
-import ../samples { at_least, needing }
+import ../samples { at_least, is_among, needing }
 import ./center {
   add_program, add_question, adviser, age_in_years, means_test, monthly_wages, pay_slips,
-  put_program, put_question, remove_program, with_catalog, with_program, with_server,
+  put_program, put_question, remove_program, rent_or_own, with_catalog, with_program, with_server,
 }
 import ./visitors { arrive, arrive_alone }
 
@@ -42,6 +42,20 @@ test "an answer outlasts a new wording of its question, but not a new unit" {
     remove_program("food")
     expect put_question("wages", monthly.replace("month", "week")).status() == 200
     expect ann.answer_count() == 0
+  })
+}
+
+test "reordering a choice's options voids its answers" {
+  with_server(() => {
+    add_question("home", rent_or_own)
+    add_program("aid", needing([:applicant(is_among("home", ["rent"]))]))
+    ann = arrive("ann")
+    expect ann.say("home", `{"option":"rent"}`) == 204 and ann.programs("likely") == ["aid"]
+
+    reordered = rent_or_own.replace(`"rent","own"`, `"own","rent"`)
+    expect put_question("home", reordered).status() == 200
+    expect ann.answer_count() == 0 and ann.programs("undecided") == ["aid"]
+    expect ann.is_asked("home", `"dont_know"`).int_at("ask.revision") == 1
   })
 }
 

@@ -1,9 +1,11 @@
 // The number of people in the home.
 import tasks
 import server/scenarios
+import ../answers { Answer }
+import ../households { MemberCount }
 import ../rules { NumberCheck }
-import ../samples { needing }
-import ./center { add_program, with_catalog, with_server }
+import ../samples { at_least, exactly, needing }
+import ./center { means_test, with_catalog, with_program, with_server }
 import ./visitors { arrive, arrive_with }
 
 with scenarios
@@ -22,24 +24,48 @@ test "a range of people can't go past 30, unless it has no upper end" {
   })
 }
 
+test "a number of people that no home has is refused, and the earlier answer stands" {
+  with_program(means_test(1000), () => {
+    ann = arrive_with(`{"exactly":2}`)
+    for reply in [`{"range":{"min":31}}`, `{"range":{"max":0}}`] {
+      expect ann.refusal("people", reply) == "a home has 1 to 30 people"
+    }
+
+    expect ann.refusal("people", `{"exactly":31.5}`) == "this question takes whole numbers"
+    expect ann.answer_to("people") == Answer { value: exactly(2) }
+  })
+}
+
+test "a home has at least its applicant, though nothing is said" {
+  with_program(needing([:members(MemberCount { min: 1 })]), () => {
+    ann = arrive("ann")
+    expect ann.programs("likely") == ["aid"] and ann.is_done()
+  })
+}
+
+test "a program for over 30 people is ruled out only by an answer" {
+  with_program(needing([:applicant(at_least("people", 31))]), () => {
+    ann = arrive("ann")
+    expect ann.programs("undecided") == ["aid"]
+    expect ann.say("people", `{"range":{"min":25}}`) == 204
+    expect ann.programs("ruled_out") == ["aid"]
+  })
+}
+
 test "a home of at least 25 is taken for one of 25 to 30" {
-  with_server(() => {
-    large = needing([:applicant(:number(NumberCheck { question: "people", min: 20, max: 30 }))])
-    add_program("house", large)
+  large = needing([:applicant(:number(NumberCheck { question: "people", min: 20, max: 30 }))])
+  with_program(large, () => {
     ann = arrive_with(`{"range":{"min":25}}`)
-    expect ann.is_done()
-    expect ann.report().text_at("likely.0.id") == "house"
+    expect ann.programs("likely") == ["aid"] and ann.is_done()
   })
 }
 
 test "a home of at most two isn't taken for one that may be empty" {
-  with_server(() => {
-    small_home = needing([:applicant(:number(NumberCheck { question: "people", min: 1, max: 2 }))])
-    add_program("flat", small_home)
+  small = needing([:applicant(:number(NumberCheck { question: "people", min: 1, max: 2 }))])
+  with_program(small, () => {
     ann = arrive("ann")
     _ = ann.is_asked("people", `{"range":{"max":2}}`)
-    expect ann.is_done()
-    expect ann.report().text_at("likely.0.id") == "flat"
+    expect ann.programs("likely") == ["aid"] and ann.is_done()
   })
 }
 

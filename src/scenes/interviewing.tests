@@ -64,8 +64,8 @@ test "a joined prompt bears on each program that any of its answers does" {
 
     single = ann.prompt()
     expect single.text_at("ask.question") == "home" and single.json_at("ask.bears_on") == `["a"]`
-    expect ann.client.get("{ann.path}/next?together=false").body == single.body
-    expect ann.client.get("{ann.path}/next?together=maybe").status() == 400
+    expect ann.prompt("?together=false").body == single.body
+    expect ann.prompt("?together=maybe").status() == 400
 
     for person in 1..=3 { expect ann.say("age", `"dont_know"`, person) == 204 }
     expect ann.joined_prompt().body == single.body

@@ -5,7 +5,7 @@ import ../answers { Number }
 import ../samples { is_among, needing, split_total }
 import ../totals { Source, Total }
 import ./center { add_program, add_question, monthly_wages, rent_or_own, with_program, with_server }
-import ./visitors { Visitor, arrive_with }
+import ./visitors { Visitor, arrive_alone, arrive_with }
 
 with scenarios
 
@@ -19,9 +19,8 @@ fn arrive_earning(people: Int) -> Visitor {
   ann
 }
 
-// Wages count if they rent, and benefits if they own. In Ann's home of two, she has just wages of
-// 700 to 800, and her partner has just benefits of 700 to 800.
-fn with_rent_or_own(limit: Number, scenario: fn(Visitor)) {
+// Wages count if they rent, and benefits if they own.
+fn with_rent_or_own(limit: Number, scenario: fn()) {
   with_server(() => {
     add_question("home", rent_or_own)
     for id in ["wages", "benefits"] { add_question(id, monthly_wages) }
@@ -29,13 +28,17 @@ fn with_rent_or_own(limit: Number, scenario: fn(Visitor)) {
     wages = Source { question: "wages", who: is_among("home", ["rent"]) }
     benefits = Source { question: "benefits", who: is_among("home", ["own"]) }
     add_program("aid", needing([:total(Total { of: [wages, benefits], at_most: [limit] })]))
-
-    ann = arrive_with(`{"exactly":2}`)
-    (rough, nothing) = (`{"range":{"min":700,"max":800}}`, `{"exactly":0}`)
-    expect ann.say("wages", rough, 1) == 204 and ann.say("benefits", nothing, 1) == 204
-    expect ann.say("wages", nothing, 2) == 204 and ann.say("benefits", rough, 2) == 204
-    scenario(ann)
+    scenario()
   })
+}
+
+// Ann has just wages of 700 to 800, and her partner has just benefits of 700 to 800.
+fn arrive_with_partner() -> Visitor {
+  ann = arrive_with(`{"exactly":2}`)
+  (rough, nothing) = (`{"range":{"min":700,"max":800}}`, `{"exactly":0}`)
+  expect ann.say("wages", rough, 1) == 204 and ann.say("benefits", nothing, 1) == 204
+  expect ann.say("wages", nothing, 2) == 204 and ann.say("benefits", rough, 2) == 204
+  ann
 }
 
 test "wages that count in full or by half aren't counted both ways, or neither" {
@@ -76,7 +79,8 @@ test "two people of unknown ages each add from their least to their most" {
 
 test "a household doesn't rent for one member and own for another" {
   (limit, status): (Number, Str) = each((1000, "likely"), (1500, "likely"), (600, "ruled_out"))
-  with_rent_or_own(limit, ann => {
+  with_rent_or_own(limit, () => {
+    ann = arrive_with_partner()
     ann.ends_as(status, "700 to 800")
     expect ann.say("home", `"dont_know"`) == 204
     ann.ends_as(status, "700 to 800")
@@ -84,7 +88,8 @@ test "a household doesn't rent for one member and own for another" {
 }
 
 test "amounts are narrowed if they straddle the limit for some answer about the household" {
-  with_rent_or_own(750, ann => {
+  with_rent_or_own(750, () => {
+    ann = arrive_with_partner()
     expect ann.report().contains("the total is 700 to 800 and")
     expect ann.programs("undecided") == ["aid"]
     _ = ann.is_asked("home", `"dont_know"`)
@@ -94,5 +99,18 @@ test "amounts are narrowed if they straddle the limit for some answer about the 
     _ = ann.is_asked("wages", `{"range":{"max":720}}`, 1)
     _ = ann.is_asked("benefits", `{"range":{"max":740}}`, 2)
     ann.ends_as("likely", "700 to 740")
+  })
+}
+
+test "a total has no upper end until the household's answer leaves out the amount that has none" {
+  with_rent_or_own(1000, () => {
+    ann = arrive_alone(`{"range":{"min":700,"max":800}}`)
+    expect ann.say("benefits", `{"range":{"min":200}}`, 1) == 204
+    expect ann.report().text_at("undecided.0.conditions.0.reasons.0.text")
+      == "Counts wages, benefits."
+        + " For a household of 1, the total is at least 200 and the limit is 1000."
+
+    expect ann.say("home", `{"option":"rent"}`) == 204
+    ann.ends_as("likely", "700 to 800")
   })
 }

@@ -32,9 +32,9 @@ pub fn arrive_alone(wages: Str) -> Visitor {
 
 // Prompts
 
-pub fn Visitor.prompt(self) -> Reply { @client.get("{@path}/next") }
+pub fn Visitor.prompt(self, query: Str = "") -> Reply { @client.get("{@path}/next{query}") }
 
-pub fn Visitor.joined_prompt(self) -> Reply { @client.get("{@path}/next?together=true") }
+pub fn Visitor.joined_prompt(self) -> Reply { @prompt("?together=true") }
 
 pub fn Visitor.is_done(self) -> Bool { @prompt().body == `{"done":true}` }
 
@@ -58,7 +58,7 @@ pub fn Visitor.is_asked_together(self, question: Str, people: [Int]) {
 
 // Giving and withdrawing answers
 
-pub fn Visitor.answer(self, question: Str, reply: Str, person: Int? = none) -> Reply {
+fn Visitor.answer(self, question: Str, reply: Str, person: Int? = none) -> Reply {
   about = if person is some(number) { `"person":` + "{number}," } else { "" }
   @client.post("{@path}/answers", "\{{about}\"question\":\"{question}\",\"answer\":{reply}}")
 }
@@ -66,6 +66,13 @@ pub fn Visitor.answer(self, question: Str, reply: Str, person: Int? = none) -> R
 // Answers, and returns just the status.
 pub fn Visitor.say(self, question: Str, reply: Str, person: Int? = none) -> Int {
   @answer(question, reply, person).status()
+}
+
+// Expects this answer to get 400, and returns the message.
+pub fn Visitor.refusal(self, question: Str, reply: Str, person: Int? = none) -> Text {
+  refused = @answer(question, reply, person)
+  expect refused.status() == 400
+  refused.text_at("message")
 }
 
 // Replies as a client does, by sending back the fields that say what was asked. Returns the status.
