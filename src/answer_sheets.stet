@@ -3,9 +3,9 @@ part answer_sheets_proof
 
 import error
 import server/private_rows { Private, Reader }
-import ./answers { Answer, Answers, Range, Topic, applicant }
-import ./households { max_people, people_question }
-import ./replies { BadReply, Ends, OwnReply, Reply, rough_part }
+import ./answers { Answer, Answers, Number, Topic, applicant }
+import ./home_sizes { HomeSize, max_people, people_question }
+import ./replies { BadReply, OwnReply, Reply, rough_part }
 import ./state { AnswerKey, SavedAnswer, State, kinds_among, personal_among }
 import ./truth { Truth }
 
@@ -97,15 +97,16 @@ spec fn is_welcome(state: State, interview: Reader, topic: Topic, reply: Reply) 
   } else {
     topic.person is some(person)
       and 1 <= person <= max_people
-      and 100 * person <= said_people(state, interview).max.units
+      and 100 * person <= most_said(state, interview).units
   }
 
   is_about_someone and reply.suits(question.kind, earlier)
 }
 
-spec fn said_people(state: State, interview: Reader) -> Range {
+// The most people that were said to live in the home, which has its applicant in any case.
+spec fn most_said(state: State, interview: Reader) -> Number {
   said = standing(state, interview, Topic { question: people_question })
-  if said?.value is some(:number(range)) { range } else { Range {} }
+  if said?.value is some(:number(range)) { max(range.max, 1) } else { 1_000_000_000 }
 }
 
 pub fn record(edit state: State, interview: Reader, topic: Topic, reply: Reply) {
@@ -158,7 +159,7 @@ pub fn record(edit state: State, interview: Reader, topic: Topic, reply: Reply) 
     if reply is :dont_know
         and succeeds
         and other != topic
-        and 100 * (other.person else 0) <= said_people(old state, interview).max.units {
+        and 100 * (other.person else 0) <= most_said(old state, interview).units {
       earlier = standing(old state, interview, other)
       earlier is none or standing(state, interview, other)?.value == earlier?.value
     }
@@ -179,7 +180,7 @@ pub fn record(edit state: State, interview: Reader, topic: Topic, reply: Reply) 
       is_beyond = key.0 == interview.owner
         and topic.question == people_question
         and key.1 <= max_people
-        and 100 * key.1 > said_people(state, interview).max.units
+        and 100 * key.1 > most_said(state, interview).units
       state.answers.row(key) == if is_beyond { none } else { (old state).answers.row(key) }
     }
   }
@@ -190,41 +191,58 @@ pub fn record(edit state: State, interview: Reader, topic: Topic, reply: Reply) 
     (:household, some(_)) => fail error.bad_request("this question isn't about one person")
     (:person, none) => fail error.bad_request("this question needs a person")
     (:person, some(person)) =>
-      error.check(1 <= person <= most_people(state, interview), "the home has no such person")
+      error.check(1 <= person <= saved_home(state, interview).most, "the home has no such person")
   }
 
-  var answer = reply.to_answer(question.kind, find(state, interview, topic)) catch bad {
+  answer = reply.to_answer(question.kind, find(state, interview, topic)) catch bad {
     fail error.bad_request(explain(bad))
   }
 
-  // Not knowing is never refused, and leaves a saved range of people just as it is.
-  if topic.question == people_question
-      and reply is not :dont_know
-      and answer.value is :number(range) {
-    is_possible = range.max >= 1 and range.min <= max_people
-
-    // Earlier versions saved ranges that end past the limit, and a visitor may still keep theirs.
-    is_kept = reply is :cant_narrow | :range(Ends { max: none, .. })
-    ends_within = range.max <= max_people or range.is_open_ended() or is_kept
-    error.check(is_possible and ends_within, "a home has 1 to {max_people} people")
-
-    // So that "at most 2" is shown as 1 to 2, which is how it's judged.
-    answer.value = :number(range.at_least_one())
+  if topic.question == people_question {
+    resize_home(edit state, interview, topic, reply, answer)
+  } else {
+    save(edit state, interview, topic, answer)
   }
+}
 
+fn save(edit state: State, interview: Reader, topic: Topic, take answer: Answer) {
   saved = SavedAnswer { answer, revision: state.revision(topic.question) }
   state.answers.put(key_of(interview, topic), Private(interview.owner, saved))
+}
+
+fn resize_home(edit state: State, interview: Reader, topic: Topic, reply: Reply, answer: Answer) {
+  value = home_sizes.to_save(reply, answer.value)
+    else fail error.bad_request("a home has 1 to {max_people} people")
+  save(edit state, interview, topic, Answer { ..answer, value })
 
   // If the home has shrunk, someone who is added later mustn't inherit another person's answers.
-  if topic.question == people_question {
-    forget_beyond(edit state, interview, most_people(state, interview))
+  forget_beyond(edit state, interview, saved_home(state, interview).most)
+}
+
+fn saved_home(state: State, interview: Reader) -> HomeSize {
+  HomeSize.of(find(state, interview, Topic { question: people_question })?.value else :unknown)
+}
+
+fn forget_beyond(edit state: State, interview: Reader, people: Int) {
+  claim every key: AnswerKey {
+    is_beyond = key.0 == interview.owner and people < key.1 <= max_people
+    identical(state.answers.row(key), if is_beyond { none } else { (old state).answers.row(key) })
+  }
+
+  for done in people..max_people {
+    invariant every key: AnswerKey {
+      is_gone = key.0 == interview.owner and people < key.1 <= min(done, max_people)
+      identical(state.answers.row(key), if is_gone { none } else { (old state).answers.row(key) })
+    }
+
+    _ = state.answers.remove_range(:under((interview.owner, done + 1)))
   }
 }
 
 // Whether this is someone besides the applicant who may live in the home, and has no answer.
 spec fn is_left(state: State, interview: Reader, question: Str, person: Int) -> Bool {
   2 <= person <= 30
-    and 100 * person <= said_people(state, interview).max.units
+    and 100 * person <= most_said(state, interview).units
     and standing(state, interview, Topic { question, person }) is none
 }
 
@@ -372,7 +390,7 @@ fn share(edit state: State, interview: Reader, id: Str, reply: Reply) -> List<In
   saved = SavedAnswer { answer: Answer { ..answer, is_shared: true }, revision: state.revision(id) }
 
   var reached = List<Int>()
-  for person in applicant + 1..most_people(state, interview) + 1 {
+  for person in applicant + 1..saved_home(state, interview).most + 1 {
     invariant every other: Int {
       reached.has(other) == (other < person and is_left(old state, interview, id, other))
     }
@@ -392,22 +410,6 @@ fn share(edit state: State, interview: Reader, id: Str, reply: Reply) -> List<In
   }
 
   reached
-}
-
-fn forget_beyond(edit state: State, interview: Reader, people: Int) {
-  claim every key: AnswerKey {
-    is_beyond = key.0 == interview.owner and people < key.1 <= max_people
-    identical(state.answers.row(key), if is_beyond { none } else { (old state).answers.row(key) })
-  }
-
-  for done in people..max_people {
-    invariant every key: AnswerKey {
-      is_gone = key.0 == interview.owner and people < key.1 <= min(done, max_people)
-      identical(state.answers.row(key), if is_gone { none } else { (old state).answers.row(key) })
-    }
-
-    _ = state.answers.remove_range(:under((interview.owner, done + 1)))
-  }
 }
 
 pub fn withdraw(edit state: State, interview: Reader, topic: Topic) {
@@ -451,15 +453,6 @@ pub fn withdraw_shared(edit state: State, interview: Reader, question: Str) {
   }
 
   if not is_found { fail error.not_found() }
-}
-
-fn most_people(state: State, interview: Reader) -> Int {
-  said = find(state, interview, Topic { question: people_question })
-  if said?.value is some(:number(range)) {
-    min(range.max.to_int(:down), max_people)
-  } else {
-    max_people
-  }
 }
 
 fn explain(bad: BadReply) -> error.Sentence {

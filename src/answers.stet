@@ -1,6 +1,6 @@
 // What a visitor has said so far, and which values that leaves possible.
 import json { Json }
-import ./households { max_people, people_question }
+import ./home_sizes { people_question }
 import ./questions { Kind, Options }
 
 pub type Hundredths = Decimal(2)
@@ -15,13 +15,6 @@ pub Range is Json
 pub fn Range.is_whole(self) -> Bool { @min.units % 100 == 0 and @max.units % 100 == 0 }
 
 pub fn Range.is_open_ended(self) -> Bool { @max == (Range {}).max }
-
-pub fn Range.at_least_one(self) -> Range { Range { min: max(@min, 1), max: max(@max, 1) } }
-
-// The part of a number of people that a home may have.
-pub fn Range.of_home(self) -> Range {
-  Range { min: min(@min, max_people), max: min(@max, max_people) }.at_least_one()
-}
 
 // An exact answer is a range of one number, or a list of one option.
 pub type Value = unknown | number(Range) | one_of(Options)
@@ -72,14 +65,11 @@ pub fn Answers.topic(self, question: Str, person: Int) -> Topic {
 
 pub fn Answers.value(self, topic: Topic) -> Value { @given.get(topic)?.value else :unknown }
 
-// The numbers that are still possible. Without an answer they all are, but no home is empty. A
-// number of people that has no upper end, or was saved with one past the limit, goes up to the
-// limit.
+// The numbers that a check on this topic has to allow for. Without an answer, that's all of them.
 pub fn Answers.range(self, topic: Topic) -> Range {
-  match @value(topic) {
-    :number(said) => if topic.is_headcount() { said.of_home() } else { said }
-    else => if topic.is_headcount() { Range { min: 1 } } else { Range {} }
-  }
+  said = @value(topic)
+  if topic.is_headcount() { return home_sizes.for_checks(said) }
+  if said is :number(range) { range } else { Range {} }
 }
 
 pub fn Answers.is_final(self, topic: Topic) -> Bool {

@@ -65,8 +65,9 @@ pub fn Total.branches(self, household: Household, outlooks: Outlooks) -> List<Br
   List.filled_by(split.pieces.size, at => {
     shares = outlooks.each.map(outlook => outlook?.cases[at].share else Span {})
     homes = @by_home(household, shares)
-    (from, to) = if split.question == people_question and split.pieces[at] is :number(people) {
-      (headcount(people.min) - household.known, headcount(people.max) - household.known + 1)
+    (from, to) = if split.question == people_question {
+      home = HomeSize.of(split.pieces[at])
+      (home.fewest - household.known, home.most - household.known + 1)
     } else {
       (0, homes.size)
     }

@@ -3,7 +3,7 @@ import error
 import json
 import server/http { Request, Response, Staff }
 import server/verbs { Verbs }
-import ./households { people_question }
+import ./home_sizes { people_question }
 import ./programs { Program }
 import ./questions { Id, Question }
 import ./state { State, database, reader_among }

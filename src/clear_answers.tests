@@ -3,7 +3,7 @@
 import ./answers { Answers, Range, Topic }
 import ./dice { Dice, exact_answers, hear }
 import ./families { Family, checks_in, limit_for, meets }
-import ./households { people_question }
+import ./home_sizes { people_question }
 import ./interviewer
 import ./programs { Program }
 import ./replies { Reply }

@@ -3,7 +3,8 @@
 import random
 import ./answers { Answers, Number, Range, Topic }
 import ./families { Family, family_questions, nothing_said, number, options_of }
-import ./households { MemberCount, max_people }
+import ./home_sizes { max_people }
+import ./households { MemberCount }
 import ./programs { Condition, Document, Program, Test }
 import ./questions { Id, Wording }
 import ./replies { Ends, Reply }

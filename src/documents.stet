@@ -2,7 +2,8 @@
 import json { Json }
 import unicode
 import ./answers { Answers, applicant }
-import ./households { Household, is_member, max_people, presence }
+import ./home_sizes { max_people, presence }
+import ./households { Household, is_member }
 import ./programs { Document, Program, Status }
 import ./rules { Rule }
 import ./truth { Truth }

@@ -1,7 +1,8 @@
 // Finds the topics that keep a program undecided. These are the ones that bear on it. A part that
 // is already decided has no doubts, however little is known about the questions inside it.
 import ./answers { Answers, Topic, applicant }
-import ./households { Household, MemberCount, is_member, max_people, people_question, presence }
+import ./home_sizes { max_people, people_question, presence }
+import ./households { Household, MemberCount, is_member }
 import ./narrowing { RoughAmount, RoughShare }
 import ./programs { Condition, Program, Status, Test }
 import ./relevance { Twins, can_be_asked, may_wait, moves, moves_source, straddles }

@@ -1,15 +1,10 @@
-// Who belongs to a household, by one program's rule. The number of people in the home is an answer
-// like any other, so even whether there is a third person may be open.
+// Who belongs to a household, by one program's rule.
 import json { Json }
-import ./answers { Answers, Hundredths, Number, applicant }
+import ./answers { Answers, Number, applicant }
+import ./home_sizes { HomeSize, max_people, people_question }
 import ./rules { Rule }
 import ./truth { Truth }
 import ./verdicts { Verdict }
-
-pub const max_people = 30
-
-// The built-in question of how many people live in the home.
-pub const people_question = "people"
 
 pub type Headcount = Int where 0 <= it <= max_people
 
@@ -21,14 +16,6 @@ pub spec fn is_member(rule: Rule, truth: Truth, person: Int) -> Bool {
 
 pub spec fn home_size(truth: Truth) -> Int {
   min(max(truth.number(truth.topic(people_question, applicant)).units / 100, 1), max_people)
-}
-
-// Whether the home has at least this many people.
-pub fn presence(answers: Answers, person: Int) -> Verdict {
-  if person == applicant { return :yes }
-  people = answers.range(answers.topic(people_question, applicant))
-  number = Hundredths.units(100 * person)
-  Verdict.of(number <= people.min, number <= people.max)
 }
 
 // `belongs` says, for each person who may live in the home, whether they belong if they do. It
@@ -54,6 +41,8 @@ pub spec fn Household.is_settled(self) -> Bool {
   @known == @belongs.size and every belongs in @belongs { belongs is not :open }
 }
 
+spec fn headcount(people: Number) -> Int { min(max(people.units / 100, 1), max_people) }
+
 // Whether this is right for every truth that fits the answers, and is settled if they're clear.
 pub spec fn Household.is_for(self, answers: Answers) -> Bool {
   people = answers.range(answers.topic(people_question, applicant))
@@ -69,15 +58,13 @@ pub spec fn Household.is_for(self, answers: Answers) -> Bool {
 pub fn Household.of(rule: Rule, answers: Answers) -> Household {
   claim result.rule == rule and result.is_for(answers)
 
-  people = answers.range(answers.topic(people_question, applicant))
-  belongs = List.filled_by(headcount(people.max), at => {
+  home = HomeSize.among(answers)
+  belongs = List.filled_by(home.most, at => {
     if at + 1 == applicant { Verdict.yes } else { rule.verdict(answers, at + 1) }
   })
 
-  Household { rule, known: headcount(people.min), belongs }
+  Household { rule, known: home.fewest, belongs }
 }
-
-pub fn headcount(people: Number) -> Int { (people.units / 100).clamp(1, max_people) }
 
 pub fn Household.has(self, person: Int) -> Verdict {
   require 1 <= person <= max_people

@@ -10,7 +10,7 @@ import server/verbs { Verbs }
 import ./access
 import ./answer_sheets
 import ./answers { Answer, Answers, Topic, Value }
-import ./households { max_people }
+import ./home_sizes { max_people }
 import ./interviewer { Choice }
 import ./questions { Id, Kind }
 import ./replies { OwnReply, Reply }

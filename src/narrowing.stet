@@ -1,7 +1,8 @@
 // Which ranges straddle the limit of a total that's open. A range does if, for some household that
 // the other answers allow, the total is within the limit at one of its values and over at another.
 import ./answers { Topic }
-import ./households { Household, home_size, max_people }
+import ./home_sizes { max_people }
+import ./households { Household, home_size }
 import ./rules { Rule }
 import ./totals { Branch, BySize, Case, Outlook, Span, Total }
 import ./truth { Truth }

@@ -1,6 +1,7 @@
 // Says, for an adviser, why a test is met, unmet or still open.
 import ./answers { Answers, Number, Range, applicant }
-import ./households { Household, MemberCount, max_people }
+import ./home_sizes { max_people }
+import ./households { Household, MemberCount }
 import ./programs { Test }
 import ./rules { Rule }
 import ./totals { Branch, Outlook, Span, Total }

@@ -1,7 +1,7 @@
 // What it means for a question to matter to a program. The claims in doubts.stet use these terms,
 // which only look at the program, the answers and the truth.
 import ./answers { Answers, Topic, applicant }
-import ./households { max_people, people_question }
+import ./home_sizes { max_people, people_question }
 import ./programs { Test }
 import ./rules { Rule }
 import ./totals { Source }
@@ -9,6 +9,8 @@ import ./truth { Truth }
 
 // Whether the rule checks this topic, and the answer has values on both sides of that check.
 pub spec fn straddles(rule: Rule, answers: Answers, person: Int, topic: Topic) -> Bool {
+  claim if result { topic.person is none or topic.person == person }
+
   match rule {
     :number(check) =>
       topic == answers.topic(check.question, person) and check.is_straddled_by(answers.range(topic))

@@ -3,7 +3,8 @@ import json { Json }
 import ./answers { Answers, Topic }
 import ./documents
 import ./doubts
-import ./households { Household, is_member, max_people, presence }
+import ./home_sizes { max_people, presence }
+import ./households { Household, is_member }
 import ./programs { Condition, Program }
 import ./reasons
 import ./truth { Truth }

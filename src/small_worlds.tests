@@ -5,7 +5,8 @@ import ./answers { Answer, Answers, Range, Topic, Value }
 import ./dice { Dice, exact_answers }
 import ./doubts
 import ./families { Family, limit_for, number, options_of }
-import ./households { MemberCount, people_question }
+import ./home_sizes { people_question }
+import ./households { MemberCount }
 import ./programs { Program, Status, Test }
 import ./questions { Id }
 import ./rules { NumberCheck, Rule }

@@ -1,7 +1,7 @@
 // When just one answer leaves some rules open, it can be split into pieces that each decide them
 // all. There are few of those, where several answers would multiply them.
 import ./answers { Answers, Hundredths, Number, Range, Topic, Value }
-import ./households { max_people }
+import ./home_sizes { max_people }
 import ./rules { Rule }
 import ./truth { Truth }
 
@@ -64,8 +64,9 @@ pub fn OpenChecks.split(self, answers: Answers, person: Int) -> Split? {
   question = try @question
   (topic, kind) = (answers.topic(question, person), try answers.kinds.get(question))
   offered = kind.options() else {
+    // Checks on an unknown number of people allow for over 30, but a piece has to be a real home.
     possible = if topic.is_headcount() {
-      answers.range(topic).of_home()
+      home_sizes.possible(answers.value(topic))
     } else {
       answers.range(topic)
     }

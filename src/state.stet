@@ -4,7 +4,7 @@ import server/private_rows { Private }
 import server/saved_state { Tx }
 import server/store
 import ./answers { Answer }
-import ./households { people_question }
+import ./home_sizes { built_in_people, people_question }
 import ./programs { Program }
 import ./questions { Kind, Question }
 
@@ -43,12 +43,6 @@ pub type State {
 pub State is store.Tables
 
 pub const database = saved_state.Database<State>.new()
-
-const built_in_people = Question {
-  text: "How many people live in your home, including you?",
-  about: :household,
-  kind: :whole_number,
-}
 
 pub fn State.question(self, id: Str) -> Question? {
   @questions.get(id) else if id == people_question { built_in_people } else { none }

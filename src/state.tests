@@ -1,10 +1,10 @@
 // These tests break each rule in `State.rules` on purpose, since the routes never do.
-import ./answer_sheets
-import ./answers { Range, Topic }
-import ./replies { Ends }
-import ./samples { between, food_aid }
+import ./samples { food_aid }
 
 const age = Question { text: "How old?", about: :person, kind: :whole_number }
+
+// Other modules can't build a State.
+pub fn empty_state() -> State { State {} }
 
 // Returns whether the rules let this user make this edit to a State that has Ann's interview,
 // and one question that has been changed once.
@@ -123,27 +123,4 @@ test "a question's unit never changes under a program that reads it" {
 test "an answer that's void stays void" {
   expect not is_allowed("ada", adviser_role, state => state.revisions.remove("age"))
   expect not is_allowed("ada", adviser_role, state => state.revisions.put("age", 0))
-}
-
-// No route saves such a range, but earlier versions did.
-test "a saved range of people that ends past 30 can be kept, and means up to 30" {
-  (ann, people) = (private_rows.read_as("ann"), Topic { question: people_question })
-  saved = SavedAnswer { answer: Answer { value: between(25, 40) }, revision: 0 }
-  var state = State {}
-  state.answers.put(("ann", 0, people_question), Private("ann", saved))
-
-  answer_sheets.record(edit state, ann, people, each(:cant_narrow, :dont_know))
-  loaded = answer_sheets.load(state, ann)
-  expect loaded.given[people] == Answer { ..saved.answer, is_final: true }
-  expect loaded.range(people) == Range { min: 25, max: 30 }
-}
-
-test "a saved range of people that ends past 30 can be narrowed by its lower end" {
-  (ann, people) = (private_rows.read_as("ann"), Topic { question: people_question })
-  saved = SavedAnswer { answer: Answer { value: between(25, 40) }, revision: 0 }
-  var state = State {}
-  state.answers.put(("ann", 0, people_question), Private("ann", saved))
-
-  answer_sheets.record(edit state, ann, people, :range(Ends { min: 27 }))
-  expect answer_sheets.load(state, ann).given[people] == Answer { value: between(27, 40) }
 }

@@ -3,9 +3,8 @@ part branches, formulas, totals_proof
 
 import json { Json }
 import ./answers { Answers, Number, Range, Value, applicant }
-import ./households {
-  Household, headcount, home_size, is_clear_for_all, is_member, max_people, people_question,
-}
+import ./home_sizes { HomeSize, max_people, people_question }
+import ./households { Household, home_size, is_clear_for_all, is_member }
 import ./questions { Id }
 import ./relevance { Twins }
 import ./rules { Rule }

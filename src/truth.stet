@@ -1,7 +1,7 @@
 // How things really are for a visitor. The service never knows this. Its claims use it to say that
 // a verdict is right for every household that could have given the same answers.
 import ./answers { Answers, Number, Topic, Value }
-import ./households { max_people, people_question }
+import ./home_sizes { max_people, people_question }
 import ./questions { Id, Kind }
 
 // The exact answer to every question. A claim about every Truth covers every value of each topic,

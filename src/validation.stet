@@ -1,6 +1,6 @@
 // Catches the slips in a program that would give wrong verdicts or pointless questions.
 import ./answers { Answers, Range }
-import ./households { max_people, people_question }
+import ./home_sizes { every_home, max_people, people_question }
 import ./programs { Program, Test }
 import ./questions { Id, Question }
 import ./rules { Rule }
@@ -110,7 +110,7 @@ fn Checker.check_rule(edit self, rule: Rule, depth: Int = 1) {
       kind = @question(id).kind
       if kind.options() is not none { fail Flaw.wrong_kind(id) }
       if kind is :whole_number and not range.is_whole() { fail Flaw.not_whole(id) }
-      possible = if id == people_question { Range { min: 1, max: max_people } } else { Range {} }
+      possible = if id == people_question { every_home } else { Range {} }
       if range.min <= possible.min and possible.max <= range.max { fail Flaw.always_met(id) }
     }
     :choice(check) => {
