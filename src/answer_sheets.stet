@@ -43,7 +43,7 @@ pub fn load(state: State, interview: Reader) -> Answers {
   claim identical(result, Answers {
     personal: personal_among(state.questions),
     kinds: kinds_among(state.questions),
-    given: by_topic(
+    given: answers_by_topic(
       keys_of(state, interview),
       all_standing(state, interview, keys_of(state, interview)),
     ),
@@ -59,7 +59,7 @@ pub fn load(state: State, interview: Reader) -> Answers {
   Answers {
     personal: personal_among(state.questions),
     kinds: kinds_among(state.questions),
-    given: by_topic(keys, found),
+    given: answers_by_topic(keys, found),
   }
 }
 
@@ -67,7 +67,7 @@ fn keys_of(state: State, interview: Reader) -> List<AnswerKey> {
   state.answers.keys_in(:under(interview.owner))
 }
 
-fn by_topic(keys: [AnswerKey], found: [Answer?]) -> Map<Topic, Answer> {
+fn answers_by_topic(keys: [AnswerKey], found: [Answer?]) -> Map<Topic, Answer> {
   claim every topic, answer in result {
     any at, key in keys { topic_of(key) == topic and found[at] == answer }
   }

@@ -6,7 +6,7 @@ part of totals
 // `case` is the position of the case that everyone is in, or none if each may be in any of theirs.
 // `homes` is for every number of people, but a piece of that very number allows only some of them,
 // from position `from` up to `to`.
-pub data Branch { case: Int?, shares: List<Span>, homes: List<BySize>, from: Int, to: Int }
+pub data Branch { case: Int?, contributions: List<Span>, homes: List<BySize>, from: Int, to: Int }
 
 pub fn Branch.cases_in(self, outlook: Outlook) -> [Case] {
   if @case is some(at) { outlook.cases[at..at + 1] } else { outlook.cases }
@@ -16,7 +16,7 @@ pub fn Branch.cases_in(self, outlook: Outlook) -> [Case] {
 pub fn Branch.possible(self, homes: [BySize]) -> [BySize] { homes[@from..@to] }
 
 // Returns none unless one answer about the household is all that leaves open which sources count.
-fn Total.household_split(self, everyone: [List<Entry>?], answers: Answers) -> Split? {
+fn Total.common_split(self, everyone: [List<Entry>?], answers: Answers) -> Split? {
   claim if result is some(split) {
     split.covers(answers, applicant)
       and not answers.personal.has(split.question)
@@ -32,7 +32,7 @@ fn Total.household_split(self, everyone: [List<Entry>?], answers: Answers) -> Sp
     }
 
     @add_open_checks(edit open, found else continue, answers, at + 1)
-    if not open.may_be_shared(answers) { return none }
+    if not open.may_be_common(answers) { return none }
   }
 
   open.split(answers, applicant)
@@ -56,15 +56,15 @@ pub fn Total.branches(self, household: Household, outlooks: Outlooks) -> List<Br
     }
   }
 
-  split = outlooks.split else {
-    shares = shares_in(outlooks.each)
-    homes = @by_home(household, shares)
-    return [Branch { case: none, shares, from: 0, to: homes.size, homes }]
+  split = outlooks.common else {
+    contributions = contributions_in(outlooks.each)
+    homes = @by_home(household, contributions)
+    return [Branch { case: none, contributions, from: 0, to: homes.size, homes }]
   }
 
   List.filled_by(split.pieces.size, at => {
-    shares = outlooks.each.map(outlook => outlook?.cases[at].share else Span {})
-    homes = @by_home(household, shares)
+    contributions = outlooks.each.map(outlook => outlook?.cases[at].contribution else Span {})
+    homes = @by_home(household, contributions)
     (from, to) = if split.question == people_question {
       home = HomeSize.of(split.pieces[at])
       (home.fewest - household.known, home.most - household.known + 1)
@@ -72,7 +72,7 @@ pub fn Total.branches(self, household: Household, outlooks: Outlooks) -> List<Br
       (0, homes.size)
     }
 
-    Branch { case: at, shares, homes, from, to }
+    Branch { case: at, contributions, homes, from, to }
   })
 }
 

@@ -3,7 +3,7 @@
 import ./answers { Answers, Topic, applicant }
 import ./home_sizes { max_people, people_question, presence }
 import ./households { Household, MemberCount, is_member }
-import ./narrowing { RoughAmount, RoughShare }
+import ./narrowing { RoughAmount, RoughContribution }
 import ./programs { Condition, Program, Status, Test }
 import ./relevance { Twins, can_be_asked, may_wait, moves, moves_source, straddles }
 import ./rules { Rule }
@@ -212,14 +212,15 @@ fn of_total(total: Total, household: Household, answers: Answers) -> List<Topic>
   }
 
   outlooks = total.outlooks(household, answers)
-  shares = totals.shares_in(outlooks.each)
+  contributions = totals.contributions_in(outlooks.each)
   branches = total.branches(household, outlooks)
-  people_can_tip =
-    branches.any(branch => narrowing.people_can_tip(total, household, branch.shares, branch.homes))
+  people_can_tip = branches.any(
+    branch => narrowing.people_can_tip(total, household, branch.contributions, branch.homes)
+  )
   size_matters = total.depends_on_size()
 
-  var topics = List<Topic>(), rough = List<RoughShare>()
-  for at, share in shares {
+  var topics = List<Topic>(), rough = List<RoughContribution>()
+  for at, contribution in contributions {
     invariant every topic in topics { moves(:total(total), household.rule, answers, topic) }
     invariant every person in rough {
       every amount in person.amounts { moves(:total(total), household.rule, answers, amount.topic) }
@@ -244,11 +245,13 @@ fn of_total(total: Total, household: Household, answers: Answers) -> List<Topic>
     }
 
     outlook = outlooks.each[at] else continue
-    if size_matters or share.high > 0 { topics += of_membership(household, answers, at + 1) }
+    if size_matters or contribution.high > 0 { topics += of_membership(household, answers, at + 1) }
 
     var amounts = List<RoughAmount>()
-    topics += of_share(total, outlook, answers, at + 1, at < household.known, edit amounts)
-    if not amounts.is_empty() { rough.push(RoughShare { person: at + 1, outlook, amounts }) }
+    topics += of_contribution(total, outlook, answers, at + 1, at < household.known, edit amounts)
+    if not amounts.is_empty() {
+      rough.push(RoughContribution { person: at + 1, outlook, amounts })
+    }
   }
 
   prove every twins: Twins {
@@ -281,7 +284,7 @@ fn idle_answer(total: Total, household: Household, outlooks: Outlooks, answers: 
     }
   }
 
-  split = try outlooks.split
+  split = try outlooks.common
   topic = Topic { question: split.question }
   if topic.is_headcount() or not total.adds_up_despite(split, household, outlooks.each) {
     return none
@@ -321,7 +324,7 @@ fn idle_answer(total: Total, household: Household, outlooks: Outlooks, answers: 
 
 // The doubts about what one person adds to a total. Amounts that they could be asked to narrow go
 // in `rough` instead.
-fn of_share(
+fn of_contribution(
   total: Total,
   outlook: Outlook,
   answers: Answers,

@@ -22,7 +22,7 @@ pub fn Total.counts_despite(self, question: Str, outlook: Outlook) -> Bool {
     }
   }
 
-  if outlook.cases.any(case => case.share != outlook.cases[0].share) { return false }
+  if outlook.cases.any(case => case.contribution != outlook.cases[0].contribution) { return false }
   sums = @fixed_sums(question, outlook) else return false
   sums.all(sum => sum == sums[0])
 }

@@ -51,7 +51,7 @@ pub fn choose(programs: [Program], answers: Answers) -> Choice? {
     }
   }
 
-  bearing = by_topic(programs, answers)
+  bearing = programs_by_topic(programs, answers)
   best = try bearing.keys()
     .filter(topic => not answers.is_final(topic))
     .min_by(topic => rank(topic, bearing[topic], answers))
@@ -121,7 +121,7 @@ fn joined_prompts(programs: [Program], answers: Answers) -> List<Choice> {
 
   claim every program in programs { doubts.of_program(program, answers) returns _ }
 
-  bearing = by_topic(programs, answers)
+  bearing = programs_by_topic(programs, answers)
   groups = group(bearing, answers)
 
   var choices = List<Choice>()
@@ -204,7 +204,7 @@ fn join(ask: Ask, parts: [Topic], bearing: Map<Topic, List<Int>>) -> Choice {
 
 // The positions of the programs that each topic bears on. This holds one program's doubts at a
 // time, since all of a large catalog's would take about 100 MB.
-fn by_topic(programs: [Program], answers: Answers) -> Map<Topic, List<Int>> {
+fn programs_by_topic(programs: [Program], answers: Answers) -> Map<Topic, List<Int>> {
   claim every topic: Topic {
     (result.get(topic)?.size else 0) == reach(topic, programs, answers)
   }

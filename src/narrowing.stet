@@ -11,26 +11,26 @@ import ./truth { Truth }
 // total, and `width` is how far it moves the total if it counts.
 pub data RoughAmount { topic: Topic, source: Int, width: Int }
 
-// Someone who has such amounts.
-pub data RoughShare { person: Int, outlook: read Outlook, amounts: List<RoughAmount> }
+// What one person adds, if they have such amounts.
+pub data RoughContribution { person: Int, outlook: read Outlook, amounts: List<RoughAmount> }
 
 // The one that moves the total most comes first.
 pub fn worth_narrowing(
-  rough: [RoughShare],
+  rough: [RoughContribution],
   total: Total,
   household: Household,
   branches: [Branch],
 ) -> List<Topic> {
   claim every topic in result {
-    any share in rough {
-      any amount in share.amounts { amount.topic == topic }
+    any person in rough {
+      any amount in person.amounts { amount.topic == topic }
     }
   }
 
   if not could_settle(rough, total, household, branches) { return [] }
   rough
-    .flat_map(share => share.amounts.filter(amount => {
-      branches.any(branch => share.can_tip(amount, total, household, branch))
+    .flat_map(person => person.amounts.filter(amount => {
+      branches.any(branch => person.can_tip(amount, total, household, branch))
     }))
     .sorted_by(amount => -amount.width)
     .map(amount => amount.topic)
@@ -39,7 +39,7 @@ pub fn worth_narrowing(
 // Whether exact figures for the rough amounts could decide the total. If not, it's open for some
 // other reason, such as an income that nobody knows, and precision would be wasted.
 fn could_settle(
-  rough: [RoughShare],
+  rough: [RoughContribution],
   total: Total,
   household: Household,
   branches: [Branch],
@@ -48,10 +48,10 @@ fn could_settle(
 
   var could_pass = true, could_fail = true
   for branch in branches {
-    var lowest = copy branch.shares, highest = copy branch.shares
-    for share in rough {
-      (lowest[share.person - 1].high, highest[share.person - 1].low) =
-        share.with_exact_figures(total, branch)
+    var lowest = copy branch.contributions, highest = copy branch.contributions
+    for one in rough {
+      (lowest[one.person - 1].high, highest[one.person - 1].low) =
+        one.with_exact_figures(total, branch)
     }
 
     could_pass =
@@ -63,8 +63,8 @@ fn could_settle(
   could_pass or could_fail
 }
 
-// How far down exact figures could bring the top of this share, and how far up its bottom.
-fn RoughShare.with_exact_figures(self, total: Total, branch: Branch) -> (Int, Int) {
+// How far down exact figures could bring the top of this contribution, and how far up its bottom.
+fn RoughContribution.with_exact_figures(self, total: Total, branch: Branch) -> (Int, Int) {
   // Any case may still be the true one, unless it's one of those figures that says which.
   picks_case = @amounts.any(amount => @outlook.deciding == amount.topic.question)
 
@@ -79,8 +79,8 @@ fn RoughShare.with_exact_figures(self, total: Total, branch: Branch) -> (Int, In
   (top, bottom)
 }
 
-fn RoughShare.ends_in(self, case: Case, total: Total) -> (Int, Int) {
-  var top = case.share.high, bottom = case.share.low
+fn RoughContribution.ends_in(self, case: Case, total: Total) -> (Int, Int) {
+  var top = case.contribution.high, bottom = case.contribution.low
   for amount in @amounts {
     entry = case.entries[amount.source]
     width = total.of[amount.source].width(entry.range)
@@ -94,14 +94,14 @@ fn RoughShare.ends_in(self, case: Case, total: Total) -> (Int, Int) {
 // Whether the total would still be open in some case where this amount counts. A lodger's wages
 // that are too much at either end of their range can't tip it, and nor can wages that are too much
 // for an adult and fine for a child.
-fn RoughShare.can_tip(
+fn RoughContribution.can_tip(
   self,
   amount: RoughAmount,
   total: Total,
   household: Household,
   branch: Branch,
 ) -> Bool {
-  (source, share) = (total.of[amount.source], branch.shares[@person - 1])
+  (source, contribution) = (total.of[amount.source], branch.contributions[@person - 1])
   (belongs, homes) = (household.belongs[@person - 1], branch.possible(branch.homes))
   branch.cases_in(@outlook).any(case => {
     entry = case.entries[amount.source]
@@ -109,40 +109,53 @@ fn RoughShare.can_tip(
 
     // How much closer together the total's ends are, in this case and with this amount counted.
     left_out = if entry.counts is :yes { 0 } else { source.counted(entry.range.min) }
-    (rise, fall) = (case.share.low + left_out - share.low, share.high - case.share.high)
+    (rise, fall) = (
+      case.contribution.low + left_out - contribution.low,
+      contribution.high - case.contribution.high,
+    )
     homes.any(by_size => any size in 1..by_size.size {
-      possible = if belongs is :yes { by_size[size] } else { with_member(by_size, size, share) }
+      possible = if belongs is :yes {
+        by_size[size]
+      } else {
+        with_member(by_size, size, contribution)
+      }
+
       possible is some(span) and span.low + rise <= total.limit(size) < span.high - fall
     })
   })
 }
 
 // The total at this size, if someone who may belong does. The least total has the members with the
-// least shares. Either this person is among them, or they join the least of one size smaller. The
-// same goes for the most.
-fn with_member(by_size: BySize, size: Int, share: Span) -> Span? {
+// least contributions. Either this person is among them, or they join the least of one size
+// smaller. The same goes for the most.
+fn with_member(by_size: BySize, size: Int, contribution: Span) -> Span? {
   (span, smaller) = (try by_size[size], try by_size[size - 1])
   Span {
-    low: max(span.low, smaller.low + share.low),
-    high: min(span.high, smaller.high + share.high),
+    low: max(span.low, smaller.low + contribution.low),
+    high: min(span.high, smaller.high + contribution.high),
   }
 }
 
 // Whether one more person in the home could take the total from one side of its limit to the other.
-pub fn people_can_tip(total: Total, household: Household, shares: [Span], homes: [BySize]) -> Bool {
+pub fn people_can_tip(
+  total: Total,
+  household: Household,
+  contributions: [Span],
+  homes: [BySize],
+) -> Bool {
   claim every truth: Truth {
     if not result
         and household.allows(truth)
-        and total.are_shares(shares, household, truth)
+        and total.are_contributions(contributions, household, truth)
         and total.are_homes(homes, home_size(truth), household, truth) {
       total.ignores_extra_people(household, truth)
     }
   }
 
-  for people in household.known..shares.size {
+  for people in household.known..contributions.size {
     invariant every truth: Truth {
       if household.allows(truth)
-          and total.are_shares(shares, household, truth)
+          and total.are_contributions(contributions, household, truth)
           and total.are_homes(homes, home_size(truth), household, truth) {
         every fewer in household.known..min(people, home_size(truth)) {
           total.is_within(fewer, household.rule, truth)
@@ -152,19 +165,21 @@ pub fn people_can_tip(total: Total, household: Household, shares: [Span], homes:
     }
 
     if household.belongs[people] is :no { continue }
-    if next_can_tip(total, homes[people - household.known], shares[people]) { return true }
+    if next_can_tip(total, homes[people - household.known], contributions[people]) { return true }
   }
 
   false
 }
 
-fn next_can_tip(total: Total, by_size: BySize, share: Span) -> Bool {
+fn next_can_tip(total: Total, by_size: BySize, contribution: Span) -> Bool {
   claim every truth: Truth {
     every people in 1..max_people {
       every household: Rule {
         if not result
             and total.covers(by_size, people, household, truth)
-            and share.low <= total.amount_of(total.of.size, truth, people + 1) <= share.high {
+            and contribution.low
+              <= total.amount_of(total.of.size, truth, people + 1)
+              <= contribution.high {
           total.is_within(people, household, truth) == total.is_within(people + 1, household, truth)
         }
       }
@@ -173,12 +188,12 @@ fn next_can_tip(total: Total, by_size: BySize, share: Span) -> Bool {
 
   any size in 1..by_size.size {
     by_size[size] is some(span)
-      and joining_can_tip(span, share, total.limit(size), total.limit(size + 1))
+      and joining_can_tip(span, contribution, total.limit(size), total.limit(size + 1))
   }
 }
 
-fn joining_can_tip(span: Span, share: Span, limit: Int, next_limit: Int) -> Bool {
-  may_go_over = span.low <= limit and min(span.high, limit) + share.high > next_limit
-  may_come_within = span.high > limit and max(span.low, limit + 1) + share.low <= next_limit
+fn joining_can_tip(span: Span, contribution: Span, limit: Int, next_limit: Int) -> Bool {
+  may_go_over = span.low <= limit and min(span.high, limit) + contribution.high > next_limit
+  may_come_within = span.high > limit and max(span.low, limit + 1) + contribution.low <= next_limit
   may_go_over or may_come_within
 }

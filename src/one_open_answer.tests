@@ -79,7 +79,7 @@ test "a person adds from the least to the most that they really could" (seed: u6
     sums = all_sums(family, total, gaps).sorted()
     truly = Span { low: sums[0], high: sums[sums.size - 1] }
     household = Household.of(rules.everyone, answers)
-    expect totals.shares_in(total.outlooks(household, answers).each) == [truly]
+    expect totals.contributions_in(total.outlooks(household, answers).each) == [truly]
 
     is_unbounded = truly.high > Range {}.max.units
     expect reasons.explain(:total(total), household, answers).contains("at least") == is_unbounded

@@ -67,11 +67,11 @@ fn explain_total(total: Total, household: Household, answers: Answers) -> Text {
   outlooks = total.outlooks(household, answers)
   branches = total.branches(household, outlooks)
   open_ends = branches.map(branch => {
-    shares = outlooks.each.map(outlook => count_open_ends(total, branch, outlook))
+    contributions = outlooks.each.map(outlook => count_open_ends(total, branch, outlook))
     Branch {
       case: branch.case,
-      homes: total.by_home(household, shares),
-      shares,
+      homes: total.by_home(household, contributions),
+      contributions,
       from: branch.from,
       to: branch.to,
     }

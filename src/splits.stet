@@ -40,7 +40,7 @@ fn OpenChecks.note(edit self, question: Str) {
 }
 
 // Whether the checks read nothing but one answer about the household, if they read any.
-pub fn OpenChecks.may_be_shared(self, answers: Answers) -> Bool {
+pub fn OpenChecks.may_be_common(self, answers: Answers) -> Bool {
   not @reads_several and not (@question is some(question) and answers.personal.has(question))
 }
 

@@ -162,11 +162,11 @@ pub type BySize = List<Span?>
 
 // The totals for each number of people that the home may have, from the fewest. These are kept
 // apart too, since there's no fourth person without a third.
-pub fn Total.by_home(self, household: Household, shares: [Span]) -> List<BySize> {
+pub fn Total.by_home(self, household: Household, contributions: [Span]) -> List<BySize> {
   claim result.size == household.belongs.size - household.known + 1
   claim every at, by_size in result { by_size.size == household.known + at + 1 }
   claim every truth: Truth {
-    if household.allows(truth) and @are_shares(shares, household, truth) {
+    if household.allows(truth) and @are_contributions(contributions, household, truth) {
       @are_homes(result, home_size(truth), household, truth)
     }
   }
@@ -175,7 +175,7 @@ pub fn Total.by_home(self, household: Household, shares: [Span]) -> List<BySize>
     every end: End {
       if household.allows(truth)
           and household.is_settled()
-          and @are_ends(shares, end, household, truth) {
+          and @are_ends(contributions, end, household, truth) {
         @is_only(result[0], end, household.known, household.rule, truth)
       }
     }
@@ -186,14 +186,14 @@ pub fn Total.by_home(self, household: Household, shares: [Span]) -> List<BySize>
     invariant by_size.size == done + 1 and homes.size == max(done - household.known + 1, 0)
     invariant every at, home in homes { home.size == household.known + at + 1 }
     invariant every truth: Truth {
-      if household.allows(truth) and @are_shares(shares, household, truth) {
+      if household.allows(truth) and @are_contributions(contributions, household, truth) {
         people = home_size(truth)
         if done <= people { @covers(by_size, done, household.rule, truth) }
       }
     }
 
     invariant every truth: Truth {
-      if household.allows(truth) and @are_shares(shares, household, truth) {
+      if household.allows(truth) and @are_contributions(contributions, household, truth) {
         @are_homes(homes, min(done, home_size(truth)), household, truth)
       }
     }
@@ -203,7 +203,7 @@ pub fn Total.by_home(self, household: Household, shares: [Span]) -> List<BySize>
       every end: End {
         if household.allows(truth)
             and household.is_settled()
-            and @are_ends(shares, end, household, truth) {
+            and @are_ends(contributions, end, household, truth) {
           @is_only(by_size, end, done, household.rule, truth)
         }
       }
@@ -212,7 +212,7 @@ pub fn Total.by_home(self, household: Household, shares: [Span]) -> List<BySize>
     if belongs is :no {
       by_size.push(none)
     } else {
-      by_size = with_person(by_size, shares[done], may_stay_out: belongs is :open)
+      by_size = with_person(by_size, contributions[done], may_stay_out: belongs is :open)
     }
 
     if done + 1 >= household.known { homes.push(by_size) }
@@ -221,10 +221,10 @@ pub fn Total.by_home(self, household: Household, shares: [Span]) -> List<BySize>
   homes
 }
 
-fn with_person(by_size: [Span?], share: Span, may_stay_out: Bool) -> List<Span?> {
+fn with_person(by_size: [Span?], contribution: Span, may_stay_out: Bool) -> List<Span?> {
   List.filled_by(by_size.size + 1, size => {
     joined = if size > 0 and by_size[size - 1] is some(span) {
-      some(span.plus(share))
+      some(span.plus(contribution))
     } else {
       none
     }
@@ -234,19 +234,19 @@ fn with_person(by_size: [Span?], share: Span, may_stay_out: Bool) -> List<Span?>
 }
 
 // What each person adds to the total, if they're a member.
-pub fn shares_in(outlooks: [Outlook?]) -> List<Span> {
+pub fn contributions_in(outlooks: [Outlook?]) -> List<Span> {
   claim result.size == outlooks.size
   claim every at, found in outlooks {
-    if found is some(outlook) { outlook.has_share(result[at]) }
+    if found is some(outlook) { outlook.has_contribution(result[at]) }
   }
 
-  outlooks.map(outlook => outlook?.share() else Span {})
+  outlooks.map(outlook => outlook?.contribution() else Span {})
 }
 
-// `each` has none for someone who doesn't belong. `split` is the answer about the household that's
-// all that leaves open which sources count, if there is one. Everyone then has a case for each of
-// its pieces.
-pub data Outlooks { each: List<Outlook?>, split: Split? }
+// `each` has none for someone who doesn't belong. `common` is the split that everyone has, if one
+// answer about the household is all that leaves open which sources count. Everyone then has a case
+// for each of its pieces.
+pub data Outlooks { each: List<Outlook?>, common: Split? }
 
 pub fn Total.outlooks(self, household: Household, answers: Answers) -> Outlooks {
   claim result.each.size == household.belongs.size
@@ -276,15 +276,15 @@ pub fn Total.outlooks(self, household: Household, answers: Answers) -> Outlooks 
     if household.belongs[at] is :no { none } else { some(@entries(answers, at + 1)) }
   })
 
-  split = @household_split(everyone, answers)
+  common = @common_split(everyone, answers)
   var each = List<Outlook?>()
   for at, found in take everyone {
     invariant each.size == at
     invariant every done, made in each {
       if made is some(outlook) {
         @is_outlook(outlook, answers, done + 1)
-          and if split is some(shared) {
-            @follows(outlook, shared, answers, done + 1)
+          and if common is some(split) {
+            @follows(outlook, split, answers, done + 1)
           } else {
             @has_ends(outlook, answers, done + 1)
           }
@@ -295,21 +295,21 @@ pub fn Total.outlooks(self, household: Household, answers: Answers) -> Outlooks 
 
     each.push(
       if take found is some(entries) {
-        some(@outlook(entries, split, answers, at + 1))
+        some(@outlook(entries, common, answers, at + 1))
       } else {
         none
       }
     )
   }
 
-  Outlooks { each, split }
+  Outlooks { each, common }
 }
 
 // Whether a source counts for someone, and the range of their answer to it.
 pub data Entry { counts: Verdict, range: Range }
 
 // One way that things may be for a person: an entry for each source, and what those add up to.
-pub data Case { entries: List<Entry>, share: Span }
+pub data Case { entries: List<Entry>, contribution: Span }
 
 // If just one answer leaves open which sources count, `deciding` is its question, and there's a
 // case for each piece of it. Otherwise there's one case, whose sources are judged one by one.
@@ -324,25 +324,25 @@ fn Total.entries(self, answers: Answers, person: Int) -> List<Entry> {
   })
 }
 
-// `shared` is the split that everyone has, if there is one.
+// `common` is the split that everyone has, if there is one.
 fn Total.outlook(
   self,
   take entries: List<Entry>,
-  shared: Split?,
+  common: Split?,
   answers: Answers,
   person: Int,
 ) -> Outlook {
   proved require @are_entries(entries, answers, person)
-  proved require if shared is some(split) { split.covers(answers, person) }
+  proved require if common is some(split) { split.covers(answers, person) }
   claim @is_outlook(result, answers, person)
-  claim if shared is some(split) {
+  claim if common is some(split) {
     @follows(result, split, answers, person)
   } else {
     @has_ends(result, answers, person)
   }
 
-  if shared is some(split) { return @by_piece(split, entries, answers, person) }
-  split = @split(entries, answers, person)
+  if common is some(split) { return @by_piece(split, entries, answers, person) }
+  split = @own_split(entries, answers, person)
     else return Outlook { deciding: none, cases: [@case(entries)] }
   @by_piece(split, entries, answers, person)
 }
@@ -356,7 +356,7 @@ fn Total.by_piece(self, split: Split, entries: [Entry], answers: Answers, person
 }
 
 // Returns none unless just one answer leaves open which sources count.
-fn Total.split(self, entries: [Entry], answers: Answers, person: Int) -> Split? {
+fn Total.own_split(self, entries: [Entry], answers: Answers, person: Int) -> Split? {
   claim if result is some(split) {
     split.covers(answers, person) and any entry in entries { entry.counts is :open }
   }
@@ -430,18 +430,18 @@ fn Total.case(self, take entries: List<Entry>) -> Case {
     every person: Int {
       every end: End {
         if @has_entries_at(end, old entries, truth, person) {
-          result.share.at(end) == @amount_of(@of.size, truth, person)
+          result.contribution.at(end) == @amount_of(@of.size, truth, person)
         }
       }
     }
   }
 
-  var share = Span {}
+  var contribution = Span {}
   for done, source in @of {
     invariant every truth: Truth {
       every person: Int {
         if @has_entries(entries, truth, person) {
-          share.low <= @amount_of(done, truth, person) <= share.high
+          contribution.low <= @amount_of(done, truth, person) <= contribution.high
         }
       }
     }
@@ -450,26 +450,26 @@ fn Total.case(self, take entries: List<Entry>) -> Case {
       every person: Int {
         every end: End {
           if @has_entries_at(end, entries, truth, person) {
-            share.at(end) == @amount_of(done, truth, person)
+            contribution.at(end) == @amount_of(done, truth, person)
           }
         }
       }
     }
 
-    share = share.plus(source.span(entries[done]))
+    contribution = contribution.plus(source.span(entries[done]))
   }
 
-  Case { entries, share }
+  Case { entries, contribution }
 }
 
 // From the least to the most that the person adds in any case.
-pub fn Outlook.share(self) -> Span {
-  claim @has_share(result)
+pub fn Outlook.contribution(self) -> Span {
+  claim @has_contribution(result)
 
-  var share = @cases[0].share
-  for case in @cases { share = share.around(case.share) }
+  var contribution = @cases[0].contribution
+  for case in @cases { contribution = contribution.around(case.contribution) }
 
-  share
+  contribution
 }
 
 // Whether the source at this position adds nothing, in every case.

@@ -26,7 +26,7 @@ spec fn Total.are_entries(self, entries: [Entry], answers: Answers, person: Int)
 // Whether this is the case that's true of the person.
 pub spec fn Total.describes(self, case: Case, truth: Truth, person: Int) -> Bool {
   @has_entries(case.entries, truth, person)
-    and case.share.low <= @amount_of(@of.size, truth, person) <= case.share.high
+    and case.contribution.low <= @amount_of(@of.size, truth, person) <= case.contribution.high
 }
 
 // Whether it's known which sources count, and each amount is at this end of its range.
@@ -54,7 +54,9 @@ spec fn Total.has_ends(self, outlook: Outlook, answers: Answers, person: Int) ->
       if truth.fits(answers) and every source in @of {
         source.who.is_clear(answers, person) and source.is_at(end, truth, answers, person)
       } {
-        every case in outlook.cases { case.share.at(end) == @amount_of(@of.size, truth, person) }
+        every case in outlook.cases {
+          case.contribution.at(end) == @amount_of(@of.size, truth, person)
+        }
       }
     }
   }
@@ -73,7 +75,7 @@ spec fn Total.follows(self, outlook: Outlook, split: Split, answers: Answers, pe
 }
 
 // Whether the true case is among each person's, and is at the same position for all if there's a
-// split.
+// common split.
 pub spec fn Total.are_outlooks(
   self,
   outlooks: Outlooks,
@@ -88,7 +90,7 @@ pub spec fn Total.are_outlooks(
         household.belongs[at] is :no
       }
     })
-    and if outlooks.split is some(split) {
+    and if outlooks.common is some(split) {
       any at, piece in split.pieces {
         truth.bears_out(truth.topic(split.question, applicant), piece)
           and @all_are_in(at, outlooks.each, truth)
@@ -106,18 +108,21 @@ spec fn Total.all_are_in(self, case: Int, outlooks: [Outlook?], truth: Truth) ->
   }
 }
 
-// Whether there's no split, and what each person truly adds is at this end of each of their cases.
+// Whether there's no common split, and what each person truly adds is at this end of each of their
+// cases.
 spec fn Total.are_at(self, end: End, outlooks: Outlooks, truth: Truth) -> Bool {
-  outlooks.split is none and every at, found in outlooks.each {
+  outlooks.common is none and every at, found in outlooks.each {
     if found is some(outlook) {
-      every case in outlook.cases { case.share.at(end) == @amount_of(@of.size, truth, at + 1) }
+      every case in outlook.cases {
+        case.contribution.at(end) == @amount_of(@of.size, truth, at + 1)
+      }
     }
   }
 }
 
 // Whether this is the branch that's true of the household.
 pub spec fn Total.is_branch(self, branch: Branch, household: Household, truth: Truth) -> Bool {
-  @are_shares(branch.shares, household, truth)
+  @are_contributions(branch.contributions, household, truth)
     and @are_homes(branch.homes, home_size(truth), household, truth)
     and branch.from <= home_size(truth) - household.known < branch.to
 }
@@ -133,18 +138,24 @@ spec fn Total.is_exact_at(
   branch.homes.size == 1 and @is_only(branch.homes[0], end, home_size(truth), household.rule, truth)
 }
 
-// Whether this is the smallest span that has every case's share in it.
-pub spec fn Outlook.has_share(self, share: Span) -> Bool {
+// Whether this is the smallest span that has every case's contribution in it.
+pub spec fn Outlook.has_contribution(self, contribution: Span) -> Bool {
   (every case in @cases {
-    share.low <= case.share.low and case.share.high <= share.high
+    contribution.low <= case.contribution.low and case.contribution.high <= contribution.high
   })
-    and (any case in @cases { case.share.low == share.low })
-    and any case in @cases { case.share.high == share.high }
+    and (any case in @cases { case.contribution.low == contribution.low })
+    and any case in @cases { case.contribution.high == contribution.high }
 }
 
-pub spec fn Total.are_shares(self, shares: [Span], household: Household, truth: Truth) -> Bool {
-  shares.size == household.belongs.size and every at, share in shares {
-    household.belongs[at] is :no or share.low <= @amount_of(@of.size, truth, at + 1) <= share.high
+pub spec fn Total.are_contributions(
+  self,
+  contributions: [Span],
+  household: Household,
+  truth: Truth,
+) -> Bool {
+  contributions.size == household.belongs.size and every at, contribution in contributions {
+    household.belongs[at] is :no
+      or contribution.low <= @amount_of(@of.size, truth, at + 1) <= contribution.high
   }
 }
 
@@ -184,9 +195,15 @@ spec fn Span.at(self, end: End) -> Int {
   if end is :bottom { @low } else { @high }
 }
 
-spec fn Total.are_ends(self, shares: [Span], end: End, household: Household, truth: Truth) -> Bool {
-  shares.size == household.belongs.size and every at, share in shares {
-    household.belongs[at] is :no or share.at(end) == @amount_of(@of.size, truth, at + 1)
+spec fn Total.are_ends(
+  self,
+  contributions: [Span],
+  end: End,
+  household: Household,
+  truth: Truth,
+) -> Bool {
+  contributions.size == household.belongs.size and every at, contribution in contributions {
+    household.belongs[at] is :no or contribution.at(end) == @amount_of(@of.size, truth, at + 1)
   }
 }
 
