@@ -15,29 +15,6 @@ pub fn Branch.cases_in(self, outlook: Outlook) -> [Case] {
 // `homes` is its own, or any other list that `by_home` made for the same household.
 pub fn Branch.possible(self, homes: [BySize]) -> [BySize] { homes[@from..@to] }
 
-// Returns none unless one answer about the household is all that leaves open which sources count.
-fn Total.common_split(self, everyone: [List<Entry>?], answers: Answers) -> Split? {
-  claim if result is some(split) {
-    split.covers(answers, applicant)
-      and not answers.personal.has(split.question)
-      and any found in everyone {
-        found is some(entries) and any entry in entries { entry.counts is :open }
-      }
-  }
-
-  var open = OpenChecks()
-  for at, found in everyone {
-    invariant open.is_empty() or any earlier in everyone {
-      earlier is some(entries) and any entry in entries { entry.counts is :open }
-    }
-
-    @add_open_checks(edit open, found else continue, answers, at + 1)
-    if not open.may_be_common(answers) { return none }
-  }
-
-  open.split(answers, applicant)
-}
-
 pub fn Total.branches(self, household: Household, outlooks: Outlooks) -> List<Branch> {
   claim every truth: Truth {
     if household.allows(truth) and @are_outlooks(outlooks, household, truth) {
