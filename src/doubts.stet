@@ -214,9 +214,7 @@ fn of_total(total: Total, household: Household, answers: Answers) -> List<Topic>
   outlooks = total.outlooks(household, answers)
   contributions = totals.contributions_in(outlooks.each)
   branches = total.branches(household, outlooks)
-  people_can_tip = branches.any(
-    branch => narrowing.people_can_tip(total, household, branch.contributions, branch.homes)
-  )
+  people_can_tip = branches.any(branch => narrowing.people_can_tip(total, household, branch))
   size_matters = total.depends_on_size()
 
   var topics = List<Topic>(), rough = List<RoughContribution>()

@@ -66,6 +66,8 @@ pub fn Household.of(rule: Rule, answers: Answers) -> Household {
   Household { rule, known: home.fewest, belongs }
 }
 
+pub fn Household.home(self) -> HomeSize { HomeSize { fewest: @known, most: @belongs.size } }
+
 pub fn Household.has(self, person: Int) -> Verdict {
   require 1 <= person <= max_people
   claim every truth: Truth {

@@ -54,10 +54,8 @@ fn could_settle(
         one.with_exact_figures(total, branch)
     }
 
-    could_pass =
-      could_pass and total.compare(branch.possible(total.by_home(household, lowest))) is :yes
-    could_fail =
-      could_fail and total.compare(branch.possible(total.by_home(household, highest))) is :no
+    could_pass = could_pass and total.compare(total.by_home(household, branch.home, lowest)) is :yes
+    could_fail = could_fail and total.compare(total.by_home(household, branch.home, highest)) is :no
   }
 
   could_pass or could_fail
@@ -102,7 +100,7 @@ fn RoughContribution.can_tip(
   branch: Branch,
 ) -> Bool {
   (source, contribution) = (total.of[amount.source], branch.contributions[@person - 1])
-  (belongs, homes) = (household.belongs[@person - 1], branch.possible(branch.homes))
+  belongs = household.belongs[@person - 1]
   branch.cases_in(@outlook).any(case => {
     entry = case.entries[amount.source]
     if entry.counts is :no or source.width(entry.range) == 0 { return false }
@@ -113,7 +111,7 @@ fn RoughContribution.can_tip(
       case.contribution.low + left_out - contribution.low,
       contribution.high - case.contribution.high,
     )
-    homes.any(by_size => any size in 1..by_size.size {
+    branch.homes.any(by_size => any size in 1..by_size.size {
       possible = if belongs is :yes {
         by_size[size]
       } else {
@@ -137,17 +135,30 @@ fn with_member(by_size: BySize, size: Int, contribution: Span) -> Span? {
 }
 
 // Whether one more person in the home could take the total from one side of its limit to the other.
-pub fn people_can_tip(
-  total: Total,
-  household: Household,
-  contributions: [Span],
-  homes: [BySize],
-) -> Bool {
+pub fn people_can_tip(total: Total, household: Household, branch: Branch) -> Bool {
+  claim every truth: Truth {
+    if not result and household.allows(truth) and total.is_branch(branch, household, truth) {
+      total.ignores_extra_people(household, truth)
+    }
+  }
+
+  (home, contributions) = (household.home(), branch.contributions)
+  if branch.home == home {
+    return any_can_tip(total, household, contributions, branch.homes)
+  }
+
+  // This branch has just some of the home's sizes, and one more person may take the home into it or
+  // out of it. So its contributions are tried at every size.
+  any_can_tip(total, household, contributions, total.by_home(household, home, contributions))
+}
+
+// `homes` is for every number of people that the home may have.
+fn any_can_tip(total: Total, household: Household, contributions: [Span], homes: [BySize]) -> Bool {
   claim every truth: Truth {
     if not result
         and household.allows(truth)
         and total.are_contributions(contributions, household, truth)
-        and total.are_homes(homes, home_size(truth), household, truth) {
+        and total.are_homes(homes, household.home(), home_size(truth), household.rule, truth) {
       total.ignores_extra_people(household, truth)
     }
   }
@@ -156,7 +167,7 @@ pub fn people_can_tip(
     invariant every truth: Truth {
       if household.allows(truth)
           and total.are_contributions(contributions, household, truth)
-          and total.are_homes(homes, home_size(truth), household, truth) {
+          and total.are_homes(homes, household.home(), home_size(truth), household.rule, truth) {
         every fewer in household.known..min(people, home_size(truth)) {
           total.is_within(fewer, household.rule, truth)
             == total.is_within(fewer + 1, household.rule, truth)

@@ -1,6 +1,6 @@
 // Says, for an adviser, why a test is met, unmet or still open.
 import ./answers { Answers, Number, Range, applicant }
-import ./home_sizes { max_people }
+import ./home_sizes { HomeSize, max_people }
 import ./households { Household, MemberCount }
 import ./programs { Test }
 import ./rules { Rule }
@@ -66,20 +66,16 @@ fn explain_count(count: MemberCount, household: Household, answers: Answers) -> 
 fn explain_total(total: Total, household: Household, answers: Answers) -> Text {
   outlooks = total.outlooks(household, answers)
   branches = total.branches(household, outlooks)
-  open_ends = branches.map(branch => {
-    contributions = outlooks.each.map(outlook => count_open_ends(total, branch, outlook))
-    Branch {
-      case: branch.case,
-      homes: total.by_home(household, contributions),
-      contributions,
-      from: branch.from,
-      to: branch.to,
-    }
+  open_ended = branches.map(branch => {
+    outlooks.each.map(found => found is some(outlook) and is_open_ended(total, branch, outlook))
   })
 
   var cases = List<Text>()
   for AtSize { size, span } in worth_showing(total, branches) {
-    is_unbounded = totals.at_size(open_ends, size) is some(count) and count.high > 0
+    is_unbounded = any at, branch in branches {
+      may_include(open_ended[at], household, branch.home, size)
+    }
+
     counted = if is_unbounded {
       "at least {money(span.low)}"
     } else {
@@ -119,20 +115,24 @@ fn AtSize.verdict(self, total: Total) -> Verdict {
   Verdict.of(@span.high <= total.limit(@size), @span.low <= total.limit(@size))
 }
 
-// An amount with no upper end goes up to the largest Number, which would look like a real figure.
-// This says how many of those a person may add to the total.
-fn count_open_ends(total: Total, branch: Branch, outlook: Outlook?) -> Span {
-  member = outlook else return Span {}
-  var count = 0
-  for at, source in total.of {
-    is_open_ended = branch.cases_in(member).any(case => {
-      case.entries[at].range.is_open_ended() and source.span(case.entries[at]).high > 0
-    })
+// Whether this person may add an amount that has no upper end. That goes up to the largest Number,
+// which would look like a real figure.
+fn is_open_ended(total: Total, branch: Branch, outlook: Outlook) -> Bool {
+  branch.cases_in(outlook).any(case => any at, entry in case.entries {
+    entry.range.is_open_ended() and total.of[at].span(entry).high > 0
+  })
+}
 
-    if is_open_ended { count += 1 }
+// Whether a household of this size may have one of the marked people among its members. Someone who
+// only may belong needs a place beside those who surely do.
+fn may_include(is_marked: [Bool], household: Household, home: HomeSize, size: Int) -> Bool {
+  any people in home.fewest..=home.most {
+    present = household.belongs[..people]
+    sure = present.count(belongs => belongs is :yes)
+    sure <= size <= present.count(belongs => belongs is not :no) and any at, belongs in present {
+      is_marked[at] and (belongs is :yes or (belongs is :open and sure < size))
+    }
   }
-
-  Span { high: count }
 }
 
 fn describe(rule: Rule) -> Text {

@@ -33,6 +33,19 @@ test "a total's reason gives its range and its limit, and no upper end for what'
       + " For a household of 3, the total is at least 810.25 and the limit is 1900."
 }
 
+test "an unknown amount leaves no upper end just at the sizes where its person may be a member" {
+  way = Test.total(Total { of: [Source { question: "wages" }], at_most: [1000] })
+  text = reason(way, [
+    ("people", 1, between(2, 3)),
+    ("wages", 1, exactly(900)),
+    ("shares_meals", 2, option("yes")),
+    ("wages", 2, exactly(50)),
+    ("shares_meals", 3, each(option("yes"), :unknown)),
+  ])
+  expect text.contains("For a household of 2, the total is 950 and")
+  expect text.contains("For a household of 3, the total is at least 950 and")
+}
+
 test "an open total's reason shows a size that may be over, though both extremes are within" {
   total = Total { of: [Source { question: "wages" }], at_most: [1000, 1500, 1900] }
   text = reason(:total(total), [

@@ -3,17 +3,16 @@
 // Any other total has one branch.
 part of totals
 
-// `case` is the position of the case that everyone is in, or none if each may be in any of theirs.
-// `homes` is for every number of people, but a piece of that very number allows only some of them,
-// from position `from` up to `to`.
-pub data Branch { case: Int?, contributions: List<Span>, homes: List<BySize>, from: Int, to: Int }
+pub data Branch {
+  case: Int?,  // the position of the case that everyone is in, or none if it may be any of theirs
+  home: HomeSize,  // the household's own, unless the branch is for a piece of the number of people
+  contributions: List<Span>,  // one for each person
+  homes: List<BySize>,  // one for each number of people that `home` allows
+}
 
 pub fn Branch.cases_in(self, outlook: Outlook) -> [Case] {
   if @case is some(at) { outlook.cases[at..at + 1] } else { outlook.cases }
 }
-
-// `homes` is its own, or any other list that `by_home` made for the same household.
-pub fn Branch.possible(self, homes: [BySize]) -> [BySize] { homes[@from..@to] }
 
 pub fn Total.branches(self, household: Household, outlooks: Outlooks) -> List<Branch> {
   claim every truth: Truth {
@@ -33,24 +32,26 @@ pub fn Total.branches(self, household: Household, outlooks: Outlooks) -> List<Br
     }
   }
 
-  split = outlooks.common else {
-    contributions = contributions_in(outlooks.each)
-    homes = @by_home(household, contributions)
-    return [Branch { case: none, contributions, from: 0, to: homes.size, homes }]
-  }
+  split = outlooks.common
+    else return [@branch(household, none, household.home(), contributions_in(outlooks.each))]
 
   List.filled_by(split.pieces.size, at => {
+    is_about_size = split.question == people_question
+    home = if is_about_size { HomeSize.of(split.pieces[at]) } else { household.home() }
     contributions = outlooks.each.map(outlook => outlook?.cases[at].contribution else Span {})
-    homes = @by_home(household, contributions)
-    (from, to) = if split.question == people_question {
-      home = HomeSize.of(split.pieces[at])
-      (home.fewest - household.known, home.most - household.known + 1)
-    } else {
-      (0, homes.size)
-    }
-
-    Branch { case: at, contributions, homes, from, to }
+    @branch(household, at, home, contributions)
   })
+}
+
+fn Total.branch(
+  self,
+  household: Household,
+  case: Int?,
+  home: HomeSize,
+  take contributions: List<Span>,
+) -> Branch {
+  homes = @by_home(household, home, contributions)
+  Branch { case, home, contributions, homes }
 }
 
 fn Total.verdict_in(self, branch: Branch) -> Verdict {
@@ -73,7 +74,7 @@ fn Total.verdict_in(self, branch: Branch) -> Verdict {
     }
   }
 
-  verdict = @compare(branch.possible(branch.homes))
+  verdict = @compare(branch.homes)
   prove every truth: Truth {
     every household: Household {
       if household.allows(truth) and @is_branch(branch, household, truth) {
@@ -91,7 +92,7 @@ fn Total.verdict_in(self, branch: Branch) -> Verdict {
 pub fn at_size(branches: [Branch], size: Int) -> Span? {
   var found: Span? = none
   for branch in branches {
-    for by_size in branch.possible(branch.homes) {
+    for by_size in branch.homes {
       if size < by_size.size { found = either(found, by_size[size]) }
     }
   }

@@ -6,14 +6,19 @@ part of totals
 // are kept apart because someone who may belong brings both their income and a higher limit.
 pub type BySize = List<Span?>
 
-// The totals for each number of people that the home may have, from the fewest. These are kept
-// apart too, since there's no fourth person without a third.
-pub fn Total.by_home(self, household: Household, contributions: [Span]) -> List<BySize> {
-  claim result.size == household.belongs.size - household.known + 1
-  claim every at, by_size in result { by_size.size == household.known + at + 1 }
+// The totals for each number of people that `home` allows, from the fewest. These are kept apart
+// too, since there's no fourth person without a third.
+pub fn Total.by_home(
+  self,
+  household: Household,
+  home: HomeSize,
+  contributions: [Span],
+) -> List<BySize> {
+  claim result.size == home.most - home.fewest + 1
+  claim every at, by_size in result { by_size.size == home.fewest + at + 1 }
   claim every truth: Truth {
     if household.allows(truth) and @are_contributions(contributions, household, truth) {
-      @are_homes(result, home_size(truth), household, truth)
+      @are_homes(result, home, home_size(truth), household.rule, truth)
     }
   }
 
@@ -21,16 +26,17 @@ pub fn Total.by_home(self, household: Household, contributions: [Span]) -> List<
     every end: End {
       if household.allows(truth)
           and household.is_settled()
+          and home == household.home()
           and @are_ends(contributions, end, household, truth) {
-        @is_only(result[0], end, household.known, household.rule, truth)
+        @is_only(result[0], end, home.fewest, household.rule, truth)
       }
     }
   }
 
   var homes = List<BySize>(), by_size: BySize = [Span {}]
-  for done, belongs in household.belongs {
-    invariant by_size.size == done + 1 and homes.size == max(done - household.known + 1, 0)
-    invariant every at, home in homes { home.size == household.known + at + 1 }
+  for done, belongs in household.belongs[..home.most] {
+    invariant by_size.size == done + 1 and homes.size == max(done - home.fewest + 1, 0)
+    invariant every at, made in homes { made.size == home.fewest + at + 1 }
     invariant every truth: Truth {
       if household.allows(truth) and @are_contributions(contributions, household, truth) {
         people = home_size(truth)
@@ -40,11 +46,11 @@ pub fn Total.by_home(self, household: Household, contributions: [Span]) -> List<
 
     invariant every truth: Truth {
       if household.allows(truth) and @are_contributions(contributions, household, truth) {
-        @are_homes(homes, min(done, home_size(truth)), household, truth)
+        @are_homes(homes, home, min(done, home_size(truth)), household.rule, truth)
       }
     }
 
-    invariant if done >= household.known { homes[homes.size - 1] == by_size }
+    invariant if done >= home.fewest { homes[homes.size - 1] == by_size }
     invariant every truth: Truth {
       every end: End {
         if household.allows(truth)
@@ -61,7 +67,7 @@ pub fn Total.by_home(self, household: Household, contributions: [Span]) -> List<
       by_size = with_person(by_size, contributions[done], may_stay_out: belongs is :open)
     }
 
-    if done + 1 >= household.known { homes.push(by_size) }
+    if done + 1 >= home.fewest { homes.push(by_size) }
   }
 
   homes

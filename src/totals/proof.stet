@@ -123,8 +123,8 @@ spec fn Total.are_at(self, end: End, outlooks: Outlooks, truth: Truth) -> Bool {
 // Whether this is the branch that's true of the household.
 pub spec fn Total.is_branch(self, branch: Branch, household: Household, truth: Truth) -> Bool {
   @are_contributions(branch.contributions, household, truth)
-    and @are_homes(branch.homes, home_size(truth), household, truth)
-    and branch.from <= home_size(truth) - household.known < branch.to
+    and @are_homes(branch.homes, branch.home, home_size(truth), household.rule, truth)
+    and branch.home.fewest <= home_size(truth) <= branch.home.most
 }
 
 // Whether the branch has just the true home, whose true total is at this end of its span.
@@ -159,17 +159,17 @@ pub spec fn Total.are_contributions(
   }
 }
 
-// Whether the true total of the first `people` is in its place, as is that of each smaller home.
+// Whether the true total is in its place for each number that `home` allows, up to `people`.
 pub spec fn Total.are_homes(
   self,
   homes: [BySize],
+  home: HomeSize,
   people: Int,
-  household: Household,
+  household: Rule,
   truth: Truth,
 ) -> Bool {
-  every count in household.known..=people {
-    homes.get(count - household.known) is some(by_size)
-      and @covers(by_size, count, household.rule, truth)
+  every count in home.fewest..=min(people, home.most) {
+    homes.get(count - home.fewest) is some(by_size) and @covers(by_size, count, household, truth)
   }
 }
 
