@@ -136,6 +136,7 @@ fn with_member(by_size: BySize, size: Int, contribution: Span) -> Span? {
 
 // Whether one more person in the home could take the total from one side of its limit to the other.
 pub fn people_can_tip(total: Total, household: Household, branch: Branch) -> Bool {
+  claim if result { household.known < household.belongs.size }
   claim every truth: Truth {
     if not result and household.allows(truth) and total.is_branch(branch, household, truth) {
       total.ignores_extra_people(household, truth)
@@ -163,7 +164,7 @@ fn any_can_tip(total: Total, household: Household, contributions: [Span], homes:
     }
   }
 
-  for people in household.known..contributions.size {
+  for people in household.known..household.belongs.size {
     invariant every truth: Truth {
       if household.allows(truth)
           and total.are_contributions(contributions, household, truth)

@@ -3,9 +3,8 @@
 // With rough answers, a total is worked out from each person up to the whole household:
 // - An Entry says whether one source counts for one person, and what they said of its amount.
 // - A Case has a person's entry for each source, and their contribution, which is what those add.
-// - An Outlook has the cases that a person may be in. There's one, unless just one answer leaves
-//   open which sources count. A Split then cuts that answer into pieces, and each piece gives a
-//   case.
+// - An Outlook has the cases that a person may be in. If just one answer leaves open which sources
+//   count, a Split cuts that answer into pieces, with a case for each. Otherwise there's one case.
 // - Outlooks has everyone's. Its split is common to them all, if that answer is the household's.
 // - A Branch is one way that things may be for the whole household. A common split gives one for
 //   each piece, and otherwise there's one.

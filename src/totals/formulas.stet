@@ -1,4 +1,5 @@
 // Tells whether the one answer that says which sources count makes any difference to what they add.
+// doubts/idle_answers.stet uses this to leave that answer unasked.
 part of totals
 
 // What a case adds: a fixed sum, and the sources that still depend on a figure, whoever they're
