@@ -1,9 +1,11 @@
 // Catches the slips in a program that would give wrong verdicts or pointless questions.
 import ./answers { Answers, Range }
 import ./home_sizes { every_home, max_people, people_question }
+import ./households { MemberCount }
 import ./programs { Program, Test }
 import ./questions { Id, Question }
-import ./rules { Rule }
+import ./rules { ChoiceCheck, NumberCheck, Rule }
+import ./totals { Source }
 
 const max_parts = 200
 const max_nesting = 8
@@ -33,95 +35,101 @@ pub fn Flaw.message(self) -> LogLine {
   }
 }
 
-// Fails with the program's first Flaw.
+// Fails with the first Flaw of a program that's being saved.
 pub fn check_program(program: Program, questions: Map<Text, Question>) {
-  var checker = Checker { questions }
-  checker.check_parts(program)
+  var size = 0
+  walk(program, found => match found {
+    :part(depth) => {
+      size += 1
+      if size > max_parts or depth > max_nesting { fail Flaw.too_large }
+    }
+    :use(use) => use.check_fit(questions)
+    :count(count) => if count.min == 0 and count.max == max_people { fail Flaw.unlimited_count }
+  })
 
   // Only answers may rule a program out.
   if program.status(Answers {}) is :ruled_out { fail Flaw.never_met }
 }
 
-// Fails if a saved program doesn't fit a question that has changed. Its other questions are left
-// alone, since it may have been saved when less was refused.
+// Fails if a saved program no longer fits a question that has changed. Nothing else is checked,
+// since it may have been saved when less was refused.
 pub fn check_uses(program: Program, questions: Map<Text, Question>, changed: Str) {
-  var checker = Checker { questions, only: changed }
-  checker.check_parts(program)
+  walk(program, found => {
+    if found is :use(use) and use.question() == changed { use.check_fit(questions) }
+  })
 }
 
-type Checker { questions: read Map<Text, Question>, only: Str? = none, parts: Int = 0 }
+// One place where a program reads a question.
+type Use = number(read NumberCheck) | choice(read ChoiceCheck) | amount(read Source)
 
-fn Checker.skips(self, id: Id) -> Bool { @only is some(wanted) and id != wanted }
-
-fn Checker.check_parts(edit self, program: Program) {
-  @check_rule(program.household)
-  for condition in program.conditions {
-    for way in condition.any_of { @check_test(way) }
-  }
-
-  for document in program.documents {
-    @check_rule(document.when)
-    if document.for_each is some(who) { @check_rule(who) }
+fn Use.question(self) -> read Id {
+  match self {
+    :number(check) => check.question
+    :choice(check) => check.question
+    :amount(source) => source.question
   }
 }
 
-fn Checker.count_part(edit self) {
-  if @parts == max_parts { fail Flaw.too_large }
-  @parts += 1
-}
-
-fn Checker.question(self, id: Id) -> Question {
-  @questions.get(id) else fail Flaw.no_such_question(id)
-}
-
-fn Checker.check_test(edit self, way: Test) {
-  @count_part()
-  match way {
-    :applicant(rule) => @check_rule(rule)
-    :members(count) => {
-      @check_rule(count.who)
-
-      // No change to a question causes this, so a saved program isn't checked for it.
-      if @only is none and count.min == 0 and count.max == max_people { fail Flaw.unlimited_count }
-    }
-    :total(total) => for source in total.of {
-      @check_amount(source.question)
-      @check_rule(source.who)
-    }
-  }
-}
-
-// A household's answer would be counted again for each member.
-fn Checker.check_amount(self, id: Id) {
-  if @skips(id) { return }
-  if @question(id) is not Question { about: :person, kind: :money, .. } {
-    fail Flaw.not_personal_money(id)
-  }
-}
-
-fn Checker.check_rule(edit self, rule: Rule, depth: Int = 1) {
-  @count_part()
-  if depth > max_nesting { fail Flaw.too_large }
-
-  match rule {
+fn Use.check_fit(self, questions: Map<Text, Question>) {
+  id = @question()
+  Question { about, kind, .. } = questions.get(id) else fail Flaw.no_such_question(id)
+  match self {
     :number(check) => {
-      if @skips(check.question) { return }
-      (id, range) = (check.question, Range { min: check.min, max: check.max })
-      kind = @question(id).kind
+      range = Range { min: check.min, max: check.max }
       if kind.options() is not none { fail Flaw.wrong_kind(id) }
       if kind is :whole_number and not range.is_whole() { fail Flaw.not_whole(id) }
       possible = if id == people_question { every_home } else { Range {} }
       if range.min <= possible.min and possible.max <= range.max { fail Flaw.always_met(id) }
     }
     :choice(check) => {
-      if @skips(check.question) { return }
-      id = check.question
-      options = @question(id).kind.options() else fail Flaw.wrong_kind(id)
+      options = kind.options() else fail Flaw.wrong_kind(id)
       if not check.one_of.all(option => options.has(option)) { fail Flaw.no_such_option(id) }
       if check.one_of.size == options.size { fail Flaw.always_met(id) }
     }
+    // A household's answer would be counted again for each member.
+    :amount(_) => if not (about is :person and kind is :money) { fail Flaw.not_personal_money(id) }
+  }
+}
+
+// What a walk through a program comes to. A part is any test or rule, and `depth` is 1 unless it's
+// a rule inside another.
+type Found = part(depth: Int) | use(Use) | count(read MemberCount)
+
+// The order decides which of several flaws an adviser is told of.
+fn walk(program: Program, visit: fn(Found) fails Flaw) {
+  walk_rule(program.household, 1, visit)
+  for condition in program.conditions {
+    for way in condition.any_of { walk_test(way, visit) }
+  }
+
+  for document in program.documents {
+    walk_rule(document.when, 1, visit)
+    if document.for_each is some(who) { walk_rule(who, 1, visit) }
+  }
+}
+
+fn walk_test(way: Test, visit: fn(Found) fails Flaw) {
+  visit(:part(depth: 1))
+  match way {
+    :applicant(rule) => walk_rule(rule, 1, visit)
+    :members(count) => {
+      walk_rule(count.who, 1, visit)
+      visit(:count(count))
+    }
+    :total(total) => for source in total.of {
+      visit(:use(:amount(source)))
+      walk_rule(source.who, 1, visit)
+    }
+  }
+}
+
+fn walk_rule(rule: Rule, depth: Int, visit: fn(Found) fails Flaw) {
+  visit(:part(depth))
+  match rule {
+    :number(check) => visit(:use(:number(check)))
+    :choice(check) => visit(:use(:choice(check)))
     :all_of(parts) | :any_of(parts) | :none_of(parts) => for part in parts {
-      @check_rule(part, depth + 1)
+      walk_rule(part, depth + 1, visit)
     }
   }
 }

@@ -1,7 +1,6 @@
-import ./households { MemberCount }
 import ./programs { Document }
 import ./samples { at_least, at_most, food_aid, is_among, needing, sample_questions }
-import ./totals { Source, Total }
+import ./totals { Total }
 
 fn check_rule(rule: Rule) {
   check_program(needing([:applicant(rule)]), sample_questions())
