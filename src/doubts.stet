@@ -3,7 +3,7 @@
 part doubts/in_totals, doubts/idle_answers
 
 import ./answers { Answers, Topic, applicant }
-import ./home_sizes { max_people, people_question, presence }
+import ./home_sizes { max_people, people_question }
 import ./households { Household, MemberCount, is_member }
 import ./narrowing { RoughAmount, RoughContribution }
 import ./programs { Condition, Program, Status, Test }
@@ -64,7 +64,7 @@ pub fn of_program(program: Program, answers: Answers) -> List<Topic> {
     topics.extend(of_condition(condition, met[done], household, answers))
   }
 
-  topics.keys().filter(topic => presence(answers, topic.person else applicant) is :yes)
+  topics.keys().filter(topic => (topic.person else applicant) <= household.known)
 }
 
 spec fn is_unmoved(condition: Condition, household: Rule, answers: Answers, twins: Twins) -> Bool {
