@@ -25,8 +25,8 @@
 ### The catalog
 - One server is one center. Every adviser may edit all of its programs and work on every interview.
 - A change to a program applies at once to every interview.
-- Deleting a question, or changing anything but its text, voids the answers to it. That gets 409 if a
-  program would no longer fit its questions. Only the text of `people` can change.
+- Deleting or changing a question gets 409 if a program would no longer fit it. Only the text of `people`
+  can change.
 - A program is refused if it would be ruled out with no answers, or if one of its checks accepts every
   answer. For `people`, that's every home of 1 to 30. A saved program goes on working even if it would
   be refused today, and that flaw blocks no change to a question.
@@ -40,8 +40,8 @@
   people", the third and the fourth still count as possible members, about whom nothing is assumed
   but that there's no fourth without a third.
 - While the number of people is unknown, counts and totals take it to be 1 to 30, so an income that's
-  over the limit for 30 rules a program out. A check on `people` itself stays open, even one that needs
-  at least 31.
+  over the limit for 30 rules a program out. But a condition that `people` is at least 31 is accepted,
+  and stays open until a number is given.
 
 ### What is asked
 - A question bears on a program if a check that's still open reads it, inside a test and a condition
@@ -64,6 +64,7 @@
 - Any question can be answered at any time, whether or not it was asked.
 - An answer that's sent without a `revision` is taken to be to the question as it is now. One with a
   stale `revision` gets 409, even if the question has since been deleted, or no longer takes it.
+- An exact answer that "dont_know" kept in an earlier version stands, as one that "cant_narrow" keeps does.
 - A void answer is kept, unseen, until its interview is deleted.
 
 ### The report

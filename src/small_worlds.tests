@@ -235,7 +235,7 @@ test "an amount is narrowed just when it can tip a total that exact figures coul
 }
 
 // If it isn't known whose money counts, a total may skip some of the amounts between its least and
-// its most. The service takes them all as possible (NOTES.md), so there the number of people need
+// its most. The service takes them all as possible (README.md), so there the number of people need
 // only move the total or its limit. If a source reads it, it's in doubt as any open check's answer
 // is.
 test "the number of people is in doubt only if it can tip the result" (seed: u64) {
