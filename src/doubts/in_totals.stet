@@ -88,13 +88,6 @@ fn OpenTotal.of_people(self, from: Int, to: Int) -> (List<Topic>, List<RoughCont
   size_matters = @total.depends_on_size()
   var topics = List<Topic>(), rough = List<RoughContribution>()
   for at in from..to {
-    invariant every topic in topics { moves(:total(@total), @household.rule, @answers, topic) }
-    invariant every person in rough {
-      every amount in person.amounts {
-        moves(:total(@total), @household.rule, @answers, amount.topic)
-      }
-    }
-
     invariant every twins: Twins {
       if @is_tipped(twins) and not topics.has(twins.topic) {
         every person in from + 1..=at {

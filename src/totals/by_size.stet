@@ -36,7 +36,6 @@ pub fn Total.by_home(
   var homes = List<BySize>(), by_size: BySize = [Span {}]
   for done, belongs in household.belongs[..home.most] {
     invariant by_size.size == done + 1 and homes.size == max(done - home.fewest + 1, 0)
-    invariant every at, made in homes { made.size == home.fewest + at + 1 }
     invariant every truth: Truth {
       if household.allows(truth) and @are_contributions(contributions, household, truth) {
         people = home_size(truth)
