@@ -16,8 +16,8 @@ pub const built_in_people = Question {
   kind: :whole_number,
 }
 
-// What to save for a reply that would leave `said` if it were to any other question, or none if the
-// reply has to be refused.
+// Returns what to save for a reply about the number of people, or none if it has to be refused.
+// `said` is what the same reply would leave for any other whole number.
 pub fn to_save(reply: Reply, said: Value) -> Value? {
   :number(range) = said else return said
 

@@ -91,8 +91,8 @@ fn Use.check_fit(self, questions: Map<Text, Question>) {
   }
 }
 
-// What a walk through a program comes to. A part is any test or rule, and `depth` is 1 unless it's
-// a rule inside another.
+// What `walk` finds in a program. A part is any test or rule, and its `depth` is 1 unless it's a
+// rule inside another.
 type Found = part(depth: Int) | use(Use) | count(read MemberCount)
 
 // The order decides which of several flaws an adviser is told of.
